@@ -1,0 +1,106 @@
+"""The Python side of tokens.stet."""
+import html
+import re
+from html.parser import HTMLParser
+
+from stet import Attribute, Kind, Span, Token
+
+VOID_ELEMENTS = frozenset("area base br col embed hr img input link meta param source track wbr".split())
+UNSHOWN_ELEMENTS = ("script", "style")
+
+# XML can't hold control characters, so they count as spaces.
+WORD_OR_SPACE = re.compile(r"(?P<space>[\x00- ]+)|[^\x00- ]+")
+
+# html.parser doesn't say where in a tag its attributes are, so these find them as a browser does.
+TAG_NAME = re.compile(r"<[^\s/>]+", re.ASCII)
+ATTRIBUTE = re.compile(r"""([^\s/>][^\s/>=]*)(?:\s*=\s*(?:"([^"]*)"|'([^']*)'|([^\s>]*)))?""", re.ASCII)
+
+
+class Events(HTMLParser):
+    """Lists (start, kind, name) for each thing in a page. Each ends where the next one starts."""
+
+    # A "<" in a title or a textarea is text, which older versions of html.parser don't know.
+    CDATA_CONTENT_ELEMENTS = (*UNSHOWN_ELEMENTS, "title", "textarea")
+
+    def __init__(self, page):
+        super().__init__()
+        self.line_starts = [0, *(match.end() for match in re.finditer("\n", page))]
+        self.found = []
+        self.feed(page)
+        self.close()
+        self.found.append((len(page), None, ""))
+
+    def add(self, kind, name=""):
+        line, column = self.getpos()
+        self.found.append((self.line_starts[line - 1] + column, kind, name))
+
+    def add_tag(self, kind, name):
+        self.add(kind, name)
+        # What follows gets no event if it's a script that's never closed.
+        self.found.append((self.found[-1][0] + len(self.get_starttag_text()), None, ""))
+
+    def handle_starttag(self, tag, attrs):
+        self.add_tag(Kind.empty_tag if tag in VOID_ELEMENTS else Kind.start_tag, tag)
+
+    def handle_startendtag(self, tag, attrs):
+        self.add_tag(Kind.empty_tag, tag)
+
+    def handle_endtag(self, tag):
+        self.add(Kind.end_tag, tag)
+
+    def handle_data(self, data):
+        continues_text = self.found and self.found[-1][1] == Kind.word
+        if self.cdata_elem not in UNSHOWN_ELEMENTS and not continues_text:
+            self.add(Kind.word)
+
+    def handle_comment(self, data):
+        self.add(Kind.comment)
+
+    def handle_decl(self, decl):
+        self.add(Kind.declaration)
+
+    handle_pi = handle_decl
+    unknown_decl = handle_comment
+
+
+class ByteSpans:
+    """Converts spans of characters to spans of UTF-8 bytes. They have to be asked for in order."""
+
+    def __init__(self, page):
+        self.page, self.characters, self.bytes = page, 0, 0
+
+    def offset(self, at):
+        self.bytes += len(self.page[self.characters:at].encode())
+        self.characters = at
+        return self.bytes
+
+    def of(self, match):
+        return Span(self.offset(match.start()), self.offset(match.end()))
+
+
+def text_tokens(page, start, end, spans):
+    for match in WORD_OR_SPACE.finditer(page, start, end):
+        kind = Kind.space if match["space"] else Kind.word
+        yield Token(kind, html.unescape(match[0]), spans.of(match), [])
+
+
+def attributes_of(page, start, end, spans):
+    for match in ATTRIBUTE.finditer(page, TAG_NAME.match(page, start).end(), end):
+        value = match[2] or match[3] or match[4] or ""
+        yield Attribute(match[1].lower(), html.unescape(value), spans.of(match))
+
+
+def tokens(page):
+    spans = ByteSpans(page)
+    events = Events(page).found
+    found = []
+    for (start, kind, name), (end, _, _) in zip(events, events[1:]):
+        if kind == Kind.word:
+            is_at_byte_order_mark = start == 0 and page.startswith("\ufeff")
+            found.extend(text_tokens(page, 1 if is_at_byte_order_mark else start, end, spans))
+        elif kind is not None:
+            first_byte = spans.offset(start)
+            has_attributes = kind in (Kind.start_tag, Kind.empty_tag)
+            attributes = list(attributes_of(page, start, end, spans)) if has_attributes else []
+            found.append(Token(kind, name, Span(first_byte, spans.offset(end)), attributes))
+    return found

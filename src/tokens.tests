@@ -1,0 +1,31 @@
+fn listed(page: Str) -> Text {
+  HtmlParser.tokens(page).map(token => "{token.kind.name}:{token.span.text_in(page)}").join("|")
+}
+
+test "each token knows its own bytes" {
+  expect listed("<!doctype html><P>Café\r\n£5<br></p><!-- x -->")
+    == "declaration:<!doctype html>|start_tag:<P>|word:Café|space:\r\n|word:£5|empty_tag:<br>"
+      + "|end_tag:</p>|comment:<!-- x -->"
+}
+
+test "references are decoded" {
+  expect HtmlParser.tokens("R&amp;D &pound;5").map(token => token.text) == ["R&D", " ", "£5"]
+}
+
+test "scripts, styles and a byte-order mark aren't words" {
+  expect listed("\u{feff}<script>a < b</script><style>p</style><script>open")
+    == "start_tag:<script>|end_tag:</script>|start_tag:<style>|end_tag:</style>|start_tag:<script>"
+}
+
+test "a title holds only text" {
+  expect listed("<title>a<b></title>") == "start_tag:<title>|word:a<b>|end_tag:</title>"
+}
+
+test "attributes are found however they're quoted" {
+  page = `é<img ALT = 'A &amp; "B" >' src=a/b.png hidden title="é" alt=second>`
+  tag = HtmlParser.tokens(page)[1]
+  expect tag.attributes.map(each => "{each.span.text_in(page)}")
+    == [`ALT = 'A &amp; "B" >'`, "src=a/b.png", "hidden", `title="é"`, "alt=second"]
+  expect tag.attribute("alt") == `A & "B" >`
+  expect tag.attribute("href") is none
+}
