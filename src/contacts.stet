@@ -1,0 +1,121 @@
+// Finds contacts in running text: phone numbers, web addresses and e-mail addresses.
+import unicode
+import ./tokens { Span }
+
+// Returns where the contacts are, in order.
+pub fn find(text: Str) -> List<Span> {
+  // Invisible characters, such as soft hyphens and direction marks, don't interrupt a contact.
+  var chars = List<Char>(), offsets = List<Int>()
+  for (offset, c) in unicode.char_indices(text) {
+    if unicode.is_default_ignorable(c) { continue }
+    chars.push(c)
+    offsets.push(offset)
+  }
+
+  var found = List<Span>(), at = 0, name_end = 0
+  while at < chars.size {
+    var size = 0
+    if at >= name_end and is_latin_or_digit(chars[at]) {
+      name_end = at + run_size(chars[at..], is_name_char)
+      size = address_size(chars[at..])
+    }
+
+    if size == 0 { size = number_size(chars[at..]) }
+    if size > 0 {
+      last = at + size - 1
+      found.push(Span { start: offsets[at], end: offsets[last] + chars[last].utf8_size() })
+    }
+
+    at += max(size, 1)
+  }
+
+  found
+}
+
+pub fn listed(text: Str) -> List<Text> { find(text).map(span => copy span.text_in(text)) }
+
+fn run_size(chars: [Char], belongs: fn(Char) -> Bool) -> Int {
+  chars.find_where(c => not belongs(c)) else chars.size
+}
+
+fn text_of(chars: [Char]) -> Text {
+  var text = ""
+  for c in chars { text.push_char(c) }
+  text
+}
+
+// Returns the size of the phone number that `chars` starts with, or 0. That's any number with three
+// digits in a row or five in all, which leaves "9.30" and "10-12" to the translator.
+fn number_size(chars: [Char]) -> Int {
+  var at = if chars[0] == '+' { 1 } else { 0 }, end = 0, digit_count = 0, is_long = false
+  loop {
+    is_bracketed = chars.get(at) == '('
+    first = if is_bracketed { at + 1 } else { at }
+    digits = run_size(chars[first..], unicode.is_digit)
+    at = first + digits
+    if digits == 0 or (is_bracketed and chars.get(at) != ')') { break }
+
+    digit_count += digits
+    if digits >= 3 or digit_count >= 5 { is_long = true }
+    if is_bracketed { at += 1 } else if is_long { end = at }
+    at += joiner_size(chars[at..])
+  }
+
+  end
+}
+
+// What may stand between two groups of digits: a space, a mark, or a dash or slash between spaces.
+fn joiner_size(chars: [Char]) -> Int {
+  match chars {
+    [before, mark, after, ..] if is_gap(before) and is_dash_or_slash(mark) and is_gap(after) => 3
+    [c, ..] if is_gap(c) or is_dash_or_slash(c) or c is '.' | ',' => 1
+    else => 0
+  }
+}
+
+fn is_gap(c: Char) -> Bool { c is ' ' | '\u{a0}' | '\u{2000}'..='\u{200a}' | '\u{202f}' }
+fn is_dash_or_slash(c: Char) -> Bool { c is '-' | '\u{2010}'..='\u{2013}' | '/' }
+
+// Returns the size of the web or e-mail address that `chars` starts with, or 0.
+fn address_size(chars: [Char]) -> Int {
+  name_size = run_size(chars, is_name_char)
+  rest = chars[name_size..]
+  if rest is [':', '/', '/', ..] { return name_size + path_size(rest) }
+
+  has_path = rest is ['/' | '?' | '#', ..] or rest is [':', '0'..='9', ..]
+  name = text_of(chars[..name_size])
+  host = host_in(name, has_path) else return 0
+  if has_path and host == name { name_size + path_size(rest) } else { host.char_count() }
+}
+
+// Returns the start of `name`, if that's a host or an e-mail address. It leaves out a full stop, or
+// the ending of "GOV.UK-approved". Abbreviations such as "e.g." and "EE.UU." aren't hosts.
+fn host_in(name: Str, has_path: Bool) -> Str? {
+  (before, some(ending)) = name.trim_end_chars(".").cut_last('.') else return none
+  domain = ending.cut('-').0
+  is_domain = domain.size >= 2
+    and (domain.bytes.all(b => b is 'a'..='z') or domain.bytes.all(b => b is 'A'..='Z'))
+  is_host = before.has('@') or (is_domain and (before.size >= 3 or has_path))
+  if is_host and not before.ends_with(".") { name[..before.size + 1 + domain.size] } else { none }
+}
+
+// Punctuation at the end of a path belongs to the sentence.
+fn path_size(chars: [Char]) -> Int {
+  path = chars[..run_size(chars, is_path_char)]
+  has_bracket = path.has('(')
+  last = path.find_last_where(c => {
+    if c == ')' { has_bracket } else { c is not '.' | ',' | ';' | ':' | '!' | '?' }
+  })
+
+  if last is some(at) { at + 1 } else { 0 }
+}
+
+fn is_latin_or_digit(c: Char) -> Bool { c.is_digit() or (c <= '\u{24f}' and unicode.is_letter(c)) }
+
+fn is_name_char(c: Char) -> Bool { is_latin_or_digit(c) or c is '.' | '-' | '_' | '+' | '@' }
+
+// The scripts from Thai on include those that put no space after an address, such as Chinese.
+fn is_path_char(c: Char) -> Bool {
+  if c is '<' | '>' | '"' | '\'' | ']' { return false }
+  c is '!'..='~' or (c < '\u{e00}' and unicode.is_letter(c))
+}

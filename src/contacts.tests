@@ -1,0 +1,74 @@
+test "a phone number is found whole" {
+  number = each(
+    "999",
+    "116 123",
+    "0808 801 0503",
+    "+44 (0)20 7946 0000",
+    "(020) 7946-0000",
+    "030 / 12 34 56",
+    "01.23.45.67.89",
+    "0808\u{a0}801\u{a0}0503",
+    "٠٨٠٨ ٨٠١",
+  )
+
+  expect listed("Call {number}. Or (ring {number}), now") == [number, number]
+}
+
+test "brackets and small numbers beside a phone number aren't part of it" {
+  expect listed("Call 111 (24 hours) or (999), 7 days a week") == ["111", "999"]
+  expect listed("Open 9.30 to 17:00, for ages 10-12, at £49.18").is_empty()
+}
+
+test "an address is found without the sentence's punctuation" {
+  address = each(
+    "https://example.org/a_(b)?c=1&d=2#e",
+    "www.flüchtlingsrat.example",
+    "GOV.UK",
+    "gov.uk/asylum-support/",
+    "t.me/help",
+    "example.org:8080/1234",
+    "first.last+aid@example.org",
+  )
+
+  expect listed("See {address}. Or {address}, now? {address}?") == [address, address, address]
+}
+
+test "an address ends where another script or a word begins" {
+  expect listed("访问gov.uk/help获取") == ["gov.uk/help"]
+  expect listed("وgov.uk، (see gov.uk/a) GOV.UK-approved") == ["gov.uk", "gov.uk/a", "GOV.UK"]
+}
+
+test "abbreviations aren't addresses" {
+  expect listed("e.g. m.in. EE.UU. and/or wait...then stop.Next").is_empty()
+}
+
+test "an invisible mark doesn't hide an extra digit" {
+  expect listed("\u{200f}999\u{200f}1\u{200f}") == ["999\u{200f}1"]
+}
+
+test "contacts are in order, and never empty" (parts: List<u8>) {
+  alphabet = [
+    "9",
+    "12",
+    "٣",
+    " ",
+    "(",
+    ")",
+    "+",
+    "-",
+    ".",
+    "/",
+    "@",
+    ":",
+    "://",
+    "é",
+    "org",
+    "\u{ad}",
+  ]
+  text = parts.map(part => alphabet[Int(part) % alphabet.size]).join("")
+  var end = 0
+  for span in find(text) {
+    expect span.start >= end and not span.text_in(text).is_empty()
+    end = span.end
+  }
+}
