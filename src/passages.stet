@@ -1,0 +1,104 @@
+// A passage is what a translator sees: words to translate, among codes that have to come back.
+import json { Json }
+import unicode
+import ./contacts
+
+pub type Role =
+  | open     // The start of a link or of emphasis.
+  | close    // Its end, which has the same id.
+  | markup   // Something whole, such as a picture or a line break.
+  | contact  // A phone number or an address, or the part of one that's between two tags.
+
+// `text` is what the code stands for, so a passage changes when its link or its number does.
+pub data Code { role: Role, id: Text, text: Text }
+
+pub type Piece = words(Text) | code(Code)
+pub data Passage { pieces: List<Piece> }
+
+pub Passage is Json
+
+// Joins neighboring words and tidies their spaces, so that wrapping lines anew changes nothing.
+pub fn Passage.of(pieces: [Piece]) -> Passage {
+  var tidied = List<Piece>(), words = "", is_after_space = true
+  for piece in pieces {
+    match piece {
+      :words(text) => for c in text.chars {
+        if not is_space(c) { words.push_char(c) } else if not is_after_space { words.push(' ') }
+        is_after_space = is_space(c)
+      }
+      :code(code) => {
+        push_words(edit tidied, replace(edit words, ""))
+        tidied.push(piece)
+        if code.role is :markup | :contact { is_after_space = false }
+      }
+    }
+  }
+
+  push_words(edit tidied, words.trim_end())
+  Passage { pieces: tidied }
+}
+
+// This includes every character that XML can't hold.
+pub fn is_space(c: Char) -> Bool { c <= ' ' or c is '\u{fffe}' | '\u{ffff}' }
+
+fn push_words(edit pieces: List<Piece>, words: Str) {
+  if not words.is_empty() { pieces.push(:words(words)) }
+}
+
+pub fn Passage.codes(self) -> List<Code> {
+  @pieces.filter_map(piece => if piece is :code(code) { code } else { none })
+}
+
+pub fn Passage.has_letters(self) -> Bool {
+  @pieces.any(piece => piece is :words(text) and text.char_list().any(unicode.is_letter))
+}
+
+// What a reader of the page sees.
+pub fn Passage.shown(self) -> Text { @pieces.map(piece => piece.shown()).join("") }
+
+pub fn Piece.shown(self) -> Text {
+  match self {
+    :words(text) => text
+    :code(code) => match code.role {
+      :open | :close => ""
+      :markup => shown_in_markup(code.text)
+      :contact => code.text
+    }
+  }
+}
+
+// A picture or a line break shows as a new line, so that no contact continues across it.
+fn shown_in_markup(markup: Str) -> Text {
+  if markup.starts_with("<!") or markup.lower_ascii().starts_with("<wbr") { return "" }
+  text = markup.split('<').map(part => part.cut('>').1 else "").join("")
+  if text.is_empty() { "\n" } else { text }
+}
+
+// Turns each contact in the words into a code, or into several if tags divide it.
+pub fn Passage.with_contacts_protected(self) -> Passage {
+  found = contacts.find(@shown())
+  var pieces = List<Piece>(), next = 0, start = 0, code_count = 0
+  for piece in @pieces {
+    end = start + piece.shown().size
+    if piece is :words(text) {
+      var done = 0
+      for span in found[next..] {
+        if span.start >= end { break }
+        from = max(span.start - start, 0)
+        push_words(edit pieces, text[done..from])
+        done = min(span.end, end) - start
+        code_count += 1
+        pieces.push(:code(Code { role: :contact, id: "c{code_count}", text: text[from..done] }))
+      }
+
+      push_words(edit pieces, text[done..])
+    } else {
+      pieces.push(piece)
+    }
+
+    while next < found.size and found[next].end <= end { next += 1 }
+    start = end
+  }
+
+  Passage { pieces }
+}
