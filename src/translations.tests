@@ -1,0 +1,59 @@
+import ./helpers { code, passage }
+
+fn verdict(source: Str, target: Str) -> Refusal? {
+  _ = Translation.checked(passage(source), passage(target)) catch refusal { return refusal }
+  none
+}
+
+const call = "Call [c1:999] or [1:<a href=x>]ask us[1:</a>]."
+
+test "codes may move with the grammar" {
+  expect verdict(call, "[1:<a href=x>]Frag uns[1:</a>] oder ruf [c1:999] an.") is none
+  expect verdict("Open 9am to 5pm", "Offen 9:00-17:00") is none
+}
+
+test "a code that's lost, changed, repeated or made up is refused" {
+  link = "[1:<a href=x>]uns[1:</a>]"
+  expect verdict(call, "Ruf {link}") == :missing(code("c1:999"))
+  expect verdict(call, "Ruf 999 {link}") == :missing(code("c1:999"))
+  expect verdict(call, "Ruf [c1:112] {link}") == :missing(code("c1:999"))
+  expect verdict(call, "Ruf [c1:999] [1:<a href=y>]uns[1:</a>]") == :missing(code("1:<a href=x>"))
+  expect verdict(call, "Ruf [c1:999], [c1:999] {link}") == :added(code("c1:999"))
+  expect verdict(call, "Ruf [c1:999] {link}[2/:<script>]") == :added(code("2/:<script>"))
+}
+
+test "pairs have to nest as they did" {
+  source = "[1:<b>]a[1:</b>] [2:<i>]b[2:</i>]"
+  expect verdict(source, "[1:</b>]a[1:<b>] [2:<i>]b[2:</i>]") == :misplaced(code("1:</b>"))
+  expect verdict(source, "[1:<b>]a[2:<i>][1:</b>]b[2:</i>]") == :misplaced(code("1:</b>"))
+  expect verdict(source, "[1:<b>]a[2:<i>]b[2:</i>][1:</b>]") == :misplaced(code("2:<i>"))
+}
+
+test "two phone links can't swap their numbers" {
+  expect verdict(
+    "Call [1:<a href=tel:999>][c1:999][1:</a>] or [2:<a href=tel:111>][c2:111][2:</a>]",
+    "Ruf [1:<a href=tel:999>][c2:111][1:</a>] oder [2:<a href=tel:111>][c1:999][2:</a>]",
+  ) == :misplaced(code("c2:111"))
+}
+
+test "a link can't be left with nothing to click" {
+  blank = each("", " ", "\u{a0}", "\u{200f}")
+  expect verdict(call, "Ruf [c1:999] [1:<a href=x>]{blank}[1:</a>]")
+    == :emptied(code("1:<a href=x>"))
+  expect verdict("a [1:<i>][1:</i>] b", "c [1:<i>][1:</i>] d") is none
+}
+
+test "the words around a contact can't change it or add another" {
+  expect verdict("Call [c1:999]", "Ruf [c1:999]1") == :new_contact("9991")
+  expect verdict("Call [c1:999]", "Ruf [c1:999] oder ١١٢") == :new_contact("١١٢")
+  expect verdict("See [c1:gov.uk]", "Siehe [c1:gov.uk].example") == :new_contact("gov.uk.example")
+  expect verdict("Call [1/:<code>999</code>]", "Ruf 0[1/:<code>999</code>]") == :new_contact("0999")
+  expect verdict("Call [1:<b>][c1:9][1:</b>][c2:99]", "[c2:99] ruf [1:<b>][c1:9][1:</b>]")
+    == :broken_contact("999")
+
+  expect verdict("Call [c1:112]", "Ruf \u{202e}[c1:112]") == :direction_override
+}
+
+test "codes alone aren't a translation" {
+  expect verdict("Never call [c1:999]", "[c1:999].") == :no_words
+}
