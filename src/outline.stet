@@ -1,0 +1,114 @@
+// Works out what each token is to a translator, from the elements that it's inside.
+import ./tokens { Token }
+
+pub data Scope {
+  is_kept: Bool = false,      // Its text stays in the source language, as code does.
+  is_plain: Bool = false,     // It can't hold HTML's inline elements.
+  keeps_lines: Bool = false,  // Its line breaks show.
+}
+
+pub data Node {
+  token: Token,
+  scope: Scope,
+  // For an inline element's start tag, this is the position of its end tag.
+  partner: Size? = none,
+  // No passage continues across a boundary.
+  is_boundary: Bool = false,
+}
+
+fn names(list: Str) -> Set<Text> { Set.of(list.words().map(word => copy word)) }
+
+const inline_elements = names("""
+  a abbr acronym b bdi bdo big br button cite code data del dfn em font i img input ins kbd label
+  mark nobr q s samp small span strike strong sub sup time tt u var wbr
+  """)
+
+const kept_elements = names("code kbd math samp var")
+const plain_elements = names("math option svg textarea title")
+const line_elements = names("pre textarea")
+
+pub fn outline(take tokens: List<Token>) -> List<Node> {
+  var nodes = List<Node>(), open = List<Element>()
+  for token in take tokens {
+    scope = enter(edit open, token)
+    nodes.push(Node { token, scope })
+  }
+
+  mark_boundaries(edit nodes)
+  nodes
+}
+
+data Element { name: Text, scope: Scope }
+
+// Updates the list of open elements, and returns the token's scope.
+fn enter(edit open: List<Element>, token: Token) -> Scope {
+  is_start = token.kind is :start_tag | :empty_tag
+  while is_start and open.last() is some(last) and is_ended_by(last.name, token.text) {
+    _ = open.pop()
+  }
+
+  around = open.last()?.scope else Scope {}
+  scope = if is_start { scope_of(token, around) } else { around }
+  if token.kind is :start_tag { open.push(Element { name: token.text, scope }) }
+  if token.kind is :end_tag and open.find_last_where(each => each.name == token.text) is some(at) {
+    open.truncate(at)
+  }
+
+  scope
+}
+
+// HTML lets these elements leave out their end tags.
+fn is_ended_by(open: Str, next: Str) -> Bool {
+  match open {
+    "p" => not inline_elements.has(next)
+    "li" => next == "li"
+    "dt" | "dd" => next is "dt" | "dd"
+    "td" | "th" => next is "td" | "th" | "tr" | "tbody" | "tfoot"
+    "tr" => next is "tr" | "tbody" | "tfoot"
+    "option" => next is "option" | "optgroup"
+    else => false
+  }
+}
+
+fn scope_of(tag: Token, around: Scope) -> Scope {
+  // On a whole page, translate="no" is meant for browsers that offer to translate it by machine.
+  is_kept = match (tag.attribute("translate") else "").lower_ascii()[..] {
+    "no" => tag.text != "html" and tag.text != "body"
+    "yes" => false
+    else => around.is_kept or kept_elements.has(tag.text)
+  }
+
+  Scope {
+    is_kept,
+    is_plain: around.is_plain or plain_elements.has(tag.text),
+    keeps_lines: around.keeps_lines or line_elements.has(tag.text),
+  }
+}
+
+// An inline tag with no partner in its block is a boundary too, since moving it would change what
+// it applies to.
+fn mark_boundaries(edit nodes: [Node]) {
+  var open = List<Size>()
+  for at in 0..nodes.size {
+    kind = nodes[at].token.kind
+    name = nodes[at].token.text
+    is_boundary = match kind {
+      :word | :comment => false
+      :space => nodes[at].scope.keeps_lines and name.has('\n')
+      :declaration => true
+      :start_tag | :empty_tag => not inline_elements.has(name)
+      :end_tag => not (open.last() is some(start) and nodes[start].token.text == name)
+    }
+
+    if is_boundary {
+      nodes[at].is_boundary = true
+      open.clear()
+    } else if kind is :start_tag {
+      nodes[at].is_boundary = true  // Until its partner turns up.
+      open.push(at)
+    } else if kind is :end_tag and open.pop() is some(start) {
+      nodes[start].is_boundary = false
+      nodes[start].partner = at
+    }
+  }
+}
