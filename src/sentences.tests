@@ -1,0 +1,35 @@
+import ./outline
+import ./tokens { HtmlParser }
+
+fn listed(page: Str) -> List<Text> {
+  nodes = outline.outline(HtmlParser.tokens(page))
+  sentences(nodes).map(range => {
+    copy page[nodes[range.first].token.span.start..nodes[range.end - 1].token.span.end]
+  })
+}
+
+test "blocks are cut into sentences" {
+  expect listed("<h1> Help </h1><p>Are you safe? Call 999.<br>\n“Say why.” (It's free.)<p>")
+    == ["Help", "Are you safe?", "Call 999.", "“Say why.”", "(It's free.)"]
+
+  expect listed("See <a>gov.uk</a>. <b>Then</b> wait.")
+    == ["See <a>gov.uk</a>.", "<b>Then</b> wait."]
+}
+
+test "abbreviations and numbered steps don't end a sentence" {
+  sentence = each(
+    "Ask Dr. Khan or J. Smith.",
+    "Bring ID, e.g. Home Office letters.",
+    "12. Sign the form.",
+    "Open at 9 a.m. Monday to Friday.",
+    "Say “stop!” and leave.",
+    "Flat 2<br>High Street",
+  )
+
+  expect listed(sentence) == [sentence]
+}
+
+test "a pair of tags is never cut in two" {
+  expect listed("Read <a>this. It helps</a> a lot.") == ["Read <a>this. It helps</a> a lot."]
+  expect listed("<span><b>Stop. Wait.</b> Then go.</span>") == ["Stop.", "Wait.", "Then go."]
+}
