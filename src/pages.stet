@@ -1,0 +1,125 @@
+// A leaflet, and the passages in it.
+import unicode
+import ./outline { Node }
+import ./passages { Code, Passage, Piece, Role }
+import ./sentences { Range }
+import ./tokens { Attribute, HtmlParser, Span, Token }
+
+pub type Setting =
+  | markup           // Ordinary text, which may have tags in it.
+  | plain            // Text that may not, such as the title.
+  | attribute(Text)  // The attribute of this name. The slot covers its name too.
+
+// A place in a page that has a passage.
+pub data Slot {
+  span: Span,
+  setting: Setting,
+  passage: Passage,
+  tags: Map<Code, Span> = Map(),  // Where each code that isn't a contact came from.
+}
+
+// Each list is in the page's order. An attribute may be on a tag inside a sentence.
+pub data Page {
+  html: Text,
+  language: Text,
+  sentences: List<Slot>,
+  attributes: List<Slot>,
+  kept: List<Slot>,  // Text with nothing to translate, such as a phone number in a cell.
+}
+
+const default_language = "en"
+
+pub fn Page.parse(html: Str) -> Page {
+  nodes = outline.outline(HtmlParser.tokens(html))
+  var translatable = List<Slot>(), kept = List<Slot>()
+  for range in sentences.sentences(nodes) {
+    slot = sentence_slot(html, nodes, range)
+    has_own_words =
+      nodes[range.first..range.end].any(node => node.token.kind is :word and not node.scope.is_kept)
+
+    if has_own_words and slot.passage.has_letters() {
+      translatable.push(slot)
+    } else if slot.passage.shown().char_list().any(c => unicode.is_letter(c) or c.is_digit()) {
+      kept.push(slot)
+    }
+  }
+
+  attributes = nodes.flat_map(attribute_slots)
+  Page { html, language: declared_language(nodes), sentences: translatable, attributes, kept }
+}
+
+// Returns every passage that needs a translation, in the page's order.
+pub fn Page.passages(self) -> List<Passage> {
+  (@sentences + @attributes).sorted_by(slot => slot.span.start).map(slot => slot.passage)
+}
+
+fn declared_language(nodes: [Node]) -> Text {
+  root = nodes.first_where(node => node.token.kind is :start_tag and node.token.text == "html")
+  declared = (root?.token.attribute("lang") else "").trim()
+  if declared.is_empty() or not declared.bytes.all(b => b.is_letter() or b.is_digit() or b == '-') {
+    return default_language
+  }
+
+  declared
+}
+
+fn sentence_slot(html: Str, nodes: [Node], range: Range) -> Slot {
+  var pieces = List<Piece>(), tags = Map<Code, Span>(), open_ids = List<Text>(), id_count = 0
+  var at = range.first
+  while at < range.end {
+    node = nodes[at]
+    if node.token.kind is :word | :space {
+      pieces.push(:words(node.token.text))
+      at += 1
+      continue
+    }
+
+    // An element that's kept becomes a single code, with all that's inside it.
+    last = if node.scope.is_kept { node.partner else at } else { at }
+    role: Role = match node.token.kind {
+      :start_tag if last == at => :open
+      :end_tag => :close
+      else => :markup
+    }
+
+    if role is not :close { id_count += 1 }
+    id = if role is :close { open_ids.pop() else panic("tags pair up") } else { "{id_count}" }
+    if role is :open { open_ids.push(id) }
+
+    span = Span { start: node.token.span.start, end: nodes[last].token.span.end }
+    code = Code { role, id, text: Passage.of([:words(span.text_in(html))]).shown() }
+    pieces.push(:code(code))
+    tags[code] = span
+    at = last + 1
+  }
+
+  Slot {
+    span: Span { start: nodes[range.first].token.span.start, end: nodes[at - 1].token.span.end },
+    setting: if nodes[range.first].scope.is_plain { :plain } else { :markup },
+    passage: Passage.of(pieces).with_contacts_protected(),
+    tags,
+  }
+}
+
+fn attribute_slots(node: Node) -> List<Slot> {
+  if node.scope.is_kept { return [] }
+  node.token.attributes.filter_map(attribute => {
+    if not is_for_readers(node.token, attribute) { return none }
+    passage = Passage.of([:words(attribute.value)]).with_contacts_protected()
+    if not passage.has_letters() { return none }
+    Slot { span: attribute.span, setting: :attribute(attribute.name), passage }
+  })
+}
+
+fn is_for_readers(tag: Token, attribute: Attribute) -> Bool {
+  match attribute.name[..] {
+    "alt" | "title" | "aria-label" | "placeholder" | "label" => true
+    "value" => tag.text == "input"
+      and (tag.attribute("type") else "").lower_ascii()[..] is "submit" | "reset" | "button"
+    "content" => tag.text == "meta"
+      and (tag.attribute("name")
+        else tag.attribute("property")
+        else "").lower_ascii()[..] is "description" | "og:title" | "og:description"
+    else => false
+  }
+}

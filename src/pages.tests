@@ -1,0 +1,41 @@
+import ./helpers { written }
+
+fn listed(html: Str) -> List<Text> { Page.parse(html).passages().map(written) }
+
+test "links, emphasis and phone numbers are protected" {
+  expect listed(
+    "<p>It's <b>free</b>. Call 0808\n 801 0503 or <a\nhref='a?b&amp;c'><i>write</i></a>."
+  )
+    == [
+      "It's [1:<b>]free[1:</b>].",
+      "Call [c1:0808 801 0503] or [1:<a href='a?b&amp;c'>][2:<i>]write[2:</i>][1:</a>].",
+    ]
+}
+
+test "the same wording is the same passage, however it's written" {
+  expect listed("<li>Caf&eacute;\r\n  &amp; advice")
+    == listed("<h2><a href=x>Café & advice</a></h2>")
+}
+
+test "what's kept isn't offered for translation" {
+  page =
+    Page.parse("<p>Ask <span translate=no>Safe <b>Haven</b></span><p translate=no>Acme<td>999<td>-")
+  expect page.passages().map(written) == ["Ask [1/:<span translate=no>Safe <b>Haven</b></span>]"]
+  expect page.kept.map(slot => slot.passage.shown()) == ["Acme", "999"]
+}
+
+test "attributes that people read are passages too" {
+  html = `<meta name=Description content="Help: 999"><meta name=viewport content=wide>`
+    + `<title>Rights</title><p>See <img src=a.png alt="the map"><img alt="">`
+    + `<input type=submit value=Send><input value=secret><img alt=Acme translate=no>`
+
+  expect Page.parse(html).attributes.map(slot => written(slot.passage))
+    == ["Help: [c1:999]", "the map", "Send"]
+
+  expect listed(html)[..2] == ["Help: [c1:999]", "Rights"]
+}
+
+test "a page is in English unless it says otherwise" {
+  expect Page.parse("<html lang=de-AT>").language == "de-AT"
+  expect Page.parse(each("", "<html>", "<html lang=''>", "<html lang='\">'>")).language == "en"
+}
