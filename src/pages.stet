@@ -24,7 +24,9 @@ pub data Page {
   language: Text,
   sentences: List<Slot>,
   attributes: List<Slot>,
-  kept: List<Slot>,  // Text with nothing to translate, such as a phone number in a cell.
+  kept: List<Slot>,     // Text with nothing to translate, such as a phone number in a cell.
+  tags: List<Token>,    // The start tags, apart from those of what's kept.
+  content_start: Size,  // This is past any byte-order mark and doctype.
 }
 
 const default_language = "en"
@@ -44,8 +46,20 @@ pub fn Page.parse(html: Str) -> Page {
     }
   }
 
-  attributes = nodes.flat_map(attribute_slots)
-  Page { html, language: declared_language(nodes), sentences: translatable, attributes, kept }
+  tags = nodes
+    .filter(node => node.token.kind is :start_tag | :empty_tag and not node.scope.is_kept)
+    .map(node => node.token)
+
+  content = nodes.first_where(node => node.token.kind is not :declaration | :comment | :space)
+  Page {
+    html,
+    language: declared_language(tags),
+    sentences: translatable,
+    attributes: tags.flat_map(attribute_slots),
+    kept,
+    tags,
+    content_start: content?.token.span.start else html.size,
+  }
 }
 
 // Returns every passage that needs a translation, in the page's order.
@@ -53,9 +67,19 @@ pub fn Page.passages(self) -> List<Passage> {
   (@sentences + @attributes).sorted_by(slot => slot.span.start).map(slot => slot.passage)
 }
 
-fn declared_language(nodes: [Node]) -> Text {
-  root = nodes.first_where(node => node.token.kind is :start_tag and node.token.text == "html")
-  declared = (root?.token.attribute("lang") else "").trim()
+pub fn Page.declares_utf8(self) -> Bool {
+  @html.starts_with("\u{feff}") or @tags.any(tag => {
+    declared = tag.attribute("charset")
+      else (tag.attribute("content") else "").cut_text("charset=").1
+      else ""
+
+    tag.text == "meta" and declared.equals_no_case_ascii("utf-8")
+  })
+}
+
+fn declared_language(tags: [Token]) -> Text {
+  root = tags.first_where(tag => tag.text == "html")
+  declared = (root?.attribute("lang") else "").trim()
   if declared.is_empty() or not declared.bytes.all(b => b.is_letter() or b.is_digit() or b == '-') {
     return default_language
   }
@@ -101,10 +125,9 @@ fn sentence_slot(html: Str, nodes: [Node], range: Range) -> Slot {
   }
 }
 
-fn attribute_slots(node: Node) -> List<Slot> {
-  if node.scope.is_kept { return [] }
-  node.token.attributes.filter_map(attribute => {
-    if not is_for_readers(node.token, attribute) { return none }
+fn attribute_slots(tag: Token) -> List<Slot> {
+  tag.attributes.filter_map(attribute => {
+    if not is_for_readers(tag, attribute) { return none }
     passage = Passage.of([:words(attribute.value)]).with_contacts_protected()
     if not passage.has_letters() { return none }
     Slot { span: attribute.span, setting: :attribute(attribute.name), passage }

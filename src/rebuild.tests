@@ -2,17 +2,23 @@ import ./helpers { passage }
 import ./passages { Piece }
 import ./tokens { HtmlParser }
 
-fn translated(html: Str, pairs: [(Str, Str)]) -> Text {
+fn whole_page(html: Str, language: Language, pairs: [(Str, Str)]) -> Text {
   var memory = Memory.new()
   for (source, target) in pairs {
     expect memory.offer(passage(source), passage(target)) is none
   }
 
-  rebuild(Page.parse(html), memory)
+  rebuild(Page.parse(html), memory, language)
+}
+
+const head = "<html><meta charset=UTF-8>"
+
+fn body(html: Str, pairs: [(Str, Str)], language: Language = "de") -> Text {
+  whole_page(head + html, language, pairs).cut_text("UTF-8>").1 else panic("the head is missing")
 }
 
 test "only the passages change" {
-  expect translated(
+  expect body(
     "<UL class=a>\r\n <li>Wait.  Call 999\r\n or <A\nhref=x>ask</A>.<li><b>Wait.</b></UL>",
     [
       ("Wait.", "Warte."),
@@ -22,7 +28,7 @@ test "only the passages change" {
 }
 
 test "a translated attribute moves with its tag" {
-  expect translated("<p title='Map'>See <img alt=Map src=a> now", [
+  expect body("<p title='Map'>See <img alt=Map src=a> now", [
     ("Map", "Karte"),
     ("See [1/:<img alt=Map src=a>] now", "[1/:<img alt=Map src=a>] ansehen"),
   ]) == `<p title="Karte"><img alt="Karte" src=a> ansehen`
@@ -30,8 +36,44 @@ test "a translated attribute moves with its tag" {
 
 test "a translator's words can't become markup" {
   escaped = "&quot;&gt;&lt;script&gt;a &amp;amp; b"
-  expect translated("<p title=Hi>Hi", [("Hi", `"><script>a &amp; b`)])
+  expect body("<p title=Hi>Hi", [("Hi", `"><script>a &amp; b`)])
     == "<p title=\"{escaped}\">{escaped}"
+}
+
+test "a page says which language it's in" {
+  pairs = [("Help", "مساعدة")]
+  expect whole_page("\u{feff}<HTML LANG=en-GB><p dir=ltr lang=EN>Help<p lang=fr>", "ar", pairs)
+    == "\u{feff}" + `<HTML dir="rtl" lang="ar"><p dir="rtl" lang="ar">مساعدة<p lang=fr>`
+
+  expect whole_page("<!doctype html>\nHelp", "de", [("Help", "Hilfe")])
+    == "<!doctype html>\n<html lang=\"de\">Hilfe"
+
+  expect whole_page("<html lang=ar dir=rtl>مساعدة", "en", [("مساعدة", "Help")])
+    == `<html lang="en" dir="ltr">Help`
+}
+
+test "a page that isn't declared as UTF-8 gets no bytes that it could garble" {
+  expect whole_page("<html><meta charset=latin1>For", "de", [("For", "Für")]).ends_with("F&#252;r")
+  declared = `<html><meta http-equiv=Content-Type content="text/html; charset=utf-8">For`
+  expect whole_page(declared, "de", [("For", "Für")]).ends_with("Für")
+}
+
+test "a passage with no translation shows today's source, marked as such" {
+  expect body("<title>Help</title><p>Wait. Pay &pound;6.", [("Wait.", "Warte.")])
+    == `<title>Help</title><p>Warte. <span lang="en" dir="ltr">Pay &pound;6.</span>`
+
+  expect body("<p>Wait.<p>UNHCR<p>999", [("Wait.", "Warte."), ("UNHCR", "UNHCR")])
+    == "<p>Warte.<p>UNHCR<p>999"
+}
+
+test "phone numbers read from left to right in a right-to-left page" {
+  expect body(
+    "<title>Ring 116 123</title><p>Call <b>0808</b> 801 now<td>020 7946",
+    [("Call [1:<b>][c1:0808][1:</b>][c2: 801] now", "اتصل [1:<b>][c1:0808][1:</b>][c2: 801] الآن")],
+    "ar",
+  )
+    == "<title>Ring &#x2066;116 123&#x2069;</title>"
+      + "<p>اتصل <b>&#x2066;0808</b> 801&#x2069; الآن<td><bdi>020 7946</bdi>"
 }
 
 const fragments: List<Text> = [
@@ -84,7 +126,7 @@ fn memory_for(page: Page, change: fn(Str) -> Text) -> Memory {
 
 test "every passage may come back untranslated, and then the page is the same" (parts: List<u8>) {
   page = page_of(parts)
-  expect rebuild(page, memory_for(page, text => copy text)) == page.html
+  expect rebuild(page, memory_for(page, text => copy text), "ar") == page.html
 }
 
 // Lists the tags and the characters that a browser would find, without the spaces.
@@ -100,6 +142,7 @@ fn structure(html: Str) -> Text {
 
 test "a translation changes the words and nothing else" (parts: List<u8>) {
   page = page_of(parts)
-  rebuilt = rebuild(page, memory_for(page, text => text.replace("o", "ø").replace("m", "µ")))
-  expect structure(rebuilt).replace("ø", "o").replace("µ", "m") == structure(page.html)
+  rebuilt = rebuild(page, memory_for(page, text => text.replace("o", "ø").replace("m", "µ")), "da")
+  unlabeled = rebuilt.replace(`<html lang="da">`, "")
+  expect structure(unlabeled).replace("ø", "o").replace("µ", "m") == structure(page.html)
 }

@@ -6,6 +6,21 @@ pub data Span { start: Size, end: Size } where start <= end
 
 pub fn Span.text_in(self, page: Str) -> Str { page[@start..@end] }
 
+pub data Edit { span: Span, text: Text }
+
+// Returns this part of the page, with the edits that fall inside it. They have to be in order.
+pub fn Span.edited(self, page: Str, edits: [Edit]) -> Text {
+  var output = "", done = @start
+  for change in edits[edits.partition_point(each => each.span.start < @start)..] {
+    if change.span.start >= @end { break }
+    output.add(page[done..change.span.start])
+    output.add(change.text)
+    done = change.span.end
+  }
+
+  output + page[done..@end]
+}
+
 // The span covers all of `name="value"`, and the value has its character references decoded.
 pub data Attribute { name: Text, value: Text, span: Span }
 

@@ -1,0 +1,61 @@
+// Changes what a page says about its own language and direction.
+import ./languages { Direction, Language }
+import ./pages { Page }
+import ./tokens { Attribute, Edit, Span, Token }
+
+pub data Labels { language: Language, direction: Direction, source_direction: Direction }
+
+pub fn Labels.edits(self, page: Page) -> List<Edit> {
+  var edits = List<Edit>()
+  for tag in page.tags {
+    for attribute in tag.attributes {
+      value = @new_value(tag, attribute, page.language) else continue
+      edits.push(Edit { span: attribute.span, text: "{attribute.name}=\"{value}\"" })
+    }
+  }
+
+  if root_of(page) is some(root) {
+    at = root.span.start + "<html".size
+    edits.push(Edit { span: Span { start: at, end: at }, text: @missing_labels(root) })
+  }
+
+  edits
+}
+
+// A label on an inner element changes only if it repeats the page's own.
+fn Labels.new_value(self, tag: Token, attribute: Attribute, source_language: Str) -> Text? {
+  is_root = tag.text == "html"
+  match attribute.name[..] {
+    "lang" | "xml:lang" if is_root or languages.is_same(attribute.value, source_language) =>
+      @language
+    "dir" if is_root or attribute.value.equals_no_case_ascii(@source_direction.name) =>
+      @direction.name
+    else => none
+  }
+}
+
+// HTML lets a page leave out its <html> tag. Returns one for such a page, to carry the labels.
+pub fn Labels.missing_root(self, page: Page) -> Text {
+  if root_of(page) is none { "<html{@missing_labels(none)}>" } else { "" }
+}
+
+fn root_of(page: Page) -> Token? { page.tags.first_where(tag => tag.text == "html") }
+
+fn Labels.missing_labels(self, root: Token?) -> Text {
+  var missing = ""
+  if root?.attribute("lang") is none { missing.add(" lang=\"{@language}\"") }
+  if root?.attribute("dir") is none and @direction is :rtl { missing.add(" dir=\"rtl\"") }
+  missing
+}
+
+// Marks source wording in a translated page, so that it's shown and read aloud properly. It's
+// either waiting for a translation, or meant to stay, as a name or a phone number is.
+pub fn Labels.marked(self, html: Str, page: Page, is_waiting: Bool) -> Text {
+  if is_waiting {
+    "<span lang=\"{page.language}\" dir=\"{@source_direction.name}\">{html}</span>"
+  } else if @direction is :rtl {
+    "<bdi>{html}</bdi>"
+  } else {
+    html
+  }
+}
