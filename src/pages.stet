@@ -1,7 +1,7 @@
 // A leaflet, and the passages in it.
 import unicode
 import ./outline { Node }
-import ./passages { Code, Passage, Piece, Role }
+import ./passages { Code, Passage, Piece, Role, single_line }
 import ./sentences { Range }
 import ./tokens { Attribute, HtmlParser, Span, Token }
 
@@ -28,6 +28,9 @@ pub data Page {
   tags: List<Token>,    // The start tags, apart from those of what's kept.
   content_start: Size,  // This is past any byte-order mark and doctype.
 }
+
+// The name is the page's path below the folder of leaflets.
+pub data Leaflet { name: Text, page: Page }
 
 const default_language = "en"
 
@@ -111,7 +114,7 @@ fn sentence_slot(html: Str, nodes: [Node], range: Range) -> Slot {
     if role is :open { open_ids.push(id) }
 
     span = Span { start: node.token.span.start, end: nodes[last].token.span.end }
-    code = Code { role, id, text: Passage.of([:words(span.text_in(html))]).shown() }
+    code = Code { role, id, text: single_line(span.text_in(html)) }
     pieces.push(:code(code))
     tags[code] = span
     at = last + 1

@@ -38,8 +38,10 @@ pub fn Passage.of(pieces: [Piece]) -> Passage {
   Passage { pieces: tidied }
 }
 
+pub fn single_line(text: Str) -> Text { Passage.of([:words(text)]).shown() }
+
 // This includes every character that XML can't hold.
-pub fn is_space(c: Char) -> Bool { c <= ' ' or c is '\u{fffe}' | '\u{ffff}' }
+fn is_space(c: Char) -> Bool { c <= ' ' or c is '\u{fffe}' | '\u{ffff}' }
 
 fn push_words(edit pieces: List<Piece>, words: Str) {
   if not words.is_empty() { pieces.push(:words(words)) }
@@ -55,6 +57,9 @@ pub fn Passage.has_letters(self) -> Bool {
 
 // What a reader of the page sees.
 pub fn Passage.shown(self) -> Text { @pieces.map(piece => piece.shown()).join("") }
+
+// For messages and notes.
+pub fn Passage.quoted(self) -> Text { "“{single_line(@shown())}”" }
 
 pub fn Piece.shown(self) -> Text {
   match self {

@@ -1,0 +1,99 @@
+// Decides what goes out to translators, and what is taken from the units that they return.
+import codec
+import json
+import sha256
+import ./languages { Language }
+import ./memory { Memory }
+import ./pages { Leaflet }
+import ./passages { Passage, single_line }
+import ./translations { Refusal }
+import ./xliff { Section, Unit }
+
+// The id is a digest of the wording, which shows whether a returned unit's source was edited.
+fn unit_id(source: Passage) -> Text { codec.hex(sha256.sha256(json.encode(source))[..12]) }
+
+// Lists the passages that have no translation. One that's on several pages is listed once.
+pub fn outgoing(leaflets: [Leaflet], memory: Memory, language: Language) -> List<Section> {
+  var sections = List<Section>(), listed = Set<Passage>()
+  for leaflet in leaflets {
+    passages = leaflet.page.passages()
+    var is_sent = List<Bool>()
+    for passage in passages {
+      is_sent.push(memory.translation_of(passage) is none and not listed.has(passage))
+      listed.add(passage)
+    }
+
+    var units = List<Unit>()
+    for at, passage in passages {
+      if not is_sent[at] { continue }
+      notes = context_notes(passages, is_sent, at) + refusal_notes(memory, passage)
+      units.push(Unit { id: unit_id(passage), source: passage.pieces, notes })
+    }
+
+    if units.is_empty() { continue }
+    sections.push(Section {
+      page: single_line(leaflet.name),
+      source_language: leaflet.page.language,
+      target_language: language,
+      units,
+    })
+  }
+
+  sections
+}
+
+// A sentence may make no sense alone, so its notes quote the neighbors that aren't sent with it.
+fn context_notes(page: [Passage], is_sent: [Bool], at: Int) -> List<Text> {
+  var notes = List<Text>()
+  if is_sent.get(at - 1) == false { notes.push("Comes after: {page[at - 1].quoted()}") }
+  if is_sent.get(at + 1) == false { notes.push("Comes before: {page[at + 1].quoted()}") }
+  notes
+}
+
+fn refusal_notes(memory: Memory, passage: Passage) -> List<Text> {
+  attempt = memory.refused.get(passage) else return []
+  ["Refused last time, because {attempt.refusal.reason()}: {attempt.target.quoted()}"]
+}
+
+pub type Outcome =
+  | accepted
+  | unfinished  // It's empty, a draft, or a copy of the source that nobody confirmed.
+  | outdated    // No leaflet has this wording any more.
+  | source_edited
+  | refused(Refusal)
+
+// `current` has every passage that's in the leaflets today.
+pub fn receive(edit memory: Memory, current: Set<Passage>, unit: Unit) -> Outcome {
+  // What's accepted is filed under the source that the translator saw, which is still in a leaflet.
+  claim if result is :accepted {
+    source = Passage.of(unit.source)
+    current.has(source)
+      and memory.accepted.get(source) is some(kept)
+      and kept.target == Passage.of(unit.target)
+  }
+
+  // No other translation changes, and none does if the unit isn't accepted.
+  claim every other: Passage {
+    if result is not :accepted or other != Passage.of(unit.source) {
+      memory.accepted.get(other) == (old memory).accepted.get(other)
+    }
+  }
+
+  source = Passage.of(unit.source)
+  target = Passage.of(unit.target)
+  if not is_finished(unit.state, source, target) { return :unfinished }
+  if unit.id != unit_id(source) { return :source_edited }
+  if not current.has(source) { return :outdated }
+  if memory.offer(source, target) is some(refusal) { :refused(refusal) } else { :accepted }
+}
+
+// Editors fill targets with copies of the source, and with old translations of similar wording,
+// which they mark as new or as needing something.
+fn is_finished(state: Str, source: Passage, target: Passage) -> Bool {
+  if target.pieces.is_empty() { return false }
+  match state {
+    "translated" | "final" | "signed-off" => true
+    "" => target != source
+    else => false
+  }
+}

@@ -1,0 +1,59 @@
+import ./helpers { passage, written }
+import ./pages { Page }
+
+fn leaflet(name: Str, html: Str) -> Leaflet { Leaflet { name, page: Page.parse(html) } }
+
+fn returned(source: Str, target: Str, state: Str = "") -> Unit {
+  sent = passage(source)
+  Unit { id: unit_id(sent), source: sent.pieces, target: passage(target).pieces, state }
+}
+
+fn outcome(unit: Unit) -> Outcome {
+  var memory = Memory.new()
+  receive(edit memory, Set.of([passage("Wait here.")]), unit)
+}
+
+test "only what has no translation goes out, and only once" {
+  var memory = Memory.new()
+  _ = memory.offer(passage("Wait."), passage("Warte."))
+  _ = memory.offer(passage("Call [c1:999]."), passage("Ruf an."))
+  sections = outgoing(
+    [leaflet("a", "Wait. Call 999. Go. Go."), leaflet("b", "Go."), leaflet("c", "Run.")],
+    memory,
+    "de",
+  )
+
+  expect sections.map(section => section.page) == ["a", "c"]
+  expect sections[0].units.map(unit => written(Passage.of(unit.source)))
+    == ["Call [c1:999].", "Go."]
+  expect sections[0].units[0].notes == [
+    "Comes after: “Wait.”",
+    "Refused last time, because 999 is missing or was changed: “Ruf an.”",
+  ]
+}
+
+test "a finished translation is accepted" {
+  expect outcome(returned("Wait here.", "Warte.", each("", "translated", "final"))) == :accepted
+}
+
+test "a translation of wording that has changed since is refused" {
+  expect outcome(returned("Wait there.", "Warte dort.")) == :outdated
+}
+
+test "an old unit can't be made current by editing its source or its id" {
+  old_unit = returned("Wait there.", "Warte dort.")
+  new_unit = returned("Wait here.", "")
+  expect outcome(Unit { ..old_unit, source: new_unit.source }) == :source_edited
+  expect outcome(Unit { ..old_unit, id: new_unit.id }) == :source_edited
+}
+
+test "drafts and blanks aren't translations" {
+  draft = each("new", "needs-translation", "needs-review-translation", "x-fuzzy")
+  expect outcome(returned("Wait here.", "Warte.", draft)) == :unfinished
+  expect outcome(returned("Wait here.", " \n", "final")) == :unfinished
+}
+
+test "a copy of the source counts only if it's confirmed" {
+  expect outcome(returned("Wait here.", "Wait  here.")) == :unfinished
+  expect outcome(returned("Wait here.", "Wait here.", "translated")) == :accepted
+}
