@@ -1,0 +1,34 @@
+import ./helpers { passage }
+
+test "the report says what each page still needs" {
+  var memory = Memory.new()
+  for (source, target) in [
+    ("Wait.", "Warte."),
+    ("UNHCR", "UNHCR"),
+    ("Pay £5.", "Zahl £5."),
+    ("Call [c1:999].", "Ruf an."),
+  ] {
+    _ = memory.offer(passage(source), passage(target))
+  }
+
+  leaflets = [
+    ("a.html", "<h1>UNHCR</h1>Wait."),
+    ("b.html", "Wait. Pay £6. Call 999."),
+    ("c.html", "<img alt=Map>"),
+  ].map(((name, html)) => Leaflet { name, page: Page.parse(html) })
+
+  made = report(leaflets, [Unreadable { name: "d.html", reason: "it isn't UTF-8" }], memory, "de")
+  expect made.summary == "de: 1 of 4 pages ready"
+  expect made.details == """
+    NOT BUILT  d.html: it isn't UTF-8
+    READY      a.html: 2 of 2 passages translated, 1 of them confirmed as the same as the source
+    NOT READY  b.html: 1 of 3 passages translated
+      waiting: “Pay £6.”
+      refused: “Call 999.”, because 999 is missing or was changed
+    NOT READY  c.html: 0 of 1 passage translated
+      waiting: “Map”
+
+    Outdated, and not used: 1 translation
+
+    """
+}
