@@ -1,0 +1,96 @@
+// The files of a project, which are all below the working folder:
+//
+//   pages/                  the leaflets, which are only ever read
+//   translations/LANG.json  each language's memory
+//   outgoing/LANG.xlf       what its translators have left to do
+import codec
+import glue
+import io
+import json
+import sha256
+import ./languages { Language }
+import ./memory { Memory }
+import ./pages { Leaflet, Page }
+import ./readiness { Unreadable }
+import ./xliff { Section, Xliff }
+
+// A reason why the command can't go on.
+pub data Stop { message: Text }
+
+// Runs take turns, so that neither loses what the other saves.
+pub fn lock() -> io.Lock {
+  if not io.exists("pages") { fail Stop { message: "there's no folder named pages here" } }
+  io.make_folders("translations")
+  io.lock("translations/")
+}
+
+pub data Sources { leaflets: List<Leaflet> = [], unreadable: List<Unreadable> = [] }
+
+pub fn read_sources() -> Sources {
+  var sources = Sources {}
+  for entry in visible_files("pages") {
+    if not is_page(entry.name) { continue }
+    page = Page.parse(io.read_text(entry.path)) catch e {
+      reason = match e {
+        io.Error(error) => "{error.reason}"
+        glue.LibraryError(error) => error.message
+      }
+
+      sources.unreadable.push(Unreadable { name: entry.name, reason })
+      continue
+    }
+
+    sources.leaflets.push(Leaflet { name: entry.name, page })
+  }
+
+  sources
+}
+
+fn visible_files(folder: Path) -> List<io.WalkEntry> {
+  io
+    .walk(folder, below => not is_hidden(below))
+    .filter(entry => entry.stat.kind is not :folder and not is_hidden(entry.name))
+}
+
+fn is_hidden(name: Str) -> Bool { name.starts_with(".") or name.contains("/.") }
+
+fn is_page(name: Str) -> Bool { name.lower_ascii().cut_last('.').1 is some("html" | "htm") }
+
+// A language belongs to the project once it has a memory, even an empty one.
+pub fn known_languages() -> List<Language> {
+  io.list_names("translations").filter_map(name => Language.of(try name.strip_suffix(".json")))
+}
+
+pub fn load_memory(language: Language) -> Memory {
+  Memory.decode(io.read("translations/{language}.json")) catch json.Error(error) {
+    fail Stop { message: "translations/{language}.json is damaged: {error}" }
+  }
+}
+
+pub fn save_memory(language: Language, memory: Memory) {
+  io.save("translations/{language}.json", memory.encode())
+}
+
+// If someone has been typing into the outgoing file, this renames it and returns its new name.
+pub fn set_aside_edited_outgoing(language: Language) -> Text? {
+  contents = io.read("outgoing/{language}.xlf") catch io.Error { reason: :missing, .. } {
+    return none
+  }
+
+  is_edited = Xliff.parse(contents)
+      .any(section => section.units.any(unit => not unit.target.is_empty())) catch _ {
+    true
+  }
+
+  if not is_edited { return none }
+  name = "{language}.edited-{codec.hex(sha256.sha256(contents)[..6])}.xlf"
+  io.rename("outgoing/{language}.xlf", "outgoing/{name}")
+  "outgoing/{name}"
+}
+
+// XLIFF can't be empty, so there's no file when there's nothing to translate.
+pub fn save_outgoing(language: Language, sections: [Section]) {
+  if sections.is_empty() { return io.remove("outgoing/{language}.xlf") }
+  io.make_folders("outgoing")
+  io.save("outgoing/{language}.xlf", Xliff.write(sections))
+}
