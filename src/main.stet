@@ -1,4 +1,5 @@
 // leaflets extract [LANGUAGE...]
+// leaflets build
 //
 // Exits with 1 if it finished but had to leave something out, and with 2 if it couldn't finish.
 import cli
@@ -8,13 +9,14 @@ import ./exchange
 import ./languages { Language }
 import ./memory { Memory }
 import ./project { Sources, Stop }
+import ./readiness
 
 // Sends the HTML leaflets in pages/ to translators, and builds the translated pages.
 data Options { command: Command }
 
 type Command =
-  // write what needs translating to outgoing/, for these languages or all
-  | extract(languages: List<Text>)
+  | extract(languages: List<Text>)  // write what's left to translate to outgoing/
+  | build                           // write site/ and reports/
 
 Options is cli.Cli { command as "COMMAND" }
 
@@ -76,11 +78,33 @@ fn extract(tags: [Text], edit problems: Problems) {
   }
 }
 
+fn build(edit problems: Problems) {
+  _lock = project.lock()
+  known = known_languages()
+  for language in known { project.remove_report(language) }
+
+  sources = read_sources(edit problems)
+  for language in known {
+    memory = project.load_memory(language)
+    project.save_pages(language, sources.leaflets, memory)
+    for name in sources.other_files {
+      project.copy_to_site(language, name) catch e {
+        problems.report("{name} wasn't copied to site/{language}: {e.unquoted()}")
+      }
+    }
+
+    report = readiness.report(sources.leaflets, sources.unreadable, memory, language)
+    project.save_report(language, report)
+    Console.print(report.summary)
+  }
+}
+
 fn main() -> u8 {
   options = cli.read<Options>("leaflets") catch e { return cli.report(e) }
   var problems = Problems {}
   match options.command {
     :extract(tags) => extract(tags, edit problems)
+    :build => build(edit problems)
   } catch e {
     return match e {
       Stop(stop) => complain(2, stop.message)

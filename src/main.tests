@@ -75,3 +75,46 @@ test "a damaged memory is left as it is" with scenarios {
     expect text_of("translations/de.json") == "["
   })
 }
+
+test "build writes every page, with the files that it needs, and a report" with scenarios {
+  with_project(() => {
+    write_file("pages/maps/town.png", "picture")
+    _ = run_command("extract de")
+    expect run_command("build") == CommandResult { stdout: "de: 0 of 1 page ready\n" }
+    expect text_of("site/de/help.html") == help_page
+    expect text_of("site/de/maps/town.png") == "picture"
+    expect text_of("reports/de.txt") == """
+      de: 0 of 1 page ready
+
+      NOT READY  help.html: 0 of 3 passages translated
+        waiting: “Help”
+        waiting: “It's free.”
+        waiting: “Call 0808 801 0503.”
+
+      """
+  })
+}
+
+test "a page is withdrawn when its source is gone or can't be read" with scenarios {
+  with_project(() => {
+    _ = run_command("extract de")
+    _ = run_command("build")
+    write_file("site/de/old/withdrawn.html", "Alt")
+    write_file("site/de/print.pdf", "Ours")
+    write_file("pages/help.html", [0xff])
+    expect run_command("build").exit_code == 1
+    expect read_file("site/de/help.html") is none
+      and read_file("site/de/old/withdrawn.html") is none
+    expect text_of("site/de/print.pdf") == "Ours"
+    expect text_of("reports/de.txt").contains("NOT BUILT  help.html")
+  })
+}
+
+test "a build that can't finish leaves no report to vouch for old pages" with scenarios {
+  with_project(() => {
+    _ = run_command("extract de")
+    _ = run_command("build")
+    write_file("translations/de.json", "[")
+    expect run_command("build").exit_code == 2 and read_file("reports/de.txt") is none
+  })
+}

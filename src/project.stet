@@ -3,6 +3,8 @@
 //   pages/                  the leaflets, which are only ever read
 //   translations/LANG.json  each language's memory
 //   outgoing/LANG.xlf       what its translators have left to do
+//   site/LANG/              the translated pages
+//   reports/LANG.txt        which of those are ready
 import codec
 import glue
 import io
@@ -11,7 +13,8 @@ import sha256
 import ./languages { Language }
 import ./memory { Memory }
 import ./pages { Leaflet, Page }
-import ./readiness { Unreadable }
+import ./readiness { Report, Unreadable }
+import ./rebuild
 import ./xliff { Section, Xliff }
 
 // A reason why the command can't go on.
@@ -24,12 +27,20 @@ pub fn lock() -> io.Lock {
   io.lock("translations/")
 }
 
-pub data Sources { leaflets: List<Leaflet> = [], unreadable: List<Unreadable> = [] }
+pub data Sources {
+  leaflets: List<Leaflet> = [],
+  unreadable: List<Unreadable> = [],
+  other_files: List<Text> = [],  // Pictures, styles and whatever else the pages may refer to.
+}
 
 pub fn read_sources() -> Sources {
   var sources = Sources {}
   for entry in visible_files("pages") {
-    if not is_page(entry.name) { continue }
+    if not is_page(entry.name) {
+      sources.other_files.push(entry.name)
+      continue
+    }
+
     page = Page.parse(io.read_text(entry.path)) catch e {
       reason = match e {
         io.Error(error) => "{error.reason}"
@@ -48,7 +59,7 @@ pub fn read_sources() -> Sources {
 
 fn visible_files(folder: Path) -> List<io.WalkEntry> {
   io
-    .walk(folder, below => not is_hidden(below))
+    .walk(folder, name => not is_hidden(name))
     .filter(entry => entry.stat.kind is not :folder and not is_hidden(entry.name))
 }
 
@@ -93,4 +104,39 @@ pub fn save_outgoing(language: Language, sections: [Section]) {
   if sections.is_empty() { return io.remove("outgoing/{language}.xlf") }
   io.make_folders("outgoing")
   io.save("outgoing/{language}.xlf", Xliff.write(sections))
+}
+
+// A report vouches for the pages, so it's removed before they change and saved after they have.
+pub fn remove_report(language: Language) { io.remove("reports/{language}.txt") }
+
+pub fn save_report(language: Language, report: Report) {
+  io.make_folders("reports")
+  io.save("reports/{language}.txt", "{report.summary}\n\n{report.details}")
+}
+
+// This also removes the pages that have no readable source now, which would pass as current.
+pub fn save_pages(language: Language, leaflets: [Leaflet], memory: Memory) {
+  io.make_folders("site/{language}")
+  names = Set.of(leaflets.map(leaflet => leaflet.name))
+  for entry in visible_files("site/{language}") {
+    if is_page(entry.name) and not names.has(entry.name) { io.remove(entry.path) }
+  }
+
+  for leaflet in leaflets {
+    save_in_site(language, leaflet.name, rebuild.rebuild(leaflet.page, memory, language))
+  }
+}
+
+pub fn copy_to_site(language: Language, name: Str) {
+  save_in_site(language, name, io.read(below("pages", name)))
+}
+
+fn save_in_site(language: Language, name: Str, contents: [u8]) {
+  site: Path = "site/{language}"
+  if name.cut_last('/') is (folder, some(_)) { io.make_folders(below(site, folder)) }
+  io.save(below(site, name), contents)
+}
+
+fn below(folder: Path, name: Str) -> Path {
+  folder.inside(name) else panic("a name from a listing stays inside its folder")
 }
