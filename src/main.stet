@@ -1,22 +1,25 @@
 // leaflets extract [LANGUAGE...]
-// leaflets build
+// leaflets build [RETURNED...]
 //
 // Exits with 1 if it finished but had to leave something out, and with 2 if it couldn't finish.
 import cli
+import glue
 import io
 import system
 import ./exchange
 import ./languages { Language }
 import ./memory { Memory }
+import ./passages { Passage }
 import ./project { Sources, Stop }
 import ./readiness
+import ./xliff { Section, Xliff }
 
 // Sends the HTML leaflets in pages/ to translators, and builds the translated pages.
 data Options { command: Command }
 
 type Command =
-  | extract(languages: List<Text>)  // write what's left to translate to outgoing/
-  | build                           // write site/ and reports/
+  | extract(languages: List<Text>)   // write what's left to translate to outgoing/
+  | build(returned: List<cli.File>)  // take in returned files, and write site/ and reports/
 
 Options is cli.Cli { command as "COMMAND" }
 
@@ -78,12 +81,60 @@ fn extract(tags: [Text], edit problems: Problems) {
   }
 }
 
-fn build(edit problems: Problems) {
+fn read_returned(file: cli.File, edit problems: Problems) -> List<Section> {
+  Xliff.parse(io.read(file.path())) catch e {
+    problems.report(match e {
+      io.Error(error) => error.unquoted()
+      glue.LibraryError(error) => "{file}: {error.message}"
+    })
+
+    []
+  }
+}
+
+// Offers a returned file's units to the memory of each language that it names.
+fn take_in(file: cli.File, current: Set<Passage>, edit problems: Problems) {
+  sections = read_returned(file, edit problems)
+  for tag, group in sections.group_by(section => section.target_language.lower_ascii()) {
+    language = project.known_languages().first_where(known => known == tag) else {
+      problems.report("{file}: its target-language, \"{tag}\", isn't one of this project's")
+      continue
+    }
+
+    var memory = project.load_memory(language), accepted = 0, refused = 0, unfinished = 0
+    for unit in group.flat_map(section => section.units) {
+      reason = match exchange.receive(edit memory, current, unit) {
+        :accepted => {
+          accepted += 1
+          continue
+        }
+        :unfinished => {
+          unfinished += 1
+          continue
+        }
+        :outdated => "no leaflet says this any more"
+        :source_edited => "its source or its id was edited"
+        :refused(refusal) => refusal.reason()
+      }
+
+      refused += 1
+      problems.report("{file}: refused {Passage.of(unit.source).quoted()}, because {reason}")
+    }
+
+    project.save_memory(language, memory)
+    Console.print("{file}: {accepted} accepted, {refused} refused, {unfinished} unfinished")
+  }
+}
+
+fn build(returned: [cli.File], edit problems: Problems) {
   _lock = project.lock()
   known = known_languages()
   for language in known { project.remove_report(language) }
 
   sources = read_sources(edit problems)
+  current = Set.of(sources.leaflets.flat_map(leaflet => leaflet.page.passages()))
+  for file in returned { take_in(file, current, edit problems) }
+
   for language in known {
     memory = project.load_memory(language)
     project.save_pages(language, sources.leaflets, memory)
@@ -104,7 +155,7 @@ fn main() -> u8 {
   var problems = Problems {}
   match options.command {
     :extract(tags) => extract(tags, edit problems)
-    :build => build(edit problems)
+    :build(returned) => build(returned, edit problems)
   } catch e {
     return match e {
       Stop(stop) => complain(2, stop.message)
