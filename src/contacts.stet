@@ -48,8 +48,14 @@ fn text_of(chars: [Char]) -> Text {
 // digits in a row or five in all, which leaves "9.30" and "10-12" to the translator.
 fn number_size(chars: [Char]) -> Int {
   var at = if chars[0] == '+' { 1 } else { 0 }, end = 0, digit_count = 0, is_long = false
+  var was_bracketed = false
   loop {
     is_bracketed = chars.get(at) == '('
+
+    // Otherwise "(1)(2)(3)…" would be read to its end from each of its brackets.
+    if is_bracketed and was_bracketed { break }
+    was_bracketed = is_bracketed
+
     first = if is_bracketed { at + 1 } else { at }
     digits = run_size(chars[first..], unicode.is_digit)
     at = first + digits

@@ -1,0 +1,63 @@
+#!/usr/bin/env python3
+"""Takes a large set of leaflets, and some oddly shaped ones, through the built program and back."""
+import os
+import subprocess
+import time
+import xml.etree.ElementTree as ET
+from pathlib import Path
+
+XLIFF = "{urn:oasis:names:tc:xliff:document:1.2}"
+HEAD = '<!doctype html>\n<html lang="en"><meta charset="utf-8">\n'
+
+
+def run(*arguments):
+    started = time.monotonic()
+    printed = subprocess.run([os.environ["PROGRAM"], *arguments], check=True, stdout=subprocess.PIPE, text=True).stdout
+    print(f"{' '.join(arguments)}: {time.monotonic() - started:.1f} s")
+    return printed
+
+
+def leaflet(page):
+    return "".join(
+        f'<p>Take <b>form {page}x{line}</b> to <a href="/desk?a&amp;b">the desk</a>. Call 020 7946 {line:04} now.</p>\n'
+        for line in range(50)
+    )
+
+
+def fill_in(language, change):
+    """Translates each unit by changing its words, as a translator's editor would."""
+    tree = ET.parse(f"outgoing/{language}.xlf")
+    for unit in tree.iter(f"{XLIFF}trans-unit"):
+        source, target = unit.find(f"{XLIFF}source"), unit.find(f"{XLIFF}target")
+        target.set("state", "translated")
+        target.text = change(source.text or "")
+        for code in source:
+            ET.SubElement(target, code.tag, code.attrib).text = code.text
+            target[-1].tail = change(code.tail or "")
+    tree.write(f"{language}-back.xlf", encoding="utf-16")
+
+
+def translated(text):
+    return text.replace("Take", "Nimm").replace("Call", "Wähl")
+
+
+bodies = {f"topic-{page % 10}/{page}.html": leaflet(page) for page in range(300)}
+bodies["one-paragraph.html"] = "<p>" + "".join(f"Take step {step}. " for step in range(10_000))
+bodies["one-sentence.html"] = "<p>" + "".join(f"Take <a href=/{step}>{step}x</a>, " for step in range(10_000))
+bodies["deep.html"] = "<div><b>" * 10_000 + "Take " + "<i>a " * 10_000 + "b" + "</i>" * 10_000
+bodies["one-word.html"] = "Take " + "a-1." * 100_000 + " " + "(1)" * 100_000
+for name, body in bodies.items():
+    Path("pages", name).parent.mkdir(parents=True, exist_ok=True)
+    Path("pages", name).write_text(HEAD + body, encoding="utf-8")
+
+run("extract", "de", "fr")
+fill_in("de", translated)
+fill_in("fr", lambda text: text)
+summary = run("build", "de-back.xlf", "fr-back.xlf").splitlines()[-2:]
+assert summary == [f"{language}: {len(bodies)} of {len(bodies)} pages ready" for language in ("de", "fr")], summary
+
+for name, body in bodies.items():
+    assert Path("site/de", name).read_text(encoding="utf-8") == HEAD.replace('"en"', '"de"') + translated(body), name
+    assert Path("site/fr", name).read_bytes() == Path("pages", name).read_bytes(), name
+
+assert run("extract") == "de: nothing to translate\nfr: nothing to translate\n"
