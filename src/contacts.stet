@@ -47,7 +47,7 @@ fn text_of(chars: [Char]) -> Text {
 // Returns the size of the phone number that `chars` starts with, or 0. That's any number with three
 // digits in a row or five in all, which leaves "9.30" and "10-12" to the translator.
 fn number_size(chars: [Char]) -> Int {
-  var at = if chars[0] == '+' { 1 } else { 0 }, end = 0, digit_count = 0, is_long = false
+  var at = 0, end = 0, digit_count = 0, is_long = false
   var was_bracketed = false
   loop {
     is_bracketed = chars.get(at) == '('
@@ -56,7 +56,8 @@ fn number_size(chars: [Char]) -> Int {
     if is_bracketed and was_bracketed { break }
     was_bracketed = is_bracketed
 
-    first = if is_bracketed { at + 1 } else { at }
+    var first = if is_bracketed { at + 1 } else { at }
+    if at == 0 and chars.get(first) == '+' { first += 1 }
     digits = run_size(chars[first..], unicode.is_digit)
     at = first + digits
     if digits == 0 or (is_bracketed and chars.get(at) != ')') { break }

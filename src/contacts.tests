@@ -4,6 +4,7 @@ test "a phone number is found whole" {
     "116 123",
     "0808 801 0503",
     "+44 (0)20 7946 0000",
+    "(+44) 20 7946 0000",
     "(020) 7946-0000",
     "030 / 12 34 56",
     "01.23.45.67.89",
