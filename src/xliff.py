@@ -105,4 +105,7 @@ def parse(document):
     root = ET.fromstring(document, ET.XMLParser(target=NoDoctype()))
     if root.tag != named("xliff"):
         raise ValueError("it isn't XLIFF 1.2")
-    return [section_of(file) for file in root.findall(named("file"))]
+    files = root.findall(named("file"))
+    if not files:
+        raise ValueError("it has no <file> element")
+    return [section_of(file) for file in files]

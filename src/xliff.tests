@@ -59,6 +59,7 @@ test "a file that isn't sound XLIFF is refused whole" {
   broken = each(
     "",
     "<html/>",
+    `<xliff xmlns="urn:oasis:names:tc:xliff:document:1.2"/>`,
     document("<source>a</source>").first_bytes(100),
     document("<source>a</source><target>b</target><target>c</target>"),
     `<!DOCTYPE x [<!ENTITY a "b">]>` + document("<source>&a;</source>"),
