@@ -146,3 +146,54 @@ test "a translation changes the words and nothing else" (parts: List<u8>) {
   unlabeled = rebuilt.replace(`<html lang="da">`, "")
   expect structure(unlabeled).replace("ø", "o").replace("µ", "m") == structure(page.html)
 }
+
+const debris: List<Text> = [
+  "<",
+  ">",
+  "</",
+  "/>",
+  "<!",
+  "<!--",
+  "<?",
+  "</>",
+  "<html",
+  "<html lang>",
+  "<!doctype html>",
+  "<a ",
+  "alt=",
+  " lang=en",
+  " dir=ltr",
+  "=",
+  "'",
+  "\"",
+  "&",
+  "&#",
+  "&#1;",
+  "\u{0}",
+  "\u{b}",
+  "\u{feff}",
+  "<textarea>",
+  "<svg>",
+  "<script>",
+  "(",
+  "+",
+]
+
+test "a damaged page can be rebuilt with any of its passages translated" (
+  parts: List<u8>,
+  skipped: u8,
+) {
+  all = fragments + debris
+  html = parts.map(part => all[Int(part) % all.size]).join("")
+
+  // It's reported as unreadable, which main.tests tries.
+  page = Page.parse(html) catch _ { return }
+
+  var memory = Memory.new()
+  for at, source in page.passages() {
+    target = Passage.of(source.pieces + [:words(" مساعدة")])
+    if at % 4 != Int(skipped) % 5 { expect memory.offer(source, target) is none }
+  }
+
+  expect (rebuild(page, memory, "ar") == html) == memory.accepted.is_empty()
+}
