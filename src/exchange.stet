@@ -45,8 +45,13 @@ pub fn outgoing(leaflets: [Leaflet], memory: Memory, language: Language) -> List
 // A sentence may make no sense alone, so its notes quote the neighbors that aren't sent with it.
 fn context_notes(page: [Passage], is_sent: [Bool], at: Int) -> List<Text> {
   var notes = List<Text>()
-  if is_sent.get(at - 1) == false { notes.push("Comes after: {page[at - 1].quoted()}") }
-  if is_sent.get(at + 1) == false { notes.push("Comes before: {page[at + 1].quoted()}") }
+  for (neighbor, relation) in [(at - 1, "after"), (at + 1, "before")] {
+    // A heading often repeats the title, and that's no help.
+    if is_sent.get(neighbor) == false and page[neighbor] != page[at] {
+      notes.push("Comes {relation}: {page[neighbor].quoted()}")
+    }
+  }
+
   notes
 }
 

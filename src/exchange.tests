@@ -30,6 +30,8 @@ test "only what has no translation goes out, and only once" {
     "Comes after: “Wait.”",
     "Refused last time, because 999 is missing or was changed: “Ruf an.”",
   ]
+
+  expect sections[0].units[1].notes.is_empty()
 }
 
 test "a finished translation is accepted" {
