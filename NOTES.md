@@ -13,3 +13,29 @@
 4. A page is never reported as ready while any of its passages lacks a current translation.
 5. A translator's words can't change a page's structure.
 6. A bad return or a crash never loses a translation that was accepted.
+
+## Other rules
+
+### Passages
+- A passage is a sentence, or several where the place to cut is doubtful or inside a link or emphasis. The abbreviations that don't end a sentence are English ones.
+- The same passage has one translation, on every page. Spacing, character references and tags around the whole sentence aren't part of its wording. Everything else is, including the tags inside it and their addresses.
+- `alt`, `title`, `aria-label`, `placeholder` and `label` attributes, buttons' values and a page's description are passages too.
+- Scripts, styles, `code`, `kbd`, `samp`, `var`, `math` and `translate="no"` aren't translated. On `<html>` and `<body>`, `translate="no"` is ignored.
+- A number is long if it has three digits in a row or five in all. Digits that only a space or a dash divides are one number, so write "999, 24 hours a day" with its comma.
+- A leaflet is in the language of its `<html lang>`, or else in English.
+- Only .html and .htm files are leaflets. Files and folders whose names start with a dot are ignored.
+
+### Returned files
+- A passage is also refused if it adds a long number or an address, in any script's digits, or if it moves a code into or out of a pair, empties a pair, has no letters, overrides the text's direction, or has an edited source or id.
+- A target that's empty, or has any state but `translated`, `final` or `signed-off`, is unfinished and is ignored. One with no state counts if it differs from its source.
+- The translation that's taken in last wins, even from an older file. To correct one, edit its returned file and build with it again. A refused correction leaves the earlier translation.
+- A refused attempt is quoted, with the reason, in the next outgoing file.
+- A file's `target-language` has to be one of the project's, in any case. "ar-SA" isn't "ar".
+- An outgoing file that someone typed into is renamed, and not overwritten. There's no outgoing file when nothing is left to translate.
+
+### Built pages
+- A page that has any new wording gets its language and direction on `<html>`, which is added if it's missing. The direction goes by the translation's letters.
+- In such a page, untranslated text is marked with the source's language. If it's right-to-left, numbers and addresses are isolated so that they read from left to right.
+- A page that doesn't declare UTF-8 gets its translations as character references.
+- A built page is removed when its leaflet is gone or can't be read. The other files in pages/ are copied to each language's folder as they are, and those copies are never removed.
+- A build that stops partway leaves no report for the languages that it didn't finish.
