@@ -39,7 +39,7 @@ The exit code is 1 if a passage was refused or a file couldn't be used, though t
 **For authors:** put `translate="no"` on names, and on phone numbers of only two digits, such as 15.
 
 ## What's proved
-- The memory gives a translation only for the very passage that it was accepted for. A returned unit is accepted only if its source is among the current passages, and it changes no other passage's translation.
+- The memory gives a translation only for the very passage that it was accepted for. A returned unit is accepted only if its source is among the current passages, and it changes no other passage's translation. Tidying a passage's spaces before it's compared is only tested.
 - An accepted translation has exactly its source's codes for links, emphasis and phone numbers, and the same numbers and addresses are found in its text. Finding them, and that good translations are accepted, are only tested.
 - A page whose passages all lack a translation, or came back as they were, is rebuilt byte for byte.
 - The test of whether a page is ready passes just when each of its passages has such a translation. Writing the report from that is only tested.

@@ -48,6 +48,9 @@ fn push_words(edit pieces: List<Piece>, words: Str) {
 }
 
 pub fn Passage.codes(self) -> List<Code> {
+  // The claims about translations compare these lists, so no code may slip past them.
+  claim every code: Code { result.count_of(code) == @pieces.count_of(:code(code)) }
+
   @pieces.filter_map(piece => if piece is :code(code) { code } else { none })
 }
 
