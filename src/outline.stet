@@ -38,18 +38,23 @@ pub fn outline(take tokens: List<Token>) -> List<Node> {
   nodes
 }
 
-data Element { name: Text, scope: Scope }
+// `block` is the position of the innermost open element that isn't inline, which may be this one.
+data Element { name: Text, scope: Scope, block: Size? }
 
 // Updates the list of open elements, and returns the token's scope.
 fn enter(edit open: List<Element>, token: Token) -> Scope {
   is_start = token.kind is :start_tag | :empty_tag
-  while is_start and open.last() is some(last) and is_ended_by(last.name, token.text) {
-    _ = open.pop()
+  while is_start and open.last()?.block is some(at) and is_ended_by(open[at].name, token.text) {
+    open.truncate(at)
   }
 
   around = open.last()?.scope else Scope {}
   scope = if is_start { scope_of(token, around) } else { around }
-  if token.kind is :start_tag { open.push(Element { name: token.text, scope }) }
+  if token.kind is :start_tag {
+    block: Size? = if inline_elements.has(token.text) { open.last()?.block } else { open.size }
+    open.push(Element { name: token.text, scope, block })
+  }
+
   if token.kind is :end_tag and open.find_last_where(each => each.name == token.text) is some(at) {
     open.truncate(at)
   }
@@ -57,15 +62,28 @@ fn enter(edit open: List<Element>, token: Token) -> Scope {
   scope
 }
 
+const head_elements = names("base link meta noscript script style template title")
+const table_parts = names("colgroup tbody td tfoot th thead tr")
+
+const paragraph_enders = names("""
+  address article aside blockquote center dd details dialog dir div dl dt fieldset figcaption figure
+  footer form h1 h2 h3 h4 h5 h6 header hgroup hr li main menu nav ol p pre search section summary
+  table ul
+  """)
+
 // HTML lets these elements leave out their end tags.
 fn is_ended_by(open: Str, next: Str) -> Bool {
   match open {
-    "p" => not inline_elements.has(next)
+    "head" => not head_elements.has(next)
+    "p" => paragraph_enders.has(next) or table_parts.has(next)
     "li" => next == "li"
     "dt" | "dd" => next is "dt" | "dd"
-    "td" | "th" => next is "td" | "th" | "tr" | "tbody" | "tfoot"
-    "tr" => next is "tr" | "tbody" | "tfoot"
-    "option" => next is "option" | "optgroup"
+    "rt" | "rp" => next is "rt" | "rp"
+    "caption" | "colgroup" | "td" | "th" => table_parts.has(next)
+    "tr" => next is "tr" | "thead" | "tbody" | "tfoot"
+    "thead" | "tbody" | "tfoot" => next is "thead" | "tbody" | "tfoot"
+    "option" => next is "option" | "optgroup" | "hr"
+    "optgroup" => next is "optgroup" | "hr"
     else => false
   }
 }

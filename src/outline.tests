@@ -33,3 +33,26 @@ test "translate=no ends with an element that has no end tag" {
   expect kept_words("<table><tr translate=no><td>a<td>b<tr><td translate=no>c<td>d</table>")
     == "abc"
 }
+
+test "translate=no doesn't spread to what follows, whichever end tag is left out" {
+  page = each(
+    "<table><thead translate=no><tr><th>a<tbody><tr><td>b</table>",
+    "<table><tbody translate=no><tr><td><p>a<tfoot><tr><td>b</table>",
+    "<table><caption translate=no>a<colgroup translate=no><col><tr><td>b</table>",
+    "<head translate=no><title>a</title><body>b",
+    "<select><optgroup translate=no><option>a<optgroup><option>b</select>",
+    "<select><option translate=no>a<option>b</select>",
+    "<dl><dt translate=no>a<dd>b</dl>",
+    "<ruby><rp translate=no>a<rt>b</ruby>",
+    "<ul><li translate=no><b>a<li>b</ul>",
+    "<p><span translate=no><i>a<p>b",
+  )
+
+  expect kept_words(page) == "a"
+}
+
+test "translate=no covers all that's inside its element" {
+  expect kept_words("<p translate=no>a<svg></svg>b</p>c") == "ab"
+  expect kept_words("<p><span translate=no>a<svg></svg>b</span>c") == "ab"
+  expect kept_words("<ul><li translate=no>a<ul><li>b</ul><li>c</ul>") == "ab"
+}
