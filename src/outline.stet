@@ -29,11 +29,7 @@ const line_elements = names("pre textarea")
 
 pub fn outline(take tokens: List<Token>) -> List<Node> {
   var nodes = List<Node>(), open = List<Element>()
-  for token in take tokens {
-    scope = enter(edit open, token)
-    nodes.push(Node { token, scope })
-  }
-
+  for token in take tokens { nodes.push(enter(edit open, token)) }
   mark_boundaries(edit nodes)
   nodes
 }
@@ -41,8 +37,8 @@ pub fn outline(take tokens: List<Token>) -> List<Node> {
 // `block` is the position of the innermost open element that isn't inline, which may be this one.
 data Element { name: Text, scope: Scope, block: Size? }
 
-// Updates the list of open elements, and returns the token's scope.
-fn enter(edit open: List<Element>, token: Token) -> Scope {
+// Updates the list of open elements, and returns the token in its scope.
+fn enter(edit open: List<Element>, take token: Token) -> Node {
   is_start = token.kind is :start_tag | :empty_tag
   while is_start and open.last()?.block is some(at) and is_ended_by(open[at].name, token.text) {
     open.truncate(at)
@@ -59,7 +55,8 @@ fn enter(edit open: List<Element>, token: Token) -> Scope {
     open.truncate(at)
   }
 
-  scope
+  // A passage can't mix what's kept with a translate="yes" inside it.
+  Node { token, scope, is_boundary: around.is_kept and not scope.is_kept }
 }
 
 const head_elements = names("base link meta noscript script style template title")
@@ -118,7 +115,7 @@ fn mark_boundaries(edit nodes: [Node]) {
       :end_tag => not (open.last() is some(start) and nodes[start].token.text == name)
     }
 
-    if is_boundary {
+    if is_boundary or nodes[at].is_boundary {
       nodes[at].is_boundary = true
       open.clear()
     } else if kind is :start_tag {

@@ -24,6 +24,15 @@ test "what's kept isn't offered for translation" {
   expect page.kept.map(slot => slot.passage.shown()) == ["Acme", "999"]
 }
 
+test "translate=yes inside what's kept is a passage, and the rest is still kept" {
+  expect listed("Ask <span translate=no>Acme <i translate=yes>(closed today)</i></span>")
+    == ["Ask", "(closed today)"]
+
+  page = Page.parse("<p translate=no>15 <b translate=yes>ambulance</b>")
+  expect page.passages().map(written) == ["ambulance"]
+  expect page.kept.map(slot => slot.passage.shown()) == ["15"]
+}
+
 test "attributes that people read are passages too" {
   html = `<meta name=Description content="Help: 999"><meta name=viewport content=wide>`
     + `<title>Rights</title><p>See <img src=a.png alt="the map"><img alt="">`
