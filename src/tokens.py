@@ -15,6 +15,9 @@ WORD_OR_SPACE = re.compile(r"(?P<space>[\x00- ]+)|[^\x00- ]+")
 TAG_NAME = re.compile(r"<[^\s/>]+", re.ASCII)
 ATTRIBUTE = re.compile(r"""([^\s/>][^\s/>=]*)(?:\s*=\s*(?:"([^"]*)"|'([^']*)'|([^\s>]*)))?""", re.ASCII)
 
+# Older versions of html.parser miss some of a comment's endings, and so hide the words after them.
+COMMENT = re.compile(r"<!--(?:-?>|.*?(?:--!?>|\Z))", re.DOTALL)
+
 
 class Events(HTMLParser):
     """Lists (start, kind, name) for each thing in a page. Each ends where the next one starts."""
@@ -28,6 +31,8 @@ class Events(HTMLParser):
         self.found = []
         self.feed(page)
         self.close()
+        if self.rawdata:  # The text of a textarea or a title that's never closed.
+            self.handle_data(self.rawdata)
         self.found.append((len(page), None, ""))
 
     def add(self, kind, name=""):
@@ -45,6 +50,15 @@ class Events(HTMLParser):
     def handle_startendtag(self, tag, attrs):
         self.add_tag(Kind.empty_tag, tag)
 
+    def set_cdata_mode(self, tag, **options):
+        # As in a browser, an end tag such as </script x> counts.
+        super().set_cdata_mode(tag, **options)
+        self.interesting = re.compile(rf"</{tag}(?=[\s/>])", re.ASCII | re.IGNORECASE)
+
+    def parse_endtag(self, start):
+        self.clear_cdata_mode()
+        return super().parse_endtag(start)
+
     def handle_endtag(self, tag):
         self.add(Kind.end_tag, tag)
 
@@ -52,6 +66,10 @@ class Events(HTMLParser):
         continues_text = self.found and self.found[-1][1] == Kind.word
         if self.cdata_elem not in UNSHOWN_ELEMENTS and not continues_text:
             self.add(Kind.word)
+
+    def parse_comment(self, start, report=True):
+        self.add(Kind.comment)
+        return COMMENT.match(self.rawdata, start).end()
 
     def handle_comment(self, data):
         self.add(Kind.comment)

@@ -21,6 +21,17 @@ test "a title holds only text" {
   expect listed("<title>a<b></title>") == "start_tag:<title>|word:a<b>|end_tag:</title>"
 }
 
+test "no word that a browser shows is taken for a comment or a script" {
+  comment = each("<!-->", "<!--->", "<!-- a --!>", "<!-- a -- > b -->")
+  expect listed("{comment}Go<!-- c -->") == "comment:{comment}|word:Go|comment:<!-- c -->"
+  expect listed("<script>a</SCRIPT x>Go") == "start_tag:<script>|end_tag:</SCRIPT x>|word:Go"
+}
+
+test "what's never closed runs to the end of the page" {
+  expect listed("<textarea>Name") == "start_tag:<textarea>|word:Name"
+  expect listed("Go<!-- <p>Draft") == "word:Go|comment:<!-- <p>Draft"
+}
+
 test "attributes are found however they're quoted" {
   page = `é<img ALT = 'A &amp; "B" >' src=a/b.png hidden title="é" alt=second>`
   tag = HtmlParser.tokens(page)[1]
