@@ -77,6 +77,12 @@ pub fn receive(edit memory: Memory, current: Set<Passage>, unit: Unit) -> Outcom
       and kept.target == Passage.of(unit.target)
   }
 
+  // A current passage that comes back as it went out, and is marked as translated, is accepted.
+  spec sent = Passage.of(unit.source)
+  claim if current.has(sent) and sent.is_nested() and sent.has_letters() {
+    if unit.id == unit_id(sent) and is_confirmed_copy(unit) { result is :accepted }
+  }
+
   // No other translation changes, and none does if the unit isn't accepted.
   claim every other: Passage {
     if result is not :accepted or other != Passage.of(unit.source) {
@@ -90,6 +96,10 @@ pub fn receive(edit memory: Memory, current: Set<Passage>, unit: Unit) -> Outcom
   if unit.id != unit_id(source) { return :source_edited }
   if not current.has(source) { return :outdated }
   if memory.offer(source, target) is some(refusal) { :refused(refusal) } else { :accepted }
+}
+
+spec fn is_confirmed_copy(unit: Unit) -> Bool {
+  unit.target == unit.source and unit.state[..] is "translated" | "final" | "signed-off"
 }
 
 // Editors fill targets with copies of the source, and with old translations of similar wording,

@@ -36,6 +36,7 @@ pub fn Memory.offer(edit self, source: Passage, target: Passage) -> Refusal? {
     @accepted.get(source) is some(kept) and kept.target == target
   }
 
+  claim if target == source and source.is_nested() and source.has_letters() { result is none }
   claim if result is not none { identical(@accepted, old @accepted) }
   claim every other: Passage {
     if other != source { @accepted.get(other) == (old @accepted).get(other) }

@@ -54,6 +54,30 @@ pub fn Passage.codes(self) -> List<Code> {
   @pieces.filter_map(piece => if piece is :code(code) { code } else { none })
 }
 
+// The ids of the pairs that are open after these pieces, or none if one is closed out of turn.
+pub spec fn open_pairs(pieces: [Piece]) -> List<Text>? {
+  last = pieces.last() else return some([])
+  open = try open_pairs(pieces[..pieces.size - 1])
+  match last {
+    :code(code) if code.role is :open => open + [code.id]
+    :code(code) if code.role is :close => if open.last() == code.id {
+      open[..open.size - 1]
+    } else {
+      none
+    }
+    else => open
+  }
+}
+
+pub spec fn Passage.is_nested(self) -> Bool { open_pairs(@pieces) is not none }
+
+pub proof fn nests_throughout(pieces: [Piece], size: Int) {
+  require 0 <= size <= pieces.size
+  claim if open_pairs(pieces) is not none { open_pairs(pieces[..size]) is not none }
+
+  if size < pieces.size { nests_throughout(pieces[..pieces.size - 1], size) }
+}
+
 pub fn Passage.has_letters(self) -> Bool {
   @pieces.any(piece => piece is :words(text) and text.char_list().any(unicode.is_letter))
 }

@@ -1,7 +1,7 @@
 // Decides whether what a translator sent back may stand in for a passage.
 import unicode
 import ./contacts
-import ./passages { Code, Passage }
+import ./passages { Code, Passage, open_pairs }
 
 // The fields can't be set elsewhere, so every Translation has been through `Translation.checked`.
 pub type Translation { pub readonly source: Passage, pub readonly target: Passage }
@@ -9,6 +9,8 @@ pub type Translation { pub readonly source: Passage, pub readonly target: Passag
   claim is_permutation(@source.codes(), @target.codes())
   // A reader finds the same contacts in both, so none was typed in, lengthened or pulled apart.
   claim is_permutation(contacts.listed(@source.shown()), contacts.listed(@target.shown()))
+  // Links and emphasis are closed in turn, so none can overlap another.
+  claim @target.is_nested()
 
 pub type Refusal =
   | missing(Code)
@@ -35,6 +37,9 @@ pub fn Refusal.reason(self) -> Text {
 
 pub fn Translation.checked(source: Passage, target: Passage) -> Translation {
   claim if succeeds { result.source == source and result.target == target }
+
+  // A passage that comes back as it went out is accepted.
+  claim if target == source and source.is_nested() and source.has_letters() { succeeds }
 
   sent = source.codes()
   returned = target.codes()
@@ -91,8 +96,14 @@ data Place { parent: Text?, is_empty: Bool = false }
 
 // Returns the place of each code but the closing ones, and fails unless the pairs nest.
 fn places(passage: Passage) -> Map<Code, Place> {
+  claim succeeds == passage.is_nested()
+
   var found = Map<Code, Place>(), open = List<(Code, Int)>(), visible_count = 0
-  for piece in passage.pieces {
+  for at, piece in passage.pieces {
+    invariant open_pairs(passage.pieces[..at]) == open.map(each => each.0.id)
+
+    proof passages.nests_throughout(passage.pieces, at + 1)
+
     match piece {
       :words(text) => if text.char_list().any(is_visible) { visible_count += 1 }
       :code(code) if code.role is :close => {
