@@ -13,6 +13,16 @@ pub type Memory {
 }
   // A translation is filed under the wording that it translates.
   claim every passage, translation in @accepted { translation.source == passage }
+  // Checking a pair again, as loading does, gives the same verdict.
+  claim every passage, translation in @accepted { passes(passage, translation.target) == true }
+  claim every passage, attempt in @refused { passes(passage, attempt.target) == false }
+  // So no refused attempt can take an accepted one's place in the file.
+  claim every passage, _ in @refused { not @accepted.has(passage) }
+
+fn passes(source: Passage, target: Passage) -> Bool? {
+  _ = Translation.checked(source, target) catch _ { return false }
+  true
+}
 
 pub fn Memory.new() -> Memory { Memory {} }
 
@@ -36,6 +46,7 @@ pub fn Memory.offer(edit self, source: Passage, target: Passage) -> Refusal? {
     @accepted.get(source) is some(kept) and kept.target == target
   }
 
+  claim passes(source, target) == (result is none)
   claim if target == source and source.is_nested() and source.has_letters() { result is none }
   claim if result is not none { identical(@accepted, old @accepted) }
   claim every other: Passage {
@@ -58,17 +69,69 @@ data Saved { passages: List<SavedPair> }
 Saved is Json { is_saved = true }
 
 pub fn Memory.encode(self) -> Text {
+  json.pretty(json.encode(Saved { passages: @pairs() })) + "\n"
+}
+
+pub fn Memory.decode(saved: [u8]) -> Memory { Memory.of(json.decode_saved<Saved>(saved).passages) }
+
+// What's saved is never refused as damaged, and no translation is lost, changed or gained.
+pub proof fn loading_undoes_saving(memory: Memory, passage: Passage) {
+  claim not (Memory.decode(memory.encode()) fails _)
+  claim if Memory.decode(memory.encode()) returns loaded {
+    loaded.translation_of(passage) == memory.translation_of(passage)
+  }
+
+  saved = Saved { passages: memory.pairs() }
+  prove json.is_lossless<Saved>()
+  prove json.means_as_saved(json.encode(saved), saved)
+  prove json.means_as_saved(json.pretty(json.encode(saved)), saved)
+  prove json.means_as_saved(memory.encode(), saved)
+  prove json.unmarked(memory.encode()) == memory.encode().bytes
+  prove json.decode_saved<Saved>(memory.encode()) succeeds
+  prove json.decode_saved<Saved>(memory.encode()) == saved
+}
+
+fn Memory.pairs(self) -> List<SavedPair> {
+  claim are_pairs_of(result, self)
+
   accepted = @accepted.map((source, kept) => SavedPair { source, target: kept.target })
   refused = @refused.map((source, attempt) => SavedPair { source, target: attempt.target })
-  json.pretty(json.encode(Saved { passages: accepted + refused })) + "\n"
+  accepted + refused
 }
 
 // The file doesn't say which pairs were accepted. Each is checked again, in case it was edited.
-pub fn Memory.decode(saved: [u8]) -> Memory {
+fn Memory.of(pairs: [SavedPair]) -> Memory {
+  claim every source, kept in result.accepted {
+    any pair in pairs { pair.source == source and pair.target == kept.target }
+  }
+
+  claim every pair in pairs {
+    if passes(pair.source, pair.target) == true { result.accepted.has(pair.source) }
+  }
+
   var memory = Memory.new()
-  for pair in json.decode_saved<Saved>(saved).passages {
+  for at, pair in pairs {
+    invariant every source, kept in memory.accepted {
+      any each in pairs { each.source == source and each.target == kept.target }
+    }
+
+    invariant every each in pairs[..at] {
+      if passes(each.source, each.target) == true { memory.accepted.has(each.source) }
+    }
+
     _ = memory.offer(pair.source, pair.target)
   }
 
   memory
+}
+
+// The pairs that pass the check are just the memory's translations.
+spec fn are_pairs_of(pairs: [SavedPair], memory: Memory) -> Bool {
+  (every source, kept in memory.accepted {
+    any pair in pairs { pair.source == source and pair.target == kept.target }
+  })
+    and every pair in pairs {
+      passes(pair.source, pair.target) == false
+        or memory.accepted.get(pair.source)?.target == pair.target
+    }
 }

@@ -48,7 +48,7 @@ pub fn Translation.checked(source: Passage, target: Passage) -> Translation {
 
   sent_places = places(source)
   for code, place in places(target) {
-    sent_place = sent_places.get(code) else panic("both passages have the same codes")
+    sent_place = sent_places.get(code) else fail Refusal.misplaced(code)
     if place.parent != sent_place.parent { fail Refusal.misplaced(code) }
     if place.is_empty and not sent_place.is_empty { fail Refusal.emptied(code) }
   }

@@ -29,6 +29,11 @@ test "pairs have to nest as they did" {
   expect verdict(source, "[1:<b>]a[2:<i>]b[2:</i>][1:</b>]") == :misplaced(code("2:<i>"))
 }
 
+// No page has such a passage, but an edited memory file may.
+test "pairs that share an id are refused if they swap" {
+  expect verdict("[1:<b>][1:<i>]a[1:</b>]", "[1:<i>][1:<b>]a[1:</b>]") == :misplaced(code("1:<b>"))
+}
+
 test "two phone links can't swap their numbers" {
   expect verdict(
     "Call [1:<a href=tel:999>][c1:999][1:</a>] or [2:<a href=tel:111>][c2:111][2:</a>]",
