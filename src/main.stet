@@ -23,6 +23,22 @@ type Command =
 
 Options is cli.Cli { command as "COMMAND" }
 
+// A memory that's saved has a translation of each passage that had one when it was loaded.
+claim before project.save_memory(language, now) {
+  last project.load_memory(language) returned was and now.covers(was)
+}
+
+// No page changes while an earlier report vouches for it.
+claim before project.save_pages(language, _, _) { project.remove_report(language) returned _ }
+
+// A report is made from the very leaflets and memory that its language's pages were built from.
+claim before project.save_report(language, report) {
+  last project.save_pages(language, leaflets, used) returned _
+    and last project.read_sources returned sources
+    and identical(leaflets, sources.leaflets)
+    and report == readiness.report(leaflets, sources.unreadable, used, language)
+}
+
 // Tells the user about things that are left out, while the rest of the work goes on.
 type Problems { were_found: Bool = false }
 
@@ -60,7 +76,7 @@ fn extract(tags: [Text], edit problems: Problems) {
   _lock = project.lock()
   sources = read_sources(edit problems)
   for language in named {
-    if not project.known_languages().has(language) { project.save_memory(language, Memory.new()) }
+    if not project.known_languages().has(language) { project.add_language(language) }
   }
 
   for language in if named.is_empty() { known_languages() } else { named } {
@@ -129,7 +145,11 @@ fn take_in(file: cli.File, current: Set<Passage>, edit problems: Problems) {
 fn build(returned: [cli.File], edit problems: Problems) {
   _lock = project.lock()
   known = known_languages()
-  for language in known { project.remove_report(language) }
+  for at, language in known {
+    invariant every earlier in known[..at] { project.remove_report(earlier) returned _ }
+
+    project.remove_report(language)
+  }
 
   sources = read_sources(edit problems)
   current = Set.of(sources.leaflets.flat_map(leaflet => leaflet.page.passages()))

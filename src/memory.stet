@@ -26,6 +26,10 @@ fn passes(source: Passage, target: Passage) -> Bool? {
 
 pub fn Memory.new() -> Memory { Memory {} }
 
+pub spec fn Memory.covers(self, earlier: Memory) -> Bool {
+  every passage, _ in earlier.accepted { @accepted.has(passage) }
+}
+
 // Returns what may be printed in place of the passage.
 pub fn Memory.translation_of(self, passage: Passage) -> read Passage? {
   claim (result is not none) == @accepted.has(passage)

@@ -72,6 +72,11 @@ pub fn known_languages() -> List<Language> {
   io.list_names("translations").filter_map(name => Language.of(try name.strip_suffix(".json")))
 }
 
+// This can't replace a memory that's already there.
+pub fn add_language(language: Language) {
+  io.save_new("translations/{language}.json", Memory.new().encode())
+}
+
 pub fn load_memory(language: Language) -> Memory {
   Memory.decode(io.read("translations/{language}.json")) catch json.Error(error) {
     fail Stop { message: "translations/{language}.json is damaged: {error}" }
