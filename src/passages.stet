@@ -2,6 +2,9 @@
 import json { Json }
 import unicode
 import ./contacts
+import ./wording {
+  Symbol, ends_in_space, read_alike, spelled, stay_alike, symbols_in, symbols_of, wording_of,
+}
 
 pub type Role =
   | open     // The start of a link or of emphasis.
@@ -19,12 +22,35 @@ pub Passage is Json
 
 // Joins neighboring words and tidies their spaces, so that wrapping lines anew changes nothing.
 pub fn Passage.of(pieces: [Piece]) -> Passage {
+  claim wording_of(symbols_of(result.pieces)) == wording_of(symbols_of(pieces))
+  claim if pieces is [:words(_)] { result.pieces is [] | [:words(_)] }
+
   var tidied = List<Piece>(), words = "", is_after_space = true
-  for piece in pieces {
+  for at, piece in pieces {
+    invariant read_alike(symbols_of(tidied) + spelled(words), symbols_of(pieces[..at]))
+    invariant if is_after_space { ends_in_space(symbols_of(pieces[..at])) }
+    invariant if pieces is [:words(_)] { tidied.is_empty() }
+
+    proof stay_alike(
+      symbols_of(tidied) + spelled(words),
+      symbols_of(pieces[..at]),
+      symbols_in(piece),
+    )
+
     match piece {
-      :words(text) => for c in text.chars {
-        if not is_space(c) { words.push_char(c) } else if not is_after_space { words.push(' ') }
-        is_after_space = is_space(c)
+      :words(text) => {
+        spec var seen = symbols_of(pieces[..at])
+        for c in text.chars {
+          invariant seen + spelled(_rest) == symbols_of(pieces[..at + 1])
+          invariant read_alike(symbols_of(tidied) + spelled(words), seen)
+          invariant if is_after_space { ends_in_space(seen) }
+
+          proof wording.adding_a_char(symbols_of(tidied), words, seen, c)
+          spec seen += [Symbol.char(Int(c))]
+
+          if not is_space(c) { words.push_char(c) } else if not is_after_space { words.push(' ') }
+          is_after_space = is_space(c)
+        }
       }
       :code(code) => {
         push_words(edit tidied, replace(edit words, ""))
@@ -34,16 +60,24 @@ pub fn Passage.of(pieces: [Piece]) -> Passage {
     }
   }
 
+  proof wording.trimming_keeps_wording(symbols_of(tidied), words)
   push_words(edit tidied, words.trim_end())
   Passage { pieces: tidied }
 }
 
-pub fn single_line(text: Str) -> Text { Passage.of([:words(text)]).shown() }
+pub fn single_line(text: Str) -> Text {
+  claim wording_of(spelled(result)) == wording_of(spelled(text))
+
+  Passage.of([:words(text)]).shown()
+}
 
 // This includes every character that XML can't hold.
 fn is_space(c: Char) -> Bool { c <= ' ' or c is '\u{fffe}' | '\u{ffff}' }
 
 fn push_words(edit pieces: List<Piece>, words: Str) {
+  claim symbols_of(pieces) == symbols_of(old pieces) + spelled(words)
+  claim pieces == if words.is_empty() { old pieces } else { old pieces + [Piece.words(words)] }
+
   if not words.is_empty() { pieces.push(:words(words)) }
 }
 
@@ -108,22 +142,32 @@ fn shown_in_markup(markup: Str) -> Text {
 
 // Turns each contact in the words into a code, or into several if tags divide it.
 pub fn Passage.with_contacts_protected(self) -> Passage {
+  claim symbols_of(result.pieces) == symbols_of(@pieces)
+
   found = contacts.find(@shown())
   var pieces = List<Piece>(), next = 0, start = 0, code_count = 0
-  for piece in @pieces {
+  for at, piece in @pieces {
+    invariant symbols_of(pieces) == symbols_of(@pieces[..at])
+
     end = start + piece.shown().size
     if piece is :words(text) {
       var done = 0
       for span in found[next..] {
+        invariant text.is_boundary(done)
+        invariant symbols_of(pieces) == symbols_of(@pieces[..at]) + spelled(text[..done])
+
         if span.start >= end { break }
         from = max(span.start - start, 0)
         push_words(edit pieces, text[done..from])
+        proof wording.spelled_in_parts(text, done, from)
         done = min(span.end, end) - start
         code_count += 1
         pieces.push(:code(Code { role: :contact, id: "c{code_count}", text: text[from..done] }))
+        proof wording.spelled_in_parts(text, from, done)
       }
 
       push_words(edit pieces, text[done..])
+      proof wording.spelled_in_parts(text, done, text.size)
     } else {
       pieces.push(piece)
     }
