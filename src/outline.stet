@@ -16,6 +16,20 @@ pub data Node {
   is_boundary: Bool = false,
 }
 
+pub fn Node.needs_translating(self) -> Bool { @token.kind is :word and not @scope.is_kept }
+
+// No word is a boundary, and only tags have partners.
+pub spec fn is_outline(nodes: [Node]) -> Bool {
+  every at, node in nodes {
+    not (node.token.kind is :word and node.is_boundary)
+      and if node.partner is some(end) {
+        node.token.kind is :start_tag
+          and at < end < nodes.size
+          and nodes[end].token.kind is :end_tag
+      }
+  }
+}
+
 fn names(list: Str) -> Set<Text> { Set.of(list.words().map(word => copy word)) }
 
 const inline_elements = names("""
@@ -28,6 +42,9 @@ const plain_elements = names("math option svg textarea title")
 const line_elements = names("pre textarea")
 
 pub fn outline(take tokens: List<Token>) -> List<Node> {
+  claim result.map(node => node.token) == old tokens
+  claim is_outline(result)
+
   var nodes = List<Node>(), open = List<Element>()
   for token in take tokens { nodes.push(enter(edit open, token)) }
   mark_boundaries(edit nodes)
@@ -103,8 +120,16 @@ fn scope_of(tag: Token, around: Scope) -> Scope {
 // An inline tag with no partner in its block is a boundary too, since moving it would change what
 // it applies to.
 fn mark_boundaries(edit nodes: [Node]) {
+  claim nodes.size == old nodes.size
+    and every at in 0..nodes.size { nodes[at].token == (old nodes)[at].token }
+  claim if is_outline(old nodes) { is_outline(nodes) }
+
   var open = List<Size>()
   for at in 0..nodes.size {
+    invariant every start in open { start < at and nodes[start].token.kind is :start_tag }
+    invariant every each in 0..nodes.size { nodes[each].token == (old nodes)[each].token }
+    invariant if is_outline(old nodes) { is_outline(nodes) }
+
     kind = nodes[at].token.kind
     name = nodes[at].token.text
     is_boundary = match kind {

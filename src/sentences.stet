@@ -1,14 +1,29 @@
 // Cuts a page into sentences. When in doubt it doesn't cut, since half a sentence can't be
 // translated and two can.
 import unicode
-import ./outline { Node }
+import ./outline { Node, is_outline }
 
 // The nodes from `first` up to `end`. Every pair of tags is wholly inside it or wholly outside.
 pub data Range { first: Size, end: Size }
 
+pub spec fn covers(ranges: [Range], at: Int) -> Bool {
+  any range in ranges { range.first <= at < range.end }
+}
+
 pub fn sentences(nodes: [Node]) -> List<Range> {
+  proved require is_outline(nodes)
+
+  // No word is left out.
+  claim every at, node in nodes {
+    if node.token.kind is :word { covers(result, at) }
+  }
+
   var found = List<Range>(), pending = blocks(nodes).reversed()
   while pending.pop() is some(untrimmed) {
+    invariant every at, node in nodes {
+      if node.token.kind is :word { covers(found, at) or covers(pending, at) }
+    }
+
     range = trimmed(nodes, untrimmed)
     if range.first == range.end { continue }
 
@@ -26,8 +41,13 @@ pub fn sentences(nodes: [Node]) -> List<Range> {
 }
 
 fn blocks(nodes: [Node]) -> List<Range> {
+  claim every at, node in nodes { node.is_boundary or covers(result, at) }
+
   var found = List<Range>(), first = 0
   for at, node in nodes {
+    invariant first <= at
+    invariant every earlier in 0..first { nodes[earlier].is_boundary or covers(found, earlier) }
+
     if node.is_boundary {
       found.push(Range { first, end: at })
       first = at + 1
@@ -43,6 +63,12 @@ fn is_gap(node: Node) -> Bool {
 }
 
 fn trimmed(nodes: [Node], range: Range) -> Range {
+  claim every at, node in nodes {
+    if range.first <= at < range.end and node.token.kind is :word {
+      result.first <= at < result.end
+    }
+  }
+
   var first = range.first, end = range.end
   while first < end and is_gap(nodes[first]) { first += 1 }
   while first < end and is_gap(nodes[end - 1]) { end -= 1 }
@@ -51,8 +77,12 @@ fn trimmed(nodes: [Node], range: Range) -> Range {
 
 // Cuts a trimmed range at the gaps between sentences, apart from those inside a pair of tags.
 fn cut(nodes: [Node], range: Range) -> List<Range> {
+  claim every each in range.first..range.end { covers(result, each) }
+
   var parts = List<Range>(), first = range.first, at = range.first
   while at < range.end {
+    invariant every each in range.first..first { covers(parts, each) }
+
     is_new_gap = is_gap(nodes[at]) and not is_gap(nodes[at - 1])
     if is_new_gap and is_between_sentences(nodes[first..at], nodes[at..range.end]) {
       parts.push(Range { first, end: at })
