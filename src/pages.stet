@@ -4,6 +4,7 @@ import ./outline { Node }
 import ./passages { Code, Passage, Piece, Role, single_line }
 import ./sentences { Range }
 import ./tokens { Attribute, HtmlParser, Span, Token }
+import ./wording { Symbol, read_alike, spelled, symbols_of, wording_of }
 
 pub type Setting =
   | markup           // Ordinary text, which may have tags in it.
@@ -35,13 +36,63 @@ pub data Leaflet { name: Text, page: Page }
 const default_language = "en"
 
 pub fn Page.parse(html: Str) -> Page {
-  nodes = outline.outline(HtmlParser.tokens(html))
-  var translatable = List<Slot>(), kept = List<Slot>()
-  for range in sentences.sentences(nodes) {
-    slot = sentence_slot(html, nodes, range)
-    has_own_words =
-      nodes[range.first..range.end].any(node => node.token.kind is :word and not node.scope.is_kept)
+  claim if succeeds {
+    any HtmlParser.tokens(parsed) returned found {
+      parsed == html and identical(result, Page.of(html, outline.outline(found)))
+    }
+  }
 
+  Page.of(html, outline.outline(HtmlParser.tokens(html)))
+}
+
+fn Page.of(html: Str, nodes: [Node]) -> Page {
+  proved require outline.is_outline(nodes)
+  claim result.html == html
+
+  // Each sentence's passage has all the wording of its place, so it changes whenever that does.
+  claim every slot in result.sentences {
+    slot.passage.has_letters() and any range: Range { is_slot_of(slot, html, nodes, range) }
+  }
+
+  // Each word that isn't kept is in a passage, unless its sentence has no letters but its codes'.
+  claim every at, node in nodes {
+    if node.needs_translating() {
+      any range in sentences.sentences(nodes) {
+        range.first <= at < range.end and is_offered(result.sentences, html, nodes, range)
+      }
+    }
+  }
+
+  // The same goes for the attributes that people read.
+  claim every slot in result.attributes {
+    slot.passage.has_letters() and any node in nodes {
+      any attribute in node.token.attributes { is_attribute_slot(slot, attribute) }
+    }
+  }
+
+  claim every node in nodes {
+    if node.token.kind is :start_tag | :empty_tag and not node.scope.is_kept {
+      are_attributes_offered(result.attributes, node.token)
+    }
+  }
+
+  ranges = sentences.sentences(nodes)
+  var translatable = List<Slot>(), kept = List<Slot>()
+  for done, range in ranges {
+    invariant every slot in translatable {
+      slot.passage.has_letters() and any each: Range { is_slot_of(slot, html, nodes, each) }
+    }
+
+    invariant every each in ranges[..done] {
+      every at, node in nodes {
+        if node.needs_translating() and each.first <= at < each.end {
+          is_offered(translatable, html, nodes, each)
+        }
+      }
+    }
+
+    slot = sentence_slot(html, nodes, range)
+    has_own_words = nodes[range.first..range.end].any(node => node.needs_translating())
     if has_own_words and slot.passage.has_letters() {
       translatable.push(slot)
     } else if slot.passage.shown().char_list().any(c => unicode.is_letter(c) or c.is_digit()) {
@@ -67,6 +118,8 @@ pub fn Page.parse(html: Str) -> Page {
 
 // Returns every passage that needs a translation, in the page's order.
 pub fn Page.passages(self) -> List<Passage> {
+  claim is_permutation(result, (@sentences + @attributes).map(slot => slot.passage))
+
   (@sentences + @attributes).sorted_by(slot => slot.span.start).map(slot => slot.passage)
 }
 
@@ -90,10 +143,90 @@ fn declared_language(tags: [Token]) -> Text {
   declared
 }
 
+// The slot covers just these nodes, and its passage has their wording.
+spec fn is_slot_of(slot: Slot, html: Str, nodes: [Node], range: Range) -> Bool {
+  opaque
+  range.first < range.end <= nodes.size
+    and slot.span.start == nodes[range.first].token.span.start
+    and slot.span.end == nodes[range.end - 1].token.span.end
+    and wording_of(symbols_of(slot.passage.pieces))
+      == wording_of(symbols_between(html, nodes, range.first, range.end))
+    and every code, span in slot.tags {
+      wording_of(spelled(code.text)) == wording_at(html, span.start, span.end)
+    }
+}
+
+spec fn is_offered(slots: [Slot], html: Str, nodes: [Node], range: Range) -> Bool {
+  require outline.is_outline(nodes)
+
+  (any slot in slots { is_slot_of(slot, html, nodes, range) })
+    or (range.first < range.end
+      and if sentence_slot(html, nodes, range) returns slot { not slot.passage.has_letters() })
+}
+
+spec fn wording_at(html: [u8], start: Int, end: Int) -> [wording.Mark] {
+  wording_of(spelled(html.slice(start, end) else []))
+}
+
+spec fn symbols_between(html: Str, nodes: [Node], at: Int, end: Int) -> [Symbol] {
+  decreases nodes.size - at
+
+  if at >= end or at >= nodes.size { return [] }
+  last = kept_end(nodes, at) else at
+  symbols_at(html, nodes, at, last) + symbols_between(html, nodes, last + 1, end)
+}
+
+spec fn symbols_at(html: Str, nodes: [Node], at: Int, last: Int) -> [Symbol] {
+  token = nodes.get(at)?.token else return []
+  if token.kind is :word | :space { return spelled(token.text) }
+
+  written = wording_at(html, token.span.start, nodes.get(last)?.token.span.end else 0)
+  if last == at and token.kind is :start_tag | :end_tag {
+    [Symbol.tag(written)]
+  } else {
+    [Symbol.markup(written)]
+  }
+}
+
+// Where the element that starts here ends, if it's kept and has no word to translate.
+spec fn kept_end(nodes: [Node], at: Int) -> Int? {
+  node = try nodes.get(at)
+  end = try node.partner
+  if node.scope.is_kept
+      and at < end < nodes.size
+      and not nodes[at..end].any(each => each.needs_translating()) {
+    end
+  } else {
+    none
+  }
+}
+
+// An element that's kept becomes a single code, with all that's inside it. The outline doesn't pair
+// one that has words to translate, and that's checked here, since a code would hide them.
+fn last_node_of_code(nodes: [Node], at: Size) -> Size {
+  proved require outline.is_outline(nodes)
+  claim result == (kept_end(nodes, at) else at)
+
+  end = nodes[at].partner else return at
+  is_whole = nodes[at].scope.is_kept and not nodes[at..end].any(each => each.needs_translating())
+  if is_whole { end } else { at }
+}
+
 fn sentence_slot(html: Str, nodes: [Node], range: Range) -> Slot {
+  require range.first < range.end
+  proved require outline.is_outline(nodes)
+  claim is_slot_of(result, html, nodes, range)
+
   var pieces = List<Piece>(), tags = Map<Code, Span>(), open_ids = List<Text>(), id_count = 0
   var at = range.first
   while at < range.end {
+    invariant range.first <= at <= range.end
+    invariant symbols_of(pieces) + symbols_between(html, nodes, at, range.end)
+      == symbols_between(html, nodes, range.first, range.end)
+    invariant every code, span in tags {
+      wording_of(spelled(code.text)) == wording_at(html, span.start, span.end)
+    }
+
     node = nodes[at]
     if node.token.kind is :word | :space {
       pieces.push(:words(node.token.text))
@@ -101,8 +234,8 @@ fn sentence_slot(html: Str, nodes: [Node], range: Range) -> Slot {
       continue
     }
 
-    // An element that's kept becomes a single code, with all that's inside it.
-    last = if node.scope.is_kept { node.partner else at } else { at }
+    last = last_node_of_code(nodes, at)
+    if last >= range.end { panic("a pair of tags is never cut in two") }
     role: Role = match node.token.kind {
       :start_tag if last == at => :open
       :end_tag => :close
@@ -115,6 +248,13 @@ fn sentence_slot(html: Str, nodes: [Node], range: Range) -> Slot {
 
     span = Span { start: node.token.span.start, end: nodes[last].token.span.end }
     code = Code { role, id, text: single_line(span.text_in(html)) }
+    prove wording_of(spelled(code.text)) == wording_at(html, span.start, span.end)
+    prove node.token.kind is :start_tag or last == at
+    prove symbols_at(html, nodes, at, last) == wording.symbols_in(:code(code)) by { cases role }
+    prove symbols_between(html, nodes, at, range.end)
+      == symbols_at(html, nodes, at, last) + symbols_between(html, nodes, last + 1, range.end)
+    prove symbols_of(pieces + [Piece.code(code)])
+      == symbols_of(pieces) + wording.symbols_in(:code(code))
     pieces.push(:code(code))
     tags[code] = span
     at = last + 1
@@ -128,13 +268,43 @@ fn sentence_slot(html: Str, nodes: [Node], range: Range) -> Slot {
   }
 }
 
+spec fn is_attribute_slot(slot: Slot, attribute: Attribute) -> Bool {
+  slot.span == attribute.span
+    and slot.setting == :attribute(attribute.name)
+    and says(slot.passage, attribute.value)
+}
+
+spec fn says(passage: Passage, text: Str) -> Bool {
+  wording_of(symbols_of(passage.pieces)) == wording_of(spelled(text))
+}
+
+spec fn are_attributes_offered(slots: [Slot], tag: Token) -> Bool {
+  every attribute in tag.attributes {
+    if is_for_readers(tag, attribute) {
+      (any slot in slots { is_attribute_slot(slot, attribute) })
+        or if attribute_passage(attribute) returns passage { not passage.has_letters() }
+    }
+  }
+}
+
 fn attribute_slots(tag: Token) -> List<Slot> {
+  claim every slot in result {
+    slot.passage.has_letters()
+      and any attribute in tag.attributes { is_attribute_slot(slot, attribute) }
+  }
+
+  claim are_attributes_offered(result, tag)
+
   tag.attributes.filter_map(attribute => {
     if not is_for_readers(tag, attribute) { return none }
-    passage = Passage.of([:words(attribute.value)]).with_contacts_protected()
+    passage = attribute_passage(attribute)
     if not passage.has_letters() { return none }
     Slot { span: attribute.span, setting: :attribute(attribute.name), passage }
   })
+}
+
+fn attribute_passage(attribute: Attribute) -> Passage {
+  Passage.of([:words(attribute.value)]).with_contacts_protected()
 }
 
 fn is_for_readers(tag: Token, attribute: Attribute) -> Bool {
