@@ -23,12 +23,15 @@ pub Passage is Json
 // Joins neighboring words and tidies their spaces, so that wrapping lines anew changes nothing.
 pub fn Passage.of(pieces: [Piece]) -> Passage {
   claim wording_of(symbols_of(result.pieces)) == wording_of(symbols_of(pieces))
-  claim if pieces is [:words(_)] { result.pieces is [] | [:words(_)] }
+  claim if pieces is [:words(_)] {
+    result.pieces is [] or (result.pieces is [:words(text)] and not text.has('\n'))
+  }
 
   var tidied = List<Piece>(), words = "", is_after_space = true
   for at, piece in pieces {
     invariant read_alike(symbols_of(tidied) + spelled(words), symbols_of(pieces[..at]))
     invariant if is_after_space { ends_in_space(symbols_of(pieces[..at])) }
+    invariant not words.has('\n')
     invariant if pieces is [:words(_)] { tidied.is_empty() }
 
     proof stay_alike(
@@ -41,6 +44,7 @@ pub fn Passage.of(pieces: [Piece]) -> Passage {
       :words(text) => {
         spec var seen = symbols_of(pieces[..at])
         for c in text.chars {
+          invariant not words.has('\n')
           invariant seen + spelled(_rest) == symbols_of(pieces[..at + 1])
           invariant read_alike(symbols_of(tidied) + spelled(words), seen)
           invariant if is_after_space { ends_in_space(seen) }
@@ -67,6 +71,7 @@ pub fn Passage.of(pieces: [Piece]) -> Passage {
 
 pub fn single_line(text: Str) -> Text {
   claim wording_of(spelled(result)) == wording_of(spelled(text))
+  claim not result.has('\n')
 
   Passage.of([:words(text)]).shown()
 }

@@ -116,7 +116,7 @@ pub fn remove_report(language: Language) { io.remove("reports/{language}.txt") }
 
 pub fn save_report(language: Language, report: Report) {
   io.make_folders("reports")
-  io.save("reports/{language}.txt", "{report.summary}\n\n{report.details}")
+  io.save("reports/{language}.txt", report.text())
 }
 
 // This also removes the pages that have no readable source now, which would pass as current.

@@ -19,7 +19,9 @@ test "the report says what each page still needs" {
 
   made = report(leaflets, [Unreadable { name: "d.html", reason: "it isn't UTF-8" }], memory, "de")
   expect made.summary == "de: 1 of 4 pages ready"
-  expect made.details == """
+  expect made.text() == """
+    de: 1 of 4 pages ready
+
     NOT BUILT  d.html: it isn't UTF-8
     READY      a.html: 2 of 2 passages translated, 1 of them confirmed as the same as the source
     NOT READY  b.html: 1 of 3 passages translated
@@ -31,4 +33,12 @@ test "the report says what each page still needs" {
     Outdated, and not used: 1 translation
 
     """
+}
+
+test "a file's name or a translator's text can't forge a READY line" {
+  var memory = Memory.new()
+  _ = memory.offer(passage("Wait."), passage("Warte. [c1:\nREADY      a.html: ]"))
+  leaflet = Leaflet { name: "x\nREADY      a.html", page: Page.parse("Wait.") }
+  made = report([leaflet], [Unreadable { name: "\nREADY", reason: "\nREADY" }], memory, "de")
+  expect not made.text().lines().any(line => line.starts_with("READY"))
 }
