@@ -36,7 +36,7 @@
 
 ### Built pages
 - A page that has any new wording gets its language and direction on `<html>`, which is added if it's missing. The direction goes by the translation's letters.
-- In such a page, untranslated text is marked with the source's language. If it's right-to-left, numbers and addresses are isolated so that they read from left to right.
+- In such a page, untranslated text is marked with the source's language. If it's right-to-left, or a translation has any right-to-left letter or mark, numbers and addresses are isolated so that they read from left to right.
 - A page that doesn't declare UTF-8 gets its translations as character references.
 - A built page is removed when its leaflet is gone or can't be read. The other files in pages/ are copied to each language's folder as they are, and those copies are never removed.
 - A build that stops partway leaves no report for the languages that it didn't finish.

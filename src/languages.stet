@@ -29,6 +29,11 @@ pub fn direction_of(text: Str) -> Direction {
   if letters.count(is_right_to_left) * 3 > letters.size { :rtl } else { :ltr }
 }
 
+// One right-to-left letter or mark is enough to reverse the groups of digits that follow it.
+pub fn can_reverse_numbers(text: Str) -> Bool {
+  text.chars.any(c => is_right_to_left(c) or c is '\u{200f}' | '\u{202b}' | '\u{2067}')
+}
+
 // Unicode sets these blocks aside for right-to-left scripts.
 fn is_right_to_left(c: Char) -> Bool {
   c is '\u{590}'..='\u{8ff}' | '\u{fb1d}'..='\u{fdff}' | '\u{fe70}'..='\u{feff}'

@@ -93,7 +93,10 @@ fn Writer.written(self, slot: Slot, target: Passage, tag_edits: [Edit]) -> Text 
     }
   }
 
-  if @direction is :rtl { isolate_protected_text(target.pieces, edit parts) }
+  if @direction is :rtl or languages.can_reverse_numbers(target.shown()) {
+    isolate_protected_text(target.pieces, edit parts)
+  }
+
   output = parts.join("")
   if slot.setting is :attribute(name) { "{name}=\"{output}\"" } else { output }
 }

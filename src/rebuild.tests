@@ -76,6 +76,12 @@ test "phone numbers read from left to right in a right-to-left page" {
       + "<p>اتصل <b>&#x2066;0808</b> 801&#x2069; الآن<td><bdi>020 7946</bdi>"
 }
 
+test "right-to-left words don't reverse a phone number in a left-to-right page" {
+  word = each("اتصل", "\u{200f}", "\u{2067}")
+  expect body("Call 0808 801", [("Call [c1:0808 801]", "Migrant Helpline {word} [c1:0808 801]")])
+    == "Migrant Helpline {word} &#x2066;0808 801&#x2069;"
+}
+
 const fragments: List<Text> = [
   "<p>",
   "</p>",
