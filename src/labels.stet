@@ -6,6 +6,9 @@ import ./tokens { Attribute, Edit, Span, Token }
 pub data Labels { language: Language, direction: Direction, source_direction: Direction }
 
 pub fn Labels.edits(self, page: Page) -> List<Edit> {
+  // Labeling replaces nothing but labels, so it can't lose a link.
+  claim every change in result { is_label(change.span, page) }
+
   var edits = List<Edit>()
   for tag in page.tags {
     for attribute in tag.attributes {
@@ -20,6 +23,14 @@ pub fn Labels.edits(self, page: Page) -> List<Edit> {
   }
 
   edits
+}
+
+spec fn is_label(span: Span, page: Page) -> Bool {
+  span.start == span.end or any tag in page.tags {
+    any attribute in tag.attributes {
+      attribute.span == span and attribute.name[..] is "lang" | "xml:lang" | "dir"
+    }
+  }
 }
 
 // A label on an inner element changes only if it repeats the page's own.
@@ -51,11 +62,19 @@ fn Labels.missing_labels(self, root: Token?) -> Text {
 // Marks source wording in a translated page, so that it's shown and read aloud properly. It's
 // either waiting for a translation, or meant to stay, as a name or a phone number is.
 pub fn Labels.marked(self, html: Str, page: Page, is_waiting: Bool) -> Text {
+  claim is_marked(result, html, page)
+
   if is_waiting {
     "<span lang=\"{page.language}\" dir=\"{@source_direction.name}\">{html}</span>"
   } else if @direction is :rtl {
     "<bdi>{html}</bdi>"
   } else {
     html
+  }
+}
+
+pub spec fn is_marked(text: [u8], html: [u8], page: Page) -> Bool {
+  text == html or text == "<bdi>" + html + "</bdi>" or any direction: Direction {
+    text == "<span lang=\"{page.language}\" dir=\"{direction.name}\">" + html + "</span>"
   }
 }

@@ -1,16 +1,25 @@
 // Makes a translated page by replacing parts of the source. Tags are always copied from the source
 // page, and never from what a translator returned.
-import ./labels { Labels }
+import ./labels { Labels, is_marked }
 import ./languages { Direction, Language }
 import ./memory { Memory }
 import ./pages { Page, Slot }
 import ./passages { Passage, Piece }
-import ./tokens { Edit, Span, are_in_order, with_edits }
+import ./tokens { Edit, Span, are_in_order, in_order, with_edits }
 
 pub fn rebuild(page: Page, memory: Memory, language: Language) -> Text {
   // Returning every passage untranslated gives back the original, byte for byte.
   claim if (every slot in page.sentences + page.attributes { is_untranslated(slot, memory) }) {
     result == page.html
+  }
+
+  // Otherwise each place has its own translation or today's source, and the rest is kept.
+  claim if (any slot in page.sentences + page.attributes { not is_untranslated(slot, memory) }) {
+    any changes: Changes {
+      changes.labels.language == language
+        and changes.are_right(page, memory)
+        and changes.produce(page, result)
+    }
   }
 
   targets = (page.sentences + page.attributes).filter_map(slot => new_wording(slot, memory))
@@ -22,11 +31,15 @@ pub fn rebuild(page: Page, memory: Memory, language: Language) -> Text {
     source_direction: direction_of(page.passages()),
   }
 
-  translated(page, memory, labels)
+  Changes.of(page, memory, labels).applied_to(page)
 }
 
 spec fn is_untranslated(slot: Slot, memory: Memory) -> Bool {
   if memory.accepted.get(slot.passage) is some(kept) { kept.target == slot.passage } else { true }
+}
+
+spec fn current_wording(slot: Slot, memory: Memory) -> Passage {
+  if memory.accepted.get(slot.passage) is some(kept) { kept.target } else { slot.passage }
 }
 
 fn new_wording(slot: Slot, memory: Memory) -> Passage? {
@@ -39,35 +52,133 @@ fn direction_of(passages: [Passage]) -> Direction {
   languages.direction_of(Passage { pieces: words }.shown())
 }
 
-fn translated(page: Page, memory: Memory, labels: Labels) -> Text {
+// What a translated page has in place of parts of its source. Each list is in the page's order.
+data Changes {
+  labels: Labels,
+  attributes: List<Edit>,  // The attributes that people read.
+  tags: List<Edit>,        // Those, and the labels of language and direction.
+  texts: List<Edit>,       // The sentences, including those that are kept.
+}
+
+fn Changes.of(page: Page, memory: Memory, labels: Labels) -> Changes {
+  claim result.labels == labels and result.are_right(page, memory) and are_in_order(result.tags)
+
   writer = Writer { html: page.html, direction: labels.direction, is_utf8: page.declares_utf8() }
-  attribute_edits = page.attributes
-    .filter_map(slot => {
-      Edit { span: slot.span, text: writer.written(slot, try writer.wording(slot, memory), []) }
-    })
-    .sorted_by(change => change.span.start)
+  attributes = in_order(page.attributes.filter_map(slot => {
+    Edit { span: slot.span, text: writer.written(slot, try writer.wording(slot, memory), []) }
+  }))
 
-  tag_edits = (attribute_edits + labels.edits(page)).sorted_by(change => change.span.start)
+  tags = in_order(attributes + labels.edits(page))
   text_slots = page.sentences.map(slot => (slot, false)) + page.kept.map(slot => (slot, true))
-
-  var output = page.html[..page.content_start] + labels.missing_root(page)
-  var done = page.content_start
-  for (slot, is_kept) in text_slots.sorted_by(each => each.0.span.start) {
-    output.add(Span { start: done, end: slot.span.start }.edited(page.html, tag_edits))
-    done = slot.span.end
+  texts = in_order(text_slots.map(((slot, is_kept)) => {
     if writer.wording(slot, memory, is_kept) is some(wording) {
-      output.add(writer.written(slot, wording, tag_edits))
-      continue
+      return Edit { span: slot.span, text: writer.written(slot, wording, tags) }
     }
 
-    original = slot.span.edited(page.html, attribute_edits)
+    original = slot.span.edited(page.html, attributes)
     is_waiting = not is_kept and memory.translation_of(slot.passage) is none
-    output.add(
-      if slot.setting is :markup { labels.marked(original, page, is_waiting) } else { original }
-    )
+    text = if slot.setting is :markup {
+      labels.marked(original, page, is_waiting)
+    } else {
+      original
+    }
+
+    Edit { span: slot.span, text }
+  }))
+
+  Changes { labels, attributes, tags, texts }
+}
+
+// Each place gets its own passage's translation, or else today's source, and no other place
+// changes.
+spec fn Changes.are_right(self, page: Page, memory: Memory) -> Bool {
+  @has_right_texts(page, memory)
+    and @has_right_attributes(page, memory)
+    and if @labels.edits(page) returns relabeled { is_permutation(@tags, @attributes + relabeled) }
+}
+
+spec fn Changes.has_right_texts(self, page: Page, memory: Memory) -> Bool {
+  any unsorted: List<Edit> {
+    is_permutation(@texts, unsorted)
+      and unsorted.size == page.sentences.size + page.kept.size
+      and (every at, slot in page.sentences {
+        @shows(unsorted[at], page, slot, current_wording(slot, memory))
+      })
+      and every at, slot in page.kept {
+        @shows(unsorted[page.sentences.size + at], page, slot, slot.passage)
+      }
+  }
+}
+
+spec fn Changes.has_right_attributes(self, page: Page, memory: Memory) -> Bool {
+  (every slot in page.attributes {
+    is_untranslated(slot, memory) or any change in @attributes {
+      rewrites(change, page, slot, current_wording(slot, memory), [])
+    }
+  })
+    and every change in @attributes {
+      any slot in page.attributes {
+        rewrites(change, page, slot, current_wording(slot, memory), [])
+      }
+    }
+}
+
+spec fn Changes.shows(self, change: Edit, page: Page, slot: Slot, passage: Passage) -> Bool {
+  original = with_edits(page.html, slot.span.start, slot.span.end, @attributes)
+  rewrites(change, page, slot, passage, @tags)
+    or (passage == slot.passage
+      and change.span == slot.span
+      and is_marked(change.text, original, page))
+}
+
+spec fn rewrites(
+  change: Edit,
+  page: Page,
+  slot: Slot,
+  passage: Passage,
+  tag_edits: [Edit],
+) -> Bool {
+  change.span == slot.span
+    and is_written(change.text, page.html, slot, passage, tag_edits)
+    and is_permutation(passage.codes(), slot.passage.codes())
+}
+
+fn Changes.applied_to(self, page: Page) -> Text {
+  proved require are_in_order(@tags)
+  claim @produce(page, result)
+
+  var output = page.html[..page.content_start] + @labels.missing_root(page)
+  spec opening = output
+  var done = page.content_start
+  for at, change in @texts {
+    invariant every end: Int {
+      output + with_edits(page.html, done, end, @tags)
+        == opening + content_until(end, page, @texts[..at], @tags)
+    }
+
+    output.add(Span { start: done, end: change.span.start }.edited(page.html, @tags))
+    output.add(change.text)
+    done = change.span.end
   }
 
-  output + Span { start: done, end: page.html.size }.edited(page.html, tag_edits)
+  output + Span { start: done, end: page.html.size }.edited(page.html, @tags)
+}
+
+// The output is the page with these changes, and with an <html> tag if it had none.
+spec fn Changes.produce(self, page: Page, output: [u8]) -> Bool {
+  if @labels.missing_root(page) returns root {
+    output
+      == page.html.bytes.first_items(page.content_start)
+        + root
+        + content_until(page.html.size, page, @texts, @tags)
+  }
+}
+
+spec fn content_until(end: Int, page: Page, texts: [Edit], tags: [Edit]) -> [u8] {
+  last = texts.last() else return with_edits(page.html, page.content_start, end, tags)
+  content_until(last.span.start, page, texts[..texts.size - 1], tags)
+    + last.text
+    + with_edits(page.html, last.span.end, end, tags)
 }
 
 // In a right-to-left line, "020 7946 0000" shows as "0000 7946 020" unless it's between these.

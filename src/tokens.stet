@@ -32,6 +32,13 @@ pub fn Span.edited(self, page: Str, edits: [Edit]) -> Text {
   output + page[done..@end]
 }
 
+pub fn in_order(take edits: List<Edit>) -> List<Edit> {
+  claim are_in_order(result) and is_permutation(result, old edits)
+
+  edits.sort_by(each => each.span.start)
+  edits
+}
+
 pub spec fn are_in_order(edits: [Edit]) -> Bool {
   every j in 0..edits.size {
     every i in 0..j { edits[i].span.start <= edits[j].span.start }
