@@ -4,9 +4,9 @@ import ./labels { Labels, is_marked }
 import ./languages { Direction, Language }
 import ./memory { Memory }
 import ./pages { Page, Slot }
-import ./passages { Passage }
+import ./passages { Code, Passage, Piece }
 import ./tokens { Edit, Span, are_in_order, in_order, with_edits }
-import ./writing { Writer, is_written }
+import ./writing { Writer, has_piece, is_written }
 
 pub fn rebuild(page: Page, memory: Memory, language: Language) -> Text {
   // Returning every passage untranslated gives back the original, byte for byte.
@@ -35,6 +35,35 @@ pub fn rebuild(page: Page, memory: Memory, language: Language) -> Text {
   Changes.of(page, memory, labels).applied_to(page)
 }
 
+// Whatever has come back, a translated sentence's links and phone numbers are in the page.
+pub proof fn no_link_or_number_is_lost(
+  page: Page,
+  memory: Memory,
+  language: Language,
+  slot: Slot,
+  code: Code,
+) {
+  require any each in page.sentences { identical(each, slot) }
+  require slot.passage.pieces.has(:code(code))
+  require not is_untranslated(slot, memory)
+  claim if rebuild(page, memory, language) returns built {
+    any changes: Changes {
+      changes.are_right(page, memory)
+        and has_piece(built, page.html, slot, :code(code), changes.tags)
+    }
+  }
+
+  prove every changes: Changes {
+    every built: Text {
+      if changes.are_right(page, memory) and changes.produce(page, built) {
+        has_piece(built, page.html, slot, :code(code), changes.tags)
+      }
+    }
+  } by {
+    changes_keep_code(changes, page, memory, built, slot, code)
+  }
+}
+
 spec fn is_untranslated(slot: Slot, memory: Memory) -> Bool {
   if memory.accepted.get(slot.passage) is some(kept) { kept.target == slot.passage } else { true }
 }
@@ -56,6 +85,7 @@ fn direction_of(passages: [Passage]) -> Direction {
 // What a translated page has in place of parts of its source. Each list is in the page's order.
 data Changes {
   labels: Labels,
+  root: Text,              // An <html> tag, if the page has none.
   attributes: List<Edit>,  // The attributes that people read.
   tags: List<Edit>,        // Those, and the labels of language and direction.
   texts: List<Edit>,       // The sentences, including those that are kept.
@@ -90,7 +120,7 @@ fn Changes.of(page: Page, memory: Memory, labels: Labels) -> Changes {
     Edit { span: slot.span, text }
   }))
 
-  Changes { labels, attributes, tags, texts }
+  Changes { labels, root: labels.missing_root(page), attributes, tags, texts }
 }
 
 // Each place gets its own passage's translation, or else today's source, and no other place
@@ -98,6 +128,7 @@ fn Changes.of(page: Page, memory: Memory, labels: Labels) -> Changes {
 spec fn Changes.are_right(self, page: Page, memory: Memory) -> Bool {
   @has_right_texts(page, memory)
     and @has_right_attributes(page, memory)
+    and (if @labels.missing_root(page) returns root { @root == root })
     and if @labels.edits(page) returns relabeled { is_permutation(@tags, @attributes + relabeled) }
 }
 
@@ -151,7 +182,7 @@ fn Changes.applied_to(self, page: Page) -> Text {
   proved require are_in_order(@tags)
   claim @produce(page, result)
 
-  var output = page.html[..page.content_start] + @labels.missing_root(page)
+  var output = page.html[..page.content_start] + @root
   spec opening = output
   var done = page.content_start
   for at, change in @texts {
@@ -168,14 +199,10 @@ fn Changes.applied_to(self, page: Page) -> Text {
   output + Span { start: done, end: page.html.size }.edited(page.html, @tags)
 }
 
-// The output is the page with these changes, and with an <html> tag if it had none.
+// The output is the page with these changes and no others.
 spec fn Changes.produce(self, page: Page, output: [u8]) -> Bool {
-  if @labels.missing_root(page) returns root {
-    output
-      == page.html.bytes.first_items(page.content_start)
-        + root
-        + content_until(page.html.size, page, @texts, @tags)
-  }
+  doctype = page.html.bytes.first_items(page.content_start)
+  output == doctype + @root + content_until(page.html.size, page, @texts, @tags)
 }
 
 spec fn content_until(end: Int, page: Page, texts: [Edit], tags: [Edit]) -> [u8] {
@@ -190,4 +217,53 @@ spec fn content_until(end: Int, page: Page, texts: [Edit], tags: [Edit]) -> [u8]
 fn to_write(slot: Slot, memory: Memory, direction: Direction, is_kept: Bool = false) -> Passage? {
   if not is_kept and new_wording(slot, memory) is some(target) { return target }
   if direction is :rtl and slot.setting is not :markup { slot.passage } else { none }
+}
+
+proof fn changes_keep_code(
+  changes: Changes,
+  page: Page,
+  memory: Memory,
+  built: Str,
+  slot: Slot,
+  code: Code,
+) {
+  require any each in page.sentences { identical(each, slot) }
+  require slot.passage.pieces.has(:code(code))
+  require not is_untranslated(slot, memory)
+  claim if changes.are_right(page, memory) and changes.produce(page, built) {
+    has_piece(built, page.html, slot, :code(code), changes.tags)
+  }
+
+  target = current_wording(slot, memory)
+  at = page.sentences.find_where(each => identical(each, slot)) else 0
+  prove identical(page.sentences[at], slot)
+  prove every unsorted: List<Edit> {
+    if is_permutation(changes.texts, unsorted) and at < unsorted.size {
+      changes.texts.has(unsorted[at])
+    }
+  }
+
+  prove if changes.has_right_texts(page, memory) {
+    any each in changes.texts { changes.shows(each, page, slot, target) }
+  }
+
+  if changes.texts.first_where(each => rewrites(each, page, slot, target, changes.tags))
+      is some(change) {
+    prove target.codes().count_of(code) == slot.passage.codes().count_of(code)
+    prove target.pieces.count_of(Piece.code(code)) > 0
+    writing.every_piece_is_written(change.text, page.html, slot, target, changes.tags, :code(code))
+    content_has_each_text(page.html.size, page, changes.texts, changes.tags, change)
+  }
+}
+
+proof fn content_has_each_text(end: Int, page: Page, texts: [Edit], tags: [Edit], change: Edit) {
+  require texts.has(change)
+  claim every part: Text {
+    if change.text.contains(part) { content_until(end, page, texts, tags).contains(part) }
+  }
+
+  last = texts[texts.size - 1]
+  if last != change {
+    content_has_each_text(last.span.start, page, texts[..texts.size - 1], tags, change)
+  }
 }

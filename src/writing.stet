@@ -64,13 +64,51 @@ pub spec fn is_written(
 }
 
 // A tag is the source page's own. Words and contacts are escaped.
-pub spec fn is_html_of(text: [u8], html: Str, slot: Slot, piece: Piece, tag_edits: [Edit]) -> Bool {
+spec fn is_html_of(text: [u8], html: Str, slot: Slot, piece: Piece, tag_edits: [Edit]) -> Bool {
   match piece {
     :words(words) => is_escaped(text, words)
     :code(code) if code.role is :contact => is_escaped(text, code.text)
     :code(code) =>
       slot.tags.get(code) is some(tag) and text == with_edits(html, tag.start, tag.end, tag_edits)
   }
+}
+
+pub spec fn has_piece(text: [u8], html: Str, slot: Slot, piece: Piece, tag_edits: [Edit]) -> Bool {
+  any part: Text {
+    is_html_of(part, html, slot, piece, tag_edits) and text.contains(part)
+  }
+}
+
+pub proof fn every_piece_is_written(
+  text: Str,
+  html: Str,
+  slot: Slot,
+  passage: Passage,
+  tag_edits: [Edit],
+  piece: Piece,
+) {
+  require is_written(text, html, slot, passage, tag_edits), passage.pieces.has(piece)
+  claim has_piece(text, html, slot, piece, tag_edits)
+
+  prove every parts: List<Text> {
+    every part in parts {
+      every bare: Text {
+        if is_isolated(part, bare) { parts.join("").contains(bare) }
+      }
+    }
+  } by {
+    joined_has_each(parts)
+  }
+}
+
+proof fn joined_has_each(parts: [Text]) {
+  claim every part in parts {
+    every bare: Text {
+      if is_isolated(part, bare) { parts.join("").contains(bare) }
+    }
+  }
+
+  if parts.size > 0 { joined_has_each(parts[..parts.size - 1]) }
 }
 
 spec fn is_isolated(text: [u8], bare: [u8]) -> Bool {
