@@ -78,9 +78,10 @@ pub fn receive(edit memory: Memory, current: Set<Passage>, unit: Unit) -> Outcom
   }
 
   // A current passage that comes back as it went out, and is marked as translated, is accepted.
-  spec sent = Passage.of(unit.source)
-  claim if current.has(sent) and sent.is_nested() and sent.has_letters() {
-    if unit.id == unit_id(sent) and is_confirmed_copy(unit) { result is :accepted }
+  claim every sent in current {
+    if sent.is_well_formed() and unit.id == unit_id(sent) and is_confirmed_copy(unit, sent) {
+      result is :accepted
+    }
   }
 
   // No other translation changes, and none does if the unit isn't accepted.
@@ -98,8 +99,10 @@ pub fn receive(edit memory: Memory, current: Set<Passage>, unit: Unit) -> Outcom
   if memory.offer(source, target) is some(refusal) { :refused(refusal) } else { :accepted }
 }
 
-spec fn is_confirmed_copy(unit: Unit) -> Bool {
-  unit.target == unit.source and unit.state[..] is "translated" | "final" | "signed-off"
+spec fn is_confirmed_copy(unit: Unit, sent: Passage) -> Bool {
+  unit.source == sent.pieces
+    and unit.target == sent.pieces
+    and unit.state[..] is "translated" | "final" | "signed-off"
 }
 
 // Editors fill targets with copies of the source, and with old translations of similar wording,

@@ -1,5 +1,6 @@
-import ./helpers { passage, written }
+import ./helpers { damaged_html, passage, written }
 import ./pages { Page }
+import ./xliff { Xliff }
 
 fn leaflet(name: Str, html: Str) -> Leaflet { Leaflet { name, page: Page.parse(html) } }
 
@@ -58,4 +59,16 @@ test "drafts and blanks aren't translations" {
 test "a copy of the source counts only if it's confirmed" {
   expect outcome(returned("Wait here.", "Wait  here.")) == :unfinished
   expect outcome(returned("Wait here.", "Wait here.", "translated")) == :accepted
+}
+
+test "every passage of any page is accepted after a trip through XLIFF" (parts: List<u8>) {
+  leaflets = [leaflet("a", "<p>Help<p>" + damaged_html(parts))]
+  var memory = Memory.new()
+  current = Set.of(leaflets[0].page.passages())
+  for unit in Xliff.parse(Xliff.write(outgoing(leaflets, memory, "de")))[0].units {
+    copied = Unit { ..unit, target: unit.source, state: "translated" }
+    expect receive(edit memory, current, copied) == :accepted
+  }
+
+  expect current.all(source => memory.translation_of(source) == source)
 }

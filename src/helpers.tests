@@ -36,3 +36,73 @@ pub fn written(source: Passage) -> Text {
     })
     .join("")
 }
+
+const fragments: List<Text> = [
+  "<p>",
+  "</p>",
+  "<li>",
+  "<b>",
+  "</b>",
+  "<a href='x?a&b' title=Go>",
+  "</a>",
+  "<br>",
+  "<pre>",
+  "<img alt='A map'>",
+  "<!-- c -->",
+  "<code>",
+  "</code>",
+  "<i translate=no>",
+  "</i>",
+  "<title>t</title>",
+  "<script>a<b</script>",
+  " ",
+  " ",
+  "\r\n",
+  "word",
+  "Stop.",
+  "é",
+  "&amp;",
+  "&nbsp;",
+  "999",
+  "gov.uk ",
+]
+
+const debris: List<Text> = [
+  "<",
+  ">",
+  "</",
+  "/>",
+  "<!",
+  "<!--",
+  "<?",
+  "</>",
+  "<html",
+  "<html lang>",
+  "<!doctype html>",
+  "<a ",
+  "alt=",
+  " lang=en",
+  " dir=ltr",
+  "=",
+  "'",
+  "\"",
+  "&",
+  "&#",
+  "&#1;",
+  "\u{0}",
+  "\u{b}",
+  "\u{feff}",
+  "<textarea>",
+  "<svg>",
+  "<script>",
+  "(",
+  "+",
+]
+
+fn picked(choices: [Text], parts: [u8]) -> Text {
+  parts.map(part => choices[Int(part) % choices.size]).join("")
+}
+
+// These make a page from a test's generated numbers.
+pub fn sound_html(parts: [u8]) -> Text { picked(fragments, parts) }
+pub fn damaged_html(parts: [u8]) -> Text { picked(fragments + debris, parts) }

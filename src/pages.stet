@@ -3,6 +3,7 @@ import unicode
 import ./outline { Node }
 import ./passages { Code, Passage, Piece, Role, single_line }
 import ./sentences { Range }
+import ./spacing { is_tidy }
 import ./tokens { Attribute, HtmlParser, Span, Token }
 import ./wording { Symbol, read_alike, spelled, symbols_of, wording_of }
 
@@ -51,7 +52,7 @@ fn Page.of(html: Str, nodes: [Node]) -> Page {
 
   // Each sentence's passage has all the wording of its place, so it changes whenever that does.
   claim every slot in result.sentences {
-    slot.passage.has_letters() and any range: Range { is_slot_of(slot, html, nodes, range) }
+    slot.passage.is_well_formed() and any range: Range { is_slot_of(slot, html, nodes, range) }
   }
 
   // Each word that isn't kept is in a passage, unless its sentence has no letters but its codes'.
@@ -65,7 +66,7 @@ fn Page.of(html: Str, nodes: [Node]) -> Page {
 
   // The same goes for the attributes that people read.
   claim every slot in result.attributes {
-    slot.passage.has_letters() and any node in nodes {
+    slot.passage.is_well_formed() and any node in nodes {
       any attribute in node.token.attributes { is_attribute_slot(slot, attribute) }
     }
   }
@@ -80,7 +81,7 @@ fn Page.of(html: Str, nodes: [Node]) -> Page {
   var translatable = List<Slot>(), kept = List<Slot>()
   for done, range in ranges {
     invariant every slot in translatable {
-      slot.passage.has_letters() and any each: Range { is_slot_of(slot, html, nodes, each) }
+      slot.passage.is_well_formed() and any each: Range { is_slot_of(slot, html, nodes, each) }
     }
 
     invariant every each in ranges[..done] {
@@ -216,11 +217,13 @@ fn sentence_slot(html: Str, nodes: [Node], range: Range) -> Slot {
   require range.first < range.end
   proved require outline.is_outline(nodes)
   claim is_slot_of(result, html, nodes, range)
+  claim is_tidy(result.passage.pieces) and result.passage.is_nested()
 
   var pieces = List<Piece>(), tags = Map<Code, Span>(), open_ids = List<Text>(), id_count = 0
   var at = range.first
   while at < range.end {
     invariant range.first <= at <= range.end
+    invariant passages.open_pairs(pieces) == open_ids
     invariant symbols_of(pieces) + symbols_between(html, nodes, at, range.end)
       == symbols_between(html, nodes, range.first, range.end)
     invariant every code, span in tags {
@@ -289,7 +292,7 @@ spec fn are_attributes_offered(slots: [Slot], tag: Token) -> Bool {
 
 fn attribute_slots(tag: Token) -> List<Slot> {
   claim every slot in result {
-    slot.passage.has_letters()
+    slot.passage.is_well_formed()
       and any attribute in tag.attributes { is_attribute_slot(slot, attribute) }
   }
 

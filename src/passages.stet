@@ -2,6 +2,7 @@
 import json { Json }
 import unicode
 import ./contacts
+import ./spacing { can_follow, drops_space, is_tidy, is_tidy_so_far, with_words }
 import ./wording {
   Symbol, ends_in_space, read_alike, spelled, stay_alike, symbols_in, symbols_of, wording_of,
 }
@@ -23,6 +24,9 @@ pub Passage is Json
 // Joins neighboring words and tidies their spaces, so that wrapping lines anew changes nothing.
 pub fn Passage.of(pieces: [Piece]) -> Passage {
   claim wording_of(symbols_of(result.pieces)) == wording_of(symbols_of(pieces))
+  claim open_pairs(result.pieces) == open_pairs(pieces)
+  claim is_tidy(result.pieces)
+  claim if is_tidy(pieces) { result.pieces == pieces }
   claim if pieces is [:words(_)] {
     result.pieces is [] or (result.pieces is [:words(text)] and not text.has('\n'))
   }
@@ -34,6 +38,12 @@ pub fn Passage.of(pieces: [Piece]) -> Passage {
     invariant not words.has('\n')
     invariant if pieces is [:words(_)] { tidied.is_empty() }
 
+    invariant open_pairs(tidied) == open_pairs(pieces[..at])
+    invariant is_tidy_so_far(tidied) and can_follow(tidied, words)
+    invariant is_after_space == drops_space(with_words(tidied, words))
+    invariant if is_tidy(pieces) { with_words(tidied, words) == pieces[..at] }
+
+    proof spacing.is_tidy_throughout(pieces, at + 1)
     proof stay_alike(
       symbols_of(tidied) + spelled(words),
       symbols_of(pieces[..at]),
@@ -49,6 +59,14 @@ pub fn Passage.of(pieces: [Piece]) -> Passage {
           invariant read_alike(symbols_of(tidied) + spelled(words), seen)
           invariant if is_after_space { ends_in_space(seen) }
 
+          invariant can_follow(tidied, words)
+          invariant is_after_space == drops_space(with_words(tidied, words))
+          invariant if is_tidy(pieces) {
+            words + _rest == text and can_follow(tidied, text) and spacing.has_single_spaces(_rest)
+          }
+
+          proof spacing.adding_a_char(words, c)
+          proof spacing.adding_a_char(words, ' ')
           proof wording.adding_a_char(symbols_of(tidied), words, seen, c)
           spec seen += [Symbol.char(Int(c))]
 
@@ -65,6 +83,7 @@ pub fn Passage.of(pieces: [Piece]) -> Passage {
   }
 
   proof wording.trimming_keeps_wording(symbols_of(tidied), words)
+  proof spacing.trimming_ends_tidily(tidied, words)
   push_words(edit tidied, words.trim_end())
   Passage { pieces: tidied }
 }
@@ -81,7 +100,8 @@ fn is_space(c: Char) -> Bool { c <= ' ' or c is '\u{fffe}' | '\u{ffff}' }
 
 fn push_words(edit pieces: List<Piece>, words: Str) {
   claim symbols_of(pieces) == symbols_of(old pieces) + spelled(words)
-  claim pieces == if words.is_empty() { old pieces } else { old pieces + [Piece.words(words)] }
+  claim pieces == with_words(old pieces, words)
+  claim open_pairs(pieces) == open_pairs(old pieces)
 
   if not words.is_empty() { pieces.push(:words(words)) }
 }
@@ -121,6 +141,11 @@ pub fn Passage.has_letters(self) -> Bool {
   @pieces.any(piece => piece is :words(text) and text.char_list().any(unicode.is_letter))
 }
 
+// All that it takes for a copy of the passage to be accepted when it comes back.
+pub spec fn Passage.is_well_formed(self) -> Bool {
+  is_tidy(@pieces) and @is_nested() and @has_letters()
+}
+
 // What a reader of the page sees.
 pub fn Passage.shown(self) -> Text { @pieces.map(piece => piece.shown()).join("") }
 
@@ -148,11 +173,17 @@ fn shown_in_markup(markup: Str) -> Text {
 // Turns each contact in the words into a code, or into several if tags divide it.
 pub fn Passage.with_contacts_protected(self) -> Passage {
   claim symbols_of(result.pieces) == symbols_of(@pieces)
+  claim open_pairs(result.pieces) == open_pairs(@pieces)
+  claim if is_tidy(@pieces) { is_tidy(result.pieces) }
 
   found = contacts.find(@shown())
   var pieces = List<Piece>(), next = 0, start = 0, code_count = 0
   for at, piece in @pieces {
     invariant symbols_of(pieces) == symbols_of(@pieces[..at])
+    invariant open_pairs(pieces) == open_pairs(@pieces[..at])
+    invariant if is_tidy(@pieces) { spacing.is_as_tidy_as(pieces, @pieces[..at]) }
+
+    proof spacing.is_tidy_throughout(@pieces, at + 1)
 
     end = start + piece.shown().size
     if piece is :words(text) {
@@ -161,14 +192,23 @@ pub fn Passage.with_contacts_protected(self) -> Passage {
         invariant text.is_boundary(done)
         invariant symbols_of(pieces) == symbols_of(@pieces[..at]) + spelled(text[..done])
 
+        invariant open_pairs(pieces) == open_pairs(@pieces[..at])
+        invariant if is_tidy(@pieces) {
+          is_tidy_so_far(pieces)
+            and can_follow(pieces, text[done..])
+            and (done == 0 or not drops_space(pieces))
+        }
+
         if span.start >= end { break }
         from = max(span.start - start, 0)
         push_words(edit pieces, text[done..from])
         proof wording.spelled_in_parts(text, done, from)
+        proof spacing.parts_have_single_spaces(text, done, from)
         done = min(span.end, end) - start
         code_count += 1
         pieces.push(:code(Code { role: :contact, id: "c{code_count}", text: text[from..done] }))
         proof wording.spelled_in_parts(text, from, done)
+        proof spacing.parts_have_single_spaces(text, done, text.size)
       }
 
       push_words(edit pieces, text[done..])

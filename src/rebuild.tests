@@ -1,4 +1,4 @@
-import ./helpers { passage }
+import ./helpers { damaged_html, passage, sound_html }
 import ./passages { Piece }
 import ./tokens { HtmlParser }
 
@@ -82,39 +82,7 @@ test "right-to-left words don't reverse a phone number in a left-to-right page" 
     == "Migrant Helpline {word} &#x2066;0808 801&#x2069;"
 }
 
-const fragments: List<Text> = [
-  "<p>",
-  "</p>",
-  "<li>",
-  "<b>",
-  "</b>",
-  "<a href='x?a&b' title=Go>",
-  "</a>",
-  "<br>",
-  "<pre>",
-  "<img alt='A map'>",
-  "<!-- c -->",
-  "<code>",
-  "</code>",
-  "<i translate=no>",
-  "</i>",
-  "<title>t</title>",
-  "<script>a<b</script>",
-  " ",
-  " ",
-  "\r\n",
-  "word",
-  "Stop.",
-  "é",
-  "&amp;",
-  "&nbsp;",
-  "999",
-  "gov.uk ",
-]
-
-fn page_of(parts: [u8]) -> Page {
-  Page.parse(parts.map(part => fragments[Int(part) % fragments.size]).join(""))
-}
+fn page_of(parts: [u8]) -> Page { Page.parse(sound_html(parts)) }
 
 // Translates every passage, by changing each run of its words.
 fn memory_for(page: Page, change: fn(Str) -> Text) -> Memory {
@@ -153,44 +121,11 @@ test "a translation changes the words and nothing else" (parts: List<u8>) {
   expect structure(unlabeled).replace("ø", "o").replace("µ", "m") == structure(page.html)
 }
 
-const debris: List<Text> = [
-  "<",
-  ">",
-  "</",
-  "/>",
-  "<!",
-  "<!--",
-  "<?",
-  "</>",
-  "<html",
-  "<html lang>",
-  "<!doctype html>",
-  "<a ",
-  "alt=",
-  " lang=en",
-  " dir=ltr",
-  "=",
-  "'",
-  "\"",
-  "&",
-  "&#",
-  "&#1;",
-  "\u{0}",
-  "\u{b}",
-  "\u{feff}",
-  "<textarea>",
-  "<svg>",
-  "<script>",
-  "(",
-  "+",
-]
-
 test "a damaged page can be rebuilt with any of its passages translated" (
   parts: List<u8>,
   skipped: u8,
 ) {
-  all = fragments + debris
-  html = parts.map(part => all[Int(part) % all.size]).join("")
+  html = damaged_html(parts)
 
   // It's reported as unreadable, which main.tests tries.
   page = Page.parse(html) catch _ { return }
