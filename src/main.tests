@@ -227,3 +227,113 @@ test "whatever fails, the memory is the old one or the new one" with scenarios {
     check_all_or_nothing("build second.xlf", reads: ["extract"], ignored_files: ["outgoing/de.xlf"])
   })
 }
+
+// These differ as little as a leaflet's edits may: by a word, a digit or a link's address.
+table Advice | html: Str {
+  call       | "Go and call 999."
+  never_call | "Go and never call 999."
+  call_other | "Go and call 111."
+  link       | "Go <a href=a>here</a>."
+  link_moved | "Go <a href=b>here</a>."
+}
+
+type Step =
+  | rewrite(is_first: Bool, Advice)
+  | send_out                      // A volunteer takes a copy of the outgoing file.
+  | send_back(which: u8, Effort)  // Any copy may come back, however old, and more than once.
+
+type Effort = translated | confirmed_copy | unconfirmed_copy | wrong_codes
+type Steps = List<Step> where it.size <= 10
+
+fn filled_in(document: Str, effort: Effort, verb: Str) -> Text {
+  var filled = "", source = ""
+  for line in document.lines() {
+    if line.trim().strip_prefix("<source>") is some(rest) { source = rest.trim_suffix("</source>") }
+    translated = source.replace("Go", verb)
+    filled.add(line.replace("<target>", match effort {
+      :translated => "<target>{translated}"
+      :confirmed_copy => "<target state='final'>{source}"
+      :unconfirmed_copy => "<target>{source}"
+      :wrong_codes => "<target>" + translated.replace("</ph>", "0</ph>").replace("href=", "href=x")
+    }))
+  }
+
+  filled
+}
+
+// What the program should remember, as the word that each sentence's translation starts with.
+type Model { leaflet: List<Advice>, verbs: Map<Advice, Text> = Map() }
+
+fn Model.source(self) -> Text {
+  `<html lang="en">` + @leaflet.map(advice => "<p>{advice.html}").join("")
+}
+
+fn Model.waiting(self) -> List<Advice> { @leaflet.filter(advice => not @verbs.has(advice)) }
+
+fn Model.built(self) -> Text {
+  if @leaflet.all(advice => (@verbs.get(advice) else "Go") == "Go") { return @source() }
+  `<html lang="de">`
+    + @leaflet
+      .map(advice => {
+        verb =
+          @verbs.get(advice) else return "<p><span lang=\"en\" dir=\"ltr\">{advice.html}</span>"
+        "<p>{advice.html.replace("Go", verb)}"
+      })
+      .join("")
+}
+
+fn expect_agreement(steps: [Step]) {
+  var model = Model { leaflet: [:call, :link] }, copies = List<(Text, List<Advice>)>()
+  write_file("pages/help.html", model.source())
+  for at, step in [Step.send_out] + steps {
+    var command = "build", is_any_refused = false
+    match step {
+      :rewrite(is_first, advice) => {
+        model.leaflet[if is_first { 0 } else { 1 }] = advice
+        write_file("pages/help.html", model.source())
+      }
+      :send_out => {
+        expect run_command("extract de fr").exit_code == 0
+        document = read_file("outgoing/de.xlf") else ""
+        expect document.count("<source>") == Set.of(model.waiting()).size
+        if not document.is_empty() { copies.push((document, model.waiting())) }
+      }
+      :send_back(which, effort) => {
+        (document, sent) = copies[Int(which) % copies.size]
+        verb = if effort is :confirmed_copy { "Go" } else { "Geh{at}" }
+        write_file("back.xlf", filled_in(document, effort, verb))
+        command = "build back.xlf"
+        for advice in sent {
+          if effort is :unconfirmed_copy { continue }
+          is_refused = effort is :wrong_codes or not model.leaflet.has(advice)
+          if is_refused { is_any_refused = true } else { model.verbs[advice] = verb }
+        }
+      }
+    }
+
+    expect run_command(command).exit_code == if is_any_refused { 1 } else { 0 }
+    expect text_of("site/de/help.html") == model.built()
+    expect text_of("reports/de.txt").contains("\nREADY") == model.waiting().is_empty()
+    expect text_of("site/fr/help.html") == model.source()
+    expect text_of("reports/fr.txt").starts_with("fr: 0 of 1 page ready")
+  }
+}
+
+test "edits and returns in any order agree with a plain model" (steps: Steps) with scenarios {
+  with_project(() => expect_agreement(steps))
+}
+
+test "a translation leaves with its wording, outlasts bad returns, and comes back with it"
+    with scenarios {
+  with_project(() => expect_agreement([
+    :send_back(0, :translated),
+    :rewrite(each(true, false), each(Advice.never_call, :call_other, :link_moved)),
+    :send_out,
+    :send_back(0, :translated),
+    :send_back(1, :confirmed_copy),
+    :rewrite(true, :call),
+    :rewrite(false, :link),
+    :send_back(0, :wrong_codes),
+    :send_back(0, :unconfirmed_copy),
+  ]))
+}
