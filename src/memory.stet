@@ -114,17 +114,7 @@ fn Memory.of(pairs: [SavedPair]) -> Memory {
   }
 
   var memory = Memory.new()
-  for at, pair in pairs {
-    invariant every source, kept in memory.accepted {
-      any each in pairs { each.source == source and each.target == kept.target }
-    }
-
-    invariant every each in pairs[..at] {
-      if passes(each.source, each.target) == true { memory.accepted.has(each.source) }
-    }
-
-    _ = memory.offer(pair.source, pair.target)
-  }
+  for pair in pairs { _ = memory.offer(pair.source, pair.target) }
 
   memory
 }

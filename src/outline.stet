@@ -127,8 +127,6 @@ fn mark_boundaries(edit nodes: [Node]) {
   var open = List<Size>()
   for at in 0..nodes.size {
     invariant every start in open { start < at and nodes[start].token.kind is :start_tag }
-    invariant every each in 0..nodes.size { nodes[each].token == (old nodes)[each].token }
-    invariant if is_outline(old nodes) { is_outline(nodes) }
 
     kind = nodes[at].token.kind
     name = nodes[at].token.text

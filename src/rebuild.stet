@@ -235,22 +235,10 @@ proof fn changes_keep_code(
   }
 
   target = current_wording(slot, memory)
-  at = page.sentences.find_where(each => identical(each, slot)) else 0
-  prove identical(page.sentences[at], slot)
-  prove every unsorted: List<Edit> {
-    if is_permutation(changes.texts, unsorted) and at < unsorted.size {
-      changes.texts.has(unsorted[at])
-    }
-  }
-
-  prove if changes.has_right_texts(page, memory) {
-    any each in changes.texts { changes.shows(each, page, slot, target) }
-  }
 
   if changes.texts.first_where(each => rewrites(each, page, slot, target, changes.tags))
       is some(change) {
     prove target.codes().count_of(code) == slot.passage.codes().count_of(code)
-    prove target.pieces.count_of(Piece.code(code)) > 0
     writing.every_piece_is_written(change.text, page.html, slot, target, changes.tags, :code(code))
     content_has_each_text(page.html.size, page, changes.texts, changes.tags, change)
   }

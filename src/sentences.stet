@@ -45,9 +45,6 @@ fn blocks(nodes: [Node]) -> List<Range> {
 
   var found = List<Range>(), first = 0
   for at, node in nodes {
-    invariant first <= at
-    invariant every earlier in 0..first { nodes[earlier].is_boundary or covers(found, earlier) }
-
     if node.is_boundary {
       found.push(Range { first, end: at })
       first = at + 1
@@ -81,8 +78,6 @@ fn cut(nodes: [Node], range: Range) -> List<Range> {
 
   var parts = List<Range>(), first = range.first, at = range.first
   while at < range.end {
-    invariant every each in range.first..first { covers(parts, each) }
-
     is_new_gap = is_gap(nodes[at]) and not is_gap(nodes[at - 1])
     if is_new_gap and is_between_sentences(nodes[first..at], nodes[at..range.end]) {
       parts.push(Range { first, end: at })

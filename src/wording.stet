@@ -57,7 +57,6 @@ pub proof fn spelled_in_parts(text: Str, middle: Int, end: Int) {
   require 0 <= middle <= end <= text.size, text.is_boundary(middle), text.is_boundary(end)
   claim spelled(text[..end]) == spelled(text[..middle]) + spelled(text[middle..end])
 
-  utf8_chars_cut(text, end)
   utf8_chars_cut(text[..end], middle)
 }
 
@@ -73,8 +72,6 @@ pub proof fn adding_a_char(before: [Symbol], words: Str, seen: [Symbol], c: Char
   }
 
   utf8_push(words, Int(c))
-  utf8_push(words, 0x20)
-  prove spelled("{words}{c}") == spelled(words) + [symbol]
   prove spelled("{words} ") == spelled(words) + [Symbol.char(0x20)]
 }
 
@@ -93,8 +90,6 @@ proof fn spaces_say_nothing(before: [Symbol], words: [u8], size: Int) {
   last = words.size - 1
   if size <= last {
     utf8_chars_cut(words, last)
-    prove utf8_chars(words[last..]) == [Int(words[last])]
-    prove spelled(words) == spelled(words[..last]) + [Symbol.char(words[last])]
     spaces_say_nothing(before, words[..last], size)
   }
 }

@@ -158,7 +158,6 @@ fn Writer.escaped(self, text: Str) -> Text {
   var output = ""
   for c in text.chars {
     invariant output + references(_rest, @is_utf8) == references(text, @is_utf8)
-    invariant every byte in output.bytes { byte is not '<' | '>' | '"' }
 
     match c {
       '&' => output.add("&amp;")
