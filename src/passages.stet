@@ -23,22 +23,29 @@ pub Passage is Json
 
 // Joins neighboring words and tidies their spaces, so that wrapping lines anew changes nothing.
 pub fn Passage.of(pieces: [Piece]) -> Passage {
+  // Nothing changes but the spacing.
   claim wording_of(symbols_of(result.pieces)) == wording_of(symbols_of(pieces))
   claim open_pairs(result.pieces) == open_pairs(pieces)
+
+  // Tidying twice is the same as once, so a passage is recognized when it comes back.
   claim is_tidy(result.pieces)
   claim if is_tidy(pieces) { result.pieces == pieces }
+
+  // `single_line` relies on this.
   claim if pieces is [:words(_)] {
     result.pieces is [] or (result.pieces is [:words(text)] and not text.has('\n'))
   }
 
   var tidied = List<Piece>(), words = "", is_after_space = true
   for at, piece in pieces {
+    // The output so far reads as the input does.
     invariant read_alike(symbols_of(tidied) + spelled(words), symbols_of(pieces[..at]))
     invariant if is_after_space { ends_in_space(symbols_of(pieces[..at])) }
     invariant not words.has('\n')
     invariant if pieces is [:words(_)] { tidied.is_empty() }
-
     invariant open_pairs(tidied) == open_pairs(pieces[..at])
+
+    // It's tidy, and it's the input itself if that was.
     invariant is_tidy_so_far(tidied) and can_follow(tidied, words)
     invariant is_after_space == drops_space(with_words(tidied, words))
     invariant if is_tidy(pieces) { with_words(tidied, words) == pieces[..at] }
@@ -54,6 +61,7 @@ pub fn Passage.of(pieces: [Piece]) -> Passage {
       :words(text) => {
         spec var seen = symbols_of(pieces[..at])
         for c in text.chars {
+          // The same holds after each character.
           invariant not words.has('\n')
           invariant seen + spelled(_rest) == symbols_of(pieces[..at + 1])
           invariant read_alike(symbols_of(tidied) + spelled(words), seen)
