@@ -39,15 +39,24 @@ The exit code is 1 if a passage was refused or a file couldn't be used, though t
 **For authors:** put `translate="no"` on names, and on phone numbers of only two digits, such as 15.
 
 ## What's proved
-- The memory gives a translation only for the very passage that it was accepted for. A returned unit is accepted only if its source is among the current passages, and it changes no other passage's translation. Tidying a passage's spaces before it's compared is only tested.
-- An accepted translation has exactly its source's codes for links, emphasis and phone numbers, and the same numbers and addresses are found in its text. Finding them, and that good translations are accepted, are only tested.
-- A page whose passages all lack a translation, or came back as they were, is rebuilt byte for byte.
-- The test of whether a page is ready passes just when each of its passages has such a translation. Writing the report from that is only tested.
+The numbers are those of the rules in NOTES.md. The proofs start from the tokens that Python finds in a page, and are about calls that finish without a panic.
 
-## What's only tested or checked
-Nothing is proved about the Python, which reads HTML and reads and writes XLIFF in a sandbox with no access to your files. These are tested:
-- Finding a page's passages, collecting the current ones, and choosing those that go out.
-- That links and emphasis still nest, and that a translated page keeps its structure, with a translator's words escaped.
-- That withdrawn pages are removed, and that the memory survives crashes, a failing disk and two runs at once.
+**1. No outdated translations.** A passage has all the words and tags of its sentence or attribute, in order, with spaces between the same words. So two wordings that differ in more than spacing are never one passage. The memory gives a translation only for the very passage that it was accepted for. A returned unit is accepted only if its source is among the current passages. Collecting those from the leaflets is only tested.
 
-Saved translations are checked again whenever they're loaded, and the runtime doesn't let the program write to pages/.
+**2. Links and numbers come back.** An accepted translation has exactly its source's codes for links, emphasis and phone numbers, no two of its pairs overlap, and the same numbers and addresses are found in its text. Each code of a translated sentence is in the built page. Recognizing a number or an address is only tested, and so is refusing a code that moved into or out of a pair.
+
+**3. The round trip.** Any current passage that comes back as it went out, marked as translated, is accepted. A page whose passages all came back that way, or have no translation, is rebuilt byte for byte. Choosing what goes out, the trip through XLIFF, and that a good translation with new words is accepted are only tested.
+
+**4. Readiness.** Each word, and each attribute for readers, is in a passage, unless it's in an element that's kept, or its sentence or attribute has no letters outside its codes. The report counts a page as ready, and gives it a READY line, just when each of its passages has a translation. No other line starts with READY. A report is saved only after its pages were built from the same leaflets and memory, and the old report is removed before they are. Which elements are kept, which attributes are for readers, the counts of passages, and writing the lines to the file are only tested.
+
+**5. Structure.** In a translated page, each sentence and attribute holds its own passage's translation or today's source. Its tags are copied from the source, and a translator's words are escaped, so that they have no `<`, `>` or `"`. The rest of the page is kept byte for byte, apart from labels and marks of language and direction. What those say, that a parser finds the same structure in the result, and that it's saved under the right name are only tested.
+
+**6. Nothing accepted is lost.** Decoding a memory that was encoded never fails, and gives the same translations. A returned unit changes no other passage's translation, and none if it isn't accepted. A memory is saved only if it still has a translation of each passage that had one when it was loaded. Surviving crashes, a failing disk and two runs at once is only tested.
+
+## What else is only tested or checked
+Nothing is proved about the Python, which reads HTML and reads and writes XLIFF in a sandbox with no access to your files. It's tested on examples and on generated pages, including damaged ones, though never against a browser. The whole command is compared with a plain model, as edits and returned files arrive in any order. Removing withdrawn pages, and isolating numbers in right-to-left text, are tested by example.
+
+These are checked at run time:
+- Saved translations are checked again whenever they're loaded.
+- The program panics if a sentence would end inside a kept inline element, if a code has no tag in its page, or if two sentences overlap.
+- The runtime doesn't let the program write to pages/.
