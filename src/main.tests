@@ -28,15 +28,25 @@ test "extract writes a file for each language, and remembers the languages" with
   })
 }
 
+fn expect_set_aside(edited: Str) {
+  write_file("outgoing/de.xlf", edited)
+  name = run_command("extract").stdout.lines()[0].cut_last(' ').1 else ""
+  expect text_of("{name}") == edited
+  expect text_of("outgoing/de.xlf") != edited
+}
+
 test "extract doesn't overwrite what someone typed into the outgoing file" with scenarios {
   with_project(() => {
     _ = run_command("extract de")
-    edited =
-      text_of("outgoing/de.xlf").replace_first("<target>", each("<target>Hilfe", "<target>&"))
-    write_file("outgoing/de.xlf", edited)
-    name = run_command("extract").stdout.lines()[0].cut_last(' ').1 else ""
-    expect text_of("{name}") == edited
-    expect text_of("outgoing/de.xlf") != edited
+    typed = each("<target>Hilfe", "<target>&")
+    expect_set_aside(text_of("outgoing/de.xlf").replace_first("<target>", typed))
+  })
+}
+
+test "extract doesn't overwrite a translation that was typed over its source" with scenarios {
+  with_project(() => {
+    _ = run_command("extract de")
+    expect_set_aside(text_of("outgoing/de.xlf").replace("<source>Help", "<source>Hilfe"))
   })
 }
 
