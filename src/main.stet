@@ -28,6 +28,11 @@ claim before project.save_memory(language, now) {
   last project.load_memory(language) returned was and now.covers(was)
 }
 
+// An outgoing file is replaced only once it's been checked for someone's work.
+claim before project.save_outgoing(language, _) {
+  project.set_aside_edited_outgoing(language) returned _
+}
+
 // No page changes while an earlier report vouches for it.
 claim before project.save_pages(language, _, _) { project.remove_report(language) returned _ }
 

@@ -50,6 +50,17 @@ test "extract doesn't overwrite a translation that was typed over its source" wi
   })
 }
 
+test "any edit to the outgoing file is kept" (place: u16, is_deletion: Bool) with scenarios {
+  with_project(() => {
+    _ = run_command("extract de")
+    sent = text_of("outgoing/de.xlf")
+    at = Int(place) % sent.size
+    expect_set_aside(
+      if is_deletion { sent[..at] + sent[at + 1..] } else { "{sent[..at]}x{sent[at..]}" }
+    )
+  })
+}
+
 test "a page that can't be read doesn't hold up the others" with scenarios {
   with_project(() => {
     write_file("pages/old.HTM", concat(["Pay ", [0xa3], "5"]))
