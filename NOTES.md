@@ -32,7 +32,7 @@
 - The translation that's taken in last wins, even from an older file. To correct one, edit its returned file and build with it again. A refused correction leaves the earlier translation.
 - A refused attempt is quoted, with the reason, in the next outgoing file.
 - A file's `target-language` has to be one of the project's, in any case. "ar-SA" isn't "ar".
-- An outgoing file that someone typed into is renamed, and not overwritten. There's no outgoing file when nothing is left to translate.
+- An outgoing file that was changed in any way is renamed, and not overwritten. So is one that lacks the checksum on its last line. There's no outgoing file when nothing is left to translate.
 
 ### Built pages
 - A page that has any new wording gets its language and direction on `<html>`, which is added if it's missing. The direction goes by the translation's letters.

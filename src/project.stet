@@ -93,13 +93,8 @@ pub fn set_aside_edited_outgoing(language: Language) -> Text? {
     return none
   }
 
-  is_edited = Xliff.parse(contents)
-      .any(section => section.units.any(unit => not unit.target.is_empty())) catch _ {
-    true
-  }
-
-  if not is_edited { return none }
-  name = "{language}.edited-{codec.hex(sha256.sha256(contents)[..6])}.xlf"
+  if contents == with_checksum(contents.cut_bytes(checksum_start).0) { return none }
+  name = "{language}.edited-{checksum(contents)}.xlf"
   io.rename("outgoing/{language}.xlf", "outgoing/{name}")
   "outgoing/{name}"
 }
@@ -108,8 +103,17 @@ pub fn set_aside_edited_outgoing(language: Language) -> Text? {
 pub fn save_outgoing(language: Language, sections: [Section]) {
   if sections.is_empty() { return io.remove("outgoing/{language}.xlf") }
   io.make_folders("outgoing")
-  io.save("outgoing/{language}.xlf", Xliff.write(sections))
+  io.save("outgoing/{language}.xlf", with_checksum(Xliff.write(sections)))
 }
+
+// An outgoing file ends with a comment that shows whether any of it has been edited.
+const checksum_start = "<!-- checksum "
+
+fn with_checksum(document: [u8]) -> List<u8> {
+  concat([document, "{checksum_start}{checksum(document)} -->\n"])
+}
+
+fn checksum(contents: [u8]) -> Text { codec.hex(sha256.sha256(contents)[..6]) }
 
 // A report vouches for the pages, so it's removed before they change and saved after they have.
 pub fn remove_report(language: Language) { io.remove("reports/{language}.txt") }
