@@ -1,0 +1,22 @@
+#!/bin/sh
+# A build never changes the leaflets, even where links make pages/ and site/ overlap.
+set -eu
+
+listing() { find -L pages -type f -exec cksum {} + | sort; }
+
+# Takes the build's exit code, and the commands that lay out the folders.
+try_layout() (
+  cd "$(mktemp -d ./layout.XXXXXX)"
+  echo "$2"
+  eval "$2"
+  echo '<p>Help' > pages/help.html
+  before=$(listing)
+  "$PROGRAM" extract de
+  sed 's/<target>/<target>Hilfe/' outgoing/de.xlf > returned.xlf
+  code=0
+  "$PROGRAM" build returned.xlf || code=$?
+  test "$(listing)" = "$before"
+  test "$code" = "$1"
+)
+
+try_layout 2 'mkdir -p site/de; ln -s site/de pages'
