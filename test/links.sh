@@ -20,3 +20,14 @@ try_layout() (
 )
 
 try_layout 2 'mkdir -p site/de; ln -s site/de pages'
+try_layout 2 'mkdir -p site/de/source; ln -s site/de/source pages'
+try_layout 2 'mkdir site; ln -s site pages'
+try_layout 2 'mkdir pages; ln -s pages site'
+try_layout 2 'mkdir -p pages/built; ln -s pages/built site'
+try_layout 2 'mkdir pages site; ln -s ../pages site/de'
+try_layout 2 'mkdir -p site/en; ln -s site/en pages; ln -s en site/de'
+try_layout 2 'mkdir -p web/de; ln -s web/de pages; ln -s web site'
+
+# The leaflets may be beside the translated pages.
+try_layout 0 'mkdir -p site/en; ln -s site/en pages'
+try_layout 0 'mkdir -p web/en; ln -s web/en pages; ln -s web site'
