@@ -59,4 +59,4 @@ Nothing is proved about the Python, which reads HTML and reads and writes XLIFF 
 These are checked at run time:
 - Saved translations are checked again whenever they're loaded.
 - The program panics if a sentence would end inside a kept inline element, if a code has no tag in its page, or if two sentences overlap.
-- The runtime doesn't let the program write to pages/.
+- The runtime doesn't let the program write to pages/ by that name, and a build stops if links make it overlap a language's folder in site/.

@@ -125,9 +125,16 @@ pub fn save_report(language: Language, report: Report) {
 
 // This also removes the pages that have no readable source now, which would pass as current.
 pub fn save_pages(language: Language, leaflets: [Leaflet], memory: Memory) {
-  io.make_folders("site/{language}")
+  site: Path = "site/{language}"
+  if io.is_within(site, "pages") or io.is_within("pages", site) {
+    fail Stop {
+      message: "pages and site/{language} overlap, so building would change the leaflets",
+    }
+  }
+
+  io.make_folders(site)
   names = Set.of(leaflets.map(leaflet => leaflet.name))
-  for entry in visible_files("site/{language}") {
+  for entry in visible_files(site) {
     if is_page(entry.name) and not names.has(entry.name) { io.remove(entry.path) }
   }
 
