@@ -15,6 +15,15 @@ test "a phone number is found whole" {
   expect listed("Call {number}. Or (ring {number}), now") == [number, number]
 }
 
+test "no part of a phone number is left to the translator" {
+  number = each("9-1-1", "0800\u{a0} 11 22", "030/ 123 456", "(0 30) 12 34 56", "*120*1#")
+  expect listed("Call {number}.") == [number]
+}
+
+test "a phone number ends where an address begins" {
+  expect listed("Call 111 - 111.nhs.uk") == ["111", "111.nhs.uk"]
+}
+
 test "brackets and small numbers beside a phone number aren't part of it" {
   expect listed("Call 111 (24 hours) or (999), 7 days a week") == ["111", "999"]
   expect listed("Open 9.30 to 17:00, for ages 10-12, at £49.18").is_empty()
