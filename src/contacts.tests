@@ -1,3 +1,5 @@
+import ./helpers { picked }
+
 test "a phone number is found whole" {
   number = each(
     "999",
@@ -18,6 +20,36 @@ test "a phone number is found whole" {
 test "no part of a phone number is left to the translator" {
   number = each("9-1-1", "0800\u{a0} 11 22", "030/ 123 456", "(0 30) 12 34 56", "*120*1#")
   expect listed("Call {number}.") == [number]
+}
+
+const openings: List<Text> = [
+  "0808", "+44", "+44 (0)20", "+(44) 20", "(+49 30) 12", "(0 30) 12", "٠٨",
+]
+
+const gaps: List<Text> = ["", " ", "\u{a0}", "\u{a0} ", "\u{202f}"]
+const marks: List<Text> = ["", "-", "/", "\u{2011}", "–", "−"]
+const dots: List<Text> = [".", "·", "•"]
+
+type Joiner = spaced(before: u8, mark: u8, after: u8) | dot(u8)
+
+test "a phone number is one contact, however its groups are divided" (
+  opening: u8,
+  groups: List<(Joiner, u8)>,
+) {
+  var number = picked(openings, [opening])
+  for (joiner, digits) in groups {
+    number.add(match joiner {
+      :spaced(before, mark, after) =>
+        picked(gaps, [before]) + picked(marks, [mark]) + picked(gaps, [after])
+      :dot(dot) => picked(dots, [dot])
+    })
+
+    number.add("{digits}")
+  }
+
+  if number.char_list().count(unicode.is_digit) >= 5 {
+    expect listed("Call {number} - or ({number}).") == [number, number]
+  }
 }
 
 test "a phone number ends where an address begins" {

@@ -99,7 +99,7 @@ const debris: List<Text> = [
   "+",
 ]
 
-fn picked(choices: [Text], parts: [u8]) -> Text {
+pub fn picked(choices: [Text], parts: [u8]) -> Text {
   parts.map(part => choices[Int(part) % choices.size]).join("")
 }
 
