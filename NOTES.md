@@ -22,7 +22,7 @@
 - `alt`, `title`, `aria-label`, `placeholder` and `label` attributes, buttons' values and a page's description are passages too.
 - Scripts, styles, `code`, `kbd`, `samp`, `var`, `math` and `translate="no"` aren't translated. On `<html>` and `<body>`, `translate="no"` is ignored.
 - A `translate="yes"` element inside one of those is a passage of its own, even in the middle of a sentence.
-- A number is long if it has three digits in a row or five in all. Digits that only a space or a dash divides are one number, so write "999, 24 hours a day" with its comma.
+- A number is long if it has three digits in a row or five in all, or is written like `9-1-1` or `*12#`. Digits that only spaces, a dash or a slash divide are one number, so write "999, 24 hours a day" with its comma.
 - A leaflet is in the language of its `<html lang>`, or else in English.
 - Only .html and .htm files are leaflets. Files and folders whose names start with a dot are ignored.
 

@@ -20,6 +20,7 @@ pub fn find(text: Str) -> List<Span> {
       size = address_size(chars[at..])
     }
 
+    if size == 0 { size = service_code_size(chars[at..]) }
     if size == 0 { size = number_size(chars[at..]) }
     if size > 0 {
       last = at + size - 1
@@ -47,8 +48,8 @@ fn text_of(chars: [Char]) -> Text {
 // Returns the size of the phone number that `chars` starts with, or 0. That's any number with three
 // digits in a row or five in all, which leaves "9.30" and "10-12" to the translator.
 fn number_size(chars: [Char]) -> Int {
-  var at = 0, end = 0, digit_count = 0, is_long = false
-  var was_bracketed = false
+  var at = if chars is ['+', ..] { 1 } else { 0 }
+  var end = 0, digit_count = 0, is_long = is_spelled_out(chars), was_bracketed = false
   loop {
     is_bracketed = chars.get(at) == '('
 
@@ -56,32 +57,62 @@ fn number_size(chars: [Char]) -> Int {
     if is_bracketed and was_bracketed { break }
     was_bracketed = is_bracketed
 
-    var first = if is_bracketed { at + 1 } else { at }
-    if at == 0 and chars.get(first) == '+' { first += 1 }
-    digits = run_size(chars[first..], unicode.is_digit)
-    at = first + digits
-    if digits == 0 or (is_bracketed and chars.get(at) != ')') { break }
+    group = chars[at..at + group_size(chars[at..])]
+    digits = group.count(unicode.is_digit)
+    if digits == 0 { break }
 
+    at += group.size
     digit_count += digits
     if digits >= 3 or digit_count >= 5 { is_long = true }
-    if is_bracketed { at += 1 } else if is_long { end = at }
+    if is_long and not is_bracketed { end = at }
     at += joiner_size(chars[at..])
+    if is_gap(chars[at - 1]) and is_numbered_host(chars[at..]) { break }
   }
 
   end
 }
 
-// What may stand between two groups of digits: a space, a mark, or a dash or slash between spaces.
+// As in "9-1-1".
+fn is_spelled_out(chars: [Char]) -> Bool {
+  chars is [a, first_mark, b, second_mark, c, ..]
+    and [a, b, c].all(unicode.is_digit)
+    and [first_mark, second_mark].all(is_dash)
+    and run_size(chars[4..], unicode.is_digit) == 1
+}
+
+// As in "111.nhs.uk".
+fn is_numbered_host(chars: [Char]) -> Bool {
+  chars.get(run_size(chars, unicode.is_digit)) == '.' and address_size(chars) > 0
+}
+
+// A group is a run of digits, or a code in brackets such as "(+49 30)".
+fn group_size(chars: [Char]) -> Int {
+  if chars is not ['(', ..] { return run_size(chars, unicode.is_digit) }
+  end = 1 + run_size(chars[1..], c => unicode.is_digit(c) or is_gap(c) or c == '+')
+  if chars.get(end) == ')' { end + 1 } else { 0 }
+}
+
+// What may stand between two groups: spaces, with or without a dash or a slash, or else a bare dot
+// or comma.
 fn joiner_size(chars: [Char]) -> Int {
-  match chars {
-    [before, mark, after, ..] if is_gap(before) and is_dash_or_slash(mark) and is_gap(after) => 3
-    [c, ..] if is_gap(c) or is_dash_or_slash(c) or c is '.' | ',' => 1
-    else => 0
-  }
+  if chars is ['.' | ',' | '·' | '•', ..] { return 1 }
+  spaces = run_size(chars, is_gap)
+  has_mark = chars.get(spaces) is some(c) and (is_dash(c) or c == '/')
+  if has_mark { spaces + 1 + run_size(chars[spaces + 1..], is_gap) } else { spaces }
 }
 
 fn is_gap(c: Char) -> Bool { c is ' ' | '\u{a0}' | '\u{2000}'..='\u{200a}' | '\u{202f}' }
-fn is_dash_or_slash(c: Char) -> Bool { c is '-' | '\u{2010}'..='\u{2013}' | '/' }
+fn is_dash(c: Char) -> Bool { c is '-' | '\u{2010}'..='\u{2013}' | '\u{2212}' }
+
+const max_service_code_size = 182  // This limit comes from the USSD standard.
+
+// Returns the size of the code such as "*120*1#" that `chars` starts with, or 0.
+fn service_code_size(chars: [Char]) -> Int {
+  if chars is not ['*' | '#', ..] { return 0 }
+  size =
+    run_size(chars.first_items(max_service_code_size), c => unicode.is_digit(c) or c is '*' | '#')
+  if chars[size - 1] == '#' and chars[..size].any(unicode.is_digit) { size } else { 0 }
+}
 
 // Returns the size of the web or e-mail address that `chars` starts with, or 0.
 fn address_size(chars: [Char]) -> Int {
