@@ -75,6 +75,11 @@ test "an address is found without the sentence's punctuation" {
   expect listed("See {address}. Or {address}, now? {address}?") == [address, address, address]
 }
 
+test "no part of an address is left to the translator" {
+  address = each("un.org", "Refugee.Info", "https://example.org/शरणार्थी", "example.org/?a[]=b")
+  expect listed("See {address}.") == [address]
+}
+
 test "an address ends where another script or a word begins" {
   expect listed("访问gov.uk/help获取") == ["gov.uk/help"]
   expect listed("وgov.uk، (see gov.uk/a) GOV.UK-approved") == ["gov.uk", "gov.uk/a", "GOV.UK"]
