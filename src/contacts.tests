@@ -80,6 +80,25 @@ test "no part of an address is left to the translator" {
   expect listed("See {address}.") == [address]
 }
 
+const prefixes: List<Text> = ["", "www.", "https://", "help@"]
+const names: List<Text> = ["un", "x", "Refugee", "red-cross", "111.nhs", "flüchtlingsrat"]
+const endings: List<Text> = ["org", "Info", "COM", "org.uk", "Org.Uk"]
+
+const path_parts: List<Text> = [
+  "help", "/", "?a=1", "&b[]=2", "#top", "(en)", ".pdf", "%20", "शरणार्थी", "لُجوء",
+]
+
+test "an address is one contact, whatever it's made of" (
+  prefix: u8,
+  name: u8,
+  ending: u8,
+  path: List<u8>,
+) {
+  var address = "{picked(prefixes, [prefix])}{picked(names, [name])}.{picked(endings, [ending])}"
+  if not path.is_empty() { address.add("/{picked(path_parts, path)}") }
+  expect listed("See {address}, ({address}) or [{address}].") == [address, address, address]
+}
+
 test "an address ends where another script or a word begins" {
   expect listed("访问gov.uk/help获取") == ["gov.uk/help"]
   expect listed("وgov.uk، (see gov.uk/a) GOV.UK-approved") == ["gov.uk", "gov.uk/a", "GOV.UK"]
