@@ -126,6 +126,8 @@ fn address_size(chars: [Char]) -> Int {
   if has_path and host == name { name_size + path_size(rest) } else { host.char_count() }
 }
 
+const common_domains: List<Text> = ["com", "edu", "gov", "info", "int", "net", "org", "uk"]
+
 // Returns the start of `name`, if that's a host or an e-mail address. It leaves out a full stop, or
 // the ending of "GOV.UK-approved". Abbreviations such as "e.g." and "EE.UU." aren't hosts.
 fn host_in(name: Str, has_path: Bool) -> Str? {
@@ -133,19 +135,23 @@ fn host_in(name: Str, has_path: Bool) -> Str? {
   domain = ending.cut('-').0
   is_domain = domain.size >= 2
     and (domain.bytes.all(b => b is 'a'..='z') or domain.bytes.all(b => b is 'A'..='Z'))
-  is_host = before.has('@') or (is_domain and (before.size >= 3 or has_path))
+  is_host = before.has('@')
+    or before.lower_ascii().starts_with("www.")
+    or common_domains.has(domain.lower_ascii())
+    or (is_domain and (before.size >= 3 or has_path))
   if is_host and not before.ends_with(".") { name[..before.size + 1 + domain.size] } else { none }
 }
 
-// Punctuation at the end of a path belongs to the sentence.
+// Punctuation at the end of a path belongs to the sentence, as does a bracket that it didn't open.
 fn path_size(chars: [Char]) -> Int {
-  path = chars[..run_size(chars, is_path_char)]
-  has_bracket = path.has('(')
-  last = path.find_last_where(c => {
-    if c == ')' { has_bracket } else { c is not '.' | ',' | ';' | ':' | '!' | '?' }
-  })
+  var size = 0, depth = 0
+  for at, c in chars {
+    if c is '(' | '[' { depth += 1 } else if c is ')' | ']' { depth -= 1 }
+    if depth < 0 or not is_path_char(c) { break }
+    if c is not '.' | ',' | ';' | ':' | '!' | '?' { size = at + 1 }
+  }
 
-  if last is some(at) { at + 1 } else { 0 }
+  size
 }
 
 fn is_latin_or_digit(c: Char) -> Bool { c.is_digit() or (c <= '\u{24f}' and unicode.is_letter(c)) }
@@ -154,6 +160,7 @@ fn is_name_char(c: Char) -> Bool { is_latin_or_digit(c) or c is '.' | '-' | '_' 
 
 // The scripts from Thai on include those that put no space after an address, such as Chinese.
 fn is_path_char(c: Char) -> Bool {
-  if c is '<' | '>' | '"' | '\'' | ']' { return false }
-  c is '!'..='~' or (c < '\u{e00}' and unicode.is_letter(c))
+  if c is '<' | '>' | '"' | '\'' { return false }
+  is_mark = unicode.category(c) is :nonspacing_mark | :spacing_mark
+  c is '!'..='~' or (c < '\u{e00}' and (unicode.is_letter(c) or is_mark))
 }
