@@ -51,6 +51,11 @@ test "translate=no doesn't spread to what follows, whichever end tag is left out
   expect kept_words(page) == "a"
 }
 
+test "translate=no ends where a browser ends it, despite a slip in the markup" {
+  page = each("<h2 translate=no>a</h3><p>b", "<table><tr><td translate=no><div>a<td>b</table>")
+  expect kept_words(page) == "a"
+}
+
 test "translate=no covers all that's inside its element" {
   expect kept_words("<p translate=no>a<svg></svg>b</p>c") == "ab"
   expect kept_words("<p><span translate=no>a<svg></svg>b</span>c") == "ab"
