@@ -1,3 +1,4 @@
+import ./helpers { picked }
 import ./tokens { HtmlParser }
 
 fn where_true(page: Str, test: fn(Node) -> Bool) -> Text {
@@ -54,6 +55,24 @@ test "translate=no doesn't spread to what follows, whichever end tag is left out
 test "translate=no ends where a browser ends it, despite a slip in the markup" {
   page = each("<h2 translate=no>a</h3><p>b", "<table><tr><td translate=no><div>a<td>b</table>")
   expect kept_words(page) == "a"
+}
+
+test "translate=no ends with its element, whatever is left open inside it" (parts: List<u8>) {
+  (start, end) = each(
+    ("<table><tr><td", "<td>"),
+    ("<table><tr><th", "<tr><td>"),
+    ("<table><caption", "<tbody><tr><td>"),
+    ("<ul><li", "<li>"),
+    ("<dl><dt", "<dd>"),
+    ("<h1", "</h2>"),
+    ("<section", "</section>"),
+  )
+
+  inside = picked(
+    ["<div>", "<address>", "<p>", "<b>", "<ruby>", "<ol><li></ol>", "<table><tr><td></table>"],
+    parts,
+  )
+  expect kept_words("{start} translate=no>{inside}a{end}b") == "a"
 }
 
 test "translate=no covers all that's inside its element" {
