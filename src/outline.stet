@@ -57,9 +57,7 @@ data Element { name: Text, scope: Scope, block: Size? }
 // Updates the list of open elements, and returns the token in its scope.
 fn enter(edit open: List<Element>, take token: Token) -> Node {
   is_start = token.kind is :start_tag | :empty_tag
-  while is_start and open.last()?.block is some(at) and is_ended_by(open[at].name, token.text) {
-    open.truncate(at)
-  }
+  while is_start and find_ended(open, token.text) is some(at) { open.truncate(at) }
 
   around = open.last()?.scope else Scope {}
   scope = if is_start { scope_of(token, around) } else { around }
@@ -68,12 +66,19 @@ fn enter(edit open: List<Element>, take token: Token) -> Node {
     open.push(Element { name: token.text, scope, block })
   }
 
-  if token.kind is :end_tag and open.find_last_where(each => each.name == token.text) is some(at) {
+  if token.kind is :end_tag
+      and open.find_last_where(each => closes(token.text, each.name)) is some(at) {
     open.truncate(at)
   }
 
   // A passage can't mix what's kept with a translate="yes" inside it.
   Node { token, scope, is_boundary: around.is_kept and not scope.is_kept }
+}
+
+const headings = names("h1 h2 h3 h4 h5 h6")
+
+fn closes(end_tag: Str, open: Str) -> Bool {
+  end_tag == open or (headings.has(end_tag) and headings.has(open))
 }
 
 const head_elements = names("base link meta noscript script style template title")
@@ -84,6 +89,24 @@ const paragraph_enders = names("""
   footer form h1 h2 h3 h4 h5 h6 header hgroup hr li main menu nav ol p pre search section summary
   table ul
   """)
+
+// Returns the position of the innermost open element that the next start tag ends.
+fn find_ended(open: [Element], next: Str) -> Size? {
+  var at = try open.last()?.block
+  while not is_ended_by(open[at].name, next) {
+    if not reaches_past(open[at].name, next) { return none }
+    at = try open[..at].last()?.block
+  }
+
+  at
+}
+
+// As in a browser, a new cell, item or paragraph ends the last one though this is open inside it.
+fn reaches_past(open: Str, next: Str) -> Bool {
+  if table_parts.has(next) { return open != "table" }
+  if open is "div" | "address" { return next is "li" | "dt" | "dd" }
+  paragraph_enders.has(next) and not paragraph_enders.has(open)
+}
 
 // HTML lets these elements leave out their end tags.
 fn is_ended_by(open: Str, next: Str) -> Bool {
@@ -98,7 +121,7 @@ fn is_ended_by(open: Str, next: Str) -> Bool {
     "thead" | "tbody" | "tfoot" => next is "thead" | "tbody" | "tfoot"
     "option" => next is "option" | "optgroup" | "hr"
     "optgroup" => next is "optgroup" | "hr"
-    else => false
+    else => headings.has(open) and headings.has(next)
   }
 }
 
