@@ -27,6 +27,16 @@ test "no word that a browser shows is taken for a comment or a script" {
   expect listed("<script>a</SCRIPT x>Go") == "start_tag:<script>|end_tag:</SCRIPT x>|word:Go"
 }
 
+test "CDATA is text in a drawing, and elsewhere is a comment that the first > ends" {
+  expect listed("<svg><![CDATA[Go]]></svg>") == "start_tag:<svg>|word:<![CDATA[Go]]>|end_tag:</svg>"
+  expect listed("<![CDATA[a>Go]]>") == "comment:<![CDATA[a>|word:Go]]>"
+}
+
+test "an address in an attribute keeps its parameters" {
+  address = "example.org/?a=1&region=2&copy=3"
+  expect HtmlParser.tokens("<a title='{address}'>")[0].attribute("title") == address
+}
+
 test "what's never closed runs to the end of the page" {
   expect listed("<textarea>Name") == "start_tag:<textarea>|word:Name"
   expect listed("Go<!-- <p>Draft") == "word:Go|comment:<!-- <p>Draft"
