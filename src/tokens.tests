@@ -1,3 +1,6 @@
+import html
+import ./helpers { picked }
+
 fn listed(page: Str) -> Text {
   HtmlParser.tokens(page).map(token => "{token.kind.name}:{token.span.text_in(page)}").join("|")
 }
@@ -49,4 +52,38 @@ test "attributes are found however they're quoted" {
     == [`ALT = 'A &amp; "B" >'`, "src=a/b.png", "hidden", `title="é"`, "alt=second"]
   expect tag.attribute("alt") == `A & "B" >`
   expect tag.attribute("href") is none
+}
+
+const text_fragments: List<Text> = [
+  "Go",
+  " ",
+  "&amp;",
+  ">",
+  "< ",
+  "<p>",
+  "</p>",
+  "<b>",
+  "</>",
+  "<!-- a -->",
+  "<![if a]>",
+  "<![a]>",
+  "<!a>",
+  "<?a>",
+  "<![CDATA[a > b &amp; c]]>",
+  "<svg><text><![CDATA[a > b &amp; c]]></text></svg>",
+  "<svg/>",
+]
+
+// lib's html follows the standard that browsers do, and shares nothing with tokens.py.
+test "a page's text is what a browser's tokenizer finds" (parts: List<u8>) {
+  page = picked(text_fragments, parts)
+  found = HtmlParser.tokens(page).filter(token => token.kind is :word | :space)
+  expected = html.tokens(page).filter_map(token => if token is :text(text) { text } else { none })
+  expect found.map(token => token.text).join("") == expected.join("")
+}
+
+test "an attribute's value is what a browser's tokenizer finds" (parts: List<u8>) {
+  value = picked(["&", "&reg", "&amp", "&not", "&#169", "&euro", "in", ";", "=", " ", "é"], parts)
+  expect HtmlParser.tokens("<a title='{value}'>")[0].attribute("title")
+    == html.unescape_attribute(value)
 }
