@@ -1,6 +1,7 @@
 """The Python side of tokens.stet."""
 import html
 import re
+from html.entities import html5
 from html.parser import HTMLParser
 
 from stet import Attribute, Kind, Span, Token
@@ -18,6 +19,12 @@ ATTRIBUTE = re.compile(r"""([^\s/>][^\s/>=]*)(?:\s*=\s*(?:"([^"]*)"|'([^']*)'|([
 # Older versions of html.parser miss some of a comment's endings, and so hide the words after them.
 COMMENT = re.compile(r"<!--(?:-?>|.*?(?:--!?>|\Z))", re.DOTALL)
 
+# CDATA is text only inside these.
+XML_ELEMENTS = ("svg", "math")
+CDATA = re.compile(r"<!\[CDATA\[(.*?)(?:]]>|\Z)", re.DOTALL)
+
+REFERENCE = re.compile(r"&(#?[A-Za-z0-9]+[;=]?)")
+
 
 class Events(HTMLParser):
     """Lists (start, kind, name) for each thing in a page. Each ends where the next one starts."""
@@ -29,6 +36,7 @@ class Events(HTMLParser):
         super().__init__()
         self.line_starts = [0, *(match.end() for match in re.finditer("\n", page))]
         self.found = []
+        self.xml_depth = 0
         self.feed(page)
         self.close()
         if self.rawdata:  # The text of a textarea or a title that's never closed.
@@ -45,6 +53,8 @@ class Events(HTMLParser):
         self.found.append((self.found[-1][0] + len(self.get_starttag_text()), None, ""))
 
     def handle_starttag(self, tag, attrs):
+        if tag in XML_ELEMENTS:
+            self.xml_depth += 1
         self.add_tag(Kind.empty_tag if tag in VOID_ELEMENTS else Kind.start_tag, tag)
 
     def handle_startendtag(self, tag, attrs):
@@ -57,9 +67,13 @@ class Events(HTMLParser):
 
     def parse_endtag(self, start):
         self.clear_cdata_mode()
+        if self.rawdata.startswith("</>", start):
+            return self.parse_bogus_comment(start)
         return super().parse_endtag(start)
 
     def handle_endtag(self, tag):
+        if tag in XML_ELEMENTS and self.xml_depth > 0:
+            self.xml_depth -= 1
         self.add(Kind.end_tag, tag)
 
     def handle_data(self, data):
@@ -71,6 +85,14 @@ class Events(HTMLParser):
         self.add(Kind.comment)
         return COMMENT.match(self.rawdata, start).end()
 
+    def parse_html_declaration(self, start):
+        if self.xml_depth > 0 and (match := CDATA.match(self.rawdata, start)):
+            self.add("cdata", match[1])
+            return match.end()
+        if self.rawdata.startswith("<![", start):
+            return self.parse_bogus_comment(start)
+        return super().parse_html_declaration(start)
+
     def handle_comment(self, data):
         self.add(Kind.comment)
 
@@ -78,7 +100,6 @@ class Events(HTMLParser):
         self.add(Kind.declaration)
 
     handle_pi = handle_decl
-    unknown_decl = handle_comment
 
 
 class ByteSpans:
@@ -102,10 +123,15 @@ def text_tokens(page, start, end, spans):
         yield Token(kind, html.unescape(match[0]), spans.of(match), [])
 
 
+def unescape_attribute(value):
+    """In an attribute, a browser decodes only whole names, so "&region=2" doesn't start with "&reg"."""
+    return REFERENCE.sub(lambda match: html.unescape(match[0]) if match[1][0] == "#" else html5.get(match[1], match[0]), value)
+
+
 def attributes_of(page, start, end, spans):
     for match in ATTRIBUTE.finditer(page, TAG_NAME.match(page, start).end(), end):
         value = match[2] or match[3] or match[4] or ""
-        yield Attribute(match[1].lower(), html.unescape(value), spans.of(match))
+        yield Attribute(match[1].lower(), unescape_attribute(value), spans.of(match))
 
 
 def tokens(page):
@@ -116,6 +142,9 @@ def tokens(page):
         if kind == Kind.word:
             is_at_byte_order_mark = start == 0 and page.startswith("\ufeff")
             found.extend(text_tokens(page, 1 if is_at_byte_order_mark else start, end, spans))
+        elif kind == "cdata":
+            span = Span(spans.offset(start), spans.offset(end))
+            found.append(Token(Kind.word if name.strip() else Kind.space, name, span, []))
         elif kind is not None:
             first_byte = spans.offset(start)
             has_attributes = kind in (Kind.start_tag, Kind.empty_tag)
