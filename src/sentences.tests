@@ -33,3 +33,8 @@ test "a pair of tags is never cut in two" {
   expect listed("Read <a>this. It helps</a> a lot.") == ["Read <a>this. It helps</a> a lot."]
   expect listed("<span><b>Stop. Wait.</b> Then go.</span>") == ["Stop.", "Wait.", "Then go."]
 }
+
+test "an icon in a link doesn't cut its sentence" {
+  sentence = "Do not <a href=x>sign <svg><path d='M0'/></svg></a> the form."
+  expect listed(sentence) == [sentence]
+}
