@@ -1,3 +1,4 @@
+import ./helpers { picked }
 import ./outline
 import ./tokens { HtmlParser }
 
@@ -37,4 +38,29 @@ test "a pair of tags is never cut in two" {
 test "an icon in a link doesn't cut its sentence" {
   sentence = "Do not <a href=x>sign <svg><path d='M0'/></svg></a> the form."
   expect listed(sentence) == [sentence]
+}
+
+const in_a_line: List<Text> = [
+  " ",
+  "not",
+  "<b>now</b>",
+  "<img alt=Map>",
+  "<svg/>",
+  "<svg> <g><path d='M0'></path></g> <style>a</style></svg>",
+  "<a href=x>sign<svg><use href='#a'/></svg></a>",
+  "<picture><source srcset=a><img src=b></picture>",
+  "<st1:place>Leeds</st1:place>",
+  "<legal-term>bail</legal-term>",
+  "<output>5</output>",
+  "<meter></meter>",
+]
+
+test "a sentence stays whole, whatever is shown in its line" (parts: List<u8>) {
+  sentence = "Do {picked(in_a_line, parts)} it."
+  expect listed("<p>Wait. {sentence} Go.") == ["Wait.", sentence, "Go."]
+}
+
+test "an icon beside a sentence isn't part of it, and a drawing's words are sentences" {
+  expect listed("<svg><path/></svg> Wait. <svg/> Go.<o:p></o:p>") == ["Wait.", "Go."]
+  expect listed("<svg><title>Map</title><path/><text>Exit</text></svg>") == ["Map", "Exit"]
 }
