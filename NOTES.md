@@ -18,6 +18,7 @@
 
 ### Passages
 - A passage is a sentence, or several where the place to cut is doubtful or inside a link or emphasis. The abbreviations that don't end a sentence are English ones.
+- An icon, a picture or a custom element doesn't cut a sentence. A script, a formula, a drop-down list, a text box of several lines, ruby, embedded media, or a drawing that has words or a `<title>` does.
 - The same passage has one translation, on every page. Spacing, character references and tags around the whole sentence aren't part of its wording. Everything else is, including the tags inside it and their addresses.
 - `alt`, `title`, `aria-label`, `placeholder` and `label` attributes, buttons' values and a page's description are passages too.
 - Scripts, styles, `code`, `kbd`, `samp`, `var`, `math` and `translate="no"` aren't translated. On `<html>` and `<body>`, `translate="no"` is ignored.

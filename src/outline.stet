@@ -34,8 +34,14 @@ fn names(list: Str) -> Set<Text> { Set.of(list.words().map(word => copy word)) }
 
 const inline_elements = names("""
   a abbr acronym b bdi bdo big br button cite code data del dfn em font i img input ins kbd label
-  mark nobr q s samp small span strike strong sub sup time tt u var wbr
+  mark meter nobr output progress q s samp small span strike strong sub sup time tt u var wbr
   """)
+
+// Custom elements and Word's own are inline too, apart from the <o:p> that ends Word's paragraphs.
+fn is_inline(tag: Token, scope: Scope) -> Bool {
+  is_custom = (tag.text.has('-') or tag.text.has(':')) and tag.text != "o:p" and not scope.is_plain
+  inline_elements.has(tag.text) or tag.is_whole_picture() or is_custom
+}
 
 const kept_elements = names("code kbd math samp var")
 const plain_elements = names("math option svg textarea title")
@@ -62,7 +68,7 @@ fn enter(edit open: List<Element>, take token: Token) -> Node {
   around = open.last()?.scope else Scope {}
   scope = if is_start { scope_of(token, around) } else { around }
   if token.kind is :start_tag {
-    block: Size? = if inline_elements.has(token.text) { open.last()?.block } else { open.size }
+    block: Size? = if is_inline(token, scope) { open.last()?.block } else { open.size }
     open.push(Element { name: token.text, scope, block })
   }
 
@@ -157,7 +163,7 @@ fn mark_boundaries(edit nodes: [Node]) {
       :word | :comment => false
       :space => nodes[at].scope.keeps_lines and name.has('\n')
       :declaration => true
-      :start_tag | :empty_tag => not inline_elements.has(name)
+      :start_tag | :empty_tag => not is_inline(nodes[at].token, nodes[at].scope)
       :end_tag => not (open.last() is some(start) and nodes[start].token.text == name)
     }
 

@@ -173,7 +173,9 @@ pub fn Piece.shown(self) -> Text {
 
 // A picture or a line break shows as a new line, so that no contact continues across it.
 fn shown_in_markup(markup: Str) -> Text {
-  if markup.starts_with("<!") or markup.lower_ascii().starts_with("<wbr") { return "" }
+  lower = markup.lower_ascii()
+  if lower.starts_with("<!") or lower.starts_with("<wbr") { return "" }
+  if lower.starts_with("<svg") or lower.starts_with("<picture") { return "\n" }
   text = markup.split('<').map(part => part.cut('>').1 else "").join("")
   if text.is_empty() { "\n" } else { text }
 }

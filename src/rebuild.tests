@@ -34,6 +34,14 @@ test "a translated attribute moves with its tag" {
   ]) == `<p title="Karte"><img alt="Karte" src=a> ansehen`
 }
 
+test "a picture moves whole, and its description is translated" {
+  picture = "<picture><source srcset=a><img alt=Map></picture>"
+  expect body("See {picture} now", [
+    ("Map", "Karte"),
+    ("See [1/:{picture}] now", "[1/:{picture}] ansehen"),
+  ]) == `<picture><source srcset=a><img alt="Karte"></picture> ansehen`
+}
+
 test "a translator's words can't become markup" {
   escaped = "&quot;&gt;&lt;script&gt;a &amp;amp; b"
   expect body("<p title=Hi>Hi", [("Hi", `"><script>a &amp; b`)])

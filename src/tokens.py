@@ -8,6 +8,7 @@ from stet import Attribute, Kind, Span, Token
 
 VOID_ELEMENTS = frozenset("area base br col embed hr img input link meta param source track wbr".split())
 UNSHOWN_ELEMENTS = ("script", "style")
+PICTURE_ELEMENTS = ("svg", "picture")
 
 # XML can't hold control characters, so they count as spaces.
 WORD_OR_SPACE = re.compile(r"(?P<space>[\x00- ]+)|[^\x00- ]+")
@@ -134,6 +135,23 @@ def attributes_of(page, start, end, spans):
         yield Attribute(match[1].lower(), unescape_attribute(value), spans.of(match))
 
 
+def with_pictures_whole(found):
+    """Makes one empty tag of each picture that has no words, with all of its tags' attributes."""
+    joined, starts = [], []
+    for token in found:
+        if token.kind == Kind.word:
+            starts.clear()
+        elif token.kind == Kind.start_tag and token.text in PICTURE_ELEMENTS:
+            starts.append(len(joined))
+        elif token.kind == Kind.end_tag and starts and joined[starts[-1]].text == token.text:
+            parts = joined[starts[-1]:]
+            del joined[starts.pop():]
+            attributes = [attribute for part in parts for attribute in part.attributes]
+            token = Token(Kind.empty_tag, token.text, Span(parts[0].span.start, token.span.end), attributes)
+        joined.append(token)
+    return joined
+
+
 def tokens(page):
     spans = ByteSpans(page)
     events = Events(page).found
@@ -150,4 +168,4 @@ def tokens(page):
             has_attributes = kind in (Kind.start_tag, Kind.empty_tag)
             attributes = list(attributes_of(page, start, end, spans)) if has_attributes else []
             found.append(Token(kind, name, Span(first_byte, spans.offset(end)), attributes))
-    return found
+    return with_pictures_whole(found)

@@ -76,7 +76,7 @@ pub data Attribute { name: Text, value: Text, span: Span }
 pub type Kind =
   | start_tag
   | end_tag
-  | empty_tag  // One that has no end tag, such as <br> or <path/>.
+  | empty_tag  // One that has no end tag, such as <br>, or a whole picture that has no words.
   | word
   | space
   | comment
@@ -85,6 +85,10 @@ pub type Kind =
 // `text` is a tag's name in lower case, or else the decoded text. Scripts and styles have tokens
 // only for their tags.
 pub data Token { kind: Kind, text: Text, span: Span, attributes: List<Attribute> }
+
+pub fn Token.is_whole_picture(self) -> Bool {
+  @kind is :empty_tag and @text[..] is "svg" | "picture"
+}
 
 // If a tag repeats an attribute, browsers use the first.
 pub fn Token.attribute(self, name: Str) -> Str? {
