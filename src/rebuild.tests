@@ -84,6 +84,11 @@ test "phone numbers read from left to right in a right-to-left page" {
       + "<p>اتصل <b>&#x2066;0808</b> 801&#x2069; الآن<td><bdi>020 7946</bdi>"
 }
 
+test "a phone number that's a whole attribute reads from left to right" {
+  expect body("<p>Call<p><input type=button value='0808 801'>", [("Call", "اتصل")], "ar")
+    == `<p>اتصل<p><input type=button value="&#x2066;0808 801&#x2069;">`
+}
+
 test "right-to-left words don't reverse a phone number in a left-to-right page" {
   word = each("اتصل", "\u{200f}", "\u{2067}")
   expect body("Call 0808 801", [("Call [c1:0808 801]", "Migrant Helpline {word} [c1:0808 801]")])
