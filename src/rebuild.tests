@@ -89,6 +89,27 @@ test "a phone number that's a whole attribute reads from left to right" {
     == `<p>اتصل<p><input type=button value="&#x2066;0808 801&#x2069;">`
 }
 
+test "a phone number is isolated wherever a right-to-left page shows it" {
+  place = each(
+    "<td MODE>TEXT",
+    "<title MODE>TEXT</title>",
+    "<option MODE>TEXT",
+    "<svg><text MODE>TEXT",
+    "<p MODE title='TEXT'>",
+    "<img MODE alt='TEXT'>",
+    "Type <input MODE placeholder='TEXT'> here",
+    "<input MODE type=button value='TEXT'>",
+  )
+
+  html = place
+    .replace("MODE", each("", "translate=no"))
+    .replace("TEXT", each("0808 801", "Ring 0808 801"))
+  built = body("<p>Call<p>{html}", [("Call", "اتصل")], "ar").replace("Ring ", "")
+  expect ["&#x2066;0808 801&#x2069;", "<bdi>0808 801</bdi>", `dir="ltr">0808 801</span>`].any(
+    isolated => built.contains(isolated)
+  )
+}
+
 test "right-to-left words don't reverse a phone number in a left-to-right page" {
   word = each("اتصل", "\u{200f}", "\u{2067}")
   expect body("Call 0808 801", [("Call [c1:0808 801]", "Migrant Helpline {word} [c1:0808 801]")])
