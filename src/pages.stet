@@ -26,9 +26,10 @@ pub data Page {
   language: Text,
   sentences: List<Slot>,
   attributes: List<Slot>,
-  kept: List<Slot>,     // Text with nothing to translate, such as a phone number in a cell.
-  tags: List<Token>,    // The start tags, apart from those of what's kept.
-  content_start: Size,  // This is past any byte-order mark and doctype.
+  kept: List<Slot>,             // Text with nothing to translate, such as a phone number in a cell.
+  kept_attributes: List<Slot>,  // The same for attributes, if they have a contact.
+  tags: List<Token>,            // The start tags, apart from those of what's kept.
+  content_start: Size,          // This is past any byte-order mark and doctype.
 }
 
 // The name is the page's path below the folder of leaflets.
@@ -112,6 +113,7 @@ fn Page.of(html: Str, nodes: [Node]) -> Page {
     sentences: translatable,
     attributes: tags.flat_map(attribute_slots),
     kept,
+    kept_attributes: nodes.flat_map(kept_attribute_slots),
     tags,
     content_start: content?.token.span.start else html.size,
   }
@@ -299,11 +301,23 @@ fn attribute_slots(tag: Token) -> List<Slot> {
   claim are_attributes_offered(result, tag)
 
   tag.attributes.filter_map(attribute => {
-    if not is_for_readers(tag, attribute) { return none }
-    passage = attribute_passage(attribute)
-    if not passage.has_letters() { return none }
-    Slot { span: attribute.span, setting: :attribute(attribute.name), passage }
+    slot = try attribute_slot(tag, attribute)
+    if slot.passage.has_letters() { slot } else { none }
   })
+}
+
+fn kept_attribute_slots(node: Node) -> List<Slot> {
+  node.token.attributes.filter_map(attribute => {
+    slot = try attribute_slot(node.token, attribute)
+    is_kept = node.scope.is_kept or not slot.passage.has_letters()
+    if is_kept and not slot.passage.codes().is_empty() { slot } else { none }
+  })
+}
+
+fn attribute_slot(tag: Token, attribute: Attribute) -> Slot? {
+  if not is_for_readers(tag, attribute) { return none }
+  passage = attribute_passage(attribute)
+  Slot { span: attribute.span, setting: :attribute(attribute.name), passage }
 }
 
 fn attribute_passage(attribute: Attribute) -> Passage {

@@ -95,13 +95,7 @@ fn Changes.of(page: Page, memory: Memory, labels: Labels) -> Changes {
   claim result.labels == labels and result.are_right(page, memory) and are_in_order(result.tags)
 
   writer = Writer { html: page.html, direction: labels.direction, is_utf8: page.declares_utf8() }
-  attributes = in_order(page.attributes.filter_map(slot => {
-    Edit {
-      span: slot.span,
-      text: writer.written(slot, try to_write(slot, memory, labels.direction), []),
-    }
-  }))
-
+  attributes = in_order(attribute_edits(page, memory, writer))
   tags = in_order(attributes + labels.edits(page))
   text_slots = page.sentences.map(slot => (slot, false)) + page.kept.map(slot => (slot, true))
   texts = in_order(text_slots.map(((slot, is_kept)) => {
@@ -123,11 +117,28 @@ fn Changes.of(page: Page, memory: Memory, labels: Labels) -> Changes {
   Changes { labels, root: labels.missing_root(page), attributes, tags, texts }
 }
 
+fn attribute_edits(page: Page, memory: Memory, writer: Writer) -> List<Edit> {
+  proved require writer.html == page.html
+  claim are_right_attributes(result, page, memory)
+
+  translated = page.attributes.filter_map(slot => {
+    wording = try to_write(slot, memory, writer.direction)
+    Edit { span: slot.span, text: writer.written(slot, wording, []) }
+  })
+
+  isolated = page.kept_attributes.filter_map(slot => {
+    wording = try to_write(slot, memory, writer.direction, is_kept: true)
+    Edit { span: slot.span, text: writer.written(slot, wording, []) }
+  })
+
+  translated + isolated
+}
+
 // Each place gets its own passage's translation, or else today's source, and no other place
 // changes.
 spec fn Changes.are_right(self, page: Page, memory: Memory) -> Bool {
   @has_right_texts(page, memory)
-    and @has_right_attributes(page, memory)
+    and are_right_attributes(@attributes, page, memory)
     and (if @labels.missing_root(page) returns root { @root == root })
     and if @labels.edits(page) returns relabeled { is_permutation(@tags, @attributes + relabeled) }
 }
@@ -145,16 +156,16 @@ spec fn Changes.has_right_texts(self, page: Page, memory: Memory) -> Bool {
   }
 }
 
-spec fn Changes.has_right_attributes(self, page: Page, memory: Memory) -> Bool {
+spec fn are_right_attributes(edits: [Edit], page: Page, memory: Memory) -> Bool {
   (every slot in page.attributes {
-    is_untranslated(slot, memory) or any change in @attributes {
+    is_untranslated(slot, memory) or any change in edits {
       rewrites(change, page, slot, current_wording(slot, memory), [])
     }
   })
-    and every change in @attributes {
-      any slot in page.attributes {
+    and every change in edits {
+      (any slot in page.attributes {
         rewrites(change, page, slot, current_wording(slot, memory), [])
-      }
+      }) or any slot in page.kept_attributes { rewrites(change, page, slot, slot.passage, []) }
     }
 }
 
