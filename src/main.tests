@@ -196,6 +196,17 @@ test "when a leaflet changes, its old translation leaves the page and can't come
   })
 }
 
+test "an editor's guess from older wording isn't a translation" with scenarios {
+  with_project(() => {
+    translate("back.xlf", ["Keine Hilfe"])
+    write_file(
+      "back.xlf",
+      text_of("back.xlf").replace("<target", `<target state-qualifier="fuzzy-match"`),
+    )
+    expect run_command("build back.xlf").stdout.contains("0 accepted, 0 refused, 3 unfinished")
+  })
+}
+
 test "a passage with a wrong phone number is refused, and the rest are kept" with scenarios {
   with_project(() => {
     translate("back.xlf", ["Hilfe", "", german_call.replace("0503", "0530")])
