@@ -56,6 +56,16 @@ test "drafts and blanks aren't translations" {
   expect outcome(returned("Wait here.", " \n", "final")) == :unfinished
 }
 
+test "whatever an editor filled in counts only once it's confirmed" {
+  qualifier =
+    each("fuzzy-match", "id-match", "leveraged-tm", "tm-suggestion", "mt-suggestion", "x-a")
+  (state, expected) = each(("", Outcome.unfinished), ("state='translated'", Outcome.accepted))
+  document = Xliff.write(outgoing([leaflet("a", "Wait here.")], Memory.new(), "de"))
+    .replace("<target>", "<target {state} state-qualifier='{qualifier}'>Warte dort.")
+
+  expect outcome(Xliff.parse(document)[0].units[0]) == expected
+}
+
 test "a copy of the source counts only if it's confirmed" {
   expect outcome(returned("Wait here.", "Wait  here.")) == :unfinished
   expect outcome(returned("Wait here.", "Wait here.", "translated")) == :accepted
