@@ -29,7 +29,7 @@
 
 ### Returned files
 - A passage is also refused if it adds a long number or an address, in any script's digits, or if it moves a code into or out of a pair, empties a pair, has no letters, overrides the text's direction, or has an edited source or id.
-- A target that's empty, or has any state but `translated`, `final` or `signed-off`, is unfinished and is ignored. One with no state counts if it differs from its source.
+- A target that's empty, or has any state but `translated`, `final` or `signed-off`, is unfinished and is ignored. One with no state counts if it differs from its source, unless a `state-qualifier` says that an editor filled it in.
 - The translation that's taken in last wins, even from an older file. To correct one, edit its returned file and build with it again. A refused correction leaves the earlier translation.
 - A refused attempt is quoted, with the reason, in the next outgoing file.
 - A file's `target-language` has to be one of the project's, in any case. "ar-SA" isn't "ar".

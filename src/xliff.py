@@ -93,7 +93,8 @@ def unit_of(element):
         raise ValueError(f"unit {element.get('id')} doesn't have one source and at most one target")
     target = targets[0] if targets else ET.Element("target")
     notes = [note.text or "" for note in element.findall(named("note"))]
-    return Unit(element.get("id", ""), list(pieces_of(sources[0])), list(pieces_of(target)), target.get("state", ""), notes)
+    state = target.get("state") or target.get("state-qualifier", "")
+    return Unit(element.get("id", ""), list(pieces_of(sources[0])), list(pieces_of(target)), state, notes)
 
 
 def section_of(file):

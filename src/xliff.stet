@@ -6,7 +6,8 @@ pub data Unit {
   id: Text,
   source: List<Piece>,
   target: List<Piece> = [],
-  state: Text = "",  // What the translator's editor says of the target, such as "final".
+  // What the translator's editor says of the target, such as "final" or "fuzzy-match".
+  state: Text = "",
   notes: List<Text> = [],
 }
 
