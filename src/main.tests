@@ -142,6 +142,21 @@ test "a build that can't finish leaves no report to vouch for old pages" with sc
   })
 }
 
+test "a language whose memory is gone keeps no report" with scenarios {
+  with_project(() => {
+    write_file("reports/de.txt", "de: 1 of 1 page ready\n")
+    write_file("reports/faq.txt", "Ours")
+    _ = run_command("extract fr")
+    expect run_command("build") == CommandResult {
+      exit_code: 1,
+      stdout: "fr: 0 of 1 page ready\n",
+      stderr: "leaflets: translations/de.json is missing, so site/de is no longer kept current\n",
+    }
+
+    expect read_file("reports/de.txt") is none and text_of("reports/faq.txt") == "Ours"
+  })
+}
+
 const german_call = `Ruf <ph id="c1">0808 801 0503</ph> an.`
 const german_free = `Es ist <bpt id="1">&lt;b&gt;</bpt>gratis<ept id="1">&lt;/b&gt;</ept>.`
 
