@@ -1,6 +1,7 @@
 // These tests run the real main, with the real Python, on a simulated machine.
 import server/scenarios {
-  CommandResult, check_all_or_nothing, check_concurrent, read_file, run_command, write_file,
+  CommandResult, check_all_or_nothing, check_concurrent, read_file, remove_file, run_command,
+  write_file,
 }
 
 const help_page = """
@@ -208,6 +209,21 @@ test "when a leaflet changes, its old translation leaves the page and can't come
     )
 
     expect run_command("extract").stdout == "de: 1 passage to translate in outgoing/de.xlf\n"
+  })
+}
+
+test "whatever befalls a memory, a build leaves no outdated page reported as ready" with scenarios {
+  with_project(() => {
+    translate("back.xlf", ["Hilfe", german_free, german_call])
+    _ = run_command(each("extract de", "extract ar fr"))
+    expect run_command("build back.xlf").stdout.contains("de: 1 of 1 page ready")
+
+    write_file("pages/help.html", "No help")
+    language = each("ar", "de", "fr")
+    path = "translations/{language}.json"
+    if each(true, false) { remove_file(path) } else { write_file(path, "") }
+    _ = run_command("build")
+    expect not (read_file("reports/de.txt") else "").contains("\nREADY")
   })
 }
 
