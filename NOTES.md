@@ -41,3 +41,4 @@
 - A page that doesn't declare UTF-8 gets its translations as character references.
 - A built page is removed when its leaflet is gone or can't be read. The other files in pages/ are copied to each language's folder as they are, and those copies are never removed.
 - A build that stops partway leaves no report for the languages that it didn't finish.
+- If a language's file in translations/ is gone, the next build removes its report and says so. Its pages stay in site/.

@@ -147,8 +147,20 @@ fn take_in(file: cli.File, current: Set<Passage>, edit problems: Problems) {
   }
 }
 
+fn remove_orphaned_reports(edit problems: Problems) {
+  known = project.known_languages()
+  for language in project.reported_languages() {
+    if known.has(language) { continue }
+    project.remove_report(language)
+    problems.report(
+      "translations/{language}.json is missing, so site/{language} is no longer kept current"
+    )
+  }
+}
+
 fn build(returned: [cli.File], edit problems: Problems) {
   _lock = project.lock()
+  remove_orphaned_reports(edit problems)
   known = known_languages()
   for at, language in known {
     invariant every earlier in known[..at] { project.remove_report(earlier) returned _ }

@@ -115,6 +115,14 @@ fn with_checksum(document: [u8]) -> List<u8> {
 
 fn checksum(contents: [u8]) -> Text { codec.hex(sha256.sha256(contents)[..6]) }
 
+// Other files may be kept beside the reports, so a name such as faq.txt isn't enough.
+pub fn reported_languages() -> List<Language> {
+  names = io.list_names("reports") catch io.Error { reason: :missing, .. } { return [] }
+  names
+    .filter_map(name => Language.of(try name.strip_suffix(".txt")))
+    .filter(language => io.read("reports/{language}.txt").starts_with("{language}: "))
+}
+
 // A report vouches for the pages, so it's removed before they change and saved after they have.
 pub fn remove_report(language: Language) { io.remove("reports/{language}.txt") }
 
