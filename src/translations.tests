@@ -48,6 +48,15 @@ test "a link can't be left with nothing to click" {
   expect verdict("a [1:<i>][1:</i>] b", "c [1:<i>][1:</i>] d") is none
 }
 
+test "a line break is nothing to click" {
+  expect verdict("Or [1:<a>]ask[2/:<br>]us[1:</a>]", "Frag uns [1:<a>][2/:<br>][1:</a>]")
+    == :emptied(code("1:<a>"))
+}
+
+test "an override in the source doesn't excuse one that reverses its number" {
+  expect verdict("Call \u{202d}[c1:112]", "Ruf \u{202e}[c1:112]") == :direction_override
+}
+
 test "the words around a contact can't change it or add another" {
   expect verdict("Call [c1:999]", "Ruf [c1:999]1") == :new_contact("9991")
   expect verdict("Call [c1:999]", "Ruf [c1:999] oder ١١٢") == :new_contact("١١٢")
