@@ -1,4 +1,4 @@
-import ./helpers { code, passage }
+import ./helpers { code, passage, picked }
 
 fn verdict(source: Str, target: Str) -> Refusal? {
   _ = Translation.checked(passage(source), passage(target)) catch refusal { return refusal }
@@ -55,6 +55,32 @@ test "a line break is nothing to click" {
 
 test "an override in the source doesn't excuse one that reverses its number" {
   expect verdict("Call \u{202d}[c1:112]", "Ruf \u{202e}[c1:112]") == :direction_override
+}
+
+test "a link needs something visible, however much else is in it" (parts: List<u8>) {
+  unseen = picked(
+    [
+      " ",
+      "\u{200f}",
+      "[2/:<br>]",
+      "[3/:<BR clear=all>]",
+      "[4/:<wbr/>]",
+      "[5/:<!-- a -->]",
+      "[6:<b>][6:</b>]",
+    ],
+    parts,
+  )
+  source = "Or [1:<a>]ask{unseen}[1:</a>]"
+  expect verdict(source, "Frag [1:<a>]{unseen}[1:</a>]") == :emptied(code("1:<a>"))
+  expect verdict(source, "Oder [1:<a>]{unseen}frag[1:</a>]") is none
+}
+
+test "a translation may keep its source's overrides, and may add none" (sent: List<u8>, added: u8) {
+  overrides: List<Text> = ["\u{202d}", "\u{202e}"]
+  kept = picked(overrides, sent)
+  source = "Call {kept}[c1:112]"
+  expect verdict(source, "Ruf {kept}[c1:112]") is none
+  expect verdict(source, "Ruf {kept}{picked(overrides, [added])}[c1:112]") == :direction_override
 }
 
 test "the words around a contact can't change it or add another" {
