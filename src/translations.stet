@@ -61,7 +61,10 @@ pub fn Translation.checked(source: Passage, target: Passage) -> Translation {
   }
 
   if not target.has_letters() { fail Refusal.no_words }
-  if has_override(target) and not has_override(source) { fail Refusal.direction_override }
+  if first_extra(overrides(target), overrides(source)) is not none {
+    fail Refusal.direction_override
+  }
+
   Translation { source, target }
 }
 
@@ -115,7 +118,7 @@ fn places(passage: Passage) -> Map<Code, Place> {
       :code(code) if code.role is :open => open.push((code, visible_count))
       :code(code) => {
         found[code] = Place { parent: open.last()?.0.id }
-        visible_count += 1
+        if not is_break_or_comment(code.text) { visible_count += 1 }
       }
     }
   }
@@ -123,8 +126,15 @@ fn places(passage: Passage) -> Map<Code, Place> {
   found
 }
 
+const tag_ends = ascii_set("/>")
+
+fn is_break_or_comment(markup: Str) -> Bool {
+  markup.starts_with("<!")
+    or markup.cut(' ').0.trim_end_chars(tag_ends).lower_ascii()[..] is "<br" | "<wbr"
+}
+
 fn is_visible(c: Char) -> Bool { not c.is_space() and not unicode.is_default_ignorable(c) }
 
-fn has_override(passage: Passage) -> Bool {
-  passage.shown().char_list().any(c => c is '\u{202d}' | '\u{202e}')
+fn overrides(passage: Passage) -> List<Char> {
+  passage.shown().char_list().filter(c => c is '\u{202d}' | '\u{202e}')
 }
