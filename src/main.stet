@@ -36,6 +36,11 @@ claim before project.save_outgoing(language, _) {
 // No page changes while an earlier report vouches for it.
 claim before project.save_pages(language, _, _) { project.remove_report(language) returned _ }
 
+// A language's pages are built from its own memory.
+claim before project.save_pages(language, _, used) {
+  last project.load_memory(language) returned loaded and identical(used, loaded)
+}
+
 // A report is made from the very leaflets and memory that its language's pages were built from.
 claim before project.save_report(language, report) {
   last project.save_pages(language, leaflets, used) returned _

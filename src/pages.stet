@@ -78,11 +78,26 @@ fn Page.of(html: Str, nodes: [Node]) -> Page {
     }
   }
 
+  // What's kept may be written out again, to isolate its numbers, so it has all its wording too.
+  claim every slot in result.kept {
+    any range: Range { is_slot_of(slot, html, nodes, range) }
+  }
+
+  claim every slot in result.kept_attributes {
+    any node in nodes {
+      any attribute in node.token.attributes { is_attribute_slot(slot, attribute) }
+    }
+  }
+
   ranges = sentences.sentences(nodes)
   var translatable = List<Slot>(), kept = List<Slot>()
   for done, range in ranges {
     invariant every slot in translatable {
       slot.passage.is_well_formed() and any each: Range { is_slot_of(slot, html, nodes, each) }
+    }
+
+    invariant every slot in kept {
+      any each: Range { is_slot_of(slot, html, nodes, each) }
     }
 
     invariant every each in ranges[..done] {
@@ -307,6 +322,10 @@ fn attribute_slots(tag: Token) -> List<Slot> {
 }
 
 fn kept_attribute_slots(node: Node) -> List<Slot> {
+  claim every slot in result {
+    any attribute in node.token.attributes { is_attribute_slot(slot, attribute) }
+  }
+
   node.token.attributes.filter_map(attribute => {
     slot = try attribute_slot(node.token, attribute)
     is_kept = node.scope.is_kept or not slot.passage.has_letters()
