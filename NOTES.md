@@ -4,7 +4,13 @@
 - **Is a passage that comes back in its source wording translated?** It may be a name, or an editor may have copied the source. It counts only if its target is marked `translated`, `final` or `signed-off`, and the report says how many such passages there are.
 - **What happens to a page that isn't fully translated?** It's built anyway, with today's source wording wherever a translation is missing, and the report says that it isn't ready.
 - **May a translation come back if its wording is changed, and later changed back?** It does, since it's a translation of exactly those words.
-- **What is a phone number?** Nothing tells 999 from any other number, so every long number is protected, including years and amounts.
+- **What is a phone number?** Nothing tells 999 from any other number, so every long number is protected, including years and amounts. Some numbers and addresses look like ordinary text, even in a `tel:` link, and README.md lists them under "For authors". Unless an author marks one, a translator can change it, and a right-to-left page can show it out of order. Protecting more would also refuse good translations of times and dates.
+- **Should an older returned file undo a correction?** It does, without a warning, if it's taken in later, as `build returned/*.xlf` may do. The alternative is a flag that allows replacing a translation.
+- **Does site/ belong to the program?** A build deletes any page in a language's folder that has no leaflet, even a handmade one. It never removes other files, so a withdrawn PDF stays published, as does a backup such as help.html~. The alternative is to record what each build wrote, and remove just that.
+- **Should a report expire when a leaflet is edited?** It describes the last build, so it still says READY after an edit, and after `extract`.
+- **Should the report list what was never sent out?** A page can be READY with source wording in it: after a `<div translate="no">` that's never closed, in an attribute such as `srcdoc` or `aria-description`, or in a word that only a tag divides from an address. An empty file is READY too.
+- **Do leaflets put formulas, drop-down lists or titled icons inside sentences?** Those cut a sentence into parts (see Passages). Each is translated alone, and is reused when another part changes. Keeping them whole needs passages inside passages.
+- **Do leaflets mix languages?** Each is taken to be in one. A paragraph that's marked with another language or direction may keep those marks after it's translated, which can show its numbers out of order.
 
 ## Rules that must always hold
 1. A translation is never used for any wording but the one that it translates.

@@ -27,7 +27,7 @@ pub data Page {
   sentences: List<Slot>,
   attributes: List<Slot>,
   kept: List<Slot>,             // Text with nothing to translate, such as a phone number in a cell.
-  kept_attributes: List<Slot>,  // The same for attributes, if they have a contact.
+  kept_attributes: List<Slot>,  // Attributes with nothing to translate, if they have a contact.
   tags: List<Token>,            // The start tags, apart from those of what's kept.
   content_start: Size,          // This is past any byte-order mark and doctype.
 }
