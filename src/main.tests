@@ -274,6 +274,29 @@ test "a file that can't be used doesn't hold up the others" with scenarios {
   })
 }
 
+// de.xlf has lost the "not", and de-fixed.xlf corrects it.
+fn take_in_correction() {
+  write_file("pages/help.html", "<p>Do not sign the form.</p>")
+  translate("de.xlf", ["Unterschreiben Sie das Formular."])
+  translate("de-fixed.xlf", ["Unterschreiben Sie das Formular nicht."])
+  expect run_command("build de.xlf de-fixed.xlf") == CommandResult {
+    stdout: "de.xlf: 1 accepted, 0 refused, 0 unfinished\n"
+      + "de-fixed.xlf: 1 accepted, 0 refused, 0 unfinished\nde: 1 of 1 page ready\n",
+  }
+}
+
+test "an older file doesn't undo a correction" with scenarios {
+  with_project(() => {
+    take_in_correction()
+    expect run_command("build de-fixed.xlf de.xlf") == CommandResult {
+      stdout: "de-fixed.xlf: 1 accepted, 0 refused, 0 unfinished\n"
+        + "de.xlf: 0 accepted, 0 refused, 0 unfinished, 1 superseded\nde: 1 of 1 page ready\n",
+    }
+
+    expect text_of("site/de/help.html").contains("Formular nicht.")
+  })
+}
+
 test "two volunteers' files can be taken in at once" with scenarios {
   with_project(() => {
     translate("first.xlf", ["Hilfe"])
