@@ -297,6 +297,34 @@ test "an older file doesn't undo a correction" with scenarios {
   })
 }
 
+type Version = first | second | third | same_as_source
+data Return { version: Version, ends_build: Bool }
+type Returns = List<Return> where it.size <= 8
+
+fn Version.wording(self) -> Text {
+  if self is :same_as_source { "Help" } else { @name }
+}
+
+test "in any order of files and builds, the page has the wording that was last new" (
+  returns: Returns,
+) with scenarios {
+  with_project(() => {
+    write_file("pages/help.html", "<p>Help</p>")
+    translate("blank.xlf", ["WORDING"])
+    blank = text_of("blank.xlf").replace("<target", "<target state='final'")
+    var seen = List<Version>(), command = "build"
+    for at, next in returns {
+      write_file("{at}.xlf", blank.replace("WORDING", next.version.wording()))
+      command.add(" {at}.xlf")
+      seen.push_unique(next.version)
+      if not next.ends_build and at < returns.size - 1 { continue }
+
+      expect run_command(replace(edit command, "build")).exit_code == 0
+      expect text_of("site/de/help.html").ends_with("<p>{seen[seen.size - 1].wording()}</p>")
+    }
+  })
+}
+
 test "two volunteers' files can be taken in at once" with scenarios {
   with_project(() => {
     translate("first.xlf", ["Hilfe"])
