@@ -5,7 +5,6 @@
 - **What happens to a page that isn't fully translated?** It's built anyway, with today's source wording wherever a translation is missing, and the report says that it isn't ready.
 - **May a translation come back if its wording is changed, and later changed back?** It does, since it's a translation of exactly those words.
 - **What is a phone number?** Nothing tells 999 from any other number, so every long number is protected, including years and amounts. Some numbers and addresses look like ordinary text, even in a `tel:` link, and README.md lists them under "For authors". Unless an author marks one, a translator can change it, and a right-to-left page can show it out of order. Protecting more would also refuse good translations of times and dates.
-- **Should an older returned file undo a correction?** It does, without a warning, if it's taken in later, as `build returned/*.xlf` may do. The alternative is a flag that allows replacing a translation.
 - **Does site/ belong to the program?** A build deletes any page in a language's folder that has no leaflet, even a handmade one. It never removes other files, so a withdrawn PDF stays published, as does a backup such as help.html~. The alternative is to record what each build wrote, and remove just that.
 - **Should a report expire when a leaflet is edited?** It describes the last build, so it still says READY after an edit, and after `extract`.
 - **Should the report list what was never sent out?** A page can be READY with source wording in it: after a `<div translate="no">` that's never closed, in an attribute such as `srcdoc` or `aria-description`, or in a word that only a tag divides from an address. An empty file is READY too.
@@ -19,6 +18,7 @@
 4. A page is never reported as ready while any of its passages lacks a current translation.
 5. A translator's words can't change a page's structure.
 6. A bad return or a crash never loses a translation that was accepted.
+7. Without `--restore`, no order or repetition of returned files brings back a superseded translation.
 
 ## Other rules
 
@@ -36,7 +36,8 @@
 ### Returned files
 - A passage is also refused if it adds a long number or an address, in any script's digits, or if it moves a code into or out of a pair, empties a pair, has no letters, overrides the text's direction, or has an edited source or id.
 - A target that's empty, or has any state but `translated`, `final` or `signed-off`, is unfinished and is ignored. One with no state counts if it differs from its source, unless a `state-qualifier` says that an editor filled it in.
-- The translation that's taken in last wins, even from an older file. To correct one, edit its returned file and build with it again. A refused correction leaves the earlier translation.
+- Files and their units are taken in order, and new wording replaces the translation in use, however old its file is. A refused correction leaves the earlier translation.
+- A confirmed copy of the source is superseded like any other translation, and then rule 3 needs `--restore`. A unit that's refused or unfinished is counted as that, even if its wording is superseded.
 - A refused attempt is quoted, with the reason, in the next outgoing file.
 - A file's `target-language` has to be one of the project's, in any case. "ar-SA" isn't "ar".
 - An outgoing file that was changed in any way is renamed, and not overwritten. So is one that lacks the checksum on its last line. There's no outgoing file when nothing is left to translate.

@@ -28,9 +28,11 @@ NOT READY  help.html: 1 of 2 passages translated
 | Command | What it does |
 |-|-|
 | `leaflets extract [LANGUAGE...]` | Writes what's left to translate to outgoing/LANGUAGE.xlf. Naming a language adds it to the project, and naming none means all of them. |
-| `leaflets build [RETURNED...]` | Takes in any returned files, and then writes site/LANGUAGE/ and reports/LANGUAGE.txt for every language. |
+| `leaflets build [--restore] [RETURNED...]` | Takes in any returned files, and then writes site/LANGUAGE/ and reports/LANGUAGE.txt for every language. |
 
 **Run both after editing a leaflet,** since the pages in site/ change only when you build. Back up translations/, which holds the volunteers' work. Keep no handmade pages in site/LANGUAGE/, since a build removes them.
+
+**To correct a translation,** edit its returned file and build with it again. The wording that it replaces is then *superseded* for that passage and language. If that comes back, it's counted and changes nothing. `build --restore FILE...` accepts it again, and supersedes the one that was in use.
 
 The exit code is 1 if a passage was refused or a file couldn't be used, though the rest was done, and 2 if the command couldn't finish. A page that isn't ready isn't an error.
 
@@ -49,13 +51,15 @@ The numbers are those of the rules in NOTES.md. The proofs start from the tokens
 
 **2. Links and numbers come back.** An accepted translation has exactly its source's codes for links, emphasis and phone numbers, no two of its pairs overlap, and the same numbers and addresses are found in its text. Each code of a translated sentence is in the built page. Recognizing a number or an address is only tested, and so is refusing a pair that was emptied, or a code that moved into or out of one.
 
-**3. The round trip.** Any current passage that comes back as it went out, marked as translated, is accepted. A page whose passages all came back that way, or have no translation, is rebuilt byte for byte. Choosing what goes out, the trip through XLIFF, and that a good translation with new words is accepted are only tested.
+**3. The round trip.** Any current passage that comes back as it went out, marked as translated, is accepted, unless that copy is superseded and there's no `--restore`. A page whose passages were all accepted that way, or have no translation, is rebuilt byte for byte. Choosing what goes out, the trip through XLIFF, and that a good translation with new words is accepted are only tested.
 
 **4. Readiness.** Each word, and each attribute for readers, is in a passage, unless it's in an element that's kept, or its sentence or attribute has no letters outside its codes. The report counts a page as ready, and gives it a READY line, just when each of its passages has a translation. No other line starts with READY. A report is saved only after its pages were built from the same leaflets and from that language's memory, and the old report is removed before they are. Which elements are kept, which attributes are for readers, that no word is taken for an address, the counts of passages, and writing the lines to the file are only tested.
 
 **5. Structure.** In a translated page, each sentence and attribute holds its own passage's translation or today's source. Its tags are copied from the source, and a translator's words are escaped, so that they have no `<`, `>` or `"`. Kept text, such as a phone number in a title, is either copied or written out again in the same words. The rest of the page is kept byte for byte, apart from labels and marks of language and direction. What those say, that a parser finds the same structure in the result, and that it's saved under the right name are only tested.
 
 **6. Nothing accepted is lost.** Decoding a memory that was encoded never fails, and gives the same translations. A returned unit changes no other passage's translation, and none if it isn't accepted. A memory is saved only if it still has a translation of each passage that had one when it was loaded. Surviving crashes, a failing disk and two runs at once is only tested.
+
+**7. Corrections last.** A translation that a different one replaces becomes superseded, and a superseded one is never in use. Without `--restore`, each memory that a build saves still has all that was superseded when it was loaded, and decoding what was encoded loses none of that. Reading the flag, writing the file and the printed counts are only tested.
 
 ## What else is only tested or checked
 Nothing is proved about the Python, which reads HTML and reads and writes XLIFF in a sandbox with no access to your files. It's tested on examples and on generated pages, including damaged ones, and its reading of text is compared with a second tokenizer's, though never with a browser's. The whole command is compared with a plain model, as edits and returned files arrive in any order. Removing withdrawn pages and reports, noticing an edited outgoing file, and isolating numbers in right-to-left text are only tested.

@@ -3,7 +3,7 @@ import codec
 import json
 import sha256
 import ./languages { Language }
-import ./memory { Memory }
+import ./memory { Memory, Pair }
 import ./pages { Leaflet }
 import ./passages { Passage, single_line }
 import ./translations { Refusal }
@@ -66,9 +66,16 @@ pub type Outcome =
   | outdated    // No leaflet has this wording any more.
   | source_edited
   | refused(Refusal)
+  | superseded  // A different translation has replaced this one.
 
-// `current` has every passage that's in the leaflets today.
-pub fn receive(edit memory: Memory, current: Set<Passage>, unit: Unit) -> Outcome {
+// `current` has every passage that's in the leaflets today. With `restore`, a superseded
+// translation is accepted too.
+pub fn receive(
+  edit memory: Memory,
+  current: Set<Passage>,
+  unit: Unit,
+  restore: Bool = false,
+) -> Outcome {
   // What's accepted is filed under the source that the translator saw, which is still in a leaflet.
   claim if result is :accepted {
     source = Passage.of(unit.source)
@@ -77,12 +84,24 @@ pub fn receive(edit memory: Memory, current: Set<Passage>, unit: Unit) -> Outcom
       and kept.target == Passage.of(unit.target)
   }
 
-  // A current passage that comes back as it went out, and is marked as translated, is accepted.
+  // A current passage that comes back as it went out, and is marked as translated, is accepted,
+  // unless that copy has been superseded.
   claim every sent in current {
     if sent.is_well_formed() and unit.id == unit_id(sent) and is_confirmed_copy(unit, sent) {
-      result is :accepted
+      result is :accepted | :superseded
     }
   }
+
+  // Only a superseded translation is turned away as one, and it changes nothing.
+  claim if result is :superseded {
+    not restore and identical(memory, old memory) and memory.superseded.has(Pair {
+      source: Passage.of(unit.source),
+      target: Passage.of(unit.target),
+    })
+  }
+
+  // No correction is undone unless the user asks for that.
+  claim restore or memory.restores_nothing(old memory)
 
   // No other translation changes, and none does if the unit isn't accepted.
   claim every other: Passage {
@@ -96,6 +115,7 @@ pub fn receive(edit memory: Memory, current: Set<Passage>, unit: Unit) -> Outcom
   if not is_finished(unit.state, source, target) { return :unfinished }
   if unit.id != unit_id(source) { return :source_edited }
   if not current.has(source) { return :outdated }
+  if not restore and memory.superseded.has(Pair { source, target }) { return :superseded }
   if memory.offer(source, target) is some(refusal) { :refused(refusal) } else { :accepted }
 }
 

@@ -71,6 +71,21 @@ test "a copy of the source counts only if it's confirmed" {
   expect outcome(returned("Wait here.", "Wait here.", "translated")) == :accepted
 }
 
+test "a superseded translation is still unfinished as a draft, and refused once it's outdated" {
+  var memory = Memory.new()
+  for target in ["Warte.", "Warte hier."] {
+    _ = memory.offer(passage("Wait here."), passage(target))
+  }
+
+  current = Set.of([passage("Wait here.")])
+  unit = returned("Wait here.", "Warte.")
+  restore = each(false, true)
+  expect receive(edit memory, current, Unit { ..unit, state: "new" }, restore) == :unfinished
+  expect receive(edit memory, current, Unit { ..unit, id: "1" }, restore) == :source_edited
+  expect receive(edit memory, Set(), unit, restore) == :outdated
+  expect receive(edit memory, current, unit) == :superseded
+}
+
 test "every passage of any page is accepted after a trip through XLIFF" (parts: List<u8>) {
   leaflets = [leaflet("a", "<p>Help<p>" + damaged_html(parts))]
   var memory = Memory.new()

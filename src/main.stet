@@ -1,5 +1,5 @@
 // leaflets extract [LANGUAGE...]
-// leaflets build [RETURNED...]
+// leaflets build [--restore] [RETURNED...]
 //
 // Exits with 1 if it finished but had to leave something out, and with 2 if it couldn't finish.
 import cli
@@ -18,10 +18,16 @@ import ./xliff { Section, Xliff }
 data Options { command: Command }
 
 type Command =
-  | extract(languages: List<Text>)   // write what's left to translate to outgoing/
-  | build(returned: List<cli.File>)  // take in returned files, and write site/ and reports/
+  | extract(languages: List<Text>)  // write what's left to translate to outgoing/
+  // take in returned files, and write site/ and reports/
+  | build(returned: List<cli.File>, BuildOptions)
+
+data BuildOptions {
+  restore: Bool,  // accept translations that others have replaced
+}
 
 Options is cli.Cli { command as "COMMAND" }
+BuildOptions is cli.Cli
 
 // A memory that's saved has a translation of each passage that had one when it was loaded.
 claim before project.save_memory(language, now) {
@@ -119,7 +125,7 @@ fn read_returned(file: cli.File, edit problems: Problems) -> List<Section> {
 }
 
 // Offers a returned file's units to the memory of each language that it names.
-fn take_in(file: cli.File, current: Set<Passage>, edit problems: Problems) {
+fn take_in(file: cli.File, current: Set<Passage>, restore: Bool, edit problems: Problems) {
   sections = read_returned(file, edit problems)
   for tag, group in sections.group_by(section => section.target_language.lower_ascii()) {
     language = project.known_languages().first_where(known => known == tag) else {
@@ -127,15 +133,20 @@ fn take_in(file: cli.File, current: Set<Passage>, edit problems: Problems) {
       continue
     }
 
-    var memory = project.load_memory(language), accepted = 0, refused = 0, unfinished = 0
+    var memory = project.load_memory(language)
+    var accepted = 0, refused = 0, unfinished = 0, superseded = 0
     for unit in group.flat_map(section => section.units) {
-      reason = match exchange.receive(edit memory, current, unit) {
+      reason = match exchange.receive(edit memory, current, unit, restore) {
         :accepted => {
           accepted += 1
           continue
         }
         :unfinished => {
           unfinished += 1
+          continue
+        }
+        :superseded => {
+          superseded += 1
           continue
         }
         :outdated => "no leaflet says this any more"
@@ -148,7 +159,9 @@ fn take_in(file: cli.File, current: Set<Passage>, edit problems: Problems) {
     }
 
     project.save_memory(language, memory)
-    Console.print("{file}: {accepted} accepted, {refused} refused, {unfinished} unfinished")
+    var counts = "{accepted} accepted, {refused} refused, {unfinished} unfinished"
+    if superseded > 0 { counts.add(", {superseded} superseded") }
+    Console.print("{file}: {counts}")
   }
 }
 
@@ -163,7 +176,12 @@ fn remove_orphaned_reports(edit problems: Problems) {
   }
 }
 
-fn build(returned: [cli.File], edit problems: Problems) {
+fn build(returned: [cli.File], restore: Bool, edit problems: Problems) {
+  // Without --restore, what was superseded still is, whichever files are taken in.
+  claim before project.save_memory(language, now) {
+    last project.load_memory(language) returned was and (restore or now.restores_nothing(was))
+  }
+
   _lock = project.lock()
   remove_orphaned_reports(edit problems)
   known = known_languages()
@@ -175,7 +193,7 @@ fn build(returned: [cli.File], edit problems: Problems) {
 
   sources = read_sources(edit problems)
   current = Set.of(sources.leaflets.flat_map(leaflet => leaflet.page.passages()))
-  for file in returned { take_in(file, current, edit problems) }
+  for file in returned { take_in(file, current, restore, edit problems) }
 
   for language in known {
     memory = project.load_memory(language)
@@ -197,7 +215,7 @@ fn main() -> u8 {
   var problems = Problems {}
   match options.command {
     :extract(tags) => extract(tags, edit problems)
-    :build(returned) => build(returned, edit problems)
+    :build(returned, flags) => build(returned, flags.restore, edit problems)
   } catch e {
     return match e {
       Stop(stop) => complain(2, stop.message)

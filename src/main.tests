@@ -297,6 +297,19 @@ test "an older file doesn't undo a correction" with scenarios {
   })
 }
 
+test "--restore brings back a superseded translation, and supersedes the one in use"
+    with scenarios {
+  with_project(() => {
+    take_in_correction()
+    expect run_command("build --restore de.xlf") == CommandResult {
+      stdout: "de.xlf: 1 accepted, 0 refused, 0 unfinished\nde: 1 of 1 page ready\n",
+    }
+
+    expect run_command("build de-fixed.xlf").stdout.contains("0 unfinished, 1 superseded\n")
+    expect text_of("site/de/help.html").contains("Formular.")
+  })
+}
+
 type Version = first | second | third | same_as_source
 data Return { version: Version, ends_build: Bool }
 type Returns = List<Return> where it.size <= 8
@@ -376,7 +389,17 @@ fn filled_in(document: Str, effort: Effort, verb: Str) -> Text {
 }
 
 // What the program should remember, as the word that each sentence's translation starts with.
-type Model { leaflet: List<Advice>, verbs: Map<Advice, Text> = Map() }
+type Model {
+  leaflet: List<Advice>,
+  verbs: Map<Advice, Text> = Map(),
+  ever_used: Set<(Advice, Text)> = Set(),
+}
+
+// A translation that has been used before is either in use or superseded.
+fn Model.take_in(edit self, advice: Advice, verb: Text) {
+  if not @ever_used.has((advice, verb)) { @verbs[advice] = verb }
+  @ever_used.add((advice, verb))
+}
 
 fn Model.source(self) -> Text {
   `<html lang="en">` + @leaflet.map(advice => "<p>{advice.html}").join("")
@@ -420,7 +443,7 @@ fn expect_agreement(steps: [Step]) {
         for advice in sent {
           if effort is :unconfirmed_copy { continue }
           is_refused = effort is :wrong_codes or not model.leaflet.has(advice)
-          if is_refused { is_any_refused = true } else { model.verbs[advice] = verb }
+          if is_refused { is_any_refused = true } else { model.take_in(advice, verb) }
         }
       }
     }

@@ -7,9 +7,12 @@ import ./translations { Refusal, Translation }
 // A refused attempt is kept so that the report can explain it and the translator can mend it.
 pub data Attempt { target: Passage, refusal: Refusal }
 
+pub data Pair { source: Passage, target: Passage }
+
 pub type Memory {
   pub readonly accepted: Map<Passage, Translation> = Map(),
   pub readonly refused: Map<Passage, Attempt> = Map(),
+  pub readonly superseded: Set<Pair> = Set(),  // Translations that different ones have replaced.
 }
   // A translation is filed under the wording that it translates.
   claim every passage, translation in @accepted { translation.source == passage }
@@ -18,6 +21,10 @@ pub type Memory {
   claim every passage, attempt in @refused { passes(passage, attempt.target) == false }
   // So no refused attempt can take an accepted one's place in the file.
   claim every passage, _ in @refused { not @accepted.has(passage) }
+  // A superseded translation is fit to restore, and is never the one in use.
+  claim every pair in @superseded {
+    passes(pair.source, pair.target) == true and @accepted.get(pair.source)?.target != pair.target
+  }
 
 fn passes(source: Passage, target: Passage) -> Bool? {
   _ = Translation.checked(source, target) catch _ { return false }
@@ -28,6 +35,10 @@ pub fn Memory.new() -> Memory { Memory {} }
 
 pub spec fn Memory.covers(self, earlier: Memory) -> Bool {
   every passage, _ in earlier.accepted { @accepted.has(passage) }
+}
+
+pub spec fn Memory.restores_nothing(self, earlier: Memory) -> Bool {
+  every pair in earlier.superseded { @superseded.has(pair) }
 }
 
 // Returns what may be printed in place of the passage.
@@ -44,7 +55,7 @@ pub fn Memory.translation_of(self, passage: Passage) -> read Passage? {
   translation.target
 }
 
-// Keeps the translation, in place of any earlier one, or else says why not.
+// Puts the translation in use, even if it was superseded, or else says why not.
 pub fn Memory.offer(edit self, source: Passage, target: Passage) -> Refusal? {
   claim if result is none {
     @accepted.get(source) is some(kept) and kept.target == target
@@ -57,26 +68,35 @@ pub fn Memory.offer(edit self, source: Passage, target: Passage) -> Refusal? {
     if other != source { @accepted.get(other) == (old @accepted).get(other) }
   }
 
+  // The translation that's replaced becomes superseded, and all the others stay so.
+  claim every pair: Pair {
+    @superseded.has(pair)
+      == (((old @superseded).has(pair) or (old @accepted).get(pair.source)?.target == pair.target)
+        and @accepted.get(pair.source)?.target != pair.target)
+  }
+
   translation = Translation.checked(source, target) catch refusal {
     if not @accepted.has(source) { @refused[source] = Attempt { target, refusal } }
     return refusal
   }
 
+  if @accepted.get(source) is some(earlier) {
+    @superseded.add(Pair { source, target: earlier.target })
+  }
+
+  _ = @superseded.swap_remove(Pair { source, target })
   @accepted[source] = translation
   _ = @refused.swap_remove(source)
   none
 }
 
-data SavedPair { source: Passage, target: Passage }
-data Saved { passages: List<SavedPair> }
+data Saved { passages: List<Pair>, superseded: List<Pair> = [] }
 
 Saved is Json { is_saved = true }
 
-pub fn Memory.encode(self) -> Text {
-  json.pretty(json.encode(Saved { passages: @pairs() })) + "\n"
-}
+pub fn Memory.encode(self) -> Text { json.pretty(json.encode(@saved())) + "\n" }
 
-pub fn Memory.decode(saved: [u8]) -> Memory { Memory.of(json.decode_saved<Saved>(saved).passages) }
+pub fn Memory.decode(saved: [u8]) -> Memory { Memory.of(json.decode_saved<Saved>(saved)) }
 
 // What's saved is never refused as damaged, and no translation is lost, changed or gained.
 pub proof fn loading_undoes_saving(memory: Memory, passage: Passage) {
@@ -85,7 +105,9 @@ pub proof fn loading_undoes_saving(memory: Memory, passage: Passage) {
     loaded.translation_of(passage) == memory.translation_of(passage)
   }
 
-  saved = Saved { passages: memory.pairs() }
+  claim if Memory.decode(memory.encode()) returns loaded { loaded.restores_nothing(memory) }
+
+  saved = memory.saved()
   prove json.is_lossless<Saved>()
   prove json.means_as_saved(json.encode(saved), saved)
   prove json.means_as_saved(json.pretty(json.encode(saved)), saved)
@@ -95,32 +117,45 @@ pub proof fn loading_undoes_saving(memory: Memory, passage: Passage) {
   prove json.decode_saved<Saved>(memory.encode()) == saved
 }
 
-fn Memory.pairs(self) -> List<SavedPair> {
+fn Memory.saved(self) -> Saved { Saved { passages: @pairs(), superseded: @superseded.keys() } }
+
+fn Memory.pairs(self) -> List<Pair> {
   claim are_pairs_of(result, self)
 
-  accepted = @accepted.map((source, kept) => SavedPair { source, target: kept.target })
-  refused = @refused.map((source, attempt) => SavedPair { source, target: attempt.target })
+  accepted = @accepted.map((source, kept) => Pair { source, target: kept.target })
+  refused = @refused.map((source, attempt) => Pair { source, target: attempt.target })
   accepted + refused
 }
 
 // The file doesn't say which pairs were accepted. Each is checked again, in case it was edited.
-fn Memory.of(pairs: [SavedPair]) -> Memory {
+fn Memory.of(saved: Saved) -> Memory {
   claim every source, kept in result.accepted {
-    any pair in pairs { pair.source == source and pair.target == kept.target }
+    any pair in saved.passages { pair.source == source and pair.target == kept.target }
   }
 
-  claim every pair in pairs {
+  claim every pair in saved.passages {
     if passes(pair.source, pair.target) == true { result.accepted.has(pair.source) }
   }
 
+  claim every pair in saved.superseded {
+    if passes(pair.source, pair.target) == true {
+      result.superseded.has(pair) or result.accepted.get(pair.source)?.target == pair.target
+    }
+  }
+
   var memory = Memory.new()
-  for pair in pairs { _ = memory.offer(pair.source, pair.target) }
+  for pair in saved.passages { _ = memory.offer(pair.source, pair.target) }
+
+  for pair in saved.superseded {
+    is_in_use = memory.translation_of(pair.source) == pair.target
+    if passes(pair.source, pair.target) == true and not is_in_use { memory.superseded.add(pair) }
+  }
 
   memory
 }
 
 // The pairs that pass the check are just the memory's translations.
-spec fn are_pairs_of(pairs: [SavedPair], memory: Memory) -> Bool {
+spec fn are_pairs_of(pairs: [Pair], memory: Memory) -> Bool {
   (every source, kept in memory.accepted {
     any pair in pairs { pair.source == source and pair.target == kept.target }
   })

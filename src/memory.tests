@@ -40,6 +40,22 @@ test "editing the saved file doesn't get a wrong number past the check" {
   expect Memory.decode(edited).accepted.is_empty()
 }
 
+test "a superseded translation stays so when its correction is spoiled in the saved file" {
+  var memory = remembering_call()
+  source = passage("Call [c1:999] now.")
+  _ = memory.offer(source, passage("Ruf jetzt [c1:999] an."))
+  loaded = Memory.decode(memory.encode().replace("jetzt", "112 oder"))
+  expect loaded.translation_of(source) is none
+  expect loaded.superseded.keys() == [Pair { source, target: passage("Ruf [c1:999] an.") }]
+}
+
+test "a file that has no list of superseded translations opens" {
+  saved = `{"passages": [{"source": {"pieces": [{"words": "Help"}]},`
+    + ` "target": {"pieces": [{"words": "Hilfe"}]}}]}`
+
+  expect Memory.decode(saved).translation_of(passage("Help")) == passage("Hilfe")
+}
+
 test "a damaged file isn't taken for an empty one" {
   expect Memory.decode(each("", "\{}", `{"passages": [`)) fails json.Error { .. }
 }
