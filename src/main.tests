@@ -248,6 +248,25 @@ test "a passage with a wrong phone number is refused, and the rest are kept" wit
   })
 }
 
+test "a short emergency number in its link has to come back exactly" with scenarios {
+  with_project(() => {
+    write_file("pages/help.html", `<p>In an emergency call <a href="tel:15">15</a>.</p>`)
+    german = `Im Notfall <bpt id="1">&lt;a href="tel:15"&gt;</bpt>NUMBER`
+      + `<ept id="1">&lt;/a&gt;</ept> anrufen.`
+
+    translate("wrong.xlf", [german.replace("NUMBER", each("51", `<ph id="c1">51</ph>`))])
+    result = run_command("build wrong.xlf")
+    expect result.stdout
+      == "wrong.xlf: 0 accepted, 1 refused, 0 unfinished\nde: 0 of 1 page ready\n"
+    expect result.exit_code == 1 and result.stderr.contains("because 15 is missing or was changed")
+
+    translate("right.xlf", [german.replace("NUMBER", `<ph id="c1">15</ph>`)])
+    expect run_command("build right.xlf") == CommandResult {
+      stdout: "right.xlf: 1 accepted, 0 refused, 0 unfinished\nde: 1 of 1 page ready\n",
+    }
+  })
+}
+
 test "returning every passage untranslated rebuilds the original" with scenarios {
   with_project(() => {
     copies = ["Help", german_free, german_call]

@@ -12,6 +12,11 @@ test "links, emphasis and phone numbers are protected" {
     ]
 }
 
+test "the address that a link goes to and shows is protected whole" {
+  expect listed(`<a href="mailto:o'brien@help.org">Ask o'brien@help.org</a>`)
+    == ["Ask [c1:o'brien@help.org]"]
+}
+
 test "the same wording is the same passage, however it's written" {
   expect listed("<li>Caf&eacute;\r\n  &amp; advice")
     == listed("<h2><a href=x>Café & advice</a></h2>")
