@@ -1,4 +1,6 @@
 import ./helpers { code, passage, picked }
+import ./pages { Page }
+import ./passages { Piece }
 
 fn verdict(source: Str, target: Str) -> Refusal? {
   _ = Translation.checked(passage(source), passage(target)) catch refusal { return refusal }
@@ -96,4 +98,77 @@ test "the words around a contact can't change it or add another" {
 
 test "codes alone aren't a translation" {
   expect verdict("Never call [c1:999]", "[c1:999].") == :no_words
+}
+
+// The passage of a leaflet that says "Use CONTACT now", with a link around some or all of that.
+fn linked_passage(href: Str, contact: Str) -> Passage {
+  html = each("Use <a>@</a> now", "<a>Use @</a> now", "<a>Use @ now</a>", "<a><p>Use @ now</p></a>")
+  Page.parse(html.replace("@", contact).replace("<a>", "<a href=\"{href}\">")).passages()[0]
+}
+
+// Tries what a translator might do to the passage, while keeping each of its codes.
+fn expect_only_exact_return(source: Passage, contact: Str, additions: [(Str, Str)]) {
+  codes = source.pieces.filter(piece => piece is :code(_))
+  good = Passage.of([Piece.words("Nimm ")] + codes + [Piece.words(" jetzt")])
+  expect Translation.checked(source, good).target.shown() == "Nimm {contact} jetzt"
+
+  for (before, after) in additions {
+    longer = Passage.of([Piece.words("Nimm {before}")] + codes + [Piece.words("{after} jetzt")])
+    expect Translation.checked(source, longer) fails _
+  }
+
+  for at in 1..codes.size {
+    divided = Passage.of(good.pieces[..at + 1] + [Piece.words(" oder ")] + good.pieces[at + 1..])
+    moved = Passage.of([Piece.words("Nimm ")] + codes[at..] + codes[..at])
+    for target in [divided, moved] {
+      if not target.shown().contains(contact) { expect Translation.checked(source, target) fails _ }
+    }
+  }
+}
+
+const dividers: List<Text> = [
+  "",
+  " ",
+  "\u{a0}",
+  ".",
+  ". ",
+  "-",
+  " – ",
+  "—",
+  " (",
+  ") ",
+  "\u{ad}",
+  "<b></b>",
+  "<wbr>",
+]
+
+type MoreDigits = List<(u8, u8)> where it.size <= 6
+
+test "a number that a link dials and shows comes back exactly, or is refused" (
+  plus: u8,
+  first: u8,
+  more: MoreDigits,
+  is_sms: Bool,
+) {
+  var dialed = "{first % 10}", html = picked(["", "+", "+ "], [plus]) + "{first % 10}"
+  for (divider, digit) in more {
+    dialed.add("{digit % 10}")
+    html.add("{picked(dividers, [divider])}{digit % 10}")
+  }
+
+  source = linked_passage(if is_sms { "sms:{dialed}?body=1" } else { "tel:{dialed}" }, html)
+  number = html.replace("<b></b>", "").replace("<wbr>", "")
+  expect_only_exact_return(source, number, [("", "1"), ("", " 1"), ("", "-١"), ("1", "")])
+}
+
+const name_parts: List<Text> = ["o'", "a.", "b+", "c!", "d=", "é", "я", "助", "1", "e<b></b>"]
+
+test "an address that a link goes to and shows comes back exactly, or is refused" (
+  name: List<u8>,
+  host: u8,
+) {
+  html = "{picked(name_parts, name)}n@{picked(["help.org", "помощь.рф"], [host])}"
+  address = html.replace("<b></b>", "")
+  source = linked_passage("mailto:{address}", html)
+  expect_only_exact_return(source, address, [("x", ""), ("x.", ""), ("", "x"), ("", ".uk")])
 }
