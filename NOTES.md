@@ -4,7 +4,6 @@
 - **Is a passage that comes back in its source wording translated?** It may be a name, or an editor may have copied the source. It counts only if its target is marked `translated`, `final` or `signed-off`, and the report says how many such passages there are.
 - **What happens to a page that isn't fully translated?** It's built anyway, with today's source wording wherever a translation is missing, and the report says that it isn't ready.
 - **May a translation come back if its wording is changed, and later changed back?** It does, since it's a translation of exactly those words.
-- **What is a phone number?** Nothing tells 999 from any other number, so every long number is protected, including years and amounts. Some numbers and addresses look like ordinary text, even in a `tel:` link, and README.md lists them under "For authors". Unless an author marks one, a translator can change it, and a right-to-left page can show it out of order. Protecting more would also refuse good translations of times and dates.
 - **Does site/ belong to the program?** A build deletes any page in a language's folder that has no leaflet, even a handmade one. It never removes other files, so a withdrawn PDF stays published, as does a backup such as help.html~. The alternative is to record what each build wrote, and remove just that.
 - **Should a report expire when a leaflet is edited?** It describes the last build, so it still says READY after an edit, and after `extract`.
 - **Should the report list what was never sent out?** A page can be READY with source wording in it: after a `<div translate="no">` that's never closed, in an attribute such as `srcdoc` or `aria-description`, or in a word that only a tag divides from an address. An empty file is READY too.
@@ -19,6 +18,7 @@
 5. A translator's words can't change a page's structure.
 6. A bad return or a crash never loses a translation that was accepted.
 7. Without `--restore`, no order or repetition of returned files brings back a superseded translation.
+8. A number or address that a link both goes to and shows comes back exactly, or the passage is refused.
 
 ## Other rules
 
@@ -29,7 +29,9 @@
 - `alt`, `title`, `aria-label`, `placeholder` and `label` attributes, buttons' values and a page's description are passages too.
 - Scripts, styles, `code`, `kbd`, `samp`, `var`, `math` and `translate="no"` aren't translated. On `<html>` and `<body>`, `translate="no"` is ignored.
 - A `translate="yes"` element inside one of those is a passage of its own, even in the middle of a sentence.
-- A number is long if it has three digits in a row or five in all, or is written like `9-1-1` or `*12#`. Digits that only spaces, a dash or a slash divide are one number, so write "999, 24 hours a day" with its comma.
+- Every long number is protected, including years and amounts. A number is long if it has three digits in a row or five in all, or is written like `9-1-1` or `*12#`. Digits that only spaces, a dash or a slash divide are one number, so write "999, 24 hours a day" with its comma.
+- A `tel:`, `sms:` or `mailto:` link goes to each of its recipients, and not to its extension, subject or body. It may show a number in any script's digits or with slashes, and an address in any case or with a curled apostrophe. A `*` or `#` that it dials and shows is part of the number.
+- A link that dials 15 doesn't protect part of another figure, such as "9.15" or "15 30". Opening hours after it, such as "24 hours", "7 days" or "9am", don't make it one.
 - A leaflet is in the language of its `<html lang>`, or else in English.
 - Only .html and .htm files are leaflets. Files and folders whose names start with a dot are ignored.
 

@@ -38,7 +38,7 @@ The exit code is 1 if a passage was refused or a file couldn't be used, though t
 
 **For translators:** copy each `<bpt>`, `<ept>` and `<ph>` into the target exactly, wherever your grammar puts it. They stand for links, emphasis, phone numbers and addresses. If a passage should stay as it is, copy it and mark it as translated, which is `<target state="translated">`.
 
-**For authors:** most phone numbers and addresses are protected for you. Put `translate="no"` on names, and on these:
+**For authors:** most phone numbers and addresses are protected for you. So is any that a `tel:`, `sms:` or `mailto:` link both goes to and shows in its words, which don't include a `title` or an `alt`. Put `translate="no"` on names, and on these if no such link protects them:
 - Short numbers, such as `15` or `39 19`.
 - Numbers with letters, long dashes or a space after the plus, such as `1-800-RED-CROSS` or `+ 44 20 7946 0000`.
 - Addresses with an apostrophe or other unusual punctuation, or with letters that aren't Latin.
@@ -49,7 +49,7 @@ The numbers are those of the rules in NOTES.md. The proofs start from the tokens
 
 **1. No outdated translations.** A passage has all the words and tags of its sentence or attribute, in order, with spaces between the same words. So two wordings that differ in more than spacing are never one passage. The memory gives a translation only for the very passage that it was accepted for. A returned unit is accepted only if its source is among the current passages. Collecting those from the leaflets is only tested, and so is where a sentence begins and ends.
 
-**2. Links and numbers come back.** An accepted translation has exactly its source's codes for links, emphasis and phone numbers, no two of its pairs overlap, and the same numbers and addresses are found in its text. Each code of a translated sentence is in the built page. Recognizing a number or an address is only tested, and so is refusing a pair that was emptied, or a code that moved into or out of one.
+**2. Links and numbers come back.** An accepted translation has exactly its source's codes for links, emphasis and phone numbers, no two of its pairs overlap, and the same numbers and addresses are found in its text. Each code of a translated sentence is in the built page. Recognizing a number or an address, by its looks or by its link, is only tested. So is refusing a pair that was emptied, a code that moved into or out of one, or words that lengthen or divide a number or address that only its link protects.
 
 **3. The round trip.** Any current passage that comes back as it went out, marked as translated, is accepted, unless that copy is superseded and there's no `--restore`. A page whose passages were all accepted that way, or have no translation, is rebuilt byte for byte. Choosing what goes out, the trip through XLIFF, and that a good translation with new words is accepted are only tested.
 

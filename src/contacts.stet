@@ -2,16 +2,29 @@
 import unicode
 import ./tokens { Span }
 
-// Returns where the contacts are, in order.
-pub fn find(text: Str) -> List<Span> {
-  // Invisible characters, such as soft hyphens and direction marks, don't interrupt a contact.
-  var chars = List<Char>(), offsets = List<Int>()
+// Invisible characters, such as soft hyphens and direction marks, don't interrupt a contact. This
+// has a text's other characters, and where each of them is.
+pub data Visible { chars: List<Char> = [], offsets: List<Int> = [] }
+
+pub fn Visible.of(text: Str) -> Visible {
+  var visible = Visible {}
   for (offset, c) in unicode.char_indices(text) {
     if unicode.is_default_ignorable(c) { continue }
-    chars.push(c)
-    offsets.push(offset)
+    visible.chars.push(c)
+    visible.offsets.push(offset)
   }
 
+  visible
+}
+
+pub fn Visible.span(self, first: Int, end: Int) -> Span {
+  Span { start: @offsets[first], end: @offsets[end - 1] + @chars[end - 1].utf8_size() }
+}
+
+// Returns where the contacts are, in order.
+pub fn find(text: Str) -> List<Span> {
+  visible = Visible.of(text)
+  chars = visible.chars
   var found = List<Span>(), at = 0, name_end = 0
   while at < chars.size {
     var size = 0
@@ -22,10 +35,7 @@ pub fn find(text: Str) -> List<Span> {
 
     if size == 0 { size = service_code_size(chars[at..]) }
     if size == 0 { size = number_size(chars[at..]) }
-    if size > 0 {
-      last = at + size - 1
-      found.push(Span { start: offsets[at], end: offsets[last] + chars[last].utf8_size() })
-    }
+    if size > 0 { found.push(visible.span(at, at + size)) }
 
     at += max(size, 1)
   }
@@ -35,7 +45,44 @@ pub fn find(text: Str) -> List<Span> {
 
 pub fn listed(text: Str) -> List<Text> { find(text).map(span => copy span.text_in(text)) }
 
-fn run_size(chars: [Char], belongs: fn(Char) -> Bool) -> Int {
+// Puts contacts in order, and makes one of any that overlap.
+pub fn merged(spans: [Span]) -> List<Span> {
+  var found = List<Span>()
+  for span in spans.sorted_by(each => each.start) {
+    if edit found.last() is some(last) and span.start < last.end {
+      last = Span { start: last.start, end: max(last.end, span.end) }
+    } else {
+      found.push(span)
+    }
+  }
+
+  found
+}
+
+// Returns a contact that `find` may miss, with all that a reader would take for part of it. That's
+// whatever would lengthen an ordinary contact in its place, and any letters of its own script.
+pub fn as_read(before: Str, contact: Str, after: Str) -> Text {
+  stand_in = if contact.has('@') { "a@b.org" } else { "999" }
+  stand_in_end = before.size + stand_in.size
+  chars = contact.char_list()
+  var start = unicode.split_suffix_where(before, c => are_letters_alike(c, chars.first())).0.size
+  var end = unicode.split_prefix_where(after, c => are_letters_alike(c, chars.last())).0.size
+  for span in find("{before}{stand_in}{after}") {
+    if span.end <= before.size or span.start >= stand_in_end { continue }
+    start = min(start, span.start)
+    end = max(end, span.end - stand_in_end)
+  }
+
+  "{before[start..]}{contact}{after[..end]}"
+}
+
+fn are_letters_alike(c: Char, other: Char?) -> Bool {
+  other is some(edge)
+    and [c, edge].all(unicode.is_letter)
+    and unicode.script(c) == unicode.script(edge)
+}
+
+pub fn run_size(chars: [Char], belongs: fn(Char) -> Bool) -> Int {
   chars.find_where(c => not belongs(c)) else chars.size
 }
 
@@ -101,7 +148,7 @@ fn joiner_size(chars: [Char]) -> Int {
   if has_mark { spaces + 1 + run_size(chars[spaces + 1..], is_gap) } else { spaces }
 }
 
-fn is_gap(c: Char) -> Bool { c is ' ' | '\u{a0}' | '\u{2000}'..='\u{200a}' | '\u{202f}' }
+pub fn is_gap(c: Char) -> Bool { c is ' ' | '\u{a0}' | '\u{2000}'..='\u{200a}' | '\u{202f}' }
 fn is_dash(c: Char) -> Bool { c is '-' | '\u{2010}'..='\u{2013}' | '\u{2212}' }
 
 const max_service_code_size = 182  // This limit comes from the USSD standard.

@@ -267,6 +267,19 @@ test "a short emergency number in its link has to come back exactly" with scenar
   })
 }
 
+test "a sentence inside a link is its own passage only if it shows the link's number"
+    with scenarios {
+  with_project(() => {
+    write_file(
+      "pages/help.html",
+      `<p><a href="tel:3919">Call 39 19 now</a></p><p>Call 39 19 now</p>`
+        + `<p><a href="tel:999">Our 24 hour line</a></p><p>Our 24 hour line</p>`,
+    )
+
+    expect run_command("extract de").stdout == "de: 3 passages to translate in outgoing/de.xlf\n"
+  })
+}
+
 test "returning every passage untranslated rebuilds the original" with scenarios {
   with_project(() => {
     copies = ["Help", german_free, german_call]

@@ -1,10 +1,12 @@
 // Works out what each token is to a translator, from the elements that it's inside.
+import ./links { Destination }
 import ./tokens { Token }
 
 pub data Scope {
-  is_kept: Bool = false,      // Its text stays in the source language, as code does.
-  is_plain: Bool = false,     // It can't hold HTML's inline elements.
-  keeps_lines: Bool = false,  // Its line breaks show.
+  is_kept: Bool = false,                    // Its text stays in the source language, as code does.
+  is_plain: Bool = false,                   // It can't hold HTML's inline elements.
+  keeps_lines: Bool = false,                // Its line breaks show.
+  link: Frozen<List<Destination>>? = none,  // The numbers or addresses that its link goes to.
 }
 
 pub data Node {
@@ -143,6 +145,11 @@ fn scope_of(tag: Token, around: Scope) -> Scope {
     is_kept,
     is_plain: around.is_plain or plain_elements.has(tag.text),
     keeps_lines: around.keeps_lines or line_elements.has(tag.text),
+    link: if tag.text == "a" {
+      Frozen.of(links.destinations(tag.attribute("href") else ""))
+    } else {
+      around.link
+    },
   }
 }
 

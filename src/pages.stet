@@ -1,5 +1,6 @@
 // A leaflet, and the passages in it.
 import unicode
+import ./links { Destination }
 import ./outline { Node }
 import ./passages { Code, Passage, Piece, Role, single_line }
 import ./sentences { Range }
@@ -237,7 +238,7 @@ fn sentence_slot(html: Str, nodes: [Node], range: Range) -> Slot {
   claim is_tidy(result.passage.pieces) and result.passage.is_nested()
 
   var pieces = List<Piece>(), tags = Map<Code, Span>(), open_ids = List<Text>(), id_count = 0
-  var at = range.first
+  var links_inside = Map<Text, List<Destination>>(), at = range.first
   while at < range.end {
     invariant range.first <= at <= range.end
     invariant passages.open_pairs(pieces) == open_ids
@@ -265,6 +266,9 @@ fn sentence_slot(html: Str, nodes: [Node], range: Range) -> Slot {
     if role is not :close { id_count += 1 }
     id = if role is :close { open_ids.pop() else panic("tags pair up") } else { "{id_count}" }
     if role is :open { open_ids.push(id) }
+    if role is :open and node.token.text == "a" and node.scope.link is some(link) {
+      links_inside[id] = link
+    }
 
     span = Span { start: node.token.span.start, end: nodes[last].token.span.end }
     code = Code { role, id, text: single_line(span.text_in(html)) }
@@ -280,10 +284,19 @@ fn sentence_slot(html: Str, nodes: [Node], range: Range) -> Slot {
     at = last + 1
   }
 
+  first = nodes[range.first]
+  starts_with_link = first.token.kind is :start_tag | :empty_tag and first.token.text == "a"
+  link_around: [Destination] = if not starts_with_link and first.scope.link is some(link) {
+    link
+  } else {
+    []
+  }
+
+  passage = Passage.of(pieces)
   Slot {
-    span: Span { start: nodes[range.first].token.span.start, end: nodes[at - 1].token.span.end },
-    setting: if nodes[range.first].scope.is_plain { :plain } else { :markup },
-    passage: Passage.of(pieces).with_contacts_protected(),
+    span: Span { start: first.token.span.start, end: nodes[at - 1].token.span.end },
+    setting: if first.scope.is_plain { :plain } else { :markup },
+    passage: passage.with_contacts_protected(links.find(passage, link_around, links_inside)),
     tags,
   }
 }

@@ -3,6 +3,7 @@ import json { Json }
 import unicode
 import ./contacts
 import ./spacing { can_follow, drops_space, is_tidy, is_tidy_so_far, with_words }
+import ./tokens { Span }
 import ./wording {
   Symbol, ends_in_space, read_alike, spelled, stay_alike, symbols_in, symbols_of, wording_of,
 }
@@ -180,13 +181,14 @@ fn shown_in_markup(markup: Str) -> Text {
   if text.is_empty() { "\n" } else { text }
 }
 
-// Turns each contact in the words into a code, or into several if tags divide it.
-pub fn Passage.with_contacts_protected(self) -> Passage {
+// Turns each contact in the words into a code, or into several if tags divide it. `linked` has the
+// parts of what's shown that are contacts because a link goes to them.
+pub fn Passage.with_contacts_protected(self, linked: [Span] = []) -> Passage {
   claim symbols_of(result.pieces) == symbols_of(@pieces)
   claim open_pairs(result.pieces) == open_pairs(@pieces)
   claim if is_tidy(@pieces) { is_tidy(result.pieces) }
 
-  found = contacts.find(@shown())
+  found = contacts.merged(contacts.find(@shown()) + linked)
   var pieces = List<Piece>(), next = 0, start = 0, code_count = 0
   for at, piece in @pieces {
     invariant symbols_of(pieces) == symbols_of(@pieces[..at])

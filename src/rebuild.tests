@@ -84,6 +84,11 @@ test "phone numbers read from left to right in a right-to-left page" {
       + "<p>اتصل <b>&#x2066;0808</b> 801&#x2069; الآن<td><bdi>020 7946</bdi>"
 }
 
+test "a short number in its link reads from left to right" {
+  expect body("<a href=tel:3919>Call 39 19</a>", [("Call [c1:39 19]", "اتصل [c1:39 19]")], "ar")
+    == "<a href=tel:3919>اتصل &#x2066;39 19&#x2069;</a>"
+}
+
 test "a phone number that's a whole attribute reads from left to right" {
   expect body("<p>Call<p><input type=button value='0808 801'>", [("Call", "اتصل")], "ar")
     == `<p>اتصل<p><input type=button value="&#x2066;0808 801&#x2069;">`

@@ -1,6 +1,7 @@
 // Decides whether what a translator sent back may stand in for a passage.
 import unicode
 import ./contacts
+import ./links
 import ./passages { Code, Passage, open_pairs }
 
 // The fields can't be set elsewhere, so every Translation has been through `Translation.checked`.
@@ -60,12 +61,31 @@ pub fn Translation.checked(source: Passage, target: Passage) -> Translation {
     fail Refusal.broken_contact(text)
   }
 
+  check_linked_contacts(source, target)
   if not target.has_letters() { fail Refusal.no_words }
   if first_extra(overrides(target), overrides(source)) is not none {
     fail Refusal.direction_override
   }
 
   Translation { source, target }
+}
+
+// A contact that only its link gives away mustn't be pulled apart or lengthened either.
+fn check_linked_contacts(source: Passage, target: Passage) {
+  codes = links.unrecognized_codes(source)
+  sent = links.readings(source, codes)
+  returned = links.readings(target, codes)
+  if first_extra(sent.map(each => each.contact), returned.map(each => each.contact)) is some(text) {
+    fail Refusal.broken_contact(text)
+  }
+
+  if first_extra(lengthened(returned), lengthened(sent)) is some(text) {
+    fail Refusal.new_contact(text)
+  }
+}
+
+fn lengthened(readings: [links.Reading]) -> List<Text> {
+  readings.filter(each => each.as_read != each.contact).map(each => each.as_read)
 }
 
 // Returns an item that `items` has more often than `allowed` does.

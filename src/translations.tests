@@ -100,6 +100,22 @@ test "codes alone aren't a translation" {
   expect verdict("Never call [c1:999]", "[c1:999].") == :no_words
 }
 
+test "the words around a linked contact are checked as those around 999 are" {
+  around =
+    each("Ruf @ an", "拨打@。", "Ruf (@), 7 Tage", "Ruf @ (24 h)", "Ruf +@", "Ruf 0 @", "Ruf *@#")
+  expect (verdict("Call [c1:15]", around.replace("@", "[c1:15]")) is none)
+    == (verdict("Call [c1:999]", around.replace("@", "[c1:999]")) is none)
+
+  expect verdict("Call [c1:15]", "Ruf [c1:15]-2") == :new_contact("15-2")
+  expect verdict("Ask [c1:я@помощь.рф]", "Пиши а[c1:я@помощь.рф]") == :new_contact("ая@помощь.рф")
+}
+
+test "a figure beside a linked number is still the translator's" {
+  target = each("Ruf [c1:15] 24 Stunden am Tag", "Ruf [c1:15] rund um die Uhr")
+  expect verdict("Call [c1:15] 24 hours a day", target) is none
+  expect verdict("Call [c1:15] in 15 minutes", "Ruf [c1:15] in einer Viertelstunde") is none
+}
+
 // The passage of a leaflet that says "Use CONTACT now", with a link around some or all of that.
 fn linked_passage(href: Str, contact: Str) -> Passage {
   html = each("Use <a>@</a> now", "<a>Use @</a> now", "<a>Use @ now</a>", "<a><p>Use @ now</p></a>")
@@ -158,7 +174,12 @@ test "a number that a link dials and shows comes back exactly, or is refused" (
 
   source = linked_passage(if is_sms { "sms:{dialed}?body=1" } else { "tel:{dialed}" }, html)
   number = html.replace("<b></b>", "").replace("<wbr>", "")
-  expect_only_exact_return(source, number, [("", "1"), ("", " 1"), ("", "-١"), ("1", "")])
+  expect_only_exact_return(source, number, [("", "1"), ("", " 1"), ("", "-١")])
+
+  // A number starts at its plus, so a digit before that is no part of it.
+  if not number.starts_with("+") {
+    expect_only_exact_return(source, number, [("1", ""), ("+", "")])
+  }
 }
 
 const name_parts: List<Text> = ["o'", "a.", "b+", "c!", "d=", "é", "я", "助", "1", "e<b></b>"]
