@@ -134,6 +134,27 @@ test "a page is withdrawn when its source is gone or can't be read" with scenari
   })
 }
 
+test "a withdrawn form and a handmade page are moved out of the site" with scenarios {
+  with_project(() => {
+    _ = run_command("extract de")
+    write_file("pages/forms/new.pdf", "new")
+    for name in ["index.html", "forms/new.pdf", "forms/old.pdf", ".htaccess"] {
+      write_file("site/de/{name}", name)
+    }
+
+    expect run_command("build") == CommandResult {
+      stdout: "de: moved forms/old.pdf to withdrawn/de\nde: moved index.html to withdrawn/de\n"
+        + "de: 0 of 1 page ready\n",
+    }
+
+    for name in ["forms/old.pdf", "index.html"] {
+      expect read_file("site/de/{name}") is none and text_of("withdrawn/de/{name}") == name
+    }
+
+    expect text_of("site/de/forms/new.pdf") == "new" and text_of("site/de/.htaccess") == ".htaccess"
+  })
+}
+
 test "a build that can't finish leaves no report to vouch for old pages" with scenarios {
   with_project(() => {
     _ = run_command("extract de")
