@@ -1,7 +1,7 @@
 // These tests run the real main, with the real Python, on a simulated machine.
 import server/scenarios {
-  CommandResult, check_all_or_nothing, check_concurrent, read_file, remove_file, run_command,
-  write_file,
+  CommandResult, check_all_or_nothing, check_concurrent, main_host, read_file, remove_file,
+  run_command, write_file,
 }
 
 const help_page = """
@@ -152,6 +152,52 @@ test "a withdrawn form and a handmade page are moved out of the site" with scena
     }
 
     expect text_of("site/de/forms/new.pdf") == "new" and text_of("site/de/.htaccess") == ".htaccess"
+  })
+}
+
+// Returns the contents of each file, by its name below the folder.
+fn files_below(folder: Str) -> Map<Text, List<u8>> {
+  Map.of_pairs(main_host().edit_disk(disk => {
+    disk.files.filter_map(
+      (path, contents) => (copy try path.strip_prefix("{folder}/"), copy contents)
+    )
+  }))
+}
+
+// Among these are a file and a folder of one name, and a name that a second copy might be given.
+table Name  | path: Str {
+  page      | "index.html"
+  form      | "form.pdf"
+  numbered  | "form-2.pdf"
+  bare      | "old"
+  in_folder | "old/form.pdf"
+}
+
+data Round { has_form: Bool, stray: Name, is_revised: Bool }
+type Rounds = List<Round> where it.size <= 6
+
+test "a build leaves just what has an original, and all that it takes out is kept" (rounds: Rounds)
+    with scenarios {
+  with_project(() => {
+    _ = run_command("extract de")
+    write_file("site/de/.well-known/a.html", "Ours")
+    for round in rounds {
+      original = if round.has_form { Name.form.path } else { Name.page.path }
+      write_file("pages/{original}", "Original")
+      write_file("site/de/{round.stray.path}", "{round.stray.path} {round.is_revised}")
+      published = files_below("site/de")
+      earlier = files_below("withdrawn/de")
+      expect run_command("build").exit_code == 0
+
+      staying: List<Text> = [".well-known/a.html", "help.html", original]
+      withdrawn = files_below("withdrawn/de")
+      expect files_below("site/de").keys().sorted() == staying.sorted()
+      expect earlier.all((name, contents) => withdrawn.get(name) == contents)
+      expect published.all(
+        (name, contents) => staying.has(name) or withdrawn.values().has(contents)
+      )
+      remove_file("pages/{original}")
+    }
   })
 }
 
