@@ -4,7 +4,6 @@
 - **Is a passage that comes back in its source wording translated?** It may be a name, or an editor may have copied the source. It counts only if its target is marked `translated`, `final` or `signed-off`, and the report says how many such passages there are.
 - **What happens to a page that isn't fully translated?** It's built anyway, with today's source wording wherever a translation is missing, and the report says that it isn't ready.
 - **May a translation come back if its wording is changed, and later changed back?** It does, since it's a translation of exactly those words.
-- **Does site/ belong to the program?** A build deletes any page in a language's folder that has no leaflet, even a handmade one. It never removes other files, so a withdrawn PDF stays published, as does a backup such as help.html~. The alternative is to record what each build wrote, and remove just that.
 - **Should a report expire when a leaflet is edited?** It describes the last build, so it still says READY after an edit, and after `extract`.
 - **Should the report list what was never sent out?** A page can be READY with source wording in it: after a `<div translate="no">` that's never closed, in an attribute such as `srcdoc` or `aria-description`, or in a word that only a tag divides from an address. An empty file is READY too.
 - **Do leaflets put formulas, drop-down lists or titled icons inside sentences?** Those cut a sentence into parts (see Passages). Each is translated alone, and is reused when another part changes. Keeping them whole needs passages inside passages.
@@ -19,6 +18,7 @@
 6. A bad return or a crash never loses a translation that was accepted.
 7. Without `--restore`, no order or repetition of returned files brings back a superseded translation.
 8. A number or address that a link both goes to and shows comes back exactly, or the passage is refused.
+9. A finished build leaves nothing withdrawn in site/LANGUAGE, and never destroys a file in taking it out.
 
 ## Other rules
 
@@ -48,6 +48,8 @@
 - A page that has any new wording gets its language and direction on `<html>`, which is added if it's missing. The direction goes by the translation's letters.
 - In such a page, untranslated text is marked with the source's language. If it's right-to-left, or a translation has any right-to-left letter or mark, numbers and addresses are isolated so that they read from left to right.
 - A page that doesn't declare UTF-8 gets its translations as character references.
-- A built page is removed when its leaflet is gone or can't be read. The other files in pages/ are copied to each language's folder as they are, and those copies are never removed.
+- The files in pages/ that aren't leaflets are copied to each language's folder as they are.
+- A withdrawn file gets a number, as in old-2.pdf, if something different has its name, and so does its folder if a file has that name. The same contents aren't kept twice for one name. A folder in site/LANGUAGE that's emptied is removed.
+- A build stops if a file can't be withdrawn, as when links make withdrawn/LANGUAGE overlap pages/ or site/LANGUAGE.
 - A build that stops partway leaves no report for the languages that it didn't finish.
 - If a language's file in translations/ is gone, the next build removes its report and says so. Its pages stay in site/.

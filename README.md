@@ -30,7 +30,9 @@ NOT READY  help.html: 1 of 2 passages translated
 | `leaflets extract [LANGUAGE...]` | Writes what's left to translate to outgoing/LANGUAGE.xlf. Naming a language adds it to the project, and naming none means all of them. |
 | `leaflets build [--restore] [RETURNED...]` | Takes in any returned files, and then writes site/LANGUAGE/ and reports/LANGUAGE.txt for every language. |
 
-**Run both after editing a leaflet,** since the pages in site/ change only when you build. Back up translations/, which holds the volunteers' work. Keep no handmade pages in site/LANGUAGE/, since a build removes them.
+**Run both after editing a leaflet,** since the pages in site/ change only when you build. Back up translations/, which holds the volunteers' work.
+
+**To withdraw a page or a form,** remove it from pages/ and build. Each file in site/LANGUAGE/ that has no original in pages/, even a handmade one, is moved to withdrawn/LANGUAGE/, and the build names it. So is the page of a leaflet that can't be read. Names that start with a dot are left alone.
 
 **To correct a translation,** edit its returned file and build with it again. The wording that it replaces is then *superseded* for that passage and language. If that comes back, it's counted and changes nothing. `build --restore FILE...` accepts it again, and supersedes the one that was in use.
 
@@ -49,7 +51,7 @@ The numbers are those of the rules in NOTES.md. The proofs start from the tokens
 
 **1. No outdated translations.** A passage has all the words and tags of its sentence or attribute, in order, with spaces between the same words. So two wordings that differ in more than spacing are never one passage. The memory gives a translation only for the very passage that it was accepted for. A returned unit is accepted only if its source is among the current passages. Collecting those from the leaflets is only tested, and so is where a sentence begins and ends.
 
-**2. Links and numbers come back.** An accepted translation has exactly its source's codes for links, emphasis and phone numbers, no two of its pairs overlap, and the same numbers and addresses are found in its text. Each code of a translated sentence is in the built page. Recognizing a number or an address, by its looks or by its link, is only tested. So is refusing a pair that was emptied, a code that moved into or out of one, or words that lengthen or divide a number or address that only its link protects.
+**2 and 8. Links and numbers come back.** An accepted translation has exactly its source's codes for links, emphasis and phone numbers, no two of its pairs overlap, and the same numbers and addresses are found in its text. Each code of a translated sentence is in the built page. Recognizing a number or an address, by its looks or by its link, is only tested. So is refusing a pair that was emptied, a code that moved into or out of one, or words that lengthen or divide a number or address that only its link protects.
 
 **3. The round trip.** Any current passage that comes back as it went out, marked as translated, is accepted, unless that copy is superseded and there's no `--restore`. A page whose passages were all accepted that way, or have no translation, is rebuilt byte for byte. Choosing what goes out, the trip through XLIFF, and that a good translation with new words is accepted are only tested.
 
@@ -61,8 +63,10 @@ The numbers are those of the rules in NOTES.md. The proofs start from the tokens
 
 **7. Corrections last.** A translation that a different one replaces becomes superseded, and a superseded one is never in use. Without `--restore`, each memory that a build saves still has all that was superseded when it was loaded, and decoding what was encoded loses none of that. Reading the flag, writing the file and the printed counts are only tested.
 
+**9. Withdrawn files are kept.** Moving a file to withdrawn/ uses no call that writes over another. It removes the original only after making a copy or finding one. Comparing the two, choosing which files to move, and surviving a crash are only tested.
+
 ## What else is only tested or checked
-Nothing is proved about the Python, which reads HTML and reads and writes XLIFF in a sandbox with no access to your files. It's tested on examples and on generated pages, including damaged ones, and its reading of text is compared with a second tokenizer's, though never with a browser's. The whole command is compared with a plain model, as edits and returned files arrive in any order. Removing withdrawn pages and reports, noticing an edited outgoing file, and isolating numbers in right-to-left text are only tested.
+Nothing is proved about the Python, which reads HTML and reads and writes XLIFF in a sandbox with no access to your files. It's tested on examples and on generated pages, including damaged ones, and its reading of text is compared with a second tokenizer's, though never with a browser's. The whole command is compared with a plain model, as edits and returned files arrive in any order. Removing the report of a language that's gone, noticing an edited outgoing file, and isolating numbers in right-to-left text are only tested.
 
 These are checked at run time:
 - Saved translations are checked again whenever they're loaded.

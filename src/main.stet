@@ -5,6 +5,7 @@
 import cli
 import glue
 import io
+import printf
 import system
 import ./exchange
 import ./languages { Language }
@@ -41,6 +42,7 @@ claim before project.save_outgoing(language, _) {
 
 // No page changes while an earlier report vouches for it.
 claim before project.save_pages(language, _, _) { project.remove_report(language) returned _ }
+claim before project.withdraw(language, _) { project.remove_report(language) returned _ }
 
 // A language's pages are built from its own memory.
 claim before project.save_pages(language, _, used) {
@@ -197,6 +199,13 @@ fn build(returned: [cli.File], restore: Bool, edit problems: Problems) {
 
   for language in known {
     memory = project.load_memory(language)
+    for name in project.files_to_withdraw(language, sources) {
+      project.withdraw(language, name)
+      Console.print(
+        "{language}: moved {printf.replace_control_chars(name)} to withdrawn/{language}"
+      )
+    }
+
     project.save_pages(language, sources.leaflets, memory)
     for name in sources.other_files {
       project.copy_to_site(language, name) catch e {

@@ -129,7 +129,8 @@ test "a page is withdrawn when its source is gone or can't be read" with scenari
     expect run_command("build").exit_code == 1
     expect read_file("site/de/help.html") is none
       and read_file("site/de/old/withdrawn.html") is none
-    expect text_of("site/de/print.pdf") == "Ours"
+    expect read_file("site/de/print.pdf") is none and text_of("withdrawn/de/print.pdf") == "Ours"
+    expect text_of("withdrawn/de/help.html") == help_page
     expect text_of("reports/de.txt").contains("NOT BUILT  help.html")
   })
 }
@@ -198,6 +199,36 @@ test "a build leaves just what has an original, and all that it takes out is kep
       )
       remove_file("pages/{original}")
     }
+  })
+}
+
+test "each version of a withdrawn file is kept once" with scenarios {
+  with_project(() => {
+    _ = run_command("extract ar de")
+    for version in ["first", "second", "first", "second"] {
+      write_file("site/de/old.pdf", version)
+      expect run_command("build").stdout
+        == "ar: 0 of 1 page ready\nde: moved old.pdf to withdrawn/de\nde: 0 of 1 page ready\n"
+    }
+
+    expect files_below("withdrawn").keys().sorted() == ["de/old-2.pdf", "de/old.pdf"]
+    expect text_of("withdrawn/de/old.pdf") == "first"
+    expect text_of("withdrawn/de/old-2.pdf") == "second"
+  })
+}
+
+test "whatever fails, a withdrawn file isn't lost, even on its way to another disk" with scenarios {
+  with_project(() => {
+    if each(false, true) { main_host().edit_disk(disk => disk.mount("withdrawn")) }
+    _ = run_command("extract de")
+    earlier = each("first", "second")
+    write_file("withdrawn/de/old.pdf", earlier)
+    write_file("site/de/old.pdf", "second")
+    has_finished = simulate(() => run_command("build")).exit_code == 0
+    if not has_finished { expect run_command("build").exit_code == 0 }
+
+    expect read_file("site/de/old.pdf") is none and text_of("withdrawn/de/old.pdf") == earlier
+    expect earlier == "second" or text_of("withdrawn/de/old-2.pdf") == "second"
   })
 }
 

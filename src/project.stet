@@ -5,11 +5,13 @@
 //   outgoing/LANG.xlf       what its translators have left to do
 //   site/LANG/              the translated pages
 //   reports/LANG.txt        which of those are ready
+//   withdrawn/LANG/         what builds have taken out of site/LANG/
 import codec
 import glue
 import io
 import json
 import sha256
+import ./archive
 import ./languages { Language }
 import ./memory { Memory }
 import ./pages { Leaflet, Page }
@@ -131,21 +133,50 @@ pub fn save_report(language: Language, report: Report) {
   io.save("reports/{language}.txt", report.text())
 }
 
-// This also removes the pages that have no readable source now, which would pass as current.
-pub fn save_pages(language: Language, leaflets: [Leaflet], memory: Memory) {
+// Returns the language's folder in site/, having made it if it's missing.
+fn open_site(language: Language) -> Path {
   site: Path = "site/{language}"
-  if io.is_within(site, "pages") or io.is_within("pages", site) {
+  if overlap(site, "pages") {
     fail Stop {
       message: "pages and site/{language} overlap, so building would change the leaflets",
     }
   }
 
   io.make_folders(site)
-  names = Set.of(leaflets.map(leaflet => leaflet.name))
-  for entry in visible_files(site) {
-    if is_page(entry.name) and not names.has(entry.name) { io.remove(entry.path) }
+  site
+}
+
+fn overlap(a: Path, b: Path) -> Bool { io.is_within(a, b) or io.is_within(b, a) }
+
+// Returns the files in the language's site that have no original, or whose leaflet can't be read,
+// in order of name. They would pass as current.
+pub fn files_to_withdraw(language: Language, sources: Sources) -> List<Text> {
+  originals = Set.of(sources.leaflets.map(leaflet => leaflet.name) + sources.other_files)
+  published = visible_files(open_site(language)).map(entry => entry.name)
+  published.filter(name => not originals.has(name)).sorted()
+}
+
+pub fn withdraw(language: Language, name: Str) {
+  site: Path = "site/{language}"
+  withdrawn: Path = "withdrawn/{language}"
+  if overlap(withdrawn, site) or overlap(withdrawn, "pages") {
+    fail Stop {
+      message: "withdrawn/{language} overlaps pages or site/{language}, so {name} can't be moved there",
+    }
   }
 
+  archive.move_into(withdrawn, name, below(site, name))
+
+  // A folder that's been emptied goes too, since a file may be about to take its name.
+  var emptied = name
+  while emptied.cut_last('/') is (folder, some(_))
+      and io.remove_folder_if_empty(below(site, folder)) {
+    emptied = folder
+  }
+}
+
+pub fn save_pages(language: Language, leaflets: [Leaflet], memory: Memory) {
+  _ = open_site(language)
   for leaflet in leaflets {
     save_in_site(language, leaflet.name, rebuild.rebuild(leaflet.page, memory, language))
   }

@@ -31,3 +31,12 @@ try_layout 2 'mkdir -p web/de; ln -s web/de pages; ln -s web site'
 # The leaflets may be beside the translated pages.
 try_layout 0 'mkdir -p site/en; ln -s site/en pages'
 try_layout 0 'mkdir -p web/en; ln -s web/en pages; ln -s web site'
+
+# A withdrawn file isn't moved among the leaflets, left in the site, or taken for its own copy.
+stray='mkdir -p pages site/de; echo old > site/de/old.pdf'
+try_layout 2 "$stray; ln -s pages withdrawn"
+try_layout 2 "$stray; ln -s site withdrawn"
+try_layout 2 "$stray; ln -s site/de withdrawn"
+
+# A link in the site is moved, and not what it leads to.
+try_layout 0 "$stray; ln -s ../../pages site/de/en; ln -s old.pdf site/de/latest.pdf"
