@@ -325,6 +325,34 @@ test "whatever befalls a memory, a build leaves no outdated page reported as rea
   })
 }
 
+test "a page isn't ready if a forgotten end tag keeps its advice from translators" with scenarios {
+  with_project(() => {
+    advice = `<p><span translate="no">Refugee Aid can help. Do not sign the form.</p>`
+    write_file("pages/help.html", "<h1>Help</h1>\n{advice}")
+    write_file("pages/list.html", `<h1>Help</h1><ul><li translate="no">Refugee Aid<li>Help</ul>`)
+
+    reason = `<span translate="no"> on line 2 has no end tag`
+    stderr = "leaflets: pages/help.html: {reason}\n"
+    expect run_command("extract de") == CommandResult {
+      exit_code: 1,
+      stdout: "de: 1 passage to translate in outgoing/de.xlf\n",
+      stderr,
+    }
+
+    translated = text_of("outgoing/de.xlf").replace("<target>", "<target>Hilfe")
+    write_file("de.xlf", translated)
+    expect run_command("build de.xlf") == CommandResult {
+      exit_code: 1,
+      stdout: "de.xlf: 1 accepted, 0 refused, 0 unfinished\nde: 1 of 2 pages ready\n",
+      stderr,
+    }
+
+    expect text_of("site/de/help.html").ends_with("<h1>Hilfe</h1>\n{advice}")
+    expect text_of("reports/de.txt")
+      .contains("\nNOT READY  help.html: 1 of 1 passage translated\n  unclosed: {reason}\n")
+  })
+}
+
 test "an editor's guess from older wording isn't a translation" with scenarios {
   with_project(() => {
     translate("back.xlf", ["Keine Hilfe"])
