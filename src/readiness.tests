@@ -1,4 +1,4 @@
-import ./helpers { passage }
+import ./helpers { passage, picked }
 
 test "the report says what each page still needs" {
   var memory = Memory.new()
@@ -41,4 +41,50 @@ test "a file's name or a translator's text can't forge a READY line" {
   leaflet = Leaflet { name: "x\nREADY      a.html", page: Page.parse("Wait.") }
   made = report([leaflet], [Unreadable { name: "\nREADY", reason: "\nREADY" }], memory, "de")
   expect not made.text().lines().any(line => line.starts_with("READY"))
+}
+
+fn is_ready_once_translated(html: Str) -> Bool {
+  page = Page.parse(html)
+  var memory = Memory.new()
+  for source in page.passages() { expect memory.offer(source, source) is none }
+  is_ready(page, memory)
+}
+
+const needing_end_tags: List<Text> = ["span", "B", "a", "code", "legal-term", "label"]
+const kept_contents: List<Text> = ["Aid ", "<br>", "<i>", "<span>a</span>", "<b>b</b>", "</u>"]
+
+test "a page is ready just when its translate=no element is closed, whatever else would end it" (
+  element: u8,
+  contents: List<u8>,
+  is_closed: Bool,
+) {
+  around = each(
+    "@",
+    "<body>@</body>",
+    "<p>@</p>",
+    "<p>@<p>Go.",
+    "<h1>@</h2>",
+    "<ul><li>@<li>Go.</ul>",
+    "<table><tr><td><div>@<td>Go.</table>",
+    "<div translate=no>@</div>",
+  )
+
+  name = picked(needing_end_tags, [element])
+  end_tag = if is_closed { "</{name}>" } else { "" }
+  html = "<{name} translate=No>{picked(kept_contents, contents)}{end_tag} Do not sign."
+  expect is_ready_once_translated(around.replace("@", html)) == is_closed
+}
+
+test "a block needs its end tag too" {
+  name = each("div", "section", "ul", "table", "h2", "textarea")
+  expect not is_ready_once_translated("<main><{name} translate=no>Aid<p>Go.{each("", "</main>")}")
+}
+
+test "an end tag that HTML lets authors omit isn't needed" {
+  omissible = "body caption colgroup dd dt head html img input li optgroup option p rp rt tbody td"
+    + " tfoot th thead tr"
+
+  for name in omissible.words() {
+    expect is_ready_once_translated("<main><{name} translate=no>Aid</main><{name} translate=no>Aid")
+  }
 }
