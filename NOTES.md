@@ -13,7 +13,7 @@
 1. A translation is never used for any wording but the one that it translates.
 2. A passage is refused unless its phone numbers, links and emphasis come back exactly.
 3. Returning every passage untranslated rebuilds the original page.
-4. A page is never reported as ready while any of its passages lacks a current translation.
+4. A page is never reported as ready while any of its passages lacks a current translation, or a `translate="no"` element runs on for want of its end tag.
 5. A translator's words can't change a page's structure.
 6. A bad return or a crash never loses a translation that was accepted.
 7. Without `--restore`, no order or repetition of returned files brings back a superseded translation.

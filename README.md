@@ -36,7 +36,7 @@ NOT READY  help.html: 1 of 2 passages translated
 
 **To correct a translation,** edit its returned file and build with it again. The wording that it replaces is then *superseded* for that passage and language. If that comes back, it's counted and changes nothing. `build --restore FILE...` accepts it again, and supersedes the one that was in use.
 
-The exit code is 1 if a passage was refused or a file couldn't be used, though the rest was done, and 2 if the command couldn't finish. A page that isn't ready isn't an error.
+The exit code is 1 if a passage was refused, a file couldn't be used or a `translate="no"` element wasn't closed, though the rest was done, and 2 if the command couldn't finish. A page that's waiting for translations isn't an error.
 
 **For translators:** copy each `<bpt>`, `<ept>` and `<ph>` into the target exactly, wherever your grammar puts it. They stand for links, emphasis, phone numbers and addresses. If a passage should stay as it is, copy it and mark it as translated, which is `<target state="translated">`.
 
@@ -45,6 +45,8 @@ The exit code is 1 if a passage was refused or a file couldn't be used, though t
 - Numbers with letters, long dashes or a space after the plus, such as `1-800-RED-CROSS` or `+ 44 20 7946 0000`.
 - Addresses with an apostrophe or other unusual punctuation, or with letters that aren't Latin.
 - An address that touches a word or a footnote's number, with only a tag between them.
+
+Close each `translate="no"` element, unless HTML lets you omit its end tag, as with `</li>` and `</p>`. If one runs on to the end of what's around it, or of the file, both commands name it and its page is NOT READY. An element that takes its parent's end tag can't be noticed, as in `<div><div translate="no">…</div>`. Nor is a heading that the next heading ends.
 
 ## What's proved
 The numbers are those of the rules in NOTES.md. The proofs start from the tokens that Python finds in a page, and are about calls that finish without a panic.
@@ -55,7 +57,7 @@ The numbers are those of the rules in NOTES.md. The proofs start from the tokens
 
 **3. The round trip.** Any current passage that comes back as it went out, marked as translated, is accepted, unless that copy is superseded and there's no `--restore`. A page whose passages were all accepted that way, or have no translation, is rebuilt byte for byte. Choosing what goes out, the trip through XLIFF, and that a good translation with new words is accepted are only tested.
 
-**4. Readiness.** Each word, and each attribute for readers, is in a passage, unless it's in an element that's kept, or its sentence or attribute has no letters outside its codes. The report counts a page as ready, and gives it a READY line, just when each of its passages has a translation. No other line starts with READY. A report is saved only after its pages were built from the same leaflets and from that language's memory, and the old report is removed before they are. Which elements are kept, which attributes are for readers, that no word is taken for an address, the counts of passages, and writing the lines to the file are only tested.
+**4. Readiness.** Each word, and each attribute for readers, is in a passage, unless it's in an element that's kept, or its sentence or attribute has no letters outside its codes. The report counts a page as ready, and gives it a READY line, just when each of its passages has a translation and no unclosed element was found in it. No other line starts with READY. A report is saved only after its pages were built from the same leaflets and from that language's memory, and the old report is removed before they are. Which elements are kept or unclosed, which attributes are for readers, that no word is taken for an address, the counts of passages, and writing the lines to the file are only tested.
 
 **5. Structure.** In a translated page, each sentence and attribute holds its own passage's translation or today's source. Its tags are copied from the source, and a translator's words are escaped, so that they have no `<`, `>` or `"`. Kept text, such as a phone number in a title, is either copied or written out again in the same words. The rest of the page is kept byte for byte, apart from labels and marks of language and direction. What those say, that a parser finds the same structure in the result, and that it's saved under the right name are only tested.
 

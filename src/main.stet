@@ -72,6 +72,12 @@ fn complain(exit_code: u8, message: Str) -> u8 {
 fn read_sources(edit problems: Problems) -> Sources {
   sources = project.read_sources()
   for page in sources.unreadable { problems.report("pages/{page.name}: {page.reason}") }
+  for leaflet in sources.leaflets {
+    for element in leaflet.page.unclosed {
+      problems.report("pages/{leaflet.name}: {element.reason()}")
+    }
+  }
+
   sources
 }
 

@@ -16,6 +16,9 @@ pub data Node {
   partner: Size? = none,
   // No passage continues across a boundary.
   is_boundary: Bool = false,
+  // It starts a translate="no" element that lacks the end tag it needs, and so runs on to the end
+  // of what's around it.
+  is_unclosed: Bool = false,
 }
 
 pub fn Node.needs_translating(self) -> Bool { @token.kind is :word and not @scope.is_kept }
@@ -53,35 +56,79 @@ pub fn outline(take tokens: List<Token>) -> List<Node> {
   claim result.map(node => node.token) == old tokens
   claim is_outline(result)
 
-  var nodes = List<Node>(), open = List<Element>()
-  for token in take tokens { nodes.push(enter(edit open, token)) }
+  var nodes = List<Node>(), open = List<Element>(), missing = MissingEndTags {}
+  for token in take tokens {
+    nodes.push(enter(edit open, edit missing, token, nodes.size))
+  }
+
+  for at in missing.nodes { nodes[at].is_unclosed = true }
   mark_boundaries(edit nodes)
   nodes
 }
 
 // `block` is the position of the innermost open element that isn't inline, which may be this one.
-data Element { name: Text, scope: Scope, block: Size? }
+// `node` is its start tag's position among the nodes.
+data Element { name: Text, scope: Scope, block: Size?, node: Size }
 
 // Updates the list of open elements, and returns the token in its scope.
-fn enter(edit open: List<Element>, take token: Token) -> Node {
+fn enter(
+  edit open: List<Element>,
+  edit missing: MissingEndTags,
+  take token: Token,
+  node: Size,
+) -> Node {
   is_start = token.kind is :start_tag | :empty_tag
-  while is_start and find_ended(open, token.text) is some(at) { open.truncate(at) }
+  while is_start and find_ended(open, token.text) is some(at) {
+    missing.end_at_start_tag(open[at..])
+    open.truncate(at)
+  }
 
   around = open.last()?.scope else Scope {}
   scope = if is_start { scope_of(token, around) } else { around }
   if token.kind is :start_tag {
     block: Size? = if is_inline(token, scope) { open.last()?.block } else { open.size }
-    open.push(Element { name: token.text, scope, block })
+    open.push(Element { name: token.text, scope, block, node })
+    if translate_mode(token) == "no" and not optional_end_tags.has(token.text) {
+      missing.nodes.add(node)
+    }
   }
 
-  if token.kind is :end_tag
-      and open.find_last_where(each => closes(token.text, each.name)) is some(at) {
-    open.truncate(at)
+  if token.kind is :end_tag {
+    if open.find_last_where(each => closes(token.text, each.name)) is some(at) {
+      _ = missing.nodes.swap_remove(open[at].node)
+      open.truncate(at)
+    } else if edit missing.still_open.get(token.text) is some(starts)
+        and starts.pop() is some(start) {
+      _ = missing.nodes.swap_remove(start)
+    }
   }
 
   // A passage can't mix what's kept with a translate="yes" inside it.
   Node { token, scope, is_boundary: around.is_kept and not scope.is_kept }
 }
+
+data MissingEndTags {
+  // The start tags of the translate="no" elements that haven't been closed.
+  nodes: Set<Size> = Set(),
+  // Those of elements that have ended here but not in a browser, by name.
+  still_open: Map<Text, List<Size>> = Map(),
+}
+
+// The first of these has ended in its own right, and the others only because they're inside it.
+fn MissingEndTags.end_at_start_tag(edit self, ended: [Element]) {
+  _ = @nodes.swap_remove(ended[0].node)
+  last = ended.find_last_where(each => enclosures.has(each.name)) else return
+  for element in ended[..last + 1] {
+    @still_open.get_or_insert(element.name, []).push(element.node)
+  }
+}
+
+// In a browser, a block inside one of these doesn't end the paragraph around it.
+const enclosures = names("button foreignobject object select template")
+
+const optional_end_tags = names("""
+  body caption colgroup dd dt head html li optgroup option p rb rp rt rtc tbody td tfoot th thead tr
+  """)
 
 const headings = names("h1 h2 h3 h4 h5 h6")
 
@@ -133,9 +180,11 @@ fn is_ended_by(open: Str, next: Str) -> Bool {
   }
 }
 
+fn translate_mode(tag: Token) -> Text { (tag.attribute("translate") else "").lower_ascii() }
+
 fn scope_of(tag: Token, around: Scope) -> Scope {
   // On a whole page, translate="no" is meant for browsers that offer to translate it by machine.
-  is_kept = match (tag.attribute("translate") else "").lower_ascii()[..] {
+  is_kept = match translate_mode(tag)[..] {
     "no" => tag.text != "html" and tag.text != "body"
     "yes" => false
     else => around.is_kept or kept_elements.has(tag.text)

@@ -21,6 +21,13 @@ pub data Slot {
   tags: Map<Code, Span> = Map(),  // Where each code that isn't a contact came from.
 }
 
+// A translate="no" element that lacks its end tag, and so may keep advice from the translators.
+pub data Unclosed { element: Text, line: Int }
+
+pub fn Unclosed.reason(self) -> Text {
+  "<{@element} translate=\"no\"> on line {@line} has no end tag"
+}
+
 // Each list is in the page's order. An attribute may be on a tag inside a sentence.
 pub data Page {
   html: Text,
@@ -31,6 +38,7 @@ pub data Page {
   kept_attributes: List<Slot>,  // Attributes with nothing to translate, if they have a contact.
   tags: List<Token>,            // The start tags, apart from those of what's kept.
   content_start: Size,          // This is past any byte-order mark and doctype.
+  unclosed: List<Unclosed>,
 }
 
 // The name is the page's path below the folder of leaflets.
@@ -132,7 +140,20 @@ fn Page.of(html: Str, nodes: [Node]) -> Page {
     kept_attributes: nodes.flat_map(kept_attribute_slots),
     tags,
     content_start: content?.token.span.start else html.size,
+    unclosed: unclosed_elements(html, nodes),
   }
+}
+
+fn unclosed_elements(html: Str, nodes: [Node]) -> List<Unclosed> {
+  var found = List<Unclosed>(), line = 1, counted = 0
+  for node in nodes {
+    if not node.is_unclosed { continue }
+    line += html[counted..node.token.span.start].count("\n")
+    counted = node.token.span.start
+    found.push(Unclosed { element: node.token.text, line })
+  }
+
+  found
 }
 
 // Returns every passage that needs a translation, in the page's order.

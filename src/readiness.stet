@@ -11,9 +11,10 @@ pub data Report { summary: Text, lines: List<Text> }
 
 pub fn Report.text(self) -> Text { "{@summary}\n\n" + @lines.map(line => "{line}\n").join("") }
 
-// All that the page says has a translation of exactly that wording.
+// All that the page says has a translation of exactly that wording, and no forgotten end tag may
+// have hidden any of it.
 spec fn is_translated(page: Page, memory: Memory) -> Bool {
-  every slot in page.sentences + page.attributes {
+  page.unclosed.is_empty() and every slot in page.sentences + page.attributes {
     memory.accepted.get(slot.passage) is some(kept) and kept.source == slot.passage
   }
 }
@@ -21,7 +22,10 @@ spec fn is_translated(page: Page, memory: Memory) -> Bool {
 pub fn is_ready(page: Page, memory: Memory) -> Bool {
   claim result == is_translated(page, memory)
 
-  (page.sentences + page.attributes).all(slot => memory.translation_of(slot.passage) is not none)
+  page.unclosed.is_empty()
+    and (page.sentences + page.attributes).all(
+      slot => memory.translation_of(slot.passage) is not none
+    )
 }
 
 pub fn report(
@@ -57,6 +61,7 @@ pub fn report(
 
     passages = leaflet.page.passages()
     lines.push(verdict_line(leaflet, passages, memory))
+    lines.append(unclosed_lines(leaflet.page))
     lines.append(lacking_lines(passages, memory))
     in_use.extend(passages)
   }
@@ -101,6 +106,12 @@ fn verdict_line(leaflet: Leaflet, passages: [Passage], memory: Memory) -> Text {
   }
 
   line
+}
+
+fn unclosed_lines(page: Page) -> List<Text> {
+  claim every line in result { line.starts_with(" ") and not line.has('\n') }
+
+  page.unclosed.map(element => "  unclosed: {single_line(element.reason())}")
 }
 
 fn lacking_lines(passages: [Passage], memory: Memory) -> List<Text> {

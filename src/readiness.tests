@@ -50,7 +50,7 @@ fn is_ready_once_translated(html: Str) -> Bool {
   is_ready(page, memory)
 }
 
-const needing_end_tags: List<Text> = ["span", "B", "a", "code", "legal-term", "label"]
+const needing_end_tags: List<Text> = ["span", "B", "a", "code", "legal-term", "button"]
 const kept_contents: List<Text> = ["Aid ", "<br>", "<i>", "<span>a</span>", "<b>b</b>", "</u>"]
 
 test "a page is ready just when its translate=no element is closed, whatever else would end it" (
@@ -87,4 +87,14 @@ test "an end tag that HTML lets authors omit isn't needed" {
   for name in omissible.words() {
     expect is_ready_once_translated("<main><{name} translate=no>Aid</main><{name} translate=no>Aid")
   }
+}
+
+test "a closed element isn't blamed for a block that HTML allows inside it" {
+  expect is_ready_once_translated(
+    each(
+      "<p><select translate=no><option>a<hr><option>b</select></p>",
+      "<p><span translate=no><svg><foreignObject><p>a</p></foreignObject></svg></span></p>",
+      "<p><button translate=no><div>a</div></button></p>",
+    )
+  )
 }
