@@ -1,13 +1,7 @@
 # Notes
 
 ## Open questions about the spec
-- **Is a passage that comes back in its source wording translated?** It may be a name, or an editor may have copied the source. It counts only if its target is marked `translated`, `final` or `signed-off`, and the report says how many such passages there are.
-- **What happens to a page that isn't fully translated?** It's built anyway, with today's source wording wherever a translation is missing, and the report says that it isn't ready.
-- **May a translation come back if its wording is changed, and later changed back?** It does, since it's a translation of exactly those words.
-- **Should a report expire when a leaflet is edited?** It describes the last build, so it still says READY after an edit, and after `extract`.
-- **Should the report list what was never sent out?** A page can be READY with source wording in it: after a `<div translate="no">` that's never closed, in an attribute such as `srcdoc` or `aria-description`, or in a word that only a tag divides from an address. An empty file is READY too.
-- **Do leaflets put formulas, drop-down lists or titled icons inside sentences?** Those cut a sentence into parts (see Passages). Each is translated alone, and is reused when another part changes. Keeping them whole needs passages inside passages.
-- **Do leaflets mix languages?** Each is taken to be in one. A paragraph that's marked with another language or direction may keep those marks after it's translated, which can show its numbers out of order.
+None.
 
 ## Rules that must always hold
 1. A translation is never used for any wording but the one that it translates.
@@ -24,8 +18,9 @@
 
 ### Passages
 - A passage is a sentence, or several where the place to cut is doubtful or inside a link or emphasis. The abbreviations that don't end a sentence are English ones.
-- An icon, a picture or a custom element doesn't cut a sentence. A script, a formula, a drop-down list, a text box of several lines, ruby, embedded media, or a drawing that has words or a `<title>` does.
-- The same passage has one translation, on every page. Spacing, character references and tags around the whole sentence aren't part of its wording. Everything else is, including the tags inside it and their addresses.
+- An icon, a picture or a custom element doesn't cut a sentence. A script, a formula, a drop-down list, a text box of several lines, ruby, embedded media, or a drawing that has words or a `<title>` does. Each part is then translated alone, and is reused when another part changes.
+- The same passage has one translation, on every page. Spacing, character references and tags around the whole sentence aren't part of its wording. Everything else is, including the tags inside it and their addresses. A link around the sentence matters only if it protects a number or an address in it.
+- If wording is changed and later changed back, its translation is used again.
 - `alt`, `title`, `aria-label`, `placeholder` and `label` attributes, buttons' values and a page's description are passages too.
 - Scripts, styles, `code`, `kbd`, `samp`, `var`, `math` and `translate="no"` aren't translated. On `<html>` and `<body>`, `translate="no"` is ignored.
 - A `translate="yes"` element inside one of those is a passage of its own, even in the middle of a sentence.
@@ -37,7 +32,7 @@
 
 ### Returned files
 - A passage is also refused if it adds a long number or an address, in any script's digits, or if it moves a code into or out of a pair, empties a pair, has no letters, overrides the text's direction, or has an edited source or id.
-- A target that's empty, or has any state but `translated`, `final` or `signed-off`, is unfinished and is ignored. One with no state counts if it differs from its source, unless a `state-qualifier` says that an editor filled it in.
+- A target that's empty, or has any state but `translated`, `final` or `signed-off`, is unfinished and is ignored. One with no state counts if it differs from its source, unless a `state-qualifier` says that an editor filled it in. The report says how many passages were confirmed as the same as their source.
 - Files and their units are taken in order, and new wording replaces the translation in use, however old its file is. A refused correction leaves the earlier translation.
 - A confirmed copy of the source is superseded like any other translation, and then rule 3 needs `--restore`. A unit that's refused or unfinished is counted as that, even if its wording is superseded.
 - A refused attempt is quoted, with the reason, in the next outgoing file.
@@ -45,6 +40,7 @@
 - An outgoing file that was changed in any way is renamed, and not overwritten. So is one that lacks the checksum on its last line. There's no outgoing file when nothing is left to translate.
 
 ### Built pages
+- A page that isn't fully translated is built anyway, with today's source wording wherever a translation is missing.
 - A page that has any new wording gets its language and direction on `<html>`, which is added if it's missing. The direction goes by the translation's letters.
 - In such a page, untranslated text is marked with the source's language. If it's right-to-left, or a translation has any right-to-left letter or mark, numbers and addresses are isolated so that they read from left to right.
 - A page that doesn't declare UTF-8 gets its translations as character references.

@@ -48,6 +48,12 @@ The exit code is 1 if a passage was refused, a file couldn't be used or a `trans
 
 Close each `translate="no"` element, unless HTML lets you omit its end tag, as with `</li>` and `</p>`. If one runs on to the end of what's around it, or of the file, both commands name it and its page is NOT READY. An element that takes its parent's end tag can't be noticed, as in `<div><div translate="no">…</div>`. Nor is a heading that the next heading ends.
 
+## Limits
+- A number or an address of the kinds listed above, with no link or mark to protect it, can be changed by a translator, and a right-to-left page can show it out of order.
+- A report describes the last build, so it still says READY after an edit, and after `extract`.
+- A page can be READY with source wording that never went out, in an attribute such as `srcdoc` or `aria-description`, or in a word that only a tag divides from an address. An empty file is READY too.
+- Each leaflet is taken to be in one language. A paragraph that's marked with another language or direction may keep those marks after it's translated, which can show its numbers out of order.
+
 ## What's proved
 The numbers are those of the rules in NOTES.md. The proofs start from the tokens that Python finds in a page, and are about calls that finish without a panic.
 
