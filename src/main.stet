@@ -205,6 +205,7 @@ fn build(returned: [cli.File], restore: Bool, edit problems: Problems) {
 
   for language in known {
     memory = project.load_memory(language)
+    project.sync_withdrawals(language)
     for name in project.files_to_withdraw(language, sources) {
       project.withdraw(language, name)
       Console.print(

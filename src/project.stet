@@ -175,6 +175,13 @@ pub fn withdraw(language: Language, name: Str) {
   }
 }
 
+// A build that was cut short may have left a move that a power cut would undo.
+pub fn sync_withdrawals(language: Language) {
+  if not io.exists("withdrawn/{language}") { return }
+  io.sync_tree("withdrawn/{language}")
+  io.sync_tree(open_site(language))
+}
+
 pub fn save_pages(language: Language, leaflets: [Leaflet], memory: Memory) {
   _ = open_site(language)
   for leaflet in leaflets {
