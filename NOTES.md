@@ -13,6 +13,8 @@ None.
 7. Without `--restore`, no order or repetition of returned files brings back a superseded translation.
 8. A number or address that a link both goes to and shows comes back exactly, or the passage is refused.
 9. A finished build leaves nothing withdrawn in site/LANGUAGE, and never destroys a file in taking it out.
+10. A suggestion or a draft that comes back unchanged never reaches a page, or makes one READY, unless a translator marked it as translated.
+11. A draft has exactly today's numbers and links, and never the earlier ones in their place.
 
 ## Other rules
 
@@ -23,6 +25,7 @@ None.
 - If wording is changed and later changed back, its translation is used again.
 - `alt`, `title`, `aria-label`, `placeholder` and `label` attributes, buttons' values and a page's description are passages too.
 - Scripts, styles, `code`, `kbd`, `samp`, `var`, `math` and `translate="no"` aren't translated. On `<html>` and `<body>`, `translate="no"` is ignored.
+- A `translate="no"` heading that the next heading ends is unclosed.
 - A `translate="yes"` element inside one of those is a passage of its own, even in the middle of a sentence.
 - Every long number is protected, including years and amounts. A number is long if it has three digits in a row or five in all, or is written like `9-1-1` or `*12#`. Digits that only spaces, a dash or a slash divide are one number, so write "999, 24 hours a day" with its comma.
 - A `tel:`, `sms:` or `mailto:` link goes to each of its recipients, and not to its extension, subject or body. It may show a number in any script's digits or with slashes, and an address in any case or with a curled apostrophe. A `*` or `#` that it dials and shows is part of the number.
@@ -30,9 +33,18 @@ None.
 - A leaflet is in the language of its `<html lang>`, or else in English.
 - Only .html and .htm files are leaflets. Files and folders whose names start with a dot are ignored.
 
+### Suggestions
+- A word is a run of letters, accents and digits outside codes, in any case, and however its accents are encoded. Each `<ph>` is one word, equal to any other. `<bpt>` and `<ept>` are ignored, so they don't divide a word.
+- Two wordings match by 100 × (L − E) / L, rounded down, and 99 at most. L is the number of words in the longer, and E the fewest words to insert, delete or replace.
+- The suggestion is the best match of 60 or more, whether or not a leaflet still says it. Among equals, one that gives a draft wins, and then the wording that was first translated last. A correction doesn't make its wording newer.
+- Superseded translations, refused attempts and confirmed copies of the source are never suggested.
+- There's a draft if the two wordings differ only in what their codes contain. The kinds of code are `<bpt>`, `<ept>` and `<ph>`, so a `translate="no"` element can take a number's place.
+- There's no draft if it would be refused, or if the translator also typed out a short number or an address that has since been replaced (rule 11).
+
 ### Returned files
 - A passage is also refused if it adds a long number or an address, in any script's digits, or if it moves a code into or out of a pair, empties a pair, has no letters, overrides the text's direction, or has an edited source or id.
 - A target that's empty, or has any state but `translated`, `final` or `signed-off`, is unfinished and is ignored. One with no state counts if it differs from its source, unless a `state-qualifier` says that an editor filled it in. The report says how many passages were confirmed as the same as their source.
+- A target with no state is unconfirmed if it repeats a translation that other wording, matching 60 or more, had before this build, even a superseded one or a confirmed copy. What its codes contain, and their ids, don't matter. It changes nothing, even with `--restore`. A translation that the passage itself has had is never unconfirmed, and nor is a target that's refused or unfinished.
 - Files and their units are taken in order, and new wording replaces the translation in use, however old its file is. A refused correction leaves the earlier translation.
 - A confirmed copy of the source is superseded like any other translation, and then rule 3 needs `--restore`. A unit that's refused or unfinished is counted as that, even if its wording is superseded.
 - A refused attempt is quoted, with the reason, in the next outgoing file.
