@@ -46,7 +46,7 @@ The exit code is 1 if a passage was refused, a file couldn't be used or a `trans
 - Addresses with an apostrophe or other unusual punctuation, or with letters that aren't Latin.
 - An address that touches a word or a footnote's number, with only a tag between them.
 
-Close each `translate="no"` element, unless HTML lets you omit its end tag, as with `</li>` and `</p>`. If one runs on to the end of what's around it, or of the file, both commands name it and its page is NOT READY. An element that takes its parent's end tag can't be noticed, as in `<div><div translate="no">…</div>`. Nor is a heading that the next heading ends.
+Close each `translate="no"` element, unless HTML lets you omit its end tag, as with `</li>` and `</p>`. If one runs on to the end of what's around it, or of the file, or is a heading that only the next heading ends, both commands name it and its page is NOT READY. An element that takes its parent's end tag can't be noticed, as in `<div><div translate="no">…</div>`.
 
 ## Limits
 - A number or an address of the kinds listed above, with no link or mark to protect it, can be changed by a translator, and a right-to-left page can show it out of order.

@@ -353,6 +353,22 @@ test "a page isn't ready if a forgotten end tag keeps its advice from translator
   })
 }
 
+test "a page isn't ready if only the next heading ends a translate=no heading" with scenarios {
+  with_project(() => {
+    translate("de.xlf", ["Hilfe"])
+    write_file(
+      "pages/help.html",
+      `<h1 translate="no">Refugee Aid<p>Do not sign the form.</p><h2>Help</h2>`,
+    )
+
+    expect run_command("build de.xlf") == CommandResult {
+      exit_code: 1,
+      stdout: "de.xlf: 1 accepted, 0 refused, 2 unfinished\nde: 0 of 1 page ready\n",
+      stderr: "leaflets: pages/help.html: <h1 translate=\"no\"> on line 1 has no end tag\n",
+    }
+  })
+}
+
 test "an editor's guess from older wording isn't a translation" with scenarios {
   with_project(() => {
     translate("back.xlf", ["Keine Hilfe"])

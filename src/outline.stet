@@ -17,7 +17,7 @@ pub data Node {
   // No passage continues across a boundary.
   is_boundary: Bool = false,
   // It starts a translate="no" element that lacks the end tag it needs, and so runs on to the end
-  // of what's around it.
+  // of what's around it, or from a heading to the next.
   is_unclosed: Bool = false,
 }
 
@@ -114,9 +114,8 @@ data MissingEndTags {
   still_open: Map<Text, List<Size>> = Map(),
 }
 
-// The first of these has ended in its own right, and the others only because they're inside it.
+// A start tag is no substitute for an end tag that's needed, though one may yet come for these.
 fn MissingEndTags.end_at_start_tag(edit self, ended: [Element]) {
-  _ = @nodes.swap_remove(ended[0].node)
   last = ended.find_last_where(each => enclosures.has(each.name)) else return
   for element in ended[..last + 1] {
     @still_open.get_or_insert(element.name, []).push(element.node)

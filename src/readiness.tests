@@ -80,6 +80,13 @@ test "a block needs its end tag too" {
   expect not is_ready_once_translated("<main><{name} translate=no>Aid<p>Go.{each("", "</main>")}")
 }
 
+test "the next heading doesn't close a heading" {
+  end_tag = each("", "</h1>", "</h3>")
+  next = each("h1", "h2")
+  html = "<h1 translate=no>Aid{end_tag}<p>Do not sign the form.</p><{next}>Help</{next}>"
+  expect is_ready_once_translated(html) == (end_tag != "")
+}
+
 test "an end tag that HTML lets authors omit isn't needed" {
   omissible = "body caption colgroup dd dt head html img input li optgroup option p rp rt tbody td"
     + " tfoot th thead tr"
@@ -95,6 +102,7 @@ test "a closed element isn't blamed for a block that HTML allows inside it" {
       "<p><select translate=no><option>a<hr><option>b</select></p>",
       "<p><span translate=no><svg><foreignObject><p>a</p></foreignObject></svg></span></p>",
       "<p><button translate=no><div>a</div></button></p>",
+      "<h1 translate=no><button><h2>a</h2></button></h1>",
     )
   )
 }
