@@ -106,3 +106,19 @@ pub fn picked(choices: [Text], parts: [u8]) -> Text {
 // These make a page from a test's generated numbers.
 pub fn sound_html(parts: [u8]) -> Text { picked(fragments, parts) }
 pub fn damaged_html(parts: [u8]) -> Text { picked(fragments + debris, parts) }
+
+// How closely two lists of words match, worked out slowly from the rule in NOTES.md.
+pub fn plain_quality(a: [Text], b: [Text]) -> Int {
+  var row = List.filled_by(b.size + 1, column => Int(column))
+  for word in a {
+    var next: List<Int> = [row[0] + 1]
+    for at, other in b {
+      next.push(min(min(next[at], row[at + 1]) + 1, row[at] + Int(word != other)))
+    }
+
+    row = next
+  }
+
+  longer = max(a.size, b.size)
+  min(100 * (longer - row[b.size]) / longer, 99)
+}
