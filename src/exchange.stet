@@ -2,8 +2,9 @@
 import codec
 import json
 import sha256
+import ./history { History }
 import ./languages { Language }
-import ./memory { Memory, Pair }
+import ./memory { Memory, Pair, passes }
 import ./pages { Leaflet }
 import ./passages { Passage, single_line }
 import ./translations { Refusal }
@@ -66,12 +67,14 @@ pub type Outcome =
   | outdated    // No leaflet has this wording any more.
   | source_edited
   | refused(Refusal)
-  | superseded  // A different translation has replaced this one.
+  | superseded   // A different translation has replaced this one.
+  | unconfirmed  // It's the translation of similar wording, and nobody has said that it still fits.
 
 // `current` has every passage that's in the leaflets today. With `restore`, a superseded
 // translation is accepted too.
 pub fn receive(
   edit memory: Memory,
+  history: History,
   current: Set<Passage>,
   unit: Unit,
   restore: Bool = false,
@@ -100,6 +103,22 @@ pub fn receive(
     })
   }
 
+  // Unless it's marked as translated, a target is accepted only if it has no state at all, and is
+  // either new or the passage's own.
+  claim if result is :accepted and not is_marked_translated(unit) {
+    source = Passage.of(unit.source)
+    target = Passage.of(unit.target)
+    unit.state == ""
+      and ((old memory).has_had(source, target) or not history.is_repeated_by(source, target))
+  }
+
+  // Only a target with no state is unconfirmed. That hides no refusal, and changes nothing.
+  claim if result is :unconfirmed {
+    unit.state == ""
+      and passes(Passage.of(unit.source), Passage.of(unit.target)) == true
+      and identical(memory, old memory)
+  }
+
   // No correction is undone unless the user asks for that.
   claim restore or memory.restores_nothing(old memory)
 
@@ -116,13 +135,20 @@ pub fn receive(
   if unit.id != unit_id(source) { return :source_edited }
   if not current.has(source) { return :outdated }
   if not restore and memory.superseded.has(Pair { source, target }) { return :superseded }
+
+  is_pasted = unit.state == ""
+    and not memory.has_had(source, target)
+    and history.is_repeated_by(source, target)
+  if is_pasted and passes(source, target) == true { return :unconfirmed }
   if memory.offer(source, target) is some(refusal) { :refused(refusal) } else { :accepted }
 }
 
 spec fn is_confirmed_copy(unit: Unit, sent: Passage) -> Bool {
-  unit.source == sent.pieces
-    and unit.target == sent.pieces
-    and unit.state[..] is "translated" | "final" | "signed-off"
+  unit.source == sent.pieces and unit.target == sent.pieces and is_marked_translated(unit)
+}
+
+spec fn is_marked_translated(unit: Unit) -> Bool {
+  unit.state[..] is "translated" | "final" | "signed-off"
 }
 
 // Editors fill targets with copies of the source, and with old translations of similar wording,

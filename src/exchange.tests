@@ -11,7 +11,7 @@ fn returned(source: Str, target: Str, state: Str = "") -> Unit {
 
 fn outcome(unit: Unit) -> Outcome {
   var memory = Memory.new()
-  receive(edit memory, Set.of([passage("Wait here.")]), unit)
+  receive(edit memory, History.of(memory), Set.of([passage("Wait here.")]), unit)
 }
 
 test "only what has no translation goes out, and only once" {
@@ -80,10 +80,78 @@ test "a superseded translation is still unfinished as a draft, and refused once 
   current = Set.of([passage("Wait here.")])
   unit = returned("Wait here.", "Warte.")
   restore = each(false, true)
-  expect receive(edit memory, current, Unit { ..unit, state: "new" }, restore) == :unfinished
-  expect receive(edit memory, current, Unit { ..unit, id: "1" }, restore) == :source_edited
-  expect receive(edit memory, Set(), unit, restore) == :outdated
-  expect receive(edit memory, current, unit) == :superseded
+  expect receive(edit memory, History.of(memory), current, Unit { ..unit, state: "new" }, restore)
+    == :unfinished
+  expect receive(edit memory, History.of(memory), current, Unit { ..unit, id: "1" }, restore)
+    == :source_edited
+  expect receive(edit memory, History.of(memory), Set(), unit, restore) == :outdated
+  expect receive(edit memory, History.of(memory), current, unit) == :superseded
+}
+
+// Each pair is a source and its translation.
+fn remembering(pairs: [(Text, Text)]) -> Memory {
+  var memory = Memory.new()
+  for (source, target) in pairs { _ = memory.offer(passage(source), passage(target)) }
+  memory
+}
+
+fn outcome_with(take memory: Memory, unit: Unit, restore: Bool = false) -> Outcome {
+  receive(edit memory, History.of(memory), Set.of([Passage.of(unit.source)]), unit, restore)
+}
+
+test "a translation that similar wording has ever had counts only once it's confirmed" {
+  earlier: List<Text> = ["You may work.", "Du darfst arbeiten.", "Sie dürfen arbeiten."]
+  memory = remembering(earlier.map(target => (copy "You may work.", copy target)))
+  (state, expected) = each(
+    ("", Outcome.unconfirmed),
+    ("needs-review-translation", Outcome.unfinished),
+    ("translated", Outcome.accepted),
+    ("final", Outcome.accepted),
+    ("signed-off", Outcome.accepted),
+  )
+
+  unit = returned("You may not work.", earlier[each(0..3)], state)
+  expect outcome_with(memory, unit, restore: each(false, true)) == expected
+}
+
+test "wording that matches less than 60 can have the same translation" {
+  memory = remembering([("Keep all your old letters.", "Behalte alles.")])
+  expect outcome_with(memory, returned("Keep all your new forms.", "Behalte alles."))
+    == :unconfirmed
+  expect outcome_with(memory, returned("Keep all the new forms.", "Behalte alles.")) == :accepted
+}
+
+test "changing a pasted translation's codes doesn't confirm it, and leaving them is refused" {
+  memory = remembering([("Call [c1:999].", "Ruf [c1:999] an.")])
+  code = each("[c1:112]", "[1/:<i translate=no>15</i>]")
+  expect outcome_with(memory, returned("Call {code}.", "Ruf  {code} an. ")) == :unconfirmed
+  expect outcome_with(memory, returned("Call {code}.", "Ruf [c1:999] an.")) is :refused(_)
+}
+
+test "a passage's own translations aren't unconfirmed" {
+  memory =
+    remembering([("Wait!", "Warte."), ("Wait!", "Halt."), ("Wait.", "Warte."), ("Wait.", "Halt.")])
+  expect outcome_with(memory, returned("Wait.", "Halt.")) == :accepted
+  expect outcome_with(memory, returned("Wait.", "Warte.")) == :superseded
+  expect outcome_with(memory, returned("Wait.", "Warte."), restore: true) == :accepted
+}
+
+test "a correction that only swaps two codes needs no confirming" {
+  source = "Call [c1:999], not [c2:111]."
+  memory = remembering([(source, "Ruf [c2:111], nicht [c1:999].")])
+  expect outcome_with(memory, returned(source, "Ruf [c1:999], nicht [c2:111].")) == :accepted
+}
+
+test "a pasted translation is noticed though its spacing was edited in the saved file" {
+  saved = remembering([("Wait!", "Warte hier.")]).encode().replace("Warte", " Warte ")
+  expect outcome_with(Memory.decode(saved), returned("Wait.", "Warte hier.")) == :unconfirmed
+}
+
+test "wording that's too long to compare is taken to match, if its length allows" {
+  (earlier, today) = each((1001, 1000), (1000, 1001), (2000, 1200), (2000, 1199), (1199, 2000))
+  memory = remembering([("Go ".repeat(earlier), "Geh.")])
+  expected: Outcome = if min(earlier, today) == 1199 { :accepted } else { :unconfirmed }
+  expect outcome_with(memory, returned("Run ".repeat(today), "Geh.")) == expected
 }
 
 test "every passage of any page is accepted after a trip through XLIFF" (parts: List<u8>) {
@@ -92,7 +160,7 @@ test "every passage of any page is accepted after a trip through XLIFF" (parts: 
   current = Set.of(leaflets[0].page.passages())
   for unit in Xliff.parse(Xliff.write(outgoing(leaflets, memory, "de")))[0].units {
     copied = Unit { ..unit, target: unit.source, state: "translated" }
-    expect receive(edit memory, current, copied) == :accepted
+    expect receive(edit memory, History.of(memory), current, copied) == :accepted
   }
 
   expect current.all(source => memory.translation_of(source) == source)

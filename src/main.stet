@@ -8,6 +8,7 @@ import io
 import printf
 import system
 import ./exchange
+import ./history { History }
 import ./languages { Language }
 import ./memory { Memory }
 import ./passages { Passage }
@@ -132,8 +133,15 @@ fn read_returned(file: cli.File, edit problems: Problems) -> List<Section> {
   }
 }
 
-// Offers a returned file's units to the memory of each language that it names.
-fn take_in(file: cli.File, current: Set<Passage>, restore: Bool, edit problems: Problems) {
+// Offers a returned file's units to the memory of each language that it names. `histories` keeps
+// what each language had before this build's first file.
+fn take_in(
+  file: cli.File,
+  current: Set<Passage>,
+  restore: Bool,
+  edit histories: Map<Language, History>,
+  edit problems: Problems,
+) {
   sections = read_returned(file, edit problems)
   for tag, group in sections.group_by(section => section.target_language.lower_ascii()) {
     language = project.known_languages().first_where(known => known == tag) else {
@@ -142,9 +150,10 @@ fn take_in(file: cli.File, current: Set<Passage>, restore: Bool, edit problems: 
     }
 
     var memory = project.load_memory(language)
-    var accepted = 0, refused = 0, unfinished = 0, superseded = 0
+    history = histories.get_or_insert_by(language, () => History.of(memory))
+    var accepted = 0, refused = 0, unfinished = 0, superseded = 0, unconfirmed = 0
     for unit in group.flat_map(section => section.units) {
-      reason = match exchange.receive(edit memory, current, unit, restore) {
+      reason = match exchange.receive(edit memory, history, current, unit, restore) {
         :accepted => {
           accepted += 1
           continue
@@ -155,6 +164,10 @@ fn take_in(file: cli.File, current: Set<Passage>, restore: Bool, edit problems: 
         }
         :superseded => {
           superseded += 1
+          continue
+        }
+        :unconfirmed => {
+          unconfirmed += 1
           continue
         }
         :outdated => "no leaflet says this any more"
@@ -169,6 +182,7 @@ fn take_in(file: cli.File, current: Set<Passage>, restore: Bool, edit problems: 
     project.save_memory(language, memory)
     var counts = "{accepted} accepted, {refused} refused, {unfinished} unfinished"
     if superseded > 0 { counts.add(", {superseded} superseded") }
+    if unconfirmed > 0 { counts.add(", {unconfirmed} unconfirmed") }
     Console.print("{file}: {counts}")
   }
 }
@@ -201,7 +215,10 @@ fn build(returned: [cli.File], restore: Bool, edit problems: Problems) {
 
   sources = read_sources(edit problems)
   current = Set.of(sources.leaflets.flat_map(leaflet => leaflet.page.passages()))
-  for file in returned { take_in(file, current, restore, edit problems) }
+  var histories = Map<Language, History>()
+  for file in returned {
+    take_in(file, current, restore, edit histories, edit problems)
+  }
 
   for language in known {
     memory = project.load_memory(language)

@@ -484,6 +484,35 @@ test "--restore brings back a superseded translation, and supersedes the one in 
   })
 }
 
+test "a pasted translation is counted after the superseded, and changes nothing" with scenarios {
+  with_project(() => {
+    take_in_correction()
+    saved = text_of("translations/de.json")
+    write_file("pages/new.html", "<p>Do sign the form.</p>")
+    translate("pasted.xlf", ["Unterschreiben Sie das Formular nicht."])
+    (_, some(units)) = text_of("pasted.xlf").cut_text("<body>") else panic("it has a body")
+    write_file("both.xlf", text_of("de.xlf").cut_text("</body>").0 + units)
+
+    expect run_command("build both.xlf") == CommandResult {
+      stdout: "both.xlf: 0 accepted, 0 refused, 0 unfinished, 1 superseded, 1 unconfirmed\n"
+        + "de: 1 of 2 pages ready\n",
+    }
+
+    expect text_of("translations/de.json") == saved
+  })
+}
+
+test "only a translation from before this build makes another unconfirmed" with scenarios {
+  with_project(() => {
+    write_file("pages/help.html", "<h1>Get help</h1><p>Get help!</p>")
+    translate("first.xlf", ["Hilfe holen"])
+    translate("second.xlf", ["", "Hilfe holen"])
+    is_one_build = each(true, false)
+    if not is_one_build { _ = run_command("build first.xlf") }
+    expect run_command("build first.xlf second.xlf").stdout.contains("1 of 1 page") == is_one_build
+  })
+}
+
 type Version = first | second | third | same_as_source
 data Return { version: Version, ends_build: Bool }
 type Returns = List<Return> where it.size <= 8

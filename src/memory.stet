@@ -26,7 +26,7 @@ pub type Memory {
     passes(pair.source, pair.target) == true and @accepted.get(pair.source)?.target != pair.target
   }
 
-fn passes(source: Passage, target: Passage) -> Bool? {
+pub fn passes(source: Passage, target: Passage) -> Bool? {
   _ = Translation.checked(source, target) catch _ { return false }
   true
 }
@@ -53,6 +53,10 @@ pub fn Memory.translation_of(self, passage: Passage) -> read Passage? {
 
   translation = try @accepted.get(passage)
   translation.target
+}
+
+pub fn Memory.has_had(self, source: Passage, target: Passage) -> Bool {
+  @translation_of(source) == target or @superseded.has(Pair { source, target })
 }
 
 // Puts the translation in use, even if it was superseded, or else says why not.

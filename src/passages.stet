@@ -122,6 +122,15 @@ pub fn Passage.codes(self) -> List<Code> {
   @pieces.filter_map(piece => if piece is :code(code) { code } else { none })
 }
 
+// The passage apart from what its codes contain. Markup and a contact are one kind of code here,
+// since each is a <ph> to a translator.
+pub fn Passage.shape(self) -> Passage { Passage { pieces: @pieces.map(piece => piece.shape()) } }
+
+fn Piece.shape(self) -> Piece {
+  :code(code) = self else return self
+  :code(Code { role: if code.role is :contact { :markup } else { code.role }, id: "", text: "" })
+}
+
 // The ids of the pairs that are open after these pieces, or none if one is closed out of turn.
 pub spec fn open_pairs(pieces: [Piece]) -> List<Text>? {
   last = pieces.last() else return some([])

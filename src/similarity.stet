@@ -84,6 +84,22 @@ pub fn Wordings.closest(self, passage: Passage) -> Match? {
   best
 }
 
+// Whether a wording at any of these positions matches well enough. Two that are too long to compare
+// are taken to match, unless their lengths rule that out.
+pub fn Wordings.may_match_any(self, passage: Passage, positions: [Size]) -> Bool {
+  words = words_of(passage)
+  pattern = @pattern(words)
+  positions.any(position => {
+    other = @words[position]
+    if quality(min(words.size, other.size), max(words.size, other.size)) < min_quality {
+      return false
+    }
+
+    comparable = pattern else return true
+    other.size > max_words or comparable.quality_of(other) >= min_quality
+  })
+}
+
 // Returns how many of the words each wording has, in any order.
 fn Wordings.shared_counts(self, words: [Text]) -> List<Int> {
   var counts = Map<Text, Int>(), totals = List.filled(@words.size, 0)
