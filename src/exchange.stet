@@ -7,6 +7,7 @@ import ./languages { Language }
 import ./memory { Memory, Pair, passes }
 import ./pages { Leaflet }
 import ./passages { Passage, single_line }
+import ./suggestions { Candidates }
 import ./translations { Refusal }
 import ./xliff { Section, Unit }
 
@@ -15,6 +16,7 @@ fn unit_id(source: Passage) -> Text { codec.hex(sha256.sha256(json.encode(source
 
 // Lists the passages that have no translation. One that's on several pages is listed once.
 pub fn outgoing(leaflets: [Leaflet], memory: Memory, language: Language) -> List<Section> {
+  candidates = Candidates.of(memory)
   var sections = List<Section>(), listed = Set<Passage>()
   for leaflet in leaflets {
     passages = leaflet.page.passages()
@@ -28,7 +30,8 @@ pub fn outgoing(leaflets: [Leaflet], memory: Memory, language: Language) -> List
     for at, passage in passages {
       if not is_sent[at] { continue }
       notes = context_notes(passages, is_sent, at) + refusal_notes(memory, passage)
-      units.push(Unit { id: unit_id(passage), source: passage.pieces, notes })
+      suggestion = candidates.suggestion_for(passage)
+      units.push(Unit { id: unit_id(passage), source: passage.pieces, notes, suggestion })
     }
 
     if units.is_empty() { continue }

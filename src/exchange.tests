@@ -1,4 +1,4 @@
-import ./helpers { damaged_html, passage, written }
+import ./helpers { damaged_html, passage, remembering, written }
 import ./pages { Page }
 import ./xliff { Xliff }
 
@@ -86,13 +86,6 @@ test "a superseded translation is still unfinished as a draft, and refused once 
     == :source_edited
   expect receive(edit memory, History.of(memory), Set(), unit, restore) == :outdated
   expect receive(edit memory, History.of(memory), current, unit) == :superseded
-}
-
-// Each pair is a source and its translation.
-fn remembering(pairs: [(Text, Text)]) -> Memory {
-  var memory = Memory.new()
-  for (source, target) in pairs { _ = memory.offer(passage(source), passage(target)) }
-  memory
 }
 
 fn outcome_with(take memory: Memory, unit: Unit, restore: Bool = false) -> Outcome {

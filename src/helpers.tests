@@ -1,5 +1,6 @@
 // A short way to write passages in tests. A code is in square brackets, as its id, a colon and its
 // text: "Call [1:<b>][c1:999][1:</b>]". The id of markup that stands alone ends with a slash.
+import ./memory { Memory }
 import ./passages { Code, Passage, Piece, Role }
 
 pub fn passage(written: Str) -> Passage {
@@ -35,6 +36,13 @@ pub fn written(source: Passage) -> Text {
       :code(each) => "[{each.id}{if each.role is :markup { "/" } else { "" }}:{each.text}]"
     })
     .join("")
+}
+
+// Each pair is a source and its translation.
+pub fn remembering(pairs: [(Text, Text)]) -> Memory {
+  var memory = Memory.new()
+  for (source, target) in pairs { _ = memory.offer(passage(source), passage(target)) }
+  memory
 }
 
 const fragments: List<Text> = [

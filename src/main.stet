@@ -111,15 +111,23 @@ fn extract(tags: [Text], edit problems: Problems) {
     }
 
     project.save_outgoing(language, sections)
-    count = sections.sum(section => section.units.size)
-    Console.print(
-      if count == 0 {
-        "{language}: nothing to translate"
-      } else {
-        "{language}: {count.with_noun("passage", "passages")} to translate in outgoing/{language}.xlf"
-      }
-    )
+    Console.print(outgoing_summary(language, sections))
   }
+}
+
+fn outgoing_summary(language: Language, sections: [Section]) -> Text {
+  count = sections.sum(section => section.units.size)
+  if count == 0 { return "{language}: nothing to translate" }
+
+  var summary =
+    "{language}: {count.with_noun("passage", "passages")} to translate in outgoing/{language}.xlf"
+  offered = sections.sum(section => section.units.count(unit => unit.suggestion is not none))
+  drafted = sections.sum(section => section.units.count(unit => not unit.target.is_empty()))
+  if offered > 0 {
+    summary.add(" ({offered - drafted} suggested, {drafted} drafted)")
+  }
+
+  summary
 }
 
 fn read_returned(file: cli.File, edit problems: Problems) -> List<Section> {

@@ -484,6 +484,51 @@ test "--restore brings back a superseded translation, and supersedes the one in 
   })
 }
 
+// A translated leaflet gains a word, a new number, a mended typo and a new sentence.
+fn translate_and_revise() {
+  write_file("pages/help.html", "<p>You may work.<p>Call 999.<p>Bring your pasport with you.")
+  translate("first.xlf", [
+    "Sie dürfen arbeiten.",
+    `Rufen Sie <ph id="c1">999</ph> an.`,
+    "Bringen Sie Ihren Pass mit.",
+  ])
+
+  expect run_command("build first.xlf") == CommandResult {
+    stdout: "first.xlf: 3 accepted, 0 refused, 0 unfinished\nde: 1 of 1 page ready\n",
+  }
+
+  write_file(
+    "pages/help.html",
+    "<p>You may not work.<p>Call 112.<p>Bring your passport with you.<p>Advice is free.",
+  )
+}
+
+test "changed sentences go out with their earlier translations, which aren't taken back in"
+    with scenarios {
+  with_project(() => {
+    translate_and_revise()
+    expect run_command("extract de fr") == CommandResult {
+      stdout: "de: 4 passages to translate in outgoing/de.xlf (3 suggested, 0 drafted)\n"
+        + "fr: 4 passages to translate in outgoing/fr.xlf\n",
+    }
+
+    sent = text_of("outgoing/de.xlf").lines().map(line => copy line.trim()).join("\n")
+    expect sent.contains("""
+      <source>You may not work.</source>
+      <target></target>
+      <alt-trans match-quality="75">
+      <source>You may work.</source>
+      <target>Sie dürfen arbeiten.</target>
+      </alt-trans>
+      """)
+
+    expect run_command("build outgoing/de.xlf") == CommandResult {
+      stdout: "outgoing/de.xlf: 0 accepted, 0 refused, 4 unfinished\n"
+        + "de: 0 of 1 page ready\nfr: 0 of 1 page ready\n",
+    }
+  })
+}
+
 test "a pasted translation is counted after the superseded, and changes nothing" with scenarios {
   with_project(() => {
     take_in_correction()
@@ -635,7 +680,7 @@ fn expect_agreement(steps: [Step]) {
       :send_out => {
         expect run_command("extract de fr").exit_code == 0
         document = read_file("outgoing/de.xlf") else ""
-        expect document.count("<source>") == Set.of(model.waiting()).size
+        expect document.count("<trans-unit ") == Set.of(model.waiting()).size
         if not document.is_empty() { copies.push((document, model.waiting())) }
       }
       :send_back(which, effort) => {

@@ -44,6 +44,10 @@ def write(sections):
             element = ET.SubElement(body, "trans-unit", {"id": unit.id, XML_SPACE: "preserve"})
             fill(ET.SubElement(element, "source"), unit.source)
             fill(ET.SubElement(element, "target", {"state": unit.state} if unit.state else {}), unit.target)
+            if unit.suggestion is not None:
+                earlier = ET.SubElement(element, "alt-trans", {"match-quality": str(unit.suggestion.quality)})
+                fill(ET.SubElement(earlier, "source"), unit.suggestion.source.pieces)
+                fill(ET.SubElement(earlier, "target"), unit.suggestion.target.pieces)
             for note in unit.notes:
                 ET.SubElement(element, "note").text = note
     indent(root)
@@ -94,10 +98,13 @@ def unit_of(element):
     target = targets[0] if targets else ET.Element("target")
     notes = [note.text or "" for note in element.findall(named("note"))]
     state = target.get("state") or target.get("state-qualifier", "")
-    return Unit(element.get("id", ""), list(pieces_of(sources[0])), list(pieces_of(target)), state, notes)
+    return Unit(element.get("id", ""), list(pieces_of(sources[0])), list(pieces_of(target)), state, notes, None)
 
 
 def section_of(file):
+    # Nothing in a suggestion is taken in, not even a whole unit that was pasted there.
+    for suggestion in list(file.iter(named("alt-trans"))):
+        del suggestion[:]
     units = [unit_of(element) for element in file.iter(named("trans-unit"))]
     return Section(file.get("original", ""), file.get("source-language", ""), file.get("target-language", ""), units)
 

@@ -1,6 +1,7 @@
 // Writes and reads XLIFF 1.2, with Python's xml.etree.ElementTree. xliff.py answers the port.
 import glue
 import ./passages { Piece }
+import ./suggestions { Suggestion }
 
 pub data Unit {
   id: Text,
@@ -9,6 +10,7 @@ pub data Unit {
   // What the translator's editor says of the target, such as "final" or "fuzzy-match".
   state: Text = "",
   notes: List<Text> = [],
+  suggestion: Suggestion? = none,  // It's written as <alt-trans>, and never read back.
 }
 
 // The units of one leaflet, which XLIFF calls a file.

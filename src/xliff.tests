@@ -51,6 +51,12 @@ test "an editor's marks and suggestions are ignored" {
   expect target_in("<source>a</source><alt-trans><target>old</target></alt-trans>") == ""
 }
 
+test "a unit inside a suggestion is ignored" {
+  inner = `<trans-unit id="inner"><source>a</source><target state="final">b</target></trans-unit>`
+  sections = Xliff.parse(document("<source>a</source><alt-trans>{inner}</alt-trans>"))
+  expect sections[0].units.map(unit => unit.id) == ["u"]
+}
+
 test "HTML that's typed into a target is an unknown code" {
   expect target_in("<source>a</source><target>b <b>c</b></target>") == "b [/:<b>]"
 }
