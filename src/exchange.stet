@@ -2,6 +2,7 @@
 import codec
 import json
 import sha256
+import ./drafts { has_numbers_and_links_of }
 import ./history { History }
 import ./languages { Language }
 import ./memory { Memory, Pair, passes }
@@ -16,6 +17,10 @@ fn unit_id(source: Passage) -> Text { codec.hex(sha256.sha256(json.encode(source
 
 // Lists the passages that have no translation. One that's on several pages is listed once.
 pub fn outgoing(leaflets: [Leaflet], memory: Memory, language: Language) -> List<Section> {
+  claim every section in result {
+    every unit in section.units { is_blank_or_draft(unit) }
+  }
+
   candidates = Candidates.of(memory)
   var sections = List<Section>(), listed = Set<Passage>()
   for leaflet in leaflets {
@@ -30,8 +35,7 @@ pub fn outgoing(leaflets: [Leaflet], memory: Memory, language: Language) -> List
     for at, passage in passages {
       if not is_sent[at] { continue }
       notes = context_notes(passages, is_sent, at) + refusal_notes(memory, passage)
-      suggestion = candidates.suggestion_for(passage)
-      units.push(Unit { id: unit_id(passage), source: passage.pieces, notes, suggestion })
+      units.push(outgoing_unit(passage, notes, candidates))
     }
 
     if units.is_empty() { continue }
@@ -44,6 +48,30 @@ pub fn outgoing(leaflets: [Leaflet], memory: Memory, language: Language) -> List
   }
 
   sections
+}
+
+fn outgoing_unit(passage: Passage, take notes: List<Text>, candidates: Candidates) -> Unit {
+  claim is_blank_or_draft(result)
+
+  var unit = Unit { id: unit_id(passage), source: passage.pieces, notes }
+  suggestion = candidates.suggestion_for(passage) else return unit
+  if suggestion.draft is some(draft) {
+    unit.target = draft.pieces
+    unit.state = "needs-review-translation"
+  }
+
+  unit.suggestion = suggestion
+  unit
+}
+
+// A target that's filled in asks for review, and has its own source's numbers and links.
+spec fn is_blank_or_draft(unit: Unit) -> Bool {
+  unit.target.is_empty()
+    or (unit.state == "needs-review-translation"
+      and has_numbers_and_links_of(
+        Passage { pieces: unit.target },
+        Passage { pieces: unit.source },
+      ))
 }
 
 // A sentence may make no sense alone, so its notes quote the neighbors that aren't sent with it.

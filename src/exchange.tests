@@ -1,5 +1,6 @@
-import ./helpers { damaged_html, passage, remembering, written }
+import ./helpers { damaged_html, passage, picked, remembering, written }
 import ./pages { Page }
+import ./passages { Piece }
 import ./xliff { Xliff }
 
 fn leaflet(name: Str, html: Str) -> Leaflet { Leaflet { name, page: Page.parse(html) } }
@@ -157,4 +158,58 @@ test "every passage of any page is accepted after a trip through XLIFF" (parts: 
   }
 
   expect current.all(source => memory.translation_of(source) == source)
+}
+
+const endings: List<Text> = [
+  " now",
+  " NOW",
+  ",",
+  " 999,",
+  " 112,",
+  " a@b.org,",
+  "<br>",
+  " <i translate=no>Aid</i>",
+  " <a href=a>here</a>",
+  " <b>here</b>",
+  " <a href=tel:15>15</a>,",
+  " <a href=tel:17>17</a>,",
+]
+
+fn similar_sentences(choices: [(u8, u8)]) -> Leaflet {
+  leaflet("a", choices.map(((a, b)) => "<p>Go and ask{picked(endings, [a, b])} today").join(""))
+}
+
+// Translates each passage by putting a word before it.
+fn translate_all(edit memory: Memory, source: Leaflet, word: Str) {
+  for each in source.page.passages() {
+    expect memory.offer(each, Passage.of([Piece.words("{word} ")] + each.pieces)) is none
+  }
+}
+
+test "nothing that's offered is accepted back until it's marked, even after a correction" (
+  earlier: List<(u8, u8)>,
+  today: List<(u8, u8)>,
+) {
+  var memory = Memory.new()
+  translate_all(edit memory, similar_sentences(earlier), "Erst")
+  revised = similar_sentences(today)
+  current = Set.of(revised.page.passages())
+  units = outgoing([revised], memory, "de").flat_map(section => section.units)
+  if each(false, true) {
+    translate_all(edit memory, similar_sentences(earlier), "Besser")
+  }
+
+  before = History.of(memory)
+  for unit in units {
+    suggestion = unit.suggestion else continue
+    for target in [unit.target, suggestion.target.pieces] {
+      for state in [unit.state, ""] {
+        expect receive(edit memory, before, current, Unit { ..unit, target, state }, true)
+          != :accepted
+      }
+    }
+
+    confirmed = receive(edit memory, before, current, Unit { ..unit, state: "translated" })
+    expect (confirmed is :accepted) == (suggestion.draft is not none)
+  }
 }

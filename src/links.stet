@@ -68,6 +68,12 @@ pub fn find(
   found
 }
 
+// How often the passage shows a number or an address, in its codes or its words.
+pub fn times_shown(passage: Passage, contact: Str) -> Size {
+  scheme = if contact.has('@') { "mailto" } else { "tel" }
+  find(passage, destinations("{scheme}:{contact}"), Map()).size
+}
+
 // Pairs each piece with its part of what the passage shows.
 fn placed_pieces(passage: Passage) -> List<(Piece, Span)> {
   var end = 0

@@ -508,7 +508,7 @@ test "changed sentences go out with their earlier translations, which aren't tak
   with_project(() => {
     translate_and_revise()
     expect run_command("extract de fr") == CommandResult {
-      stdout: "de: 4 passages to translate in outgoing/de.xlf (3 suggested, 0 drafted)\n"
+      stdout: "de: 4 passages to translate in outgoing/de.xlf (2 suggested, 1 drafted)\n"
         + "fr: 4 passages to translate in outgoing/fr.xlf\n",
     }
 
@@ -522,10 +522,69 @@ test "changed sentences go out with their earlier translations, which aren't tak
       </alt-trans>
       """)
 
+    expect sent.contains("""
+      <target state="needs-review-translation">Rufen Sie <ph id="c1">112</ph> an.</target>
+      <alt-trans match-quality="99">
+      <source>Call <ph id="c1">999</ph>.</source>
+      <target>Rufen Sie <ph id="c1">999</ph> an.</target>
+      """)
+
     expect run_command("build outgoing/de.xlf") == CommandResult {
       stdout: "outgoing/de.xlf: 0 accepted, 0 refused, 4 unfinished\n"
         + "de: 0 of 1 page ready\nfr: 0 of 1 page ready\n",
     }
+  })
+}
+
+// Each unit is given as its position in the outgoing file, and what follows its source.
+fn return_units(returned: Str, units: [(Size, Text)]) {
+  sent = text_of("outgoing/de.xlf")
+  parts = sent.split_text("<trans-unit").list()
+  var document = copy parts[0]
+  for (at, rest) in units {
+    document.add("<trans-unit{parts[at + 1].cut_text("<target").0}{rest}</trans-unit>")
+  }
+
+  write_file(returned, document + "</body></file></xliff>")
+}
+
+test "pasted suggestions reach the page only once they're changed or confirmed" with scenarios {
+  with_project(() => {
+    translate_and_revise()
+    _ = run_command("extract")
+    passport = "Bringen Sie Ihren Pass mit."
+    return_units("pasted.xlf", [
+      (0, "<target>Sie dürfen arbeiten.</target>"),
+      (1, `<target>Rufen Sie <ph id="c1">112</ph> an.</target>`),
+      (1, `<target>Rufen Sie <ph id="c1">999</ph> an.</target>`),
+      (2, "<alt-trans><target state='translated'>{passport}</target></alt-trans>"),
+      (3, "<target>Die Beratung ist kostenlos.</target>"),
+    ])
+
+    return_units("checked.xlf", [
+      (0, "<target>Sie dürfen nicht arbeiten.</target>"),
+      (1, `<target state="translated">Rufen Sie <ph id="c1">112</ph> an.</target>`),
+      (2, "<target state='final'>{passport}</target>"),
+    ])
+
+    stderr = "leaflets: pasted.xlf: refused “Call 112.”, because 112 is missing or was changed\n"
+    expect run_command("build pasted.xlf") == CommandResult {
+      exit_code: 1,
+      stdout: "pasted.xlf: 1 accepted, 1 refused, 1 unfinished, 2 unconfirmed\nde: 0 of 1 page ready\n",
+      stderr,
+    }
+
+    expect run_command("build checked.xlf") == CommandResult {
+      stdout: "checked.xlf: 3 accepted, 0 refused, 0 unfinished\nde: 1 of 1 page ready\n",
+    }
+
+    expect run_command("build pasted.xlf") == CommandResult {
+      exit_code: 1,
+      stdout: "pasted.xlf: 2 accepted, 1 refused, 1 unfinished, 1 unconfirmed\nde: 1 of 1 page ready\n",
+      stderr,
+    }
+
+    expect text_of("site/de/help.html").contains("nicht arbeiten.<p>Rufen Sie 112 an.<p>{passport}")
   })
 }
 
@@ -614,26 +673,31 @@ table Advice | html: Str {
 
 type Step =
   | rewrite(is_first: Bool, Advice)
-  | send_out                      // A volunteer takes a copy of the outgoing file.
+  | send_out  // A volunteer takes a copy of the outgoing file.
   | send_back(which: u8, Effort)  // Any copy may come back, however old, and more than once.
+  | send_drafts_back(which: u8, are_confirmed: Bool)  // Or else an editor has dropped their states.
 
 type Effort = translated | confirmed_copy | unconfirmed_copy | wrong_codes
 type Steps = List<Step> where it.size <= 10
 
+// Types over each unit's own target, which is the first that it has.
 fn filled_in(document: Str, effort: Effort, verb: Str) -> Text {
-  var filled = "", source = ""
-  for line in document.lines() {
-    if line.trim().strip_prefix("<source>") is some(rest) { source = rest.trim_suffix("</source>") }
-    translated = source.replace("Go", verb)
-    filled.add(line.replace("<target>", match effort {
-      :translated => "<target>{translated}"
-      :confirmed_copy => "<target state='final'>{source}"
-      :unconfirmed_copy => "<target>{source}"
-      :wrong_codes => "<target>" + translated.replace("</ph>", "0</ph>").replace("href=", "href=x")
-    }))
-  }
+  document.split_text("<trans-unit")
+    .map(unit => {
+      (before, some(rest)) = unit.cut_text("<target") else return copy unit
+      source = (before.cut_text("<source>").1 else "").cut_text("</source>").0
+      translated = source.replace("Go", verb)
+      target = match effort {
+        :translated => "<target>{translated}"
+        :confirmed_copy => "<target state='final'>{source}"
+        :unconfirmed_copy => "<target>{source}"
+        :wrong_codes =>
+          "<target>" + translated.replace("</ph>", "0</ph>").replace("href=", "href=x")
+      }
 
-  filled
+      "{before}{target}</target>{rest.cut_text("</target>").1 else ""}"
+    })
+    .join("<trans-unit")
 }
 
 // What the program should remember, as the word that each sentence's translation starts with.
@@ -655,6 +719,22 @@ fn Model.source(self) -> Text {
 
 fn Model.waiting(self) -> List<Advice> { @leaflet.filter(advice => not @verbs.has(advice)) }
 
+// The verb of each waiting sentence's draft, which is from its twin with another number or link.
+fn Model.drafts(self) -> List<(Advice, Text)> {
+  @waiting().filter_map(advice => {
+    twin: Advice = match advice {
+      :call => :call_other
+      :call_other => :call
+      :link => :link_moved
+      :link_moved => :link
+      :never_call => return none
+    }
+
+    verb = try @verbs.get(twin)
+    if verb == "Go" { none } else { (advice, copy verb) }
+  })
+}
+
 fn Model.built(self) -> Text {
   if @leaflet.all(advice => (@verbs.get(advice) else "Go") == "Go") { return @source() }
   `<html lang="de">`
@@ -668,7 +748,7 @@ fn Model.built(self) -> Text {
 }
 
 fn expect_agreement(steps: [Step]) {
-  var model = Model { leaflet: [:call, :link] }, copies = List<(Text, List<Advice>)>()
+  var model = Model { leaflet: [:call, :link] }, copies = List<(Text, Model)>()
   write_file("pages/help.html", model.source())
   for at, step in [Step.send_out] + steps {
     var command = "build", is_any_refused = false
@@ -681,17 +761,30 @@ fn expect_agreement(steps: [Step]) {
         expect run_command("extract de fr").exit_code == 0
         document = read_file("outgoing/de.xlf") else ""
         expect document.count("<trans-unit ") == Set.of(model.waiting()).size
-        if not document.is_empty() { copies.push((document, model.waiting())) }
+        if not document.is_empty() { copies.push((document, model)) }
       }
       :send_back(which, effort) => {
         (document, sent) = copies[Int(which) % copies.size]
         verb = if effort is :confirmed_copy { "Go" } else { "Geh{at}" }
         write_file("back.xlf", filled_in(document, effort, verb))
         command = "build back.xlf"
-        for advice in sent {
+        for advice in sent.waiting() {
           if effort is :unconfirmed_copy { continue }
           is_refused = effort is :wrong_codes or not model.leaflet.has(advice)
           if is_refused { is_any_refused = true } else { model.take_in(advice, verb) }
+        }
+      }
+      :send_drafts_back(which, are_confirmed) => {
+        (document, sent) = copies[Int(which) % copies.size]
+        state = if are_confirmed { `state="translated"` } else { "" }
+        write_file("back.xlf", document.replace(`state="needs-review-translation"`, state))
+        command = "build back.xlf"
+        for (advice, verb) in sent.drafts() {
+          if not model.leaflet.has(advice) {
+            is_any_refused = true
+          } else if are_confirmed {
+            model.take_in(advice, verb)
+          }
         }
       }
     }
@@ -720,5 +813,19 @@ test "a translation leaves with its wording, outlasts bad returns, and comes bac
     :rewrite(false, :link),
     :send_back(0, :wrong_codes),
     :send_back(0, :unconfirmed_copy),
+  ]))
+}
+
+test "a draft reaches the page when it's confirmed, and doesn't undo its correction"
+    with scenarios {
+  with_project(() => expect_agreement([
+    :send_back(0, :translated),
+    :rewrite(true, each(Advice.call_other, :link_moved)),
+    :send_out,
+    :send_back(0, :translated),
+    :send_drafts_back(1, false),
+    :send_drafts_back(1, true),
+    :send_back(1, :translated),
+    :send_drafts_back(1, each(false, true)),
   ]))
 }

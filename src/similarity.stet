@@ -3,7 +3,7 @@ import unicode
 import ./passages { Passage }
 
 const min_quality = 60
-pub const max_quality = 99
+const max_quality = 99
 
 // Comparing two wordings takes time in proportion to the product of their lengths.
 const max_words = 1000

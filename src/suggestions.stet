@@ -1,25 +1,57 @@
 // Finds the earlier translation to offer with a passage that has none.
-import ./memory { Memory, Pair }
+import ./drafts { Template, has_numbers_and_links_of }
+import ./memory { Memory }
 import ./passages { Passage }
 import ./similarity { Wordings }
+import ./translations { Translation }
 
-// Earlier wording and its translation. `quality` is how well that wording matches today's.
-pub data Suggestion { source: Passage, target: Passage, quality: Int }
+// Earlier wording and its translation.
+pub data Suggestion {
+  source: Passage,
+  target: Passage,
+  quality: Int,            // How well that wording matches today's.
+  draft: Passage? = none,  // The translation with today's codes, if only those have changed.
+}
 
-// The translations that may be suggested, in the order in which their wordings came to the memory.
-pub type Candidates { pairs: List<Pair>, wordings: Wordings }
+pub type Candidates {
+  // Those that may be suggested, in the order in which their wordings came to the memory.
+  translations: List<Translation>,
+  wordings: Wordings,
+  // For each shape of source, the last translation to have each template, from newest to oldest.
+  templates: Map<Passage, Map<Template, Size>>,
+}
 
 pub fn Candidates.of(memory: Memory) -> Candidates {
-  pairs = memory.accepted
-    .map((source, kept) => Pair { source, target: kept.target })
-    .filter(pair => pair.target != pair.source)
+  var usable = memory.accepted.values()
+  usable.retain(translation => translation.target != translation.source)
 
-  wordings = Wordings.of(pairs.map(pair => pair.source))
-  Candidates { pairs, wordings }
+  var templates = Map<Passage, Map<Template, Size>>()
+  for position, translation in reverse usable {
+    edit alike = templates.get_or_insert(translation.source.shape(), Map())
+    _ = alike.get_or_insert(Template.of(translation), position)
+  }
+
+  wordings = Wordings.of(usable.map(translation => translation.source))
+  Candidates { translations: usable, wordings, templates }
 }
 
 pub fn Candidates.suggestion_for(self, passage: Passage) -> Suggestion? {
+  claim if result?.draft is some(draft) { has_numbers_and_links_of(draft, passage) }
+
   closest = try @wordings.closest(passage)
-  earlier = @pairs[closest.position]
-  Suggestion { source: earlier.source, target: earlier.target, quality: closest.quality }
+
+  // Wording of the same shape has the same words, so it matches as well as the closest does.
+  if @templates.get(passage.shape()) is some(alike) {
+    for template, position in alike {
+      draft = template.draft(@translations[position].source, passage) else continue
+      return Suggestion { ..@suggestion(position, closest.quality), draft }
+    }
+  }
+
+  @suggestion(closest.position, closest.quality)
+}
+
+fn Candidates.suggestion(self, position: Size, quality: Int) -> Suggestion {
+  earlier = @translations[position]
+  Suggestion { source: earlier.source, target: earlier.target, quality }
 }
