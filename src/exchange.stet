@@ -2,6 +2,7 @@
 import codec
 import json
 import sha256
+import ./changes
 import ./drafts { has_numbers_and_links_of }
 import ./history { History }
 import ./languages { Language }
@@ -60,8 +61,14 @@ fn outgoing_unit(passage: Passage, take notes: List<Text>, candidates: Candidate
     unit.state = "needs-review-translation"
   }
 
+  unit.notes.push(change_note(suggestion.source, passage))
   unit.suggestion = suggestion
   unit
+}
+
+fn change_note(earlier: Passage, today: Passage) -> Text {
+  "Changed since the earlier translation: {changes.described(earlier, today)}. "
+    + `To confirm, put the checked translation in this unit's first target, and give that state="translated".`
 }
 
 // A target that's filled in asks for review, and has its own source's numbers and links.

@@ -36,6 +36,17 @@ test "only what has no translation goes out, and only once" {
   expect sections[0].units[1].notes.is_empty()
 }
 
+test "a suggestion adds a note on what changed, after the other notes" {
+  memory = remembering([("Wait.", "Warte."), ("You may work.", "Ja."), ("You may not work.", "…")])
+  notes = outgoing([leaflet("a", "Wait. You may not work.")], memory, "de")[0].units[0].notes
+  expect notes == [
+    "Comes after: “Wait.”",
+    "Refused last time, because it has no words: “…”",
+    "Changed since the earlier translation: added “not”. To confirm, put the checked translation"
+      + ` in this unit's first target, and give that state="translated".`,
+  ]
+}
+
 test "a finished translation is accepted" {
   expect outcome(returned("Wait here.", "Warte.", each("", "translated", "final"))) == :accepted
 }
