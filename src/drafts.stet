@@ -47,8 +47,10 @@ fn shows_replaced_contact(draft: Passage, earlier: Passage, today: Passage) -> B
   unrecognized = links.unrecognized_codes(earlier)
   replacements = today.codes()
   for position, code in earlier.codes() {
-    if not unrecognized.has(code) or replacements[position].text == code.text { continue }
-    if links.times_shown(draft, code.text) > links.times_shown(today, code.text) { return true }
+    if not unrecognized.has(code) and code.role is not :markup { continue }
+    shown = Piece.code(code).shown()
+    if shown == Piece.code(replacements[position]).shown() { continue }
+    if links.times_shown(draft, shown) > links.times_shown(today, shown) { return true }
   }
 
   false

@@ -93,6 +93,13 @@ test "a draft never keeps an earlier number that the translator typed out" {
   expect drafted(memory, source.replace("tel:", "sms:")) is not none
 }
 
+test "a draft never keeps a typed number that translate=no protected" {
+  number = "[1/:<i translate=no>15</i>]"
+  memory = remembering([("Call {number}.", "Ruf die 15 an: {number}.")])
+  expect drafted(memory, "Call {number.replace("15", "17")}.") is none
+  expect drafted(memory, "Call [c1:15].") == "Ruf die 15 an: [c1:15]."
+}
+
 test "a draft keeps a figure that today's wording has too" {
   memory = remembering([("Call [c1:15] after 15 days.", "Ruf [c1:15] nach 15 Tagen an.")])
   expect drafted(memory, "Call [c1:17] after 15 days.") == "Ruf [c1:17] nach 15 Tagen an."
