@@ -1,6 +1,6 @@
 # Leaflets
 
-Sends the sentences of HTML advice leaflets to translators as XLIFF 1.2, and turns the files that come back into translated pages, with a readiness report for each language. When a leaflet changes, only the changed sentences go out again, and their old translations leave the pages.
+Sends the sentences of HTML advice leaflets to translators as XLIFF 1.2, and turns the files that come back into translated pages, with a readiness report for each language. When a leaflet changes, only the changed sentences go out again, with the earlier work as a suggestion, and their old translations leave the pages.
 
 Build it with `stet release -o out/leaflets`, which needs Python 3.11 or later and a C compiler, and put out/ on your PATH. Keep that folder together, since it holds the Python that the program runs.
 
@@ -27,7 +27,7 @@ NOT READY  help.html: 1 of 2 passages translated
 
 | Command | What it does |
 |-|-|
-| `leaflets extract [LANGUAGE...]` | Writes what's left to translate to outgoing/LANGUAGE.xlf. Naming a language adds it to the project, and naming none means all of them. |
+| `leaflets extract [LANGUAGE...]` | Writes what's left to translate to outgoing/LANGUAGE.xlf, and counts its suggestions and drafts. Naming a language adds it to the project, and naming none means all of them. |
 | `leaflets build [--restore] [RETURNED...]` | Takes in any returned files, and then writes site/LANGUAGE/ and reports/LANGUAGE.txt for every language. |
 
 **Run both after editing a leaflet,** since the pages in site/ change only when you build. Back up translations/, which holds the volunteers' work.
@@ -40,6 +40,13 @@ The exit code is 1 if a passage was refused, a file couldn't be used or a `trans
 
 **For translators:** copy each `<bpt>`, `<ept>` and `<ph>` into the target exactly, wherever your grammar puts it. They stand for links, emphasis, phone numbers and addresses. If a passage should stay as it is, copy it and mark it as translated, which is `<target state="translated">`.
 
+**Using suggestions:** if a passage matches wording that was translated before, by 60% of its words or more, its `<alt-trans>` has that wording and its translation. A note says what has changed, which may be as small as a "not".
+1. Copy the suggestion into the unit's own `<target>`, which is its first. Nothing inside `<alt-trans>` is ever taken in.
+2. Mend it to say what today's `<source>` does, with the codes from that source. If only a number, a link or another code changed, the target already has a *draft* with today's, marked `state="needs-review-translation"`, so just check it.
+3. Confirm it in your editor, or write `<target state="translated">`. `final` and `signed-off` count too.
+
+A draft that keeps its state is unfinished, even if you edit it. A suggestion or a draft that comes back with no state, and with nothing changed but its codes, is counted as *unconfirmed*. That isn't an error, but it isn't used, and a passage that still has no translation goes out again.
+
 **For authors:** most phone numbers and addresses are protected for you. So is any that a `tel:`, `sms:` or `mailto:` link both goes to and shows in its words, which don't include a `title` or an `alt`. Put `translate="no"` on names, and on these if no such link protects them:
 - Short numbers, such as `15` or `39 19`.
 - Numbers with letters, long dashes or a space after the plus, such as `1-800-RED-CROSS` or `+ 44 20 7946 0000`.
@@ -50,6 +57,8 @@ Close each `translate="no"` element, unless HTML lets you omit its end tag, as w
 
 ## Limits
 - A number or an address of the kinds listed above, with no link or mark to protect it, can be changed by a translator, and a right-to-left page can show it out of order.
+- Wording of more than 1,000 words gets no suggestion or draft, and isn't suggested. In looking for unconfirmed targets, it's taken to match any wording whose length allows that.
+- A pasted suggestion with no state counts as a new translation once any of its words or punctuation is changed.
 - A report describes the last build, so it still says READY after an edit, and after `extract`.
 - A page can be READY with source wording that never went out, in an attribute such as `srcdoc` or `aria-description`, or in a word that only a tag divides from an address. An empty file is READY too.
 - Each leaflet is taken to be in one language. A paragraph that's marked with another language or direction may keep those marks after it's translated, which can show its numbers out of order.
@@ -73,8 +82,12 @@ The numbers are those of the rules in NOTES.md. The proofs start from the tokens
 
 **9. Withdrawn files are kept.** Moving a file to withdrawn/ uses no call that writes over another. It removes the original only after making a copy or finding one. Comparing the two, choosing which files to move, and surviving a crash are only tested.
 
+**10. Suggestions need confirming.** Each outgoing target is empty or has the state `needs-review-translation`, and a target with that state is never accepted. One with no state is accepted only if the passage has had that translation, or it wasn't found to repeat that of similar wording. An unconfirmed target changes nothing, and is never one that would be refused. Finding those repeats, so that each suggestion is one, is only tested. So are ignoring `<alt-trans>`, choosing the suggestion and the note on what changed.
+
+**11. Drafts have today's numbers.** A draft has exactly the codes of today's source, and the same numbers and addresses are found in its text. Putting each code in the right place, and noticing a short number that the earlier translator typed out, are only tested.
+
 ## What else is only tested or checked
-Nothing is proved about the Python, which reads HTML and reads and writes XLIFF in a sandbox with no access to your files. It's tested on examples and on generated pages, including damaged ones, and its reading of text is compared with a second tokenizer's, though never with a browser's. The whole command is compared with a plain model, as edits and returned files arrive in any order. Removing the report of a language that's gone, noticing an edited outgoing file, and isolating numbers in right-to-left text are only tested.
+Nothing is proved about the Python, which reads HTML and reads and writes XLIFF in a sandbox with no access to your files. It's tested on examples and on generated pages, including damaged ones, and its reading of text is compared with a second tokenizer's, though never with a browser's. The whole command is compared with a plain model, as edits and returned files arrive in any order, and the search for similar wording with a slow one. Removing the report of a language that's gone, noticing an edited outgoing file, and isolating numbers in right-to-left text are only tested.
 
 These are checked at run time:
 - Saved translations are checked again whenever they're loaded.
