@@ -536,6 +536,47 @@ test "changed sentences go out with their earlier translations, which aren't tak
   })
 }
 
+fn saved_passage(words: Str) -> Text { `{"pieces": [{"words": "` + words + `"}]}` }
+
+fn saved_pair(source: Str, target: Str) -> Text {
+  `{"source": ` + saved_passage(source) + `, "target": ` + saved_passage(target) + "}"
+}
+
+test "a translations file from before there were suggestions gives them at once" with scenarios {
+  with_project(() => {
+    pairs = [
+      saved_pair("Keep all your old letters.", "Bewahren Sie alle alten Briefe auf."),
+      saved_pair(
+        "The office is open on Monday mornings.",
+        "Das Büro ist montags vormittags geöffnet.",
+      ),
+      saved_pair("Get help", "Hilfe holen"),
+      saved_pair("Refugee Aid London", "Refugee Aid London"),
+      saved_pair("Ask for an interpreter.", "Rufen Sie 0800 111 an."),
+    ]
+
+    write_file("translations/de.json", `{"passages": [` + pairs.join(", ") + "]}")
+    write_file(
+      "pages/help.html",
+      """
+        <p>Keep all your new forms.</p>
+        <p>The office is shut on Friday evenings.</p>
+        <p>Get <b>HELP</b>!</p>
+        <p>Refugee Aid Leeds</p>
+        <p>Ask for an adviser.</p>
+        """,
+    )
+
+    expect run_command("extract") == CommandResult {
+      stdout: "de: 5 passages to translate in outgoing/de.xlf (2 suggested, 0 drafted)\n",
+    }
+
+    sent = text_of("outgoing/de.xlf")
+    expect sent.contains("<target>Bewahren Sie alle alten Briefe auf.</target>")
+    expect sent.contains("<target>Hilfe holen</target>")
+  })
+}
+
 // Each unit is given as its position in the outgoing file, and what follows its source.
 fn return_units(returned: Str, units: [(Size, Text)]) {
   sent = text_of("outgoing/de.xlf")
