@@ -58,6 +58,7 @@ Close each `translate="no"` element, unless HTML lets you omit its end tag, as w
 ## Limits
 - A number or an address of the kinds listed above, with no link or mark to protect it, can be changed by a translator, and a right-to-left page can show it out of order.
 - Wording of more than 1,000 words gets no suggestion or draft, and isn't suggested. In looking for unconfirmed targets, it's taken to match any wording whose length allows that.
+- Each earlier translation that could give a draft is tried until one does. So `extract` is slow if thousands of sentences differ only in their codes, are all translated in different words, and give only drafts that would be refused. That takes about 40 seconds for 20,000 of them and 2,000 changes.
 - A pasted suggestion with no state counts as a new translation once any of its words or punctuation is changed.
 - A report describes the last build, so it still says READY after an edit, and after `extract`.
 - A page can be READY with source wording that never went out, in an attribute such as `srcdoc` or `aria-description`, or in a word that only a tag divides from an address. An empty file is READY too.
