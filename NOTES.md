@@ -1,7 +1,9 @@
 # Notes
 
 ## Open questions about the spec
-None.
+Should `prune` also give up rules 7 and 10? Its ticket says that it's then as if the wording had never been translated, but names neither rule, so both are kept:
+- A superseded translation stays superseded, since an old file could otherwise bring back a mistake that had been corrected.
+- A cleared translation still makes a target that repeats it unconfirmed, since a volunteer may have it as a suggestion. Nothing records which suggestions went out, so this goes for all of them. Their words therefore stay in translations/, and that file doesn't shrink.
 
 ## Rules that must always hold
 1. A translation is never used for any wording but the one that it translates.
@@ -15,6 +17,8 @@ None.
 9. A finished build leaves nothing withdrawn in site/LANGUAGE, and never destroys a file in taking it out.
 10. A suggestion or a draft that comes back unchanged never reaches a page, or makes one READY, unless a translator marked it as translated.
 11. A draft has exactly today's numbers and links, and never the earlier ones in their place.
+12. Pruning, even if it's interrupted, never takes away or changes a translation that a leaflet uses today.
+13. A cleared translation is never suggested or built into a page again, unless a returned file brings it back.
 
 ## Other rules
 
@@ -22,7 +26,7 @@ None.
 - A passage is a sentence, or several where the place to cut is doubtful or inside a link or emphasis. The abbreviations that don't end a sentence are English ones.
 - An icon, a picture or a custom element doesn't cut a sentence. A script, a formula, a drop-down list, a text box of several lines, ruby, embedded media, or a drawing that has words or a `<title>` does. Each part is then translated alone, and is reused when another part changes.
 - The same passage has one translation, on every page. Spacing, character references and tags around the whole sentence aren't part of its wording. Everything else is, including the tags inside it and their addresses. A link around the sentence matters only if it protects a number or an address in it.
-- If wording is changed and later changed back, its translation is used again.
+- If wording is changed and later changed back, its translation is used again, unless it was cleared in between.
 - `alt`, `title`, `aria-label`, `placeholder` and `label` attributes, buttons' values and a page's description are passages too.
 - Scripts, styles, `code`, `kbd`, `samp`, `var`, `math` and `translate="no"` aren't translated. On `<html>` and `<body>`, `translate="no"` is ignored.
 - A `translate="no"` heading that the next heading ends is unclosed.
@@ -44,12 +48,18 @@ None.
 ### Returned files
 - A passage is also refused if it adds a long number or an address, in any script's digits, or if it moves a code into or out of a pair, empties a pair, has no letters, overrides the text's direction, or has an edited source or id.
 - A target that's empty, or has any state but `translated`, `final` or `signed-off`, is unfinished and is ignored. One with no state counts if it differs from its source, unless a `state-qualifier` says that an editor filled it in. The report says how many passages were confirmed as the same as their source.
-- A target with no state is unconfirmed if it repeats a translation that other wording, matching 60 or more, had before this build, even a superseded one or a confirmed copy. What its codes contain, and their ids, don't matter. It changes nothing, even with `--restore`. A translation that the passage itself has had is never unconfirmed, and nor is a target that's refused or unfinished.
+- A target with no state is unconfirmed if it repeats a translation that other wording, matching 60 or more, had before this build, even a superseded one, a cleared one or a confirmed copy. What its codes contain, and their ids, don't matter. It changes nothing, even with `--restore`. The passage's own translation, in use or superseded, is never unconfirmed, and nor is a target that's refused or unfinished.
 - Files and their units are taken in order, and new wording replaces the translation in use, however old its file is. A refused correction leaves the earlier translation.
 - A confirmed copy of the source is superseded like any other translation, and then rule 3 needs `--restore`. A unit that's refused or unfinished is counted as that, even if its wording is superseded.
 - A refused attempt is quoted, with the reason, in the next outgoing file.
 - A file's `target-language` has to be one of the project's, in any case. "ar-SA" isn't "ar".
 - An outgoing file that was changed in any way is renamed, and not overwritten. So is one that lacks the checksum on its last line. There's no outgoing file when nothing is left to translate.
+
+### Pruning
+- Refused attempts at outdated wording are dropped too, but aren't counted.
+- Nothing is cleared in any language if the file of one that's to be pruned is damaged or can't be read.
+- A cleared translation isn't superseded. When its file comes back it counts as new wording, so it replaces a translation that was made afresh.
+- A passage's own cleared translation needs no confirming, even if similar wording has the same one. But if that wording offers it as the passage's suggestion or draft, the unit goes out under a second id, and a target with that id does need confirming (rule 10).
 
 ### Built pages
 - A page that isn't fully translated is built anyway, with today's source wording wherever a translation is missing.
