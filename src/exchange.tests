@@ -47,6 +47,19 @@ test "a suggestion adds a note on what changed, after the other notes" {
   ]
 }
 
+test "cleared wording goes out as if it had never been translated, and gives no suggestion" {
+  var memory = remembering([
+    ("You may work.", "Nein."),
+    ("You may work.", "Ja."),
+    ("Call [c1:999].", "Ruf [c1:999] an."),
+    ("Wait.", "…"),
+  ])
+
+  _ = memory.prune(Set())
+  leaflets = [leaflet("a", "You may work. You may not work. Call 112. Wait.")]
+  expect outgoing(leaflets, memory, "de") == outgoing(leaflets, Memory.new(), "de")
+}
+
 test "a finished translation is accepted" {
   expect outcome(returned("Wait here.", "Warte.", each("", "translated", "final"))) == :accepted
 }
@@ -197,7 +210,7 @@ fn translate_all(edit memory: Memory, source: Leaflet, word: Str) {
   }
 }
 
-test "nothing that's offered is accepted back until it's marked, even after a correction" (
+test "nothing that's offered is accepted back until it's marked, even once corrected or cleared" (
   earlier: List<(u8, u8)>,
   today: List<(u8, u8)>,
 ) {
@@ -209,6 +222,8 @@ test "nothing that's offered is accepted back until it's marked, even after a co
   if each(false, true) {
     translate_all(edit memory, similar_sentences(earlier), "Besser")
   }
+
+  if each(false, true) { _ = memory.prune(current) }
 
   before = History.of(memory)
   for unit in units {

@@ -13,7 +13,7 @@ pub type History {
 pub fn History.of(memory: Memory) -> History {
   in_use = memory.accepted.map((source, kept) => Pair { source, target: kept.target })
   var sources = Set<Passage>(), positions = Map<Passage, List<Size>>()
-  for pair in in_use + memory.superseded.keys() {
+  for pair in in_use + memory.superseded.keys() + memory.cleared.keys() {
     sources.add(pair.source)
     position = sources.position(pair.source) else panic("it has just been added")
 

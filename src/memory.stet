@@ -13,6 +13,8 @@ pub type Memory {
   pub readonly accepted: Map<Passage, Translation> = Map(),
   pub readonly refused: Map<Passage, Attempt> = Map(),
   pub readonly superseded: Set<Pair> = Set(),  // Translations that different ones have replaced.
+  // All that pruning has ever cleared. They're kept only to be recognized in a returned file.
+  pub readonly cleared: Set<Pair> = Set(),
 }
   // A translation is filed under the wording that it translates.
   claim every passage, translation in @accepted { translation.source == passage }
@@ -39,6 +41,17 @@ pub spec fn Memory.covers(self, earlier: Memory) -> Bool {
 
 pub spec fn Memory.restores_nothing(self, earlier: Memory) -> Bool {
   every pair in earlier.superseded { @superseded.has(pair) }
+}
+
+// It has just the earlier translations of current wording, unchanged, and can recognize the others.
+pub spec fn Memory.is_pruned_from(self, earlier: Memory, current: Set<Passage>) -> Bool {
+  (every passage in current { @accepted.get(passage) == earlier.accepted.get(passage) })
+    and (every passage, _ in @accepted { current.has(passage) })
+    and (every source, kept in earlier.accepted {
+      current.has(source) or @cleared.has(Pair { source, target: kept.target })
+    })
+    and (every pair in earlier.cleared { @cleared.has(pair) })
+    and @restores_nothing(earlier)
 }
 
 // Returns what may be printed in place of the passage.
@@ -94,7 +107,24 @@ pub fn Memory.offer(edit self, source: Passage, target: Passage) -> Refusal? {
   none
 }
 
-data Saved { passages: List<Pair>, superseded: List<Pair> = [] }
+// Clears the translations of wording that isn't current, and returns how many there were. What's
+// superseded stays so, or an old file could undo a correction once its wording came back.
+pub fn Memory.prune(edit self, current: Set<Passage>) -> Size {
+  claim @is_pruned_from(old self, current)
+  claim result == (old @accepted).count((source, _) => not current.has(source))
+
+  outdated = @accepted.filter_map((source, kept) => {
+    if current.has(source) { none } else { Pair { source, target: kept.target } }
+  })
+
+  @cleared.extend(outdated)
+  @accepted.retain((source, _) => current.has(source))
+  @refused.retain((source, _) => current.has(source))
+  outdated.size
+}
+
+// `cleared` is left out of the file until something has been.
+data Saved { passages: List<Pair>, superseded: List<Pair> = [], cleared: List<Pair>? = none }
 
 Saved is Json { is_saved = true }
 
@@ -121,7 +151,13 @@ pub proof fn loading_undoes_saving(memory: Memory, passage: Passage) {
   prove json.decode_saved<Saved>(memory.encode()) == saved
 }
 
-fn Memory.saved(self) -> Saved { Saved { passages: @pairs(), superseded: @superseded.keys() } }
+fn Memory.saved(self) -> Saved {
+  Saved {
+    passages: @pairs(),
+    superseded: @superseded.keys(),
+    cleared: if @cleared.is_empty() { none } else { @cleared.keys() },
+  }
+}
 
 fn Memory.pairs(self) -> List<Pair> {
   claim are_pairs_of(result, self)
@@ -147,7 +183,7 @@ fn Memory.of(saved: Saved) -> Memory {
     }
   }
 
-  var memory = Memory.new()
+  var memory = Memory { cleared: Set.of(saved.cleared else []) }
   for pair in saved.passages { _ = memory.offer(pair.source, pair.target) }
 
   for pair in saved.superseded {

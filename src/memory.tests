@@ -1,4 +1,4 @@
-import ./helpers { code, passage }
+import ./helpers { code, passage, remembering }
 
 fn remembering_call() -> Memory {
   var memory = Memory.new()
@@ -58,4 +58,30 @@ test "a file that has no list of superseded translations opens" {
 
 test "a damaged file isn't taken for an empty one" {
   expect Memory.decode(each("", "\{}", `{"passages": [`)) fails json.Error { .. }
+}
+
+test "pruning clears what isn't current, and counts only translations that were in use" {
+  var memory = remembering([
+    ("Go.", "Lauf."),
+    ("Go.", "Geh."),
+    ("Stop.", "Halt."),
+    ("Aid", "Aid"),
+    ("Wait.", "Warte."),
+    ("Call [c1:999].", "Ruf an."),
+    ("Call [c1:112].", "Ruf an."),
+  ])
+
+  current = Set.of([passage("Wait."), passage("Stop."), passage("Call [c1:112].")])
+  expect memory.prune(current) == 2
+  memory = Memory.decode(memory.encode())
+  expect memory.prune(current) == 0
+
+  expect memory.accepted.keys() == [passage("Stop."), passage("Wait.")]
+  expect memory.refused.keys() == [passage("Call [c1:112].")]
+  expect memory.superseded.map(pair => pair.target) == [passage("Lauf.")]
+  expect memory.cleared.map(pair => pair.target) == [passage("Geh."), passage("Aid")]
+}
+
+test "a file has no list of cleared translations until there are some" {
+  expect not remembering_call().encode().contains("cleared")
 }
