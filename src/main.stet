@@ -1,5 +1,6 @@
 // leaflets extract [LANGUAGE...]
 // leaflets build [--restore] [RETURNED...]
+// leaflets prune [LANGUAGE...]
 //
 // Exits with 1 if it finished but had to leave something out, and with 2 if it couldn't finish.
 import cli
@@ -23,6 +24,7 @@ type Command =
   | extract(languages: List<Text>)  // write what's left to translate to outgoing/
   // take in returned files, and write site/ and reports/
   | build(returned: List<cli.File>, BuildOptions)
+  | prune(languages: List<Text>)  // clear the translations that no leaflet uses
 
 data BuildOptions {
   restore: Bool,  // accept translations that others have replaced
@@ -31,9 +33,10 @@ data BuildOptions {
 Options is cli.Cli { command as "COMMAND" }
 BuildOptions is cli.Cli
 
-// A memory that's saved has a translation of each passage that had one when it was loaded.
+// A memory that's saved has a translation of each passage that had one when it was loaded, unless
+// the command is `prune`.
 claim before project.save_memory(language, now) {
-  last project.load_memory(language) returned was and now.covers(was)
+  last project.load_memory(language) returned was and (now.covers(was) or prune called)
 }
 
 // An outgoing file is replaced only once it's been checked for someone's work.
@@ -91,13 +94,18 @@ fn known_languages() -> List<Language> {
   known
 }
 
-fn extract(tags: [Text], edit problems: Problems) {
+fn named_languages(tags: [Text]) -> List<Language> {
   var named = List<Language>()
   for tag in tags {
     named.push_unique(languages.parse(tag)
       else fail Stop { message: "{tag} isn't a language tag, such as ar or pt-br" })
   }
 
+  named
+}
+
+fn extract(tags: [Text], edit problems: Problems) {
+  named = named_languages(tags)
   _lock = project.lock()
   sources = read_sources(edit problems)
   for language in named {
@@ -222,7 +230,7 @@ fn build(returned: [cli.File], restore: Bool, edit problems: Problems) {
   }
 
   sources = read_sources(edit problems)
-  current = Set.of(sources.leaflets.flat_map(leaflet => leaflet.page.passages()))
+  current = sources.passages()
   var histories = Map<Language, History>()
   for file in returned {
     take_in(file, current, restore, edit histories, edit problems)
@@ -251,12 +259,61 @@ fn build(returned: [cli.File], restore: Bool, edit problems: Problems) {
   }
 }
 
+fn prune(tags: [Text], edit problems: Problems) {
+  // Just what no leaflet says is cleared, and only when all that they say is known.
+  claim before project.save_memory(language, now) {
+    last project.load_memory(language) returned was
+      and last project.read_sources returned sources
+      and not sources.leaflets.is_empty()
+      and sources.are_fully_read()
+      and now.is_pruned_from(was, sources.passages())
+  }
+
+  // It writes nowhere but in translations/.
+  claim never uses files except [files.read, project.lock, project.save_memory]
+
+  named = named_languages(tags)
+  _lock = project.lock()
+  for language in named {
+    if not project.known_languages().has(language) {
+      fail Stop { message: "{language} isn't one of this project's languages" }
+    }
+  }
+
+  chosen = if named.is_empty() { known_languages() } else { named }
+  sources = read_sources(edit problems)
+  if not sources.are_fully_read() {
+    fail Stop { message: "nothing was cleared, since not all that the leaflets say could be read" }
+  }
+
+  if sources.leaflets.is_empty() { fail Stop { message: "there are no leaflets in pages" } }
+
+  // A damaged file stops the command before any language is changed.
+  for language in chosen { _ = project.load_memory(language) }
+
+  current = sources.passages()
+  for language in chosen {
+    var memory = project.load_memory(language)
+    count = memory.prune(current)
+
+    // Saving even when there's nothing to clear makes the work of an interrupted run durable.
+    project.save_memory(language, memory)
+    Console.print(cleared_summary(language, count))
+  }
+}
+
+fn cleared_summary(language: Language, count: Size) -> Text {
+  if count == 0 { return "{language}: nothing to clear" }
+  "{language}: {count.with_noun("outdated translation", "outdated translations")} cleared"
+}
+
 fn main() -> u8 {
   options = cli.read<Options>("leaflets") catch e { return cli.report(e) }
   var problems = Problems {}
   match options.command {
     :extract(tags) => extract(tags, edit problems)
     :build(returned, flags) => build(returned, flags.restore, edit problems)
+    :prune(tags) => prune(tags, edit problems)
   } catch e {
     return match e {
       Stop(stop) => complain(2, stop.message)

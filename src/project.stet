@@ -15,6 +15,7 @@ import ./archive
 import ./languages { Language }
 import ./memory { Memory }
 import ./pages { Leaflet, Page }
+import ./passages { Passage }
 import ./readiness { Report, Unreadable }
 import ./rebuild
 import ./xliff { Section, Xliff }
@@ -33,6 +34,16 @@ pub data Sources {
   leaflets: List<Leaflet> = [],
   unreadable: List<Unreadable> = [],
   other_files: List<Text> = [],  // Pictures, styles and whatever else the pages may refer to.
+}
+
+// Every passage that a leaflet has today.
+pub fn Sources.passages(self) -> Set<Passage> {
+  Set.of(@leaflets.flat_map(leaflet => leaflet.page.passages()))
+}
+
+// A leaflet that can't be read, or has an unclosed element, may say more than its passages do.
+pub fn Sources.are_fully_read(self) -> Bool {
+  @unreadable.is_empty() and @leaflets.all(leaflet => leaflet.page.unclosed.is_empty())
 }
 
 pub fn read_sources() -> Sources {
