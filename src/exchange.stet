@@ -16,6 +16,10 @@ import ./xliff { Section, Unit }
 // The id is a digest of the wording, which shows whether a returned unit's source was edited.
 fn unit_id(source: Passage) -> Text { codec.hex(sha256.sha256(json.encode(source))[..12]) }
 
+// After pruning, similar wording may offer a passage the very translation that it once had. It then
+// goes out under this id, or the offer would come back looking just like the earlier file's unit.
+fn second_id(source: Passage) -> Text { codec.hex(sha256.sha256(unit_id(source))[..12]) }
+
 // Lists the passages that have no translation. One that's on several pages is listed once.
 pub fn outgoing(leaflets: [Leaflet], memory: Memory, language: Language) -> List<Section> {
   claim every section in result {
@@ -36,7 +40,7 @@ pub fn outgoing(leaflets: [Leaflet], memory: Memory, language: Language) -> List
     for at, passage in passages {
       if not is_sent[at] { continue }
       notes = context_notes(passages, is_sent, at) + refusal_notes(memory, passage)
-      units.push(outgoing_unit(passage, notes, candidates))
+      units.push(outgoing_unit(passage, notes, candidates, memory))
     }
 
     if units.is_empty() { continue }
@@ -51,7 +55,12 @@ pub fn outgoing(leaflets: [Leaflet], memory: Memory, language: Language) -> List
   sections
 }
 
-fn outgoing_unit(passage: Passage, take notes: List<Text>, candidates: Candidates) -> Unit {
+fn outgoing_unit(
+  passage: Passage,
+  take notes: List<Text>,
+  candidates: Candidates,
+  memory: Memory,
+) -> Unit {
   claim is_blank_or_draft(result)
 
   var unit = Unit { id: unit_id(passage), source: passage.pieces, notes }
@@ -60,6 +69,9 @@ fn outgoing_unit(passage: Passage, take notes: List<Text>, candidates: Candidate
     unit.target = draft.pieces
     unit.state = "needs-review-translation"
   }
+
+  offered = suggestion.draft else suggestion.target
+  if memory.has_had(passage, Passage.of(offered.pieces)) { unit.id = second_id(passage) }
 
   unit.notes.push(change_note(suggestion.source, passage))
   unit.suggestion = suggestion
@@ -170,13 +182,14 @@ pub fn receive(
   source = Passage.of(unit.source)
   target = Passage.of(unit.target)
   if not is_finished(unit.state, source, target) { return :unfinished }
-  if unit.id != unit_id(source) { return :source_edited }
+  has_first_id = unit.id == unit_id(source)
+  if not has_first_id and unit.id != second_id(source) { return :source_edited }
   if not current.has(source) { return :outdated }
   if not restore and memory.superseded.has(Pair { source, target }) { return :superseded }
 
-  is_pasted = unit.state == ""
-    and not memory.has_had(source, target)
-    and history.is_repeated_by(source, target)
+  is_own =
+    memory.translation_of(source) == target or (has_first_id and memory.has_had(source, target))
+  is_pasted = unit.state == "" and not is_own and history.is_repeated_by(source, target)
   if is_pasted and passes(source, target) == true { return :unconfirmed }
   if memory.offer(source, target) is some(refusal) { :refused(refusal) } else { :accepted }
 }

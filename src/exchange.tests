@@ -154,6 +154,30 @@ test "a passage's own translations aren't unconfirmed" {
   expect outcome_with(memory, returned("Wait.", "Warte."), restore: true) == :accepted
 }
 
+test "a cleared translation comes back from its file, but not as similar wording's offer" {
+  (source, target, twin, twin_target) = each(
+    ("Call [c1:999].", "Ruf [c1:999] an.", "Call [c1:112].", "Ruf [c1:112] an."),
+    ("Wait.", "Warte.", "Wait!", "Warte."),
+  )
+
+  var memory = remembering([(source, target), (twin, twin_target)])
+  restore = each(false, true)
+  if restore {
+    expect memory.offer(passage(source), passage("Bitte {target}")) is none
+  }
+
+  expect memory.prune(Set.of([passage(twin)])) == 1
+  sent = outgoing([leaflet("a", passage(source).shown())], memory, "de")[0].units[0]
+  if each(false, true) { expect memory.prune(Set()) == 1 }
+
+  pasted = Unit { ..sent, target: passage(target).pieces, state: "" }
+  expect outcome_with(memory, returned(source, target), restore) == :accepted
+  expect outcome_with(memory, pasted, restore) == :unconfirmed
+  expect outcome_with(memory, Unit { ..pasted, state: "translated" }, restore) == :accepted
+  expect outcome_with(memory, Unit { ..pasted, target: passage("Nun {target}").pieces })
+    == :accepted
+}
+
 test "a correction that only swaps two codes needs no confirming" {
   source = "Call [c1:999], not [c2:111]."
   memory = remembering([(source, "Ruf [c2:111], nicht [c1:999].")])

@@ -69,7 +69,8 @@ pub fn Memory.translation_of(self, passage: Passage) -> read Passage? {
 }
 
 pub fn Memory.has_had(self, source: Passage, target: Passage) -> Bool {
-  @translation_of(source) == target or @superseded.has(Pair { source, target })
+  pair = Pair { source, target }
+  @translation_of(source) == target or @superseded.has(pair) or @cleared.has(pair)
 }
 
 // Puts the translation in use, even if it was superseded, or else says why not.
