@@ -838,6 +838,7 @@ type Step =
   | send_out  // A volunteer takes a copy of the outgoing file.
   | send_back(which: u8, Effort)  // Any copy may come back, however old, and more than once.
   | send_drafts_back(which: u8, are_confirmed: Bool)  // Or else an editor has dropped their states.
+  | prune
 
 type Effort = translated | confirmed_copy | unconfirmed_copy | wrong_codes
 type Steps = List<Step> where it.size <= 10
@@ -867,11 +868,13 @@ type Model {
   leaflet: List<Advice>,
   verbs: Map<Advice, Text> = Map(),
   ever_used: Set<(Advice, Text)> = Set(),
+  superseded: Set<(Advice, Text)> = Set(),
 }
 
-// A translation that has been used before is either in use or superseded.
 fn Model.take_in(edit self, advice: Advice, verb: Text) {
-  if not @ever_used.has((advice, verb)) { @verbs[advice] = verb }
+  if @superseded.has((advice, verb)) { return }
+  if @verbs.get(advice) is some(earlier) and earlier != verb { @superseded.add((advice, earlier)) }
+  @verbs[advice] = verb
   @ever_used.add((advice, verb))
 }
 
@@ -942,12 +945,20 @@ fn expect_agreement(steps: [Step]) {
         write_file("back.xlf", document.replace(`state="needs-review-translation"`, state))
         command = "build back.xlf"
         for (advice, verb) in sent.drafts() {
+          was_confirmed_since =
+            model.ever_used.has((advice, verb)) and not sent.ever_used.has((advice, verb))
           if not model.leaflet.has(advice) {
             is_any_refused = true
-          } else if are_confirmed {
+          } else if are_confirmed or was_confirmed_since {
             model.take_in(advice, verb)
           }
         }
+      }
+      :prune => {
+        count = model.verbs.count((advice, _) => not model.leaflet.has(advice))
+        model.verbs.retain((advice, _) => model.leaflet.has(advice))
+        expect run_command("prune").stdout
+          .starts_with(if count == 0 { "de: nothing" } else { "de: {count} outdated" })
       }
     }
 
@@ -989,5 +1000,23 @@ test "a draft reaches the page when it's confirmed, and doesn't undo its correct
     :send_drafts_back(1, true),
     :send_back(1, :translated),
     :send_drafts_back(1, each(false, true)),
+  ]))
+}
+
+test "a cleared translation returns only by its file, or by a draft that's confirmed"
+    with scenarios {
+  with_project(() => expect_agreement([
+    :send_back(0, :translated),
+    :rewrite(true, :call_other),
+    :send_out,
+    :send_drafts_back(1, true),
+    :prune,
+    :rewrite(true, :call),
+    :send_out,
+    :send_drafts_back(2, false),
+    each(Step.send_back(0, :translated), :send_back(2, :translated), :send_drafts_back(2, true)),
+    :prune,
+    :rewrite(true, :call_other),
+    :send_drafts_back(1, false),
   ]))
 }
