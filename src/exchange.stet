@@ -162,6 +162,15 @@ pub fn receive(
       and ((old memory).has_had(source, target) or not history.is_repeated_by(source, target))
   }
 
+  // Under a second id, the only repeat that needs no confirming is the translation in use.
+  claim if result is :accepted
+      and unit.state == ""
+      and unit.id != unit_id(Passage.of(unit.source)) {
+    source = Passage.of(unit.source)
+    target = Passage.of(unit.target)
+    (old memory).translation_of(source) == target or not history.is_repeated_by(source, target)
+  }
+
   // Only a target with no state is unconfirmed. That hides no refusal, and changes nothing.
   claim if result is :unconfirmed {
     unit.state == ""

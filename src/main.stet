@@ -34,9 +34,21 @@ Options is cli.Cli { command as "COMMAND" }
 BuildOptions is cli.Cli
 
 // A memory that's saved has a translation of each passage that had one when it was loaded, unless
-// the command is `prune`.
+// it has been pruned.
 claim before project.save_memory(language, now) {
-  last project.load_memory(language) returned was and (now.covers(was) or prune called)
+  last project.load_memory(language) returned was
+    and (now.covers(was)
+      or (last project.read_sources returned sources and is_safely_pruned(now, was, sources)))
+}
+
+// Just what no leaflet says is cleared, and only when all that they say is known.
+spec fn is_safely_pruned(now: Memory, was: Memory, sources: Sources) -> Bool {
+  not sources.leaflets.is_empty()
+    and sources.unreadable.is_empty()
+    and (every leaflet in sources.leaflets { leaflet.page.unclosed.is_empty() })
+    and any current: Set<Passage> {
+      sources.say_just(current) and now.is_pruned_from(was, current)
+    }
 }
 
 // An outgoing file is replaced only once it's been checked for someone's work.
@@ -105,6 +117,8 @@ fn named_languages(tags: [Text]) -> List<Language> {
 }
 
 fn extract(tags: [Text], edit problems: Problems) {
+  claim project.save_memory never called
+
   named = named_languages(tags)
   _lock = project.lock()
   sources = read_sources(edit problems)
@@ -215,6 +229,11 @@ fn remove_orphaned_reports(edit problems: Problems) {
 }
 
 fn build(returned: [cli.File], restore: Bool, edit problems: Problems) {
+  // A build never prunes.
+  claim before project.save_memory(language, now) {
+    last project.load_memory(language) returned was and now.covers(was)
+  }
+
   // Without --restore, what was superseded still is, whichever files are taken in.
   claim before project.save_memory(language, now) {
     last project.load_memory(language) returned was and (restore or now.restores_nothing(was))
@@ -260,13 +279,10 @@ fn build(returned: [cli.File], restore: Bool, edit problems: Problems) {
 }
 
 fn prune(tags: [Text], edit problems: Problems) {
-  // Just what no leaflet says is cleared, and only when all that they say is known.
   claim before project.save_memory(language, now) {
     last project.load_memory(language) returned was
       and last project.read_sources returned sources
-      and not sources.leaflets.is_empty()
-      and sources.are_fully_read()
-      and now.is_pruned_from(was, sources.passages())
+      and is_safely_pruned(now, was, sources)
   }
 
   // It writes nowhere but in translations/.

@@ -82,6 +82,7 @@ pub fn Memory.offer(edit self, source: Passage, target: Passage) -> Refusal? {
   claim passes(source, target) == (result is none)
   claim if target == source and source.is_nested() and source.has_letters() { result is none }
   claim if result is not none { identical(@accepted, old @accepted) }
+  claim identical(@cleared, old @cleared)
   claim every other: Passage {
     if other != source { @accepted.get(other) == (old @accepted).get(other) }
   }
@@ -114,14 +115,14 @@ pub fn Memory.prune(edit self, current: Set<Passage>) -> Size {
   claim @is_pruned_from(old self, current)
   claim result == (old @accepted).count((source, _) => not current.has(source))
 
-  outdated = @accepted.filter_map((source, kept) => {
-    if current.has(source) { none } else { Pair { source, target: kept.target } }
-  })
+  count = @accepted.count((source, _) => not current.has(source))
+  for source, kept in @accepted {
+    if not current.has(source) { @cleared.add(Pair { source, target: kept.target }) }
+  }
 
-  @cleared.extend(outdated)
   @accepted.retain((source, _) => current.has(source))
   @refused.retain((source, _) => current.has(source))
-  outdated.size
+  count
 }
 
 // `cleared` is left out of the file until something has been.
@@ -141,6 +142,9 @@ pub proof fn loading_undoes_saving(memory: Memory, passage: Passage) {
   }
 
   claim if Memory.decode(memory.encode()) returns loaded { loaded.restores_nothing(memory) }
+  claim if Memory.decode(memory.encode()) returns loaded {
+    every pair in memory.cleared { loaded.cleared.has(pair) }
+  }
 
   saved = memory.saved()
   prove json.is_lossless<Saved>()
@@ -183,6 +187,8 @@ fn Memory.of(saved: Saved) -> Memory {
       result.superseded.has(pair) or result.accepted.get(pair.source)?.target == pair.target
     }
   }
+
+  claim every pair in saved.cleared else [] { result.cleared.has(pair) }
 
   var memory = Memory { cleared: Set.of(saved.cleared else []) }
   for pair in saved.passages { _ = memory.offer(pair.source, pair.target) }

@@ -38,7 +38,20 @@ pub data Sources {
 
 // Every passage that a leaflet has today.
 pub fn Sources.passages(self) -> Set<Passage> {
+  claim @say_just(result)
+
   Set.of(@leaflets.flat_map(leaflet => leaflet.page.passages()))
+}
+
+pub spec fn Sources.say_just(self, current: Set<Passage>) -> Bool {
+  (every leaflet in @leaflets {
+    every slot in leaflet.page.sentences + leaflet.page.attributes { current.has(slot.passage) }
+  })
+    and every passage in current {
+      any leaflet in @leaflets {
+        any slot in leaflet.page.sentences + leaflet.page.attributes { slot.passage == passage }
+      }
+    }
 }
 
 // A leaflet that can't be read, or has an unclosed element, may say more than its passages do.
