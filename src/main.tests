@@ -778,6 +778,43 @@ test "prune clears nothing if a language is unknown or its file is damaged" with
   })
 }
 
+test "a leaflet is revised, pruned, changed back and pruned again" with scenarios {
+  with_project(() => {
+    original = "<p>You may work.</p><p>Call 999 now.</p>"
+    revised = "<p>You may not work.</p><p>Call 112 now.</p>"
+    card = "<p>Bring your card.</p>"
+    write_file("pages/help.html", original + card)
+    _ = run_command("extract ar")
+    translate("r.xlf", [
+      "Sie dürfen arbeiten.",
+      `Rufen Sie jetzt <ph id="c1">999</ph> an.`,
+      "Bringen Sie Ihre Karte mit.",
+    ])
+
+    taken_in = CommandResult {
+      stdout: "r.xlf: 3 accepted, 0 refused, 0 unfinished\n"
+        + "ar: 0 of 1 page ready\nde: 1 of 1 page ready\n",
+    }
+
+    expect run_command("build r.xlf") == taken_in
+
+    write_file("pages/help.html", revised + `<div translate="no">Migrant Help` + card)
+    expect run_command("prune").exit_code == 2
+    write_file("pages/help.html", revised + card)
+    expect run_command("prune de pt-br").exit_code == 2
+    expect run_command("prune").stdout
+      == "ar: nothing to clear\nde: 2 outdated translations cleared\n"
+    expect run_command("extract de").stdout == "de: 2 passages to translate in outgoing/de.xlf\n"
+
+    write_file("pages/help.html", original + card)
+    expect run_command("build").stdout == "ar: 0 of 1 page ready\nde: 0 of 1 page ready\n"
+    expect run_command("build r.xlf") == taken_in
+
+    write_file("pages/help.html", original)
+    expect run_command("prune de").stdout == "de: 1 outdated translation cleared\n"
+  })
+}
+
 test "a suggestion that went out before it was cleared still needs confirming" with scenarios {
   with_project(() => {
     translate_and_revise()
