@@ -29,14 +29,21 @@ NOT READY  help.html: 1 of 2 passages translated
 |-|-|
 | `leaflets extract [LANGUAGE...]` | Writes what's left to translate to outgoing/LANGUAGE.xlf, and counts its suggestions and drafts. Naming a language adds it to the project, and naming none means all of them. |
 | `leaflets build [--restore] [RETURNED...]` | Takes in any returned files, and then writes site/LANGUAGE/ and reports/LANGUAGE.txt for every language. |
+| `leaflets prune [LANGUAGE...]` | Clears the outdated translations, whose wording no leaflet has today, and counts them. Naming no language means all of them. |
 
-**Run both after editing a leaflet,** since the pages in site/ change only when you build. Back up translations/, which holds the volunteers' work.
+**Run `extract` and `build` after editing a leaflet,** since the pages in site/ change only when you build. Back up translations/, which holds the volunteers' work.
 
 **To withdraw a page or a form,** remove it from pages/ and build. Each file in site/LANGUAGE/ that has no original in pages/, even a handmade one, is moved to withdrawn/LANGUAGE/, and the build names it. So is the page of a leaflet that can't be read. Names that start with a dot are left alone.
 
 **To correct a translation,** edit its returned file and build with it again. The wording that it replaces is then *superseded* for that passage and language. If that comes back, it's counted and changes nothing. `build --restore FILE...` accepts it again, and supersedes the one that was in use.
 
-The exit code is 1 if a passage was refused, a file couldn't be used or a `translate="no"` element wasn't closed, though the rest was done, and 2 if the command couldn't finish. A page that's waiting for translations isn't an error.
+**To stop withdrawn advice from being suggested,** run `prune`. It prints a line for each language, such as `de: 2 outdated translations cleared` or `de: nothing to clear`.
+- A cleared translation gives no suggestion or draft, and reports don't count it. If a leaflet says its wording again, that goes out like any new passage. It can be translated afresh, or from the file that brought its translation before.
+- outgoing/, site/ and reports/ catch up at the next `extract` or `build`.
+- What was superseded stays so, and a suggestion that a volunteer already has still needs confirming. For that, the cleared words stay in translations/, in a list of their own.
+- It clears nothing, says why and exits with 2 if a named language isn't the project's, a leaflet can't be read or has an unclosed `translate="no"` element, a file to be pruned is damaged, or there are no leaflets or no languages.
+
+The exit code of `extract` and `build` is 1 if a passage was refused, a file couldn't be used or a `translate="no"` element wasn't closed, though the rest was done. Any command that couldn't finish exits with 2. A page that's waiting for translations isn't an error.
 
 **For translators:** copy each `<bpt>`, `<ept>` and `<ph>` into the target exactly, wherever your grammar puts it. They stand for links, emphasis, phone numbers and addresses. If a passage should stay as it is, copy it and mark it as translated, which is `<target state="translated">`.
 
@@ -53,13 +60,14 @@ A draft that keeps its state is unfinished, even if you edit it. A suggestion or
 - Addresses with an apostrophe or other unusual punctuation, or with letters that aren't Latin.
 - An address that touches a word or a footnote's number, with only a tag between them.
 
-Close each `translate="no"` element, unless HTML lets you omit its end tag, as with `</li>` and `</p>`. If one runs on to the end of what's around it, or of the file, or is a heading that only the next heading ends, both commands name it and its page is NOT READY. An element that takes its parent's end tag can't be noticed, as in `<div><div translate="no">…</div>`.
+Close each `translate="no"` element, unless HTML lets you omit its end tag, as with `</li>` and `</p>`. If one runs on to the end of what's around it, or of the file, or is a heading that only the next heading ends, each command names it and its page is NOT READY. An element that takes its parent's end tag can't be noticed, as in `<div><div translate="no">…</div>`.
 
 ## Limits
 - A number or an address of the kinds listed above, with no link or mark to protect it, can be changed by a translator, and a right-to-left page can show it out of order.
 - Wording of more than 1,000 words gets no suggestion or draft, and isn't suggested. In looking for unconfirmed targets, it's taken to match any wording whose length allows that.
 - Each earlier translation that could give a draft is tried until one does. So `extract` is slow if thousands of sentences differ only in their codes, are all translated in different words, and give only drafts that would be refused. That takes about 40 seconds for 20,000 of them and 2,000 changes.
 - A pasted suggestion with no state counts as a new translation once any of its words or punctuation is changed.
+- A target with no state that repeats a cleared translation of similar wording is unconfirmed, even if it was never suggested. Mark it as translated.
 - A report describes the last build, so it still says READY after an edit, and after `extract`.
 - A page can be READY with source wording that never went out, in an attribute such as `srcdoc` or `aria-description`, or in a word that only a tag divides from an address. An empty file is READY too.
 - Each leaflet is taken to be in one language. A paragraph that's marked with another language or direction may keep those marks after it's translated, which can show its numbers out of order.
@@ -77,18 +85,20 @@ The numbers are those of the rules in NOTES.md. The proofs start from the tokens
 
 **5. Structure.** In a translated page, each sentence and attribute holds its own passage's translation or today's source. Its tags are copied from the source, and a translator's words are escaped, so that they have no `<`, `>` or `"`. Kept text, such as a phone number in a title, is either copied or written out again in the same words. The rest of the page is kept byte for byte, apart from labels and marks of language and direction. What those say, that a parser finds the same structure in the result, and that it's saved under the right name are only tested.
 
-**6. Nothing accepted is lost.** Decoding a memory that was encoded never fails, and gives the same translations. A returned unit changes no other passage's translation, and none if it isn't accepted. A memory is saved only if it still has a translation of each passage that had one when it was loaded. Surviving crashes, a failing disk and two runs at once is only tested.
+**6. Nothing accepted is lost.** Decoding a memory that was encoded never fails, and gives the same translations. A returned unit changes no other passage's translation, and none if it isn't accepted. Except by `prune`, a memory is saved only if it still has a translation of each passage that had one when it was loaded. Surviving crashes, a failing disk and two runs at once is only tested.
 
 **7. Corrections last.** A translation that a different one replaces becomes superseded, and a superseded one is never in use. Without `--restore`, each memory that a build saves still has all that was superseded when it was loaded, and decoding what was encoded loses none of that. Reading the flag, writing the file and the printed counts are only tested.
 
 **9. Withdrawn files are kept.** Moving a file to withdrawn/ uses no call that writes over another. It removes the original only after making a copy or finding one. Comparing the two, choosing which files to move, and surviving a crash are only tested.
 
-**10. Suggestions need confirming.** Each outgoing target is empty or has the state `needs-review-translation`, and a target with that state is never accepted. One with no state is accepted only if the passage has had that translation, or it wasn't found to repeat that of similar wording. An unconfirmed target changes nothing, and is never one that would be refused. Finding those repeats, so that each suggestion is one, is only tested. So are ignoring `<alt-trans>`, choosing the suggestion and the note on what changed.
+**10. Suggestions need confirming.** Each outgoing target is empty or has the state `needs-review-translation`, and a target with that state is never accepted. One with no state is accepted only if the passage has had that translation, or it wasn't found to repeat that of similar wording. An unconfirmed target changes nothing, and is never one that would be refused. Finding those repeats, so that each suggestion is one even after it's cleared, is only tested. So are telling a suggestion from the passage's own cleared translation, ignoring `<alt-trans>`, choosing the suggestion and the note on what changed.
 
 **11. Drafts have today's numbers.** A draft has exactly the codes of today's source, and the same numbers and addresses are found in its text. Putting each code in the right place, and noticing a short number that the earlier translator typed out, are only tested.
 
+**12 and 13. Pruning.** Each memory that `prune` saves has the same translation as before for every passage of the leaflets that it read, and none in use for any other wording. All that was superseded still is. It saves only if it found leaflets, and none that was unreadable or had an unclosed element. Apart from taking the lock, saving memories is all that it does to change files. Saving and loading puts no cleared translation back in use. Finding the leaflets, that cleared translations aren't suggested, the printed counts, and surviving an interruption or another run are only tested.
+
 ## What else is only tested or checked
-Nothing is proved about the Python, which reads HTML and reads and writes XLIFF in a sandbox with no access to your files. It's tested on examples and on generated pages, including damaged ones, and its reading of text is compared with a second tokenizer's, though never with a browser's. The whole command is compared with a plain model, as edits and returned files arrive in any order, and the search for similar wording with a slow one. Removing the report of a language that's gone, noticing an edited outgoing file, and isolating numbers in right-to-left text are only tested.
+Nothing is proved about the Python, which reads HTML and reads and writes XLIFF in a sandbox with no access to your files. It's tested on examples and on generated pages, including damaged ones, and its reading of text is compared with a second tokenizer's, though never with a browser's. The whole command is compared with a plain model, as edits, returned files and prunes come in any order, and the search for similar wording with a slow one. Removing the report of a language that's gone, noticing an edited outgoing file, and isolating numbers in right-to-left text are only tested.
 
 These are checked at run time:
 - Saved translations are checked again whenever they're loaded.
