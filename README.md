@@ -73,29 +73,35 @@ Close each `translate="no"` element, unless HTML lets you omit its end tag, as w
 - Each leaflet is taken to be in one language. A paragraph that's marked with another language or direction may keep those marks after it's translated, which can show its numbers out of order.
 
 ## What's proved
-The numbers are those of the rules in NOTES.md. The proofs start from the tokens that Python finds in a page, and are about calls that finish without a panic.
+The numbers are those of the rules in NOTES.md. A language's *memory* is its translations, as saved in translations/. A *code* is a `<bpt>`, `<ept>` or `<ph>`. *Kept* text is what isn't translated, such as a `translate="no"` element.
+
+The proofs start from the words and tags that Python finds in a page, and are about calls that finish without a panic. For every rule, these jobs are only tested:
+- Finding the leaflets, and noticing one that can't be read or has an unclosed element.
+- Reading and writing the right files, and the counts of units and translations that are printed.
+- Doing all of a command's work, such as taking in each returned unit, saving what was accepted, and pruning each language.
+- Surviving a crash, a failing disk or two runs at once.
 
 **1. No outdated translations.** A passage has all the words and tags of its sentence or attribute, in order, with spaces between the same words. So two wordings that differ in more than spacing are never one passage. The memory gives a translation only for the very passage that it was accepted for. A returned unit is accepted only if its source is among the current passages. Collecting those from the leaflets is only tested, and so is where a sentence begins and ends.
 
-**2 and 8. Links and numbers come back.** An accepted translation has exactly its source's codes for links, emphasis and phone numbers, no two of its pairs overlap, and the same numbers and addresses are found in its text. Each code of a translated sentence is in the built page. Recognizing a number or an address, by its looks or by its link, is only tested. So is refusing a pair that was emptied, a code that moved into or out of one, or words that lengthen or divide a number or address that only its link protects.
+**2 and 8. Links and numbers come back.** An accepted translation has exactly its source's codes for links, emphasis and phone numbers, no two of its pairs overlap, and the same numbers and addresses are found in its text. They may be in any order. Each code of a translated sentence is in the built page. Recognizing a number or an address, by its looks or by its link, is only tested. So is refusing a pair that was emptied, a code that moved into or out of one, or words that lengthen or divide a number or address that only its link protects. Nothing is proved about the order in which a right-to-left page shows a number's digits.
 
-**3. The round trip.** Any current passage that comes back as it went out, marked as translated, is accepted, unless that copy is superseded and there's no `--restore`. A page whose passages were all accepted that way, or have no translation, is rebuilt byte for byte. Choosing what goes out, the trip through XLIFF, and that a good translation with new words is accepted are only tested.
+**3. The round trip.** A current passage that comes back as it went out, marked as translated, is accepted, unless that copy is superseded and there's no `--restore`. That's only tested for a passage whose suggestion or draft was the same as its own cleared translation. A page whose passages were all accepted that way, or have no translation, is rebuilt byte for byte. Choosing what goes out, the trip through XLIFF, and that a good translation with new words is accepted are only tested.
 
-**4. Readiness.** Each word, and each attribute for readers, is in a passage, unless it's in an element that's kept, or its sentence or attribute has no letters outside its codes. The report counts a page as ready, and gives it a READY line, just when each of its passages has a translation and no unclosed element was found in it. No other line starts with READY. A report is saved only after its pages were built from the same leaflets and from that language's memory, and the old report is removed before they are. Which elements are kept or unclosed, which attributes are for readers, that no word is taken for an address, the counts of passages, and writing the lines to the file are only tested.
+**4. Readiness.** Each word, and each attribute for readers, is in a passage, unless it's in an element that's kept, or its sentence or attribute has no letters outside its codes. The report counts a page as ready, and gives it a READY line, just when each of its passages has a translation and no unclosed element was found in it. No other line starts with READY. A report is saved only after its pages were built from the same leaflets and from that language's memory, and the old report is removed before they are. Which elements are kept, which attributes are for readers, that no word is taken for an address, and the counts of passages are only tested.
 
-**5. Structure.** In a translated page, each sentence and attribute holds its own passage's translation or today's source. Its tags are copied from the source, and a translator's words are escaped, so that they have no `<`, `>` or `"`. Kept text, such as a phone number in a title, is either copied or written out again in the same words. The rest of the page is kept byte for byte, apart from labels and marks of language and direction. What those say, that a parser finds the same structure in the result, and that it's saved under the right name are only tested.
+**5. Structure.** In a translated page, each sentence and attribute holds its own passage's translation or today's source. Its tags are copied from the source, and a translator's words are escaped, so that they have no `<`, `>` or `"`. Kept text, such as a phone number in a title, is either copied or written out again in the same words. The rest of the page is kept byte for byte, apart from labels and marks of language and direction. What those say, and that a parser finds the same structure in the result, are only tested.
 
-**6. Nothing accepted is lost.** Decoding a memory that was encoded never fails, and gives the same translations. A returned unit changes no other passage's translation, and none if it isn't accepted. Except by `prune`, a memory is saved only if it still has a translation of each passage that had one when it was loaded. Surviving crashes, a failing disk and two runs at once is only tested.
+**6. Nothing accepted is lost.** The text that a memory is saved as can always be read back, and gives the same translations. A returned unit changes no other passage's translation, and none if it isn't accepted. Except by `prune`, a memory is saved only if it still has a translation of each passage that had one when it was loaded.
 
-**7. Corrections last.** A translation that a different one replaces becomes superseded, and a superseded one is never in use. Without `--restore`, each memory that a build saves still has all that was superseded when it was loaded, and decoding what was encoded loses none of that. Reading the flag, writing the file and the printed counts are only tested.
+**7. Corrections last.** A translation that a different one replaces becomes superseded, and a superseded one is never in use. Without `--restore`, each memory that a build saves still has all that was superseded when it was loaded, and reading its text back loses none of that. Reading the flag is only tested.
 
-**9. Withdrawn files are kept.** Moving a file to withdrawn/ uses no call that writes over another. It removes the original only after making a copy or finding one. Comparing the two, choosing which files to move, and surviving a crash are only tested.
+**9. Withdrawn files are kept.** Moving a file to withdrawn/ uses no call that writes over another. It removes the original only after making a copy or finding one. Comparing the two, and choosing which files to move, are only tested.
 
-**10. Suggestions need confirming.** Each outgoing target is empty or has the state `needs-review-translation`, and a target with that state is never accepted. One with no state is accepted only if the passage has had that translation, or it wasn't found to repeat that of similar wording. An unconfirmed target changes nothing, and is never one that would be refused. Finding those repeats, so that each suggestion is one even after it's cleared, is only tested. So are telling a suggestion from the passage's own cleared translation, ignoring `<alt-trans>`, choosing the suggestion and the note on what changed.
+**10. Suggestions need confirming.** Each outgoing target is empty or has the state `needs-review-translation`, and a target with that state is never accepted. A target with no state isn't accepted if it's found to repeat the translation of similar wording, unless the passage has had that translation itself. So the proof doesn't cover a pasted suggestion that matches the passage's own cleared translation. An unconfirmed target changes nothing, and is never one that would be refused. Recognizing a pasted suggestion, ignoring `<alt-trans>`, choosing the suggestion and the note on what changed are only tested.
 
 **11. Drafts have today's numbers.** A draft has exactly the codes of today's source, and the same numbers and addresses are found in its text. Putting each code in the right place, and noticing a short number that the earlier translator typed out, are only tested.
 
-**12 and 13. Pruning.** Each memory that `prune` saves has the same translation as before for every passage of the leaflets that it read, and none in use for any other wording. All that was superseded still is. It saves only if it found leaflets, and none that was unreadable or had an unclosed element. Apart from taking the lock, saving memories is all that it does to change files. Saving and loading puts no cleared translation back in use. Finding the leaflets, that cleared translations aren't suggested, the printed counts, and surviving an interruption or another run are only tested.
+**12 and 13. Pruning.** In each memory that `prune` saves, the translations of the leaflets that it read are unchanged, and no others are in use. What was superseded stays so. `prune` saves only if it found leaflets, and found none to be unreadable or to have an unclosed element. Apart from taking its lock, it changes files only by saving memories. Reading a memory's text back puts no cleared translation in use again. That cleared translations aren't suggested, and that nothing but a returned file brings one back, are only tested.
 
 ## What else is only tested or checked
 Nothing is proved about the Python, which reads HTML and reads and writes XLIFF in a sandbox with no access to your files. It's tested on examples and on generated pages, including damaged ones, and its reading of text is compared with a second tokenizer's, though never with a browser's. The whole command is compared with a plain model, as edits, returned files and prunes come in any order, and the search for similar wording with a slow one. Removing the report of a language that's gone, noticing an edited outgoing file, and isolating numbers in right-to-left text are only tested.
