@@ -631,6 +631,28 @@ test "pasted suggestions reach the page only once they're changed or confirmed" 
   })
 }
 
+test "a pasted suggestion is unconfirmed without its codes, or with changes that don't show"
+    with scenarios {
+  with_project(() => {
+    write_file("pages/help.html", "<p>You may <b>work</b> here.<p>Children can travel alone.")
+    translate("first.xlf", [
+      `Sie dürfen <bpt id="1">&lt;b&gt;</bpt>arbeiten<ept id="1">&lt;/b&gt;</ept>.`,
+      "Kinder dürfen allein reisen.",
+    ])
+
+    expect run_command("build first.xlf").stdout.ends_with("de: 1 of 1 page ready\n")
+    write_file("pages/help.html", "<p>You may not work here.<p>Children can never travel alone.")
+    translate("paste.xlf", [
+      "Sie dürfen arbeiten.",
+      "Kinder du\u{308}rfen\u{a0}allein rei\u{ad}sen.\u{200e}",
+    ])
+
+    expect run_command("build paste.xlf") == CommandResult {
+      stdout: "paste.xlf: 0 accepted, 0 refused, 0 unfinished, 2 unconfirmed\nde: 0 of 1 page ready\n",
+    }
+  })
+}
+
 test "a pasted translation is counted after the superseded, and changes nothing" with scenarios {
   with_project(() => {
     take_in_correction()
