@@ -1,3 +1,4 @@
+import unicode
 import ./helpers { damaged_html, passage, picked, remembering, written }
 import ./pages { Page }
 import ./passages { Piece }
@@ -262,4 +263,93 @@ test "nothing that's offered is accepted back until it's marked, even once corre
     confirmed = receive(edit memory, before, current, Unit { ..unit, state: "translated" })
     expect (confirmed is :accepted) == (suggestion.draft is not none)
   }
+}
+
+const unseen: List<Text> = [
+  "",
+  " ",
+  "\u{a0}",
+  "\u{202f}",
+  "\u{3000}",
+  "\u{ad}",
+  "\u{200b}",
+  "\u{200d}",
+  "\u{200e}",
+  "\u{200f}",
+  "\u{2066}",
+  "\u{34f}",
+  "\u{fe0f}",
+  "\u{feff}",
+  "\u{7f}",
+]
+
+// Changes a text's spacing, its invisible characters and how its accents are encoded.
+fn disguised(text: Str, choices: [u8]) -> Text {
+  var disguise = ""
+  for at, c in text.char_list() {
+    choice = choices.get(at) else 0
+    if c != ' ' or choice == 0 {
+      disguise.add(if choice > 127 { unicode.nfd("{c}") } else { "{c}" })
+    }
+
+    disguise.add(picked(unseen, [choice]))
+  }
+
+  disguise
+}
+
+fn html_of(source: Passage) -> Text {
+  source.pieces
+    .map(piece => if piece is :code(code) { copy code.text } else { piece.shown() })
+    .join("")
+}
+
+const some_codes: List<Text> = [
+  "@",
+  "[1:<b>]@[1:</b>]",
+  "[1:<a href=x>][2:<i>]@[2:</i>][1:</a>]",
+  "@[1/:<br>]",
+  "@[c1:999]",
+  "[1/:<i translate=no>Aid</i>]@",
+]
+
+test "a suggestion needs confirming whatever changes in it without showing" (
+  earlier_codes: u8,
+  codes: u8,
+  earlier_disguise: List<u8>,
+  disguise: List<u8>,
+) {
+  translation = "Bạn được làm việc"
+  (was, now) = (picked(some_codes, [earlier_codes]) + ".", picked(some_codes, [codes]) + ".")
+  earlier = was.replace("@", "You may work in this town today")
+  today = now.replace("@", "You may not work in this town today")
+  pasted = now.replace("@", disguised(translation, disguise))
+  var memory = remembering([(earlier, was.replace("@", disguised(translation, earlier_disguise)))])
+
+  // It's no different if the passage once had this translation itself.
+  if each(false, true) {
+    expect memory.offer(passage(today), passage(pasted)) is none
+    expect memory.prune(Set.of([passage(earlier)])) == 1
+  }
+
+  sent = outgoing([leaflet("a", html_of(passage(today)))], memory, "de")[0].units[0]
+  expect sent.suggestion is not none
+  unit = Unit { ..sent, target: passage(pasted).pieces, state: "" }
+  expect outcome_with(memory, unit) == :unconfirmed
+
+  changed = now.replace("@", disguised(translation.replace(each("ạ", "m", "B"), "a"), disguise))
+  expect outcome_with(memory, Unit { ..unit, target: passage(changed).pieces }) == :accepted
+
+  confirmed = Unit { ..unit, state: "translated" }
+  expect receive(edit memory, History.of(memory), Set.of([passage(today)]), confirmed) == :accepted
+  expect memory.translation_of(passage(today)) == passage(pasted)
+}
+
+test "a suggestion needs confirming if words and codes that look the same change places" {
+  name = each("Safe Haven", "R&D")
+  kept = "[1/:<i translate=no>{name.replace("&", "&amp;")}</i>]"
+  (was, now) = each((kept, copy name), (copy name, kept))
+  memory = remembering([("You may go to {was} for help today.", "Geh zu {was}.")])
+  expect outcome_with(memory, returned("You may not go to {now} for help today.", "Geh zu {now}."))
+    == :unconfirmed
 }
