@@ -15,7 +15,7 @@ Should `prune` also give up rules 7 and 10? Its ticket says that it's then as if
 7. Without `--restore`, no order or repetition of returned files brings back a superseded translation.
 8. A number or address that a link both goes to and shows comes back exactly, or the passage is refused.
 9. A finished build leaves nothing withdrawn in site/LANGUAGE, and never destroys a file in taking it out.
-10. A suggestion or a draft that comes back unchanged never reaches a page, or makes one READY, unless a translator marked it as translated.
+10. A suggestion or a draft that comes back looking the same never reaches a page, or makes one READY, unless a translator marked it as translated.
 11. A draft has exactly today's numbers and links, and never the earlier ones in their place.
 12. Pruning, even if it's interrupted, never takes away or changes a translation that a leaflet uses today.
 13. A cleared translation is never suggested or built into a page again, unless a returned file brings it back.
@@ -48,7 +48,7 @@ Should `prune` also give up rules 7 and 10? Its ticket says that it's then as if
 ### Returned files
 - A passage is also refused if it adds a long number or an address, in any script's digits, or if it moves a code into or out of a pair, empties a pair, has no letters, overrides the text's direction, or has an edited source or id.
 - A target that's empty, or has any state but `translated`, `final` or `signed-off`, is unfinished and is ignored. One with no state counts if it differs from its source, unless a `state-qualifier` says that an editor filled it in. The report says how many passages were confirmed as the same as their source.
-- A target with no state is unconfirmed if it repeats a translation that other wording, matching 60 or more, had before this build, even a superseded one, a cleared one or a confirmed copy. What its codes contain, and their ids, don't matter. It changes nothing, even with `--restore`. The passage's own translation, in use or superseded, is never unconfirmed, and nor is a target that's refused or unfinished.
+- A target with no state is unconfirmed if it repeats a translation that other wording, matching 60 or more, had before this build, even a superseded one, a cleared one or a confirmed copy. Codes, spacing, invisible characters and how accents are encoded don't matter, and nor does typing out what a code showed. It changes nothing, even with `--restore`. The passage's own translation, in use or superseded and exactly as it was typed, is never unconfirmed, and nor is a target that's refused or unfinished.
 - Files and their units are taken in order, and new wording replaces the translation in use, however old its file is. A refused correction leaves the earlier translation.
 - A confirmed copy of the source is superseded like any other translation, and then rule 3 needs `--restore`. A unit that's refused or unfinished is counted as that, even if its wording is superseded.
 - A refused attempt is quoted, with the reason, in the next outgoing file.
@@ -59,7 +59,7 @@ Should `prune` also give up rules 7 and 10? Its ticket says that it's then as if
 - Refused attempts at outdated wording are dropped too, but aren't counted.
 - Nothing is cleared in any language if the file of one that's to be pruned is damaged or can't be read.
 - A cleared translation isn't superseded. When its file comes back it counts as new wording, so it replaces a translation that was made afresh.
-- A passage's own cleared translation needs no confirming, even if similar wording has the same one. But if that wording offers it as the passage's suggestion or draft, the unit goes out under a second id, and a target with that id does need confirming (rule 10).
+- A passage's own cleared translation needs no confirming, even if similar wording has the same one. But if the passage's suggestion or draft repeats it, the unit goes out under a second id, and a target with that id does need confirming (rule 10).
 
 ### Built pages
 - A page that isn't fully translated is built anyway, with today's source wording wherever a translation is missing.

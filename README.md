@@ -52,7 +52,7 @@ The exit code of `extract` and `build` is 1 if a passage was refused, a file cou
 2. Mend it to say what today's `<source>` does, with the codes from that source. If only a number, a link or another code changed, the target already has a *draft* with today's, marked `state="needs-review-translation"`, so just check it.
 3. Confirm it in your editor, or write `<target state="translated">`. `final` and `signed-off` count too.
 
-A draft that keeps its state is unfinished, even if you edit it. A suggestion or a draft that comes back with no state, and with nothing changed but its codes, is counted as *unconfirmed*. That isn't an error, but it isn't used, and a passage that still has no translation goes out again.
+A draft that keeps its state is unfinished, even if you edit it. A suggestion or a draft that comes back with no state, and with nothing changed but its codes, its spacing, invisible characters or how its accents are encoded, is counted as *unconfirmed*. That isn't an error, but it isn't used, and a passage that still has no translation goes out again.
 
 **For authors:** most phone numbers and addresses are protected for you. So is any that a `tel:`, `sms:` or `mailto:` link both goes to and shows in its words, which don't include a `title` or an `alt`. Put `translate="no"` on names, and on these if no such link protects them:
 - Short numbers, such as `15` or `39 19`.
@@ -66,7 +66,7 @@ Close each `translate="no"` element, unless HTML lets you omit its end tag, as w
 - A number or an address of the kinds listed above, with no link or mark to protect it, can be changed by a translator, and a right-to-left page can show it out of order.
 - Wording of more than 1,000 words gets no suggestion or draft, and isn't suggested. In looking for unconfirmed targets, it's taken to match any wording whose length allows that.
 - Each earlier translation that could give a draft is tried until one does. So `extract` is slow if thousands of sentences differ only in their codes, are all translated in different words, and give only drafts that would be refused. That takes about 40 seconds for 20,000 of them and 2,000 changes.
-- A pasted suggestion with no state counts as a new translation once any of its words or punctuation is changed.
+- A pasted suggestion with no state counts as a new translation once any of its words or punctuation is changed, even to a character that looks like it, such as a ligature.
 - A target with no state that repeats a cleared translation of similar wording is unconfirmed, even if it was never suggested. Mark it as translated.
 - A report describes the last build, so it still says READY after an edit, and after `extract`.
 - A page can be READY with source wording that never went out, in an attribute such as `srcdoc` or `aria-description`, or in a word that only a tag divides from an address. An empty file is READY too.

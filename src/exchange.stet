@@ -16,8 +16,8 @@ import ./xliff { Section, Unit }
 // The id is a digest of the wording, which shows whether a returned unit's source was edited.
 fn unit_id(source: Passage) -> Text { codec.hex(sha256.sha256(json.encode(source))[..12]) }
 
-// After pruning, similar wording may offer a passage the very translation that it once had. It then
-// goes out under this id, or the offer would come back looking just like the earlier file's unit.
+// After pruning, similar wording may offer a passage a translation like one that it once had. It
+// then goes out under this id, or the offer could come back just as the earlier file's unit does.
 fn second_id(source: Passage) -> Text { codec.hex(sha256.sha256(unit_id(source))[..12]) }
 
 // Lists the passages that have no translation. One that's on several pages is listed once.
@@ -27,6 +27,7 @@ pub fn outgoing(leaflets: [Leaflet], memory: Memory, language: Language) -> List
   }
 
   candidates = Candidates.of(memory)
+  former = (memory.superseded.keys() + memory.cleared.keys()).group_by(pair => pair.source)
   var sections = List<Section>(), listed = Set<Passage>()
   for leaflet in leaflets {
     passages = leaflet.page.passages()
@@ -40,7 +41,7 @@ pub fn outgoing(leaflets: [Leaflet], memory: Memory, language: Language) -> List
     for at, passage in passages {
       if not is_sent[at] { continue }
       notes = context_notes(passages, is_sent, at) + refusal_notes(memory, passage)
-      units.push(outgoing_unit(passage, notes, candidates, memory))
+      units.push(outgoing_unit(passage, notes, candidates, former.get(passage) else []))
     }
 
     if units.is_empty() { continue }
@@ -55,11 +56,12 @@ pub fn outgoing(leaflets: [Leaflet], memory: Memory, language: Language) -> List
   sections
 }
 
+// `former` has the passage's own translations that are no longer in use.
 fn outgoing_unit(
   passage: Passage,
   take notes: List<Text>,
   candidates: Candidates,
-  memory: Memory,
+  former: [Pair],
 ) -> Unit {
   claim is_blank_or_draft(result)
 
@@ -70,8 +72,9 @@ fn outgoing_unit(
     unit.state = "needs-review-translation"
   }
 
-  offered = suggestion.draft else suggestion.target
-  if memory.has_had(passage, Passage.of(offered.pieces)) { unit.id = second_id(passage) }
+  if former.any(pair => history.are_alike(pair.target, suggestion.target)) {
+    unit.id = second_id(passage)
+  }
 
   unit.notes.push(change_note(suggestion.source, passage))
   unit.suggestion = suggestion
