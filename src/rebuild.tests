@@ -121,6 +121,42 @@ test "right-to-left words don't reverse a phone number in a left-to-right page" 
     == "Migrant Helpline {word} &#x2066;0808 801&#x2069;"
 }
 
+// Translates the page's one sentence, by putting Arabic in place of "Call" and "now".
+fn in_arabic(html: Str) -> Text {
+  page = Page.parse(head + html)
+  memory = memory_for(page, text => text.replace("Call", "اتصل").replace("now", "الآن"))
+  rebuild(page, memory, "ar").cut_text("UTF-8>").1 else panic("the head is missing")
+}
+
+test "a number is isolated whole, with the tags and the Latin letters that are part of it" {
+  number = each(
+    "<b>0808</b> <b>801</b> <b>0503</b>",
+    "0808<span> </span>801 0503",
+    "<bdi>0808</bdi> <span dir=ltr>801 0503</span>",
+    "I-589",
+    "EX160",
+    "1-800-RED-CROSS",
+  )
+
+  expect in_arabic("Call {number} now.") == "اتصل &#x2066;{number}&#x2069; الآن."
+}
+
+test "names that a translation shares with its source don't decide the page's direction" {
+  source = "Ask Migrant Help or Citizens Advice."
+  (target, is_right_to_left) = each(
+    ("اسأل Migrant Help أو Citizens Advice.", true),
+    ("اسأل MIGRANT HELP وCitizens Advice.", true),
+    ("Fragen Sie Migrant Help oder Citizens Advice nach لجوء.", false),
+    ("Migrant Help, Citizens Advice.", false),
+  )
+
+  expect whole_page(source, "ar", [(source, target)]).contains(`dir="rtl"`) == is_right_to_left
+}
+
+test "shared words decide the direction if there are no others" {
+  expect whole_page("اطلب المساعدة", "fa", [("اطلب المساعدة", "المساعدة!")]).contains(`dir="rtl"`)
+}
+
 fn page_of(parts: [u8]) -> Page { Page.parse(sound_html(parts)) }
 
 // Translates every passage, by changing each run of its words.
