@@ -1,4 +1,4 @@
-import ./helpers { damaged_html, passage, sound_html }
+import ./helpers { damaged_html, passage, picked, sound_html }
 import ./passages { Piece }
 import ./tokens { HtmlParser }
 
@@ -151,6 +151,13 @@ test "names that a translation shares with its source don't decide the page's di
   )
 
   expect whole_page(source, "ar", [(source, target)]).contains(`dir="rtl"`) == is_right_to_left
+}
+
+test "no words that are kept from the source change a page's direction" (kept: List<u8>) {
+  names = picked([" Migrant", " Help", " Café", " o'clock", " مكتب", " دمشق", " עזרה", ","], kept)
+  (word, is_right_to_left) = each(("اسأل", true), ("Frag", false))
+  built = whole_page("Ask{names}", "ku", [("Ask{names}", "{word}{names}")])
+  expect built.contains(`dir="rtl"`) == is_right_to_left
 }
 
 test "shared words decide the direction if there are no others" {
