@@ -63,7 +63,7 @@ Should `prune` also give up rules 7 and 10? Its ticket says that it's then as if
 
 ### Built pages
 - A page that isn't fully translated is built anyway, with today's source wording wherever a translation is missing.
-- A page that has any new wording gets its language and direction on `<html>`, which is added if it's missing. The direction goes by the translation's letters.
+- A page that has any new wording gets its language and direction on `<html>`, which is added if it's missing. The direction goes by the translations' letters. Words that a translation shares with its source, in any case, don't count unless the page has no others.
 - In such a page, untranslated text is marked with the source's language. If it's right-to-left, or a translation has any right-to-left letter or mark, numbers and addresses are isolated so that they read from left to right.
 - A page that doesn't declare UTF-8 gets its translations as character references.
 - The files in pages/ that aren't leaflets are copied to each language's folder as they are.

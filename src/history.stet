@@ -42,8 +42,7 @@ pub fn are_alike(a: Passage, b: Passage) -> Bool {
 // A translation's words without its codes, and also with what they show, since a name or a short
 // number may be a code in one passage and words in the next.
 fn looks_of(target: Passage) -> List<Text> {
-  words = Passage { pieces: target.pieces.filter(piece => piece is :words(_)) }.shown()
-  var looks: List<Text> = [look_of(words)]
+  var looks: List<Text> = [look_of(target.own_words())]
   looks.push_unique(look_of(target.pieces.map(decoded).join("")))
   looks
 }

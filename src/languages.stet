@@ -29,6 +29,27 @@ pub fn direction_of(text: Str) -> Direction {
   if letters.count(is_right_to_left) * 3 > letters.size { :rtl } else { :ltr }
 }
 
+// Returns the letters of a text's words, apart from those that `other` has too, in any case.
+pub fn words_not_in(text: Str, other: Str) -> Text {
+  known = Set.of(words_of(other))
+  words_of(text).filter(word => not known.has(word)).join("")
+}
+
+// Arabic and Hebrew join short words to the next, even to a name in Latin letters.
+fn words_of(text: Str) -> List<Text> {
+  var words: List<Text> = [""], was_right_to_left = false
+  for c in unicode.name_key(text).chars {
+    if unicode.is_default_ignorable(c) { continue }
+    is_letter = unicode.is_letter(c)
+    is_in_word = is_letter or unicode.category(c) is :nonspacing_mark | :spacing_mark
+    if not is_in_word or is_right_to_left(c) != was_right_to_left { words.push("") }
+    if is_letter { words[words.size - 1].push_char(c) }
+    was_right_to_left = is_right_to_left(c)
+  }
+
+  words
+}
+
 // One right-to-left letter or mark is enough to reverse the groups of digits that follow it.
 pub fn can_reverse_numbers(text: Str) -> Bool {
   text.chars.any(c => is_right_to_left(c) or c is '\u{200f}' | '\u{202b}' | '\u{2067}')

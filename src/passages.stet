@@ -167,6 +167,11 @@ pub spec fn Passage.is_well_formed(self) -> Bool {
 // What a reader of the page sees.
 pub fn Passage.shown(self) -> Text { @pieces.map(piece => piece.shown()).join("") }
 
+// What's shown outside the codes.
+pub fn Passage.own_words(self) -> Text {
+  Passage { pieces: @pieces.filter(piece => piece is :words(_)) }.shown()
+}
+
 // For messages and notes.
 pub fn Passage.quoted(self) -> Text { "“{single_line(@shown())}”" }
 

@@ -2,7 +2,7 @@
 // page, and never from what a translator returned.
 import ./labels { Labels, is_marked }
 import ./languages { Direction, Language }
-import ./memory { Memory }
+import ./memory { Memory, Pair }
 import ./pages { Page, Slot }
 import ./passages { Code, Passage, Piece }
 import ./tokens { Edit, Span, are_in_order, in_order, with_edits }
@@ -23,12 +23,15 @@ pub fn rebuild(page: Page, memory: Memory, language: Language) -> Text {
     }
   }
 
-  targets = (page.sentences + page.attributes).filter_map(slot => new_wording(slot, memory))
-  if targets.is_empty() { return page.html }
+  translated = (page.sentences + page.attributes).filter_map(slot => {
+    Pair { source: slot.passage, target: try new_wording(slot, memory) }
+  })
+
+  if translated.is_empty() { return page.html }
 
   labels = Labels {
     language,
-    direction: direction_of(targets),
+    direction: direction_of_new_words(translated),
     source_direction: direction_of(page.passages()),
   }
 
@@ -78,8 +81,17 @@ fn new_wording(slot: Slot, memory: Memory) -> Passage? {
 }
 
 fn direction_of(passages: [Passage]) -> Direction {
-  words = passages.flat_map(passage => passage.pieces.filter(piece => piece is :words(_)))
-  languages.direction_of(Passage { pieces: words }.shown())
+  languages.direction_of(passages.map(passage => passage.own_words()).join(""))
+}
+
+// Names that stay as they were say nothing of the translation's language.
+fn direction_of_new_words(translated: [Pair]) -> Direction {
+  new_words = translated
+    .map(pair => languages.words_not_in(pair.target.shown(), pair.source.shown()))
+    .join("")
+
+  if new_words.is_empty() { return direction_of(translated.map(pair => pair.target)) }
+  languages.direction_of(new_words)
 }
 
 // What a translated page has in place of parts of its source. Each list is in the page's order.
