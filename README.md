@@ -64,6 +64,8 @@ Close each `translate="no"` element, unless HTML lets you omit its end tag, as w
 
 ## Limits
 - A number or an address of the kinds listed above, with no link or mark to protect it, can be changed by a translator, and a right-to-left page can show it out of order.
+- A right-to-left page shows a protected number out of order if only part of it is in an element that has right-to-left words and a direction of its own, as in `<bdi>اتصل 0808</bdi> 801`. Style sheets aren't read, so one that sets a direction can do the same.
+- What a space, a slash, a picture or an empty `translate="no"` element divides from a number isn't held to it, so "N 244" shows as "244 N" there. Put `translate="no"` around the whole.
 - Wording of more than 1,000 words gets no suggestion or draft, and isn't suggested. In looking for unconfirmed targets, it's taken to match any wording whose length allows that.
 - Each earlier translation that could give a draft is tried until one does. So `extract` is slow if thousands of sentences differ only in their codes, are all translated in different words, and give only drafts that would be refused. That takes about 40 seconds for 20,000 of them and 2,000 changes.
 - A pasted suggestion with no state counts as a new translation once any of its words or punctuation is changed, even to a character that looks like it, such as a ligature.
@@ -83,7 +85,7 @@ The proofs start from the words and tags that Python finds in a page, and are ab
 
 **1. No outdated translations.** A passage has all the words and tags of its sentence or attribute, in order, with spaces between the same words. So two wordings that differ in more than spacing are never one passage. The memory gives a translation only for the very passage that it was accepted for. A returned unit is accepted only if its source is among the current passages. Collecting those from the leaflets is only tested, and so is where a sentence begins and ends.
 
-**2 and 8. Links and numbers come back.** An accepted translation has exactly its source's codes for links, emphasis and phone numbers, no two of its pairs overlap, and the same numbers and addresses are found in its text. They may be in any order. Each code of a translated sentence is in the built page. Recognizing a number or an address, by its looks or by its link, is only tested. So is refusing a pair that was emptied, a code that moved into or out of one, or words that lengthen or divide a number or address that only its link protects. Nothing is proved about the order in which a right-to-left page shows a number's digits.
+**2 and 8. Links and numbers come back.** An accepted translation has exactly its source's codes for links, emphasis and phone numbers, no two of its pairs overlap, and the same numbers and addresses are found in its text. They may be in any order. Each code of a translated sentence is in the built page. Recognizing a number or an address, by its looks or by its link, is only tested. So is refusing a pair that was emptied, a code that moved into or out of one, or words that lengthen or divide a number or address that only its link protects.
 
 **3. The round trip.** A current passage that comes back as it went out, marked as translated, is accepted, unless that copy is superseded and there's no `--restore`. That's only tested for a passage whose suggestion or draft was the same as its own cleared translation. A page whose passages were all accepted that way, or have no translation, is rebuilt byte for byte. Choosing what goes out, the trip through XLIFF, and that a good translation with new words is accepted are only tested.
 
@@ -103,8 +105,10 @@ The proofs start from the words and tags that Python finds in a page, and are ab
 
 **12 and 13. Pruning.** In each memory that `prune` saves, the translations of the leaflets that it read are unchanged, and no others are in use. What was superseded stays so. `prune` saves only if it found leaflets, and found none to be unreadable or to have an unclosed element. Apart from taking its lock, it changes files only by saving memories. Reading a memory's text back puts no cleared translation in use again. That cleared translations aren't suggested, and that nothing but a returned file brings one back, are only tested.
 
+**14. Numbers in right-to-left pages.** Nothing is proved about the order in which a page shows a number, or about the page's direction. test/order.py has FriBidi lay out 10,000 generated paragraphs, if that's installed. No browser has been tried.
+
 ## What else is only tested or checked
-Nothing is proved about the Python, which reads HTML and reads and writes XLIFF in a sandbox with no access to your files. It's tested on examples and on generated pages, including damaged ones, and its reading of text is compared with a second tokenizer's, though never with a browser's. The whole command is compared with a plain model, as edits, returned files and prunes come in any order, and the search for similar wording with a slow one. Removing the report of a language that's gone, noticing an edited outgoing file, and isolating numbers in right-to-left text are only tested.
+Nothing is proved about the Python, which reads HTML and reads and writes XLIFF in a sandbox with no access to your files. It's tested on examples and on generated pages, including damaged ones, and its reading of text is compared with a second tokenizer's, though never with a browser's. The whole command is compared with a plain model, as edits, returned files and prunes come in any order, and the search for similar wording with a slow one. Removing the report of a language that's gone, and noticing an edited outgoing file, are only tested.
 
 These are checked at run time:
 - Saved translations are checked again whenever they're loaded.

@@ -149,7 +149,7 @@ fn joiner_size(chars: [Char]) -> Int {
 }
 
 pub fn is_gap(c: Char) -> Bool { c is ' ' | '\u{a0}' | '\u{2000}'..='\u{200a}' | '\u{202f}' }
-fn is_dash(c: Char) -> Bool { c is '-' | '\u{2010}'..='\u{2013}' | '\u{2212}' }
+pub fn is_dash(c: Char) -> Bool { c is '-' | '\u{2010}'..='\u{2013}' | '\u{2212}' }
 
 const max_service_code_size = 182  // This limit comes from the USSD standard.
 

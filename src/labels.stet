@@ -1,9 +1,31 @@
 // Changes what a page says about its own language and direction.
 import ./languages { Direction, Language }
-import ./pages { Page }
+import ./isolation { Mark }
+import ./pages { Page, Slot }
+import ./passages { Passage }
 import ./tokens { Attribute, Edit, Span, Token }
 
-pub data Labels { language: Language, direction: Direction, source_direction: Direction }
+pub data Labels {
+  language: Language,
+  direction: Direction,
+  source_direction: Direction,
+  // Where the elements start that stay left-to-right, as <bdo dir="ltr">15</bdo> has to.
+  unturned: Set<Size>,
+}
+
+// Returns where each element in a translated sentence starts, if it has no right-to-left words.
+pub fn left_to_right_elements(slot: Slot, target: Passage) -> List<Size> {
+  var counts: List<Int> = [0]
+  for piece in target.pieces {
+    counts.push(
+      counts[counts.size - 1] + Int(piece is :words(text) and languages.has_right_to_left(text))
+    )
+  }
+
+  target.extents()
+    .filter(extent => counts[extent.first] == counts[extent.end])
+    .map(extent => slot.tags[extent.start_tag].start)
+}
 
 pub fn Labels.edits(self, page: Page) -> List<Edit> {
   // Labeling replaces nothing but labels, so it can't lose a link.
@@ -18,12 +40,21 @@ pub fn Labels.edits(self, page: Page) -> List<Edit> {
   }
 
   if root_of(page) is some(root) {
-    at = root.span.start + "<html".size
-    edits.push(Edit { span: Span { start: at, end: at }, text: @missing_labels(root) })
+    edits.push(insertion(root.span.start + "<html".size, @missing_labels(root)))
+  }
+
+  // A kept element is isolated as a whole, but an isolate doesn't outlast its line.
+  if @direction is :rtl {
+    for line_break in page.sentences.flat_map(slot => slot.kept_breaks) {
+      edits.push(insertion(line_break.start, Mark.end.html))
+      edits.push(insertion(line_break.end, Mark.start.html))
+    }
   }
 
   edits
 }
+
+fn insertion(at: Size, text: Str) -> Edit { Edit { span: Span { start: at, end: at }, text } }
 
 spec fn is_label(span: Span, page: Page) -> Bool {
   span.start == span.end or any tag in page.tags {
@@ -39,6 +70,7 @@ fn Labels.new_value(self, tag: Token, attribute: Attribute, source_language: Str
   match attribute.name[..] {
     "lang" | "xml:lang" if is_root or languages.is_same(attribute.value, source_language) =>
       @language
+    "dir" if @direction is :rtl and @unturned.has(tag.span.start) => none
     "dir" if is_root or attribute.value.equals_no_case_ascii(@source_direction.name) =>
       @direction.name
     else => none
@@ -61,10 +93,12 @@ fn Labels.missing_labels(self, root: Token?) -> Text {
 
 // Marks source wording in a translated page, so that it's shown and read aloud properly. It's
 // either waiting for a translation, or meant to stay, as a name or a phone number is.
-pub fn Labels.marked(self, html: Str, page: Page, is_waiting: Bool) -> Text {
+pub fn Labels.marked(self, html: Str, page: Page, slot: Slot, is_waiting: Bool) -> Text {
   claim is_marked(result, html, page)
 
-  if is_waiting {
+  // A <bdi> would take its direction from the right-to-left words, and reverse a number before
+  // them.
+  if is_waiting or (@direction is :rtl and languages.can_reverse_numbers(slot.passage.shown())) {
     "<span lang=\"{page.language}\" dir=\"{@source_direction.name}\">{html}</span>"
   } else if @direction is :rtl {
     "<bdi>{html}</bdi>"

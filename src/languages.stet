@@ -50,6 +50,8 @@ fn words_of(text: Str) -> List<Text> {
   words
 }
 
+pub fn has_right_to_left(text: Str) -> Bool { text.chars.any(is_right_to_left) }
+
 // One right-to-left letter or mark is enough to reverse the groups of digits that follow it.
 pub fn can_reverse_numbers(text: Str) -> Bool {
   text.chars.any(c => is_right_to_left(c) or c is '\u{200f}' | '\u{202b}' | '\u{2067}')

@@ -23,6 +23,8 @@ pub data Node {
 
 pub fn Node.needs_translating(self) -> Bool { @token.kind is :word and not @scope.is_kept }
 
+pub fn Node.is_line_break(self) -> Bool { @token.kind is :empty_tag and @token.text == "br" }
+
 // No word is a boundary, and only tags have partners.
 pub spec fn is_outline(nodes: [Node]) -> Bool {
   every at, node in nodes {

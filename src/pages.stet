@@ -19,6 +19,7 @@ pub data Slot {
   setting: Setting,
   passage: Passage,
   tags: Map<Code, Span> = Map(),  // Where each code that isn't a contact came from.
+  kept_breaks: List<Span> = [],   // The line breaks in the kept text of those codes.
 }
 
 // A translate="no" element that lacks its end tag, and so may keep advice from the translators.
@@ -259,7 +260,8 @@ fn sentence_slot(html: Str, nodes: [Node], range: Range) -> Slot {
   claim is_tidy(result.passage.pieces) and result.passage.is_nested()
 
   var pieces = List<Piece>(), tags = Map<Code, Span>(), open_ids = List<Text>(), id_count = 0
-  var links_inside = Map<Text, List<Destination>>(), at = range.first
+  var links_inside = Map<Text, List<Destination>>(), kept_breaks = List<Span>()
+  var at = range.first
   while at < range.end {
     invariant range.first <= at <= range.end
     invariant passages.open_pairs(pieces) == open_ids
@@ -302,6 +304,7 @@ fn sentence_slot(html: Str, nodes: [Node], range: Range) -> Slot {
       == symbols_of(pieces) + wording.symbols_in(:code(code))
     pieces.push(:code(code))
     tags[code] = span
+    kept_breaks.append(breaks_in(code, nodes[at..last]))
     at = last + 1
   }
 
@@ -319,7 +322,13 @@ fn sentence_slot(html: Str, nodes: [Node], range: Range) -> Slot {
     setting: if first.scope.is_plain { :plain } else { :markup },
     passage: passage.with_contacts_protected(links.find(passage, link_around, links_inside)),
     tags,
+    kept_breaks,
   }
+}
+
+fn breaks_in(code: Code, nodes: [Node]) -> List<Span> {
+  if Piece.code(code).shown().is_blank() { return [] }
+  nodes.filter(node => node.is_line_break()).map(node => node.token.span)
 }
 
 spec fn is_attribute_slot(slot: Slot, attribute: Attribute) -> Bool {

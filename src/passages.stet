@@ -155,6 +155,24 @@ pub proof fn nests_throughout(pieces: [Piece], size: Int) {
   if size < pieces.size { nests_throughout(pieces[..pieces.size - 1], size) }
 }
 
+// An element that starts in a passage, and the positions of the pieces that are inside it.
+pub data Extent { start_tag: Code, first: Size, end: Size }
+
+pub fn Passage.extents(self) -> List<Extent> {
+  var found = List<Extent>(), open = List<Size>()
+  for at, piece in @pieces {
+    :code(code) = piece else continue
+    if code.role is :open {
+      open.push(found.size)
+      found.push(Extent { start_tag: code, first: at + 1, end: @pieces.size })
+    } else if code.role is :close and open.pop() is some(last) {
+      found[last].end = at
+    }
+  }
+
+  found
+}
+
 pub fn Passage.has_letters(self) -> Bool {
   @pieces.any(piece => piece is :words(text) and text.char_list().any(unicode.is_letter))
 }

@@ -1,12 +1,12 @@
 // Makes a translated page by replacing parts of the source. Tags are always copied from the source
 // page, and never from what a translator returned.
-import ./labels { Labels, is_marked }
+import ./labels { Labels, is_marked, left_to_right_elements }
 import ./languages { Direction, Language }
 import ./memory { Memory, Pair }
 import ./pages { Page, Slot }
 import ./passages { Code, Passage, Piece }
 import ./tokens { Edit, Span, are_in_order, in_order, with_edits }
-import ./writing { Writer, has_piece, is_written }
+import ./writing { Writer, has_code, is_written }
 
 pub fn rebuild(page: Page, memory: Memory, language: Language) -> Text {
   // Returning every passage untranslated gives back the original, byte for byte.
@@ -33,6 +33,10 @@ pub fn rebuild(page: Page, memory: Memory, language: Language) -> Text {
     language,
     direction: direction_of_new_words(translated),
     source_direction: direction_of(page.passages()),
+    unturned: Set.of(page.sentences.flat_map(slot => {
+      target = memory.translation_of(slot.passage) else return []
+      left_to_right_elements(slot, target)
+    })),
   }
 
   Changes.of(page, memory, labels).applied_to(page)
@@ -51,15 +55,14 @@ pub proof fn no_link_or_number_is_lost(
   require not is_untranslated(slot, memory)
   claim if rebuild(page, memory, language) returns built {
     any changes: Changes {
-      changes.are_right(page, memory)
-        and has_piece(built, page.html, slot, :code(code), changes.tags)
+      changes.are_right(page, memory) and has_code(built, page.html, slot, code, changes.tags)
     }
   }
 
   prove every changes: Changes {
     every built: Text {
       if changes.are_right(page, memory) and changes.produce(page, built) {
-        has_piece(built, page.html, slot, :code(code), changes.tags)
+        has_code(built, page.html, slot, code, changes.tags)
       }
     }
   } by {
@@ -118,7 +121,7 @@ fn Changes.of(page: Page, memory: Memory, labels: Labels) -> Changes {
     original = slot.span.edited(page.html, attributes)
     is_waiting = not is_kept and memory.translation_of(slot.passage) is none
     text = if slot.setting is :markup {
-      labels.marked(original, page, is_waiting)
+      labels.marked(original, page, slot, is_waiting)
     } else {
       original
     }
@@ -254,7 +257,7 @@ proof fn changes_keep_code(
   require slot.passage.pieces.has(:code(code))
   require not is_untranslated(slot, memory)
   claim if changes.are_right(page, memory) and changes.produce(page, built) {
-    has_piece(built, page.html, slot, :code(code), changes.tags)
+    has_code(built, page.html, slot, code, changes.tags)
   }
 
   target = current_wording(slot, memory)
@@ -262,7 +265,7 @@ proof fn changes_keep_code(
   if changes.texts.first_where(each => rewrites(each, page, slot, target, changes.tags))
       is some(change) {
     prove target.codes().count_of(code) == slot.passage.codes().count_of(code)
-    writing.every_piece_is_written(change.text, page.html, slot, target, changes.tags, :code(code))
+    writing.every_code_is_written(change.text, page.html, slot, target, changes.tags, code)
     content_has_each_text(page.html.size, page, changes.texts, changes.tags, change)
   }
 }

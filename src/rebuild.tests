@@ -81,7 +81,7 @@ test "phone numbers read from left to right in a right-to-left page" {
     "ar",
   )
     == "<title>Ring &#x2066;116 123&#x2069;</title>"
-      + "<p>اتصل <b>&#x2066;0808</b> 801&#x2069; الآن<td><bdi>020 7946</bdi>"
+      + "<p>اتصل &#x2066;<b>0808</b> 801&#x2069; الآن<td><bdi>020 7946</bdi>"
 }
 
 test "a short number in its link reads from left to right" {
@@ -139,6 +139,28 @@ test "a number is isolated whole, with the tags and the Latin letters that are p
   )
 
   expect in_arabic("Call {number} now.") == "اتصل &#x2066;{number}&#x2069; الآن."
+}
+
+test "only the Latin letters that touch a number are isolated with it" {
+  expect in_arabic("Call Aid EX160 or I-589, now.")
+    == "اتصل Aid &#x2066;EX160&#x2069; or &#x2066;I-589&#x2069;, الآن."
+  expect body("Call 999", [("Call [c1:999]", "اتصل بِ[c1:999]-الآن")], "ar")
+    == "اتصل بِ&#x2066;999&#x2069;-الآن"
+}
+
+test "an element in a sentence turns right-to-left only if its words do" {
+  expect in_arabic("<i dir=ltr>Call</i> <bdo dir=ltr>15</bdo>.")
+    == `<i dir="rtl">اتصل</i> <bdo dir=ltr>15</bdo>.`
+}
+
+test "each line of a kept element is isolated" {
+  expect in_arabic("Call <i translate=no>Aid<br>0808 801</i>.")
+    == "اتصل &#x2066;<i translate=no>Aid&#x2069;<br>&#x2066;0808 801</i>&#x2069;."
+}
+
+test "kept text with right-to-left words keeps the leaflet's direction" {
+  expect in_arabic("Call<p translate=no>0808 801 مكتب")
+    == `اتصل<p translate=no><span lang="en" dir="ltr">0808 801 مكتب</span>`
 }
 
 test "names that a translation shares with its source don't decide the page's direction" {

@@ -55,9 +55,7 @@ fn blocks(nodes: [Node]) -> List<Range> {
 }
 
 fn is_gap(node: Node) -> Bool {
-  node.token.kind is :space | :comment
-    or (node.token.kind is :empty_tag and node.token.text == "br")
-    or node.token.is_whole_picture()
+  node.token.kind is :space | :comment or node.is_line_break() or node.token.is_whole_picture()
 }
 
 fn trimmed(nodes: [Node], range: Range) -> Range {

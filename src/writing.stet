@@ -1,12 +1,9 @@
 // Writes a passage as HTML, with its words escaped and its tags copied from the source page.
+import ./isolation { Marks }
 import ./languages { Direction }
 import ./pages { Slot }
-import ./passages { Passage, Piece }
+import ./passages { Code, Passage, Piece }
 import ./tokens { Edit, are_in_order, with_edits }
-
-// In a right-to-left line, "020 7946 0000" shows as "0000 7946 020" unless it's between these.
-const left_to_right_isolate = "&#x2066;"
-const end_of_isolate = "&#x2069;"
 
 pub data Writer { html: Str, direction: Direction, is_utf8: Bool }
 
@@ -15,6 +12,12 @@ pub fn Writer.written(self, slot: Slot, target: Passage, tag_edits: [Edit]) -> T
   proved require are_in_order(tag_edits)
   claim is_written(result, @html, slot, target, tag_edits)
 
+  marks = if @direction is :rtl or languages.can_reverse_numbers(target.shown()) {
+    isolation.marks_for(target.pieces)
+  } else {
+    List.filled(target.pieces.size, Marks {})
+  }
+
   var parts = List<Text>()
   for at, piece in target.pieces {
     invariant parts.size == at
@@ -22,23 +25,43 @@ pub fn Writer.written(self, slot: Slot, target: Passage, tag_edits: [Edit]) -> T
       is_html_of(part, @html, slot, target.pieces[done], tag_edits)
     }
 
-    if piece is :code(code) and code.role is not :contact {
-      tag = slot.tags.get(code) else panic("a translation has only its source's codes")
-      parts.push(tag.edited(@html, tag_edits))
-    } else {
-      parts.push(@escaped(piece.shown()))
-    }
-  }
-
-  if @direction is :rtl or languages.can_reverse_numbers(target.shown()) {
-    isolate_protected_text(target.pieces, edit parts)
+    parts.push(match piece {
+      :words(text) => @written_words(text, marks[at])
+      :code(code) => @written_code(slot, code, tag_edits, marks[at])
+    })
   }
 
   output = parts.join("")
   if slot.setting is :attribute(name) { "{name}=\"{output}\"" } else { output }
 }
 
-// The text is each of the passage's pieces in turn, with nothing added but isolates.
+fn Writer.written_words(self, text: Str, marks: Marks) -> Text {
+  claim is_html_of_words(result, text)
+
+  trail_start = text.size - marks.trail
+  lead = @escaped(text[..marks.lead])
+  middle = @escaped(text[marks.lead..trail_start])
+  trail = @escaped(text[trail_start..])
+  lead + marks.first.html + middle + marks.last.html + trail
+}
+
+fn Writer.written_code(self, slot: Slot, code: Code, tag_edits: [Edit], marks: Marks) -> Text {
+  proved require are_in_order(tag_edits)
+  claim is_html_of(result, @html, slot, :code(code), tag_edits)
+
+  bare = if code.role is :contact {
+    @escaped(code.text)
+  } else {
+    tag = slot.tags.get(code) else panic("a translation has only its source's codes")
+    tag.edited(@html, tag_edits)
+  }
+
+  marked = marks.first.html + bare + marks.last.html
+  prove is_html_of_code(bare, @html, slot, code, tag_edits) and is_between_marks(marked, bare)
+  marked
+}
+
+// The text is each of the passage's pieces in turn, with nothing added but marks of direction.
 pub spec fn is_written(
   text: [u8],
   html: Str,
@@ -49,11 +72,7 @@ pub spec fn is_written(
   opaque
   any parts: List<Text> {
     parts.size == passage.pieces.size
-      and (every at, part in parts {
-        any bare: Text {
-          is_isolated(part, bare) and is_html_of(bare, html, slot, passage.pieces[at], tag_edits)
-        }
-      })
+      and (every at, part in parts { is_html_of(part, html, slot, passage.pieces[at], tag_edits) })
       and text
         == if slot.setting is :attribute(name) {
           name + "=\"" + parts.join("") + "\""
@@ -63,37 +82,65 @@ pub spec fn is_written(
   }
 }
 
-// A tag is the source page's own. Words and contacts are escaped.
 spec fn is_html_of(text: [u8], html: Str, slot: Slot, piece: Piece, tag_edits: [Edit]) -> Bool {
   match piece {
-    :words(words) => is_escaped(text, words)
-    :code(code) if code.role is :contact => is_escaped(text, code.text)
-    :code(code) =>
-      slot.tags.get(code) is some(tag) and text == with_edits(html, tag.start, tag.end, tag_edits)
+    :words(words) => is_html_of_words(text, words)
+    :code(code) => any bare: Text {
+      is_html_of_code(bare, html, slot, code, tag_edits) and is_between_marks(text, bare)
+    }
   }
 }
 
-pub spec fn has_piece(text: [u8], html: Str, slot: Slot, piece: Piece, tag_edits: [Edit]) -> Bool {
+spec fn is_between_marks(text: [u8], bare: [u8]) -> Bool {
+  any marks: Marks { text == marks.first.html + bare + marks.last.html }
+}
+
+// All of the words are there, escaped.
+spec fn is_html_of_words(text: [u8], words: Str) -> Bool {
+  opaque
+  any marks: Marks {
+    any is_utf8: Bool {
+      trail_start = words.size - marks.trail
+      marks.lead <= trail_start
+        and words.is_boundary(marks.lead)
+        and words.is_boundary(trail_start)
+        and text
+          == references(words[..marks.lead], is_utf8)
+            + marks.first.html
+            + references(words[marks.lead..trail_start], is_utf8)
+            + marks.last.html
+            + references(words[trail_start..], is_utf8)
+    }
+  }
+}
+
+// A tag is the source page's own, and a contact is escaped.
+spec fn is_html_of_code(text: [u8], html: Str, slot: Slot, code: Code, tag_edits: [Edit]) -> Bool {
+  if code.role is :contact { return is_escaped(text, code.text) }
+  slot.tags.get(code) is some(tag) and text == with_edits(html, tag.start, tag.end, tag_edits)
+}
+
+pub spec fn has_code(text: [u8], html: Str, slot: Slot, code: Code, tag_edits: [Edit]) -> Bool {
   any part: Text {
-    is_html_of(part, html, slot, piece, tag_edits) and text.contains(part)
+    is_html_of_code(part, html, slot, code, tag_edits) and text.contains(part)
   }
 }
 
-pub proof fn every_piece_is_written(
+pub proof fn every_code_is_written(
   text: Str,
   html: Str,
   slot: Slot,
   passage: Passage,
   tag_edits: [Edit],
-  piece: Piece,
+  code: Code,
 ) {
-  require is_written(text, html, slot, passage, tag_edits), passage.pieces.has(piece)
-  claim has_piece(text, html, slot, piece, tag_edits)
+  require is_written(text, html, slot, passage, tag_edits), passage.pieces.has(:code(code))
+  claim has_code(text, html, slot, code, tag_edits)
 
   prove every parts: List<Text> {
     every part in parts {
       every bare: Text {
-        if is_isolated(part, bare) { parts.join("").contains(bare) }
+        if part.contains(bare) { parts.join("").contains(bare) }
       }
     }
   } by {
@@ -104,53 +151,16 @@ pub proof fn every_piece_is_written(
 proof fn joined_has_each(parts: [Text]) {
   claim every part in parts {
     every bare: Text {
-      if is_isolated(part, bare) { parts.join("").contains(bare) }
+      if part.contains(bare) { parts.join("").contains(bare) }
     }
   }
 
   if parts.size > 0 { joined_has_each(parts[..parts.size - 1]) }
 }
 
-spec fn is_isolated(text: [u8], bare: [u8]) -> Bool {
-  text == bare
-    or text == left_to_right_isolate + bare
-    or text == bare + end_of_isolate
-    or text == left_to_right_isolate + bare + end_of_isolate
-}
-
-// `parts` has the HTML of each piece. A number that tags divide is isolated as a whole.
-fn isolate_protected_text(pieces: [Piece], edit parts: [Text]) {
-  claim every at, part in parts { is_isolated(part, (old parts)[at]) }
-
-  var last_isolated: Size? = none
-  for at, piece in pieces {
-    invariant every each, part in parts {
-      is_isolated(part, (old parts)[each]) and (each < at or part == (old parts)[each])
-    }
-
-    invariant if last_isolated is some(last) {
-      last < at
-        and if last < parts.size {
-          parts[last] == (old parts)[last]
-            or parts[last] == left_to_right_isolate + (old parts)[last]
-        }
-    }
-
-    shown = piece.shown()
-    if piece is :code(_) and not shown.is_blank() {
-      if last_isolated is none { parts[at].insert(0, left_to_right_isolate) }
-      last_isolated = at
-    } else if not shown.is_empty() and last_isolated.take() is some(last) {
-      parts[last].add(end_of_isolate)
-    }
-  }
-
-  if last_isolated is some(last) { parts[last].add(end_of_isolate) }
-}
-
 // A page that doesn't say that it's UTF-8 gets character references, which work in any encoding.
 fn Writer.escaped(self, text: Str) -> Text {
-  claim is_escaped(result, text)
+  claim result == references(text, @is_utf8)
 
   // Nothing that a translator types can start a tag, or end an attribute.
   claim every byte in result.bytes { byte is not '<' | '>' | '"' }
