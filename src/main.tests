@@ -867,6 +867,36 @@ test "a mistake stays superseded when its correction is cleared" with scenarios 
   })
 }
 
+test "after a prune, an old file doesn't replace a fresh translation unless it's restored"
+    with scenarios {
+  with_project(() => {
+    advice = "<p>Do not sign the form.</p>"
+    write_file("pages/help.html", advice)
+    translate("old.xlf", ["Unterschreiben Sie das Formular."])
+    _ = run_command("build old.xlf")
+    write_file("pages/help.html", help_page)
+    expect run_command("prune").stdout == "de: 1 outdated translation cleared\n"
+
+    write_file("pages/help.html", advice)
+    translate("new.xlf", ["Unterschreiben Sie das Formular nicht."])
+    accepted = "1 accepted, 0 refused, 0 unfinished\nde: 1 of 1 page ready\n"
+    expect run_command("build new.xlf") == CommandResult { stdout: "new.xlf: {accepted}" }
+
+    saved = text_of("translations/de.json")
+    expect run_command("build old.xlf new.xlf") == CommandResult {
+      stdout: "old.xlf: 0 accepted, 0 refused, 0 unfinished, 1 superseded\nnew.xlf: {accepted}",
+    }
+
+    expect text_of("translations/de.json") == saved
+    expect text_of("site/de/help.html").contains("Formular nicht.")
+
+    expect run_command("build --restore old.xlf") == CommandResult { stdout: "old.xlf: {accepted}" }
+    expect run_command("build old.xlf") == CommandResult { stdout: "old.xlf: {accepted}" }
+    expect run_command("build new.xlf").stdout.contains("0 unfinished, 1 superseded\n")
+    expect text_of("site/de/help.html").contains("Formular.")
+  })
+}
+
 test "whatever fails, pruning clears all that's outdated or none of it" with scenarios {
   with_project(() => {
     translate_and_revise()
