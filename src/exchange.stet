@@ -183,6 +183,8 @@ pub fn receive(
 
   // No correction is undone unless the user asks for that.
   claim restore or memory.restores_nothing(old memory)
+  claim restore or memory.lets_nothing_cleared_replace(old memory)
+  claim identical(memory.cleared, (old memory).cleared)
 
   // No other translation changes, and none does if the unit isn't accepted.
   claim every other: Passage {

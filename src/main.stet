@@ -239,6 +239,12 @@ fn build(returned: [cli.File], restore: Bool, edit problems: Problems) {
     last project.load_memory(language) returned was and (restore or now.restores_nothing(was))
   }
 
+  // Nor does a cleared translation take the place of one that's in use.
+  claim before project.save_memory(language, now) {
+    last project.load_memory(language) returned was
+      and (restore or now.lets_nothing_cleared_replace(was))
+  }
+
   _lock = project.lock()
   remove_orphaned_reports(edit problems)
   known = known_languages()

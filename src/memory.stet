@@ -43,6 +43,14 @@ pub spec fn Memory.restores_nothing(self, earlier: Memory) -> Bool {
   every pair in earlier.superseded { @superseded.has(pair) }
 }
 
+// No translation that was in use has given way to one that had been cleared.
+pub spec fn Memory.lets_nothing_cleared_replace(self, earlier: Memory) -> Bool {
+  every source, was in earlier.accepted {
+    @accepted.get(source) is some(now)
+      and (now.target == was.target or not earlier.cleared.has(Pair { source, target: now.target }))
+  }
+}
+
 // It has just the earlier translations of current wording, unchanged, and can recognize the others.
 pub spec fn Memory.is_pruned_from(self, earlier: Memory, current: Set<Passage>) -> Bool {
   (every passage in current { @accepted.get(passage) == earlier.accepted.get(passage) })
