@@ -1,9 +1,7 @@
 # Notes
 
 ## Open questions about the spec
-Should `prune` also give up rules 7 and 10? Its ticket says that it's then as if the wording had never been translated, but names neither rule, so both are kept:
-- A superseded translation stays superseded, since an old file could otherwise bring back a mistake that had been corrected.
-- A cleared translation still makes a target that repeats it unconfirmed, since a volunteer may have it as a suggestion. Nothing records which suggestions went out, so this goes for all of them. Their words therefore stay in translations/, and that file doesn't shrink.
+- Should an old file be noticed if an editor has changed its spacing or invisible characters? Those are disregarded in looking for a pasted suggestion. But a superseded or cleared translation is recognized only as it was typed, so that a correction may mend just a space or a code.
 
 ## Rules that must always hold
 1. A translation is never used for any wording but the one that it translates.
@@ -20,6 +18,7 @@ Should `prune` also give up rules 7 and 10? Its ticket says that it's then as if
 12. Pruning, even if it's interrupted, never takes away or changes a translation that a leaflet uses today.
 13. A cleared translation is never suggested or built into a page again, unless a returned file brings it back.
 14. A protected number reads in a right-to-left page as it does in the leaflet.
+15. Without `--restore`, a cleared translation never replaces one that's in use.
 
 ## Other rules
 
@@ -59,7 +58,8 @@ Should `prune` also give up rules 7 and 10? Its ticket says that it's then as if
 ### Pruning
 - Refused attempts at outdated wording are dropped too, but aren't counted.
 - Nothing is cleared in any language if the file of one that's to be pruned is damaged or can't be read.
-- A cleared translation isn't superseded. When its file comes back it counts as new wording, so it replaces a translation that was made afresh.
+- `prune` keeps rules 7 and 10, so cleared words stay in translations/. Nothing records which suggestions went out, so any cleared translation can make a target unconfirmed.
+- Counting a cleared translation as superseded isn't remembered. If the one in use is cleared too, whichever comes back first is used.
 - A passage's own cleared translation needs no confirming, even if similar wording has the same one. But if the passage's suggestion or draft repeats it, the unit goes out under a second id, and a target with that id does need confirming (rule 10).
 
 ### Built pages

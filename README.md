@@ -38,7 +38,7 @@ NOT READY  help.html: 1 of 2 passages translated
 **To correct a translation,** edit its returned file and build with it again. The wording that it replaces is then *superseded* for that passage and language. If that comes back, it's counted and changes nothing. `build --restore FILE...` accepts it again, and supersedes the one that was in use.
 
 **To stop withdrawn advice from being suggested,** run `prune`. It prints a line for each language, such as `de: 2 outdated translations cleared` or `de: nothing to clear`.
-- A cleared translation gives no suggestion or draft, and reports don't count it. If a leaflet says its wording again, that goes out like any new passage. It can be translated afresh, or from the file that brought its translation before.
+- A cleared translation gives no suggestion or draft, and reports don't count it. If a leaflet says its wording again, that goes out like any new passage. It can be translated afresh, or from the file that brought its translation before. While a different translation is in use, the cleared one is counted as superseded, and only `--restore` brings it back.
 - outgoing/, site/ and reports/ catch up at the next `extract` or `build`.
 - What was superseded stays so, and a suggestion that a volunteer already has still needs confirming. For that, the cleared words stay in translations/, in a list of their own.
 - It clears nothing, says why and exits with 2 if a named language isn't the project's, a leaflet can't be read or has an unclosed `translate="no"` element, a file to be pruned is damaged, or there are no leaflets or no languages.
@@ -87,7 +87,7 @@ The proofs start from the words and tags that Python finds in a page, and are ab
 
 **2 and 8. Links and numbers come back.** An accepted translation has exactly its source's codes for links, emphasis and phone numbers, no two of its pairs overlap, and the same numbers and addresses are found in its text. They may be in any order. Each code of a translated sentence is in the built page. Recognizing a number or an address, by its looks or by its link, is only tested. So is refusing a pair that was emptied, a code that moved into or out of one, or words that lengthen or divide a number or address that only its link protects.
 
-**3. The round trip.** A current passage that comes back as it went out, marked as translated, is accepted, unless that copy is superseded and there's no `--restore`. That's only tested for a passage whose suggestion or draft was the same as its own cleared translation. A page whose passages were all accepted that way, or have no translation, is rebuilt byte for byte. Choosing what goes out, the trip through XLIFF, and that a good translation with new words is accepted are only tested.
+**3. The round trip.** A current passage that comes back as it went out, marked as translated, is accepted, unless there's no `--restore` and that copy is superseded, or is cleared while another translation is in use. That's only tested for a passage whose suggestion or draft repeated a translation that it once had. A page whose passages were all accepted that way, or have no translation, is rebuilt byte for byte. Choosing what goes out, the trip through XLIFF, and that a good translation with new words is accepted are only tested.
 
 **4. Readiness.** Each word, and each attribute for readers, is in a passage, unless it's in an element that's kept, or its sentence or attribute has no letters outside its codes. The report counts a page as ready, and gives it a READY line, just when each of its passages has a translation and no unclosed element was found in it. No other line starts with READY. A report is saved only after its pages were built from the same leaflets and from that language's memory, and the old report is removed before they are. Which elements are kept, which attributes are for readers, that no word is taken for an address, and the counts of passages are only tested.
 
@@ -95,7 +95,7 @@ The proofs start from the words and tags that Python finds in a page, and are ab
 
 **6. Nothing accepted is lost.** The text that a memory is saved as can always be read back, and gives the same translations. A returned unit changes no other passage's translation, and none if it isn't accepted. Except by `prune`, a memory is saved only if it still has a translation of each passage that had one when it was loaded.
 
-**7. Corrections last.** A translation that a different one replaces becomes superseded, and a superseded one is never in use. Without `--restore`, each memory that a build saves still has all that was superseded when it was loaded, and reading its text back loses none of that. Reading the flag is only tested.
+**7 and 15. Corrections last.** A translation that a different one replaces becomes superseded, and a superseded one is never in use. Without `--restore`, each memory that a build saves still has all that was superseded when it was loaded, and reading its text back loses none of that. Nor has any translation that was in use given way to one that had been cleared. Reading the flag is only tested.
 
 **9. Withdrawn files are kept.** Moving a file to withdrawn/ uses no call that writes over another. It removes the original only after making a copy or finding one. Comparing the two, and choosing which files to move, are only tested.
 

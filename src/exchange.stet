@@ -120,7 +120,7 @@ pub type Outcome =
   | outdated    // No leaflet has this wording any more.
   | source_edited
   | refused(Refusal)
-  | superseded   // A different translation has replaced this one.
+  | superseded   // A different translation has taken this one's place.
   | unconfirmed  // It's the translation of similar wording, and nobody has said that it still fits.
 
 // `current` has every passage that's in the leaflets today. With `restore`, a superseded
@@ -150,10 +150,11 @@ pub fn receive(
 
   // Only a superseded translation is turned away as one, and it changes nothing.
   claim if result is :superseded {
-    not restore and identical(memory, old memory) and memory.superseded.has(Pair {
-      source: Passage.of(unit.source),
-      target: Passage.of(unit.target),
-    })
+    pair = Pair { source: Passage.of(unit.source), target: Passage.of(unit.target) }
+    has_another = memory.accepted.get(pair.source) is some(kept) and kept.target != pair.target
+    not restore
+      and identical(memory, old memory)
+      and (memory.superseded.has(pair) or (memory.cleared.has(pair) and has_another))
   }
 
   // Unless it's marked as translated, a target is accepted only if it has no state at all, and is
@@ -199,7 +200,7 @@ pub fn receive(
   has_first_id = unit.id == unit_id(source)
   if not has_first_id and unit.id != second_id(source) { return :source_edited }
   if not current.has(source) { return :outdated }
-  if not restore and memory.superseded.has(Pair { source, target }) { return :superseded }
+  if not restore and memory.is_superseded(Pair { source, target }) { return :superseded }
 
   is_own =
     memory.translation_of(source) == target or (has_first_id and memory.has_had(source, target))

@@ -958,11 +958,16 @@ type Model {
   verbs: Map<Advice, Text> = Map(),
   ever_used: Set<(Advice, Text)> = Set(),
   superseded: Set<(Advice, Text)> = Set(),
+  cleared: Set<(Advice, Text)> = Set(),
 }
 
 fn Model.take_in(edit self, advice: Advice, verb: Text) {
   if @superseded.has((advice, verb)) { return }
-  if @verbs.get(advice) is some(earlier) and earlier != verb { @superseded.add((advice, earlier)) }
+  if @verbs.get(advice) is some(earlier) and earlier != verb {
+    if @cleared.has((advice, verb)) { return }
+    @superseded.add((advice, earlier))
+  }
+
   @verbs[advice] = verb
   @ever_used.add((advice, verb))
 }
@@ -1045,6 +1050,10 @@ fn expect_agreement(steps: [Step]) {
       }
       :prune => {
         count = model.verbs.count((advice, _) => not model.leaflet.has(advice))
+        for advice, verb in model.verbs {
+          if not model.leaflet.has(advice) { model.cleared.add((advice, verb)) }
+        }
+
         model.verbs.retain((advice, _) => model.leaflet.has(advice))
         expect run_command("prune").stdout
           .starts_with(if count == 0 { "de: nothing" } else { "de: {count} outdated" })
@@ -1107,5 +1116,20 @@ test "a cleared translation returns only by its file, or by a draft that's confi
     :prune,
     :rewrite(true, :call_other),
     :send_drafts_back(1, false),
+  ]))
+}
+
+test "a cleared translation comes back only while there's no other in use" with scenarios {
+  with_project(() => expect_agreement([
+    :send_back(0, :confirmed_copy),
+    :rewrite(true, :never_call),
+    :prune,
+    :rewrite(true, :call),
+    :send_back(0, :translated),
+    :send_back(0, :confirmed_copy),
+    :rewrite(true, :never_call),
+    each(Step.prune, :send_out),
+    :rewrite(true, :call),
+    :send_back(0, :confirmed_copy),
   ]))
 }

@@ -81,6 +81,14 @@ pub fn Memory.has_had(self, source: Passage, target: Passage) -> Bool {
   @translation_of(source) == target or @superseded.has(pair) or @cleared.has(pair)
 }
 
+// A cleared translation counts as superseded while a different one is in use.
+pub fn Memory.is_superseded(self, pair: Pair) -> Bool {
+  @superseded.has(pair)
+    or (@cleared.has(pair)
+      and @accepted.get(pair.source) is some(kept)
+      and kept.target != pair.target)
+}
+
 // Puts the translation in use, even if it was superseded, or else says why not.
 pub fn Memory.offer(edit self, source: Passage, target: Passage) -> Refusal? {
   claim if result is none {
