@@ -310,6 +310,43 @@ test "when a leaflet changes, its old translation leaves the page and can't come
   })
 }
 
+test "a sentence with stray or misnested tags goes out whole" with scenarios {
+  with_project(() => {
+    write_file(
+      "pages/help.html",
+      "<p><b><i>You must</b></i> bring your card.</p><p>Do not</span> go alone. Ask us</br> for help.</p>",
+    )
+
+    expect run_command("extract de").stdout == "de: 3 passages to translate in outgoing/de.xlf\n"
+  })
+}
+
+test "the whole translation of such a sentence leaves the page when any of it changes"
+    with scenarios {
+  with_project(() => {
+    start = each("<b><i>You must</b></i>", "You must</span>", "You must</br>")
+    write_file("pages/help.html", "<h1>Help</h1><p>{start} sign the form.</p>")
+    _ = run_command("extract de")
+    targets = text_of("outgoing/de.xlf").split_text("<source>").list()[1..].map(unit => {
+      unit.cut_text("</source>").0
+        .replace("Help", "Hilfe")
+        .replace("You must", "Das Formular")
+        .replace("sign the form", "müssen Sie unterschreiben")
+    })
+
+    translate("back.xlf", targets)
+    expect run_command("build back.xlf").stdout.ends_with("de: 1 of 1 page ready\n")
+    expect text_of("site/de/help.html").ends_with(
+      "<p>{start.replace("You must", "Das Formular")} m&#252;ssen Sie unterschreiben.</p>"
+    )
+
+    write_file("pages/help.html", text_of("pages/help.html").replace("must", "must not"))
+    expect run_command("build").stdout == "de: 0 of 1 page ready\n"
+    expect text_of("site/de/help.html")
+      .contains("{start.replace("must", "must not")} sign the form.")
+  })
+}
+
 test "whatever befalls a memory, a build leaves no outdated page reported as ready" with scenarios {
   with_project(() => {
     translate("back.xlf", ["Hilfe", german_free, german_call])
