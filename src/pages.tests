@@ -1,4 +1,4 @@
-import ./helpers { written }
+import ./helpers { picked, written }
 
 fn listed(html: Str) -> List<Text> { Page.parse(html).passages().map(written) }
 
@@ -52,4 +52,46 @@ test "attributes that people read are passages too" {
 test "a page is in English unless it says otherwise" {
   expect Page.parse("<html lang=de-AT>").language == "de-AT"
   expect Page.parse(each("", "<html>", "<html lang=''>", "<html lang='\">'>")).language == "en"
+}
+
+const advice: List<Text> = [
+  "Do not ask, e.g. for a Ph.D. or cash.",
+  "Call 0808 801 0503 or see GOV.UK now!",
+  "“Is it free?”",
+]
+
+const inline_tags: List<Text> = [
+  "<b>",
+  "</b>",
+  "<I>",
+  "</i>",
+  "<span class=a>",
+  "</span>",
+  "<a href=x>",
+  "</a>",
+  "</code>",
+  "<my-tag>",
+  "</my-tag>",
+]
+
+test "each sentence is wholly in one passage, wherever inline tags fall" (tags: List<(u8, u8)>) {
+  var parts = advice.join(" ").char_list().map(c => "{c}")
+  for (place, tag) in tags {
+    parts[Int(place) % parts.size].add(picked(inline_tags, [tag]))
+  }
+
+  passages = Page.parse("<p>{parts.join("")}</p>").passages()
+  for sentence in advice {
+    expect passages.any(passage => passage.shown().contains(sentence))
+  }
+}
+
+test "tags that pair with nothing change no passage's words or numbers" (tags: List<(u8, u8)>) {
+  text = advice.join(" ") + " Ask Dr. Khan."
+  unpaired: List<Text> = each(["<b>", "</i>", "</span>", "<a href=x>"], ["</b>", "<my-tag>"])
+  var parts = text.char_list().map(c => "{c}")
+  for (place, tag) in tags { parts[Int(place) % parts.size].add(picked(unpaired, [tag])) }
+  passages = Page.parse("<p>{parts.join("")}</p>").passages()
+  expect passages.map(passage => (passage.shown(), passage.own_words()))
+    == Page.parse(text).passages().map(passage => (passage.shown(), passage.own_words()))
 }
