@@ -18,6 +18,8 @@ pub fn code(written: Str) -> Code {
   (id, some(text)) = written.cut(':') else panic("a code needs a colon")
   role: Role = if id.starts_with("c") {
     :contact
+  } else if id.starts_with("t") {
+    :loose
   } else if id.ends_with("/") {
     :markup
   } else if text.starts_with("</") {

@@ -13,17 +13,12 @@ pub data Labels {
   unturned: Set<Size>,
 }
 
-// Returns where each element in a translated sentence starts, if it has no right-to-left words.
+// Returns where each element that's wholly in a translated sentence starts, if it has no
+// right-to-left words.
 pub fn left_to_right_elements(slot: Slot, target: Passage) -> List<Size> {
-  var counts: List<Int> = [0]
-  for piece in target.pieces {
-    counts.push(
-      counts[counts.size - 1] + Int(piece is :words(text) and languages.has_right_to_left(text))
-    )
-  }
-
-  target.extents()
-    .filter(extent => counts[extent.first] == counts[extent.end])
+  target
+    .extents_without(piece => piece is :words(text) and languages.has_right_to_left(text))
+    .filter(extent => extent.end < target.pieces.size)
     .map(extent => slot.tags[extent.start_tag].start)
 }
 

@@ -13,6 +13,7 @@ pub type Role =
   | close    // Its end, which has the same id.
   | markup   // Something whole, such as a picture or a line break.
   | contact  // A phone number or an address, or the part of one that's between two tags.
+  | loose    // A stray or misnested tag, which is one of no pair.
 
 // `text` is what the code stands for, so a passage changes when its link or its number does.
 pub data Code { role: Role, id: Text, text: Text }
@@ -155,22 +156,43 @@ pub proof fn nests_throughout(pieces: [Piece], size: Int) {
   if size < pieces.size { nests_throughout(pieces[..pieces.size - 1], size) }
 }
 
-// An element that starts in a passage, and the positions of the pieces that are inside it.
+// An element that starts in a passage, and the positions of the pieces that are inside it. One with
+// no end tag there runs on to the passage's end.
 pub data Extent { start_tag: Code, first: Size, end: Size }
 
 pub fn Passage.extents(self) -> List<Extent> {
-  var found = List<Extent>(), open = List<Size>()
+  // A pair is known by its id, and loose tags by their name.
+  var found = List<Extent>(), open = Map<Text, List<Size>>()
   for at, piece in @pieces {
     :code(code) = piece else continue
-    if code.role is :open {
-      open.push(found.size)
+    if code.role is :markup | :contact { continue }
+
+    edit starts =
+      open.get_or_insert(if code.role is :loose { tag_name(code.text) } else { code.id }, [])
+    if not code.text.starts_with("</") {
+      starts.push(found.size)
       found.push(Extent { start_tag: code, first: at + 1, end: @pieces.size })
-    } else if code.role is :close and open.pop() is some(last) {
+    } else if starts.pop() is some(last) {
       found[last].end = at
     }
   }
 
   found
+}
+
+// Returns the elements in which no piece is wanted.
+pub fn Passage.extents_without(self, is_wanted: fn(Piece) -> Bool) -> List<Extent> {
+  var counts: List<Int> = [0]
+  for piece in @pieces { counts.push(counts[counts.size - 1] + Int(is_wanted(piece))) }
+  @extents().filter(extent => counts[extent.first] == counts[extent.end])
+}
+
+const tag_openers = ascii_set("</")
+const tag_name_ends = ascii_set(" />")
+
+pub fn tag_name(tag: Str) -> Text {
+  rest = tag.trim_start_chars(tag_openers)
+  rest[..rest.find_in(tag_name_ends) else rest.size].lower_ascii()
 }
 
 pub fn Passage.has_letters(self) -> Bool {
@@ -197,7 +219,7 @@ pub fn Piece.shown(self) -> Text {
   match self {
     :words(text) => text
     :code(code) => match code.role {
-      :open | :close => ""
+      :open | :close | :loose => ""
       :markup => shown_in_markup(code.text)
       :contact => code.text
     }

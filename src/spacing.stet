@@ -29,7 +29,8 @@ pub spec fn drops_space(pieces: [Piece]) -> Bool {
   match pieces.last() {
     none => true
     some(:words(text)) => text.bytes.last() == ' '
-    some(:code(code)) => code.role is :open | :close and drops_space(pieces[..pieces.size - 1])
+    some(:code(code)) =>
+      code.role is :open | :close | :loose and drops_space(pieces[..pieces.size - 1])
   }
 }
 

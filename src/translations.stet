@@ -2,7 +2,8 @@
 import unicode
 import ./contacts
 import ./links
-import ./passages { Code, Passage, open_pairs }
+import ./loose
+import ./passages { Code, Passage, Piece, open_pairs, tag_name }
 
 // The fields can't be set elsewhere, so every Translation has been through `Translation.checked`.
 pub type Translation { pub readonly source: Passage, pub readonly target: Passage }
@@ -12,6 +13,8 @@ pub type Translation { pub readonly source: Passage, pub readonly target: Passag
   claim is_permutation(contacts.listed(@source.shown()), contacts.listed(@target.shown()))
   // Links and emphasis are closed in turn, so none can overlap another.
   claim @target.is_nested()
+  // Stray and misnested tags keep their order, so each still starts or ends what it did.
+  claim loose.ordered_codes(@source) == loose.ordered_codes(@target)
 
 pub type Refusal =
   | missing(Code)
@@ -54,6 +57,7 @@ pub fn Translation.checked(source: Passage, target: Passage) -> Translation {
     if place.is_empty and not sent_place.is_empty { fail Refusal.emptied(code) }
   }
 
+  check_loose_tags(source, target)
   sent_contacts = contacts.listed(source.shown())
   returned_contacts = contacts.listed(target.shown())
   if first_extra(returned_contacts, sent_contacts) is some(text) { fail Refusal.new_contact(text) }
@@ -68,6 +72,36 @@ pub fn Translation.checked(source: Passage, target: Passage) -> Translation {
   }
 
   Translation { source, target }
+}
+
+// Loose tags keep their order, and what's between them is checked as it is for a pair.
+fn check_loose_tags(source: Passage, target: Passage) {
+  claim if succeeds { loose.ordered_codes(source) == loose.ordered_codes(target) }
+  claim if source == target { succeeds }
+
+  sent = loose.ordered_codes(source)
+  returned = loose.ordered_codes(target)
+  for at, code in returned {
+    if sent.get(at) != code { fail Refusal.misplaced(code) }
+  }
+
+  if sent.get(returned.size) is some(code) { fail Refusal.missing(code) }
+  if sent.is_empty() { return }
+  sent_surroundings = loose.surroundings(source)
+  returned_surroundings = loose.surroundings(target)
+  for code in target.codes() {
+    if returned_surroundings.get(code) != sent_surroundings.get(code) {
+      fail Refusal.misplaced(code)
+    }
+  }
+
+  if first_extra(empty_elements(target), empty_elements(source)) is some(code) {
+    fail Refusal.emptied(code)
+  }
+}
+
+fn empty_elements(passage: Passage) -> List<Code> {
+  passage.extents_without(is_something).map(extent => extent.start_tag)
 }
 
 // A contact that only its link gives away mustn't be pulled apart or lengthened either.
@@ -128,7 +162,7 @@ fn places(passage: Passage) -> Map<Code, Place> {
     proof passages.nests_throughout(passage.pieces, at + 1)
 
     match piece {
-      :words(text) => if text.char_list().any(is_visible) { visible_count += 1 }
+      :words(_) => {}
       :code(code) if code.role is :close => {
         (opening, count_before) = open.pop() else fail Refusal.misplaced(code)
         if opening.id != code.id { fail Refusal.misplaced(code) }
@@ -136,21 +170,25 @@ fn places(passage: Passage) -> Map<Code, Place> {
         found[opening] = Place { parent, is_empty: visible_count == count_before }
       }
       :code(code) if code.role is :open => open.push((code, visible_count))
-      :code(code) => {
-        found[code] = Place { parent: open.last()?.0.id }
-        if not is_break_or_comment(code.text) { visible_count += 1 }
-      }
+      :code(code) => found[code] = Place { parent: open.last()?.0.id }
     }
+
+    if is_something(piece) { visible_count += 1 }
   }
 
   found
 }
 
-const tag_ends = ascii_set("/>")
-
-fn is_break_or_comment(markup: Str) -> Bool {
-  markup.starts_with("<!")
-    or markup.cut(' ').0.trim_end_chars(tag_ends).lower_ascii()[..] is "<br" | "<wbr"
+// Whether a reader could see it, or click on it.
+fn is_something(piece: Piece) -> Bool {
+  match piece {
+    :words(text) => text.chars.any(is_visible)
+    :code(code) => match code.role {
+      :open | :close | :loose => false
+      :markup => not code.text.starts_with("<!") and tag_name(code.text)[..] is not "br" | "wbr"
+      :contact => true
+    }
+  }
 }
 
 fn is_visible(c: Char) -> Bool { not c.is_space() and not unicode.is_default_ignorable(c) }

@@ -36,6 +36,31 @@ test "pairs that share an id are refused if they swap" {
   expect verdict("[1:<b>][1:<i>]a[1:</b>]", "[1:<i>][1:<b>]a[1:</b>]") == :misplaced(code("1:<b>"))
 }
 
+test "loose tags may move with the grammar, but have to come back in order" {
+  source = "[t1:<b>][t2:<i>]You must[t3:</b>][t4:</i>] sign."
+  expect verdict(source, "Dort [t1:<b>][t2:<i>]musst du[t3:</b>][t4:</i>] zeichnen.") is none
+  expect verdict(source, "[t1:<b>][t2:<i>]Du musst[t3:</b>] zeichnen.") == :missing(code("t4:</i>"))
+  expect verdict(source, "[t3:</b>][t2:<i>]Du musst[t1:<b>][t4:</i>] zeichnen.")
+    == :misplaced(code("t3:</b>"))
+  expect verdict("Call [c1:999][t1:</span>] now", "Jetzt[t1:</span>] [c1:999] anrufen") is none
+}
+
+test "a misnested link keeps its number, and something to click" {
+  (start, end) = ("[t1:<a href=tel:999>][t2:<b>]", "[t3:</a>][t4:</b>]")
+  expect verdict("Call {start}[c1:999]{end} or [c2:111]", "Ruf {start}[c2:111]{end} oder [c1:999]")
+    == :misplaced(code("c2:111"))
+  expect verdict("Or {start}ask{end}", "Frag {start} {end}")
+    == :emptied(code("t1:<a href=tel:999>"))
+  expect verdict("Or {start}ask", "Frag {start}") == :emptied(code("t1:<a href=tel:999>"))
+}
+
+test "a loose tag stays outside pairs, and after the kept element that it ends" {
+  expect verdict("[1:<b>]Go[1:</b>][t2:</b>] on", "[1:<b>]Geh[t2:</b>][1:</b>] weiter")
+    == :misplaced(code("t2:</b>"))
+  kept = "[1/:<code><b>a</code>]"
+  expect verdict("Type {kept}[t2:</b>]", "Tipp [t2:</b>]{kept}") == :misplaced(code("t2:</b>"))
+}
+
 test "two phone links can't swap their numbers" {
   expect verdict(
     "Call [1:<a href=tel:999>][c1:999][1:</a>] or [2:<a href=tel:111>][c2:111][2:</a>]",

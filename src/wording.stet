@@ -34,7 +34,7 @@ pub spec fn symbols_in(piece: Piece) -> [Symbol] {
   match piece {
     :words(text) => spelled(text)
     :code(code) => match code.role {
-      :open | :close => [Symbol.tag(wording_of(spelled(code.text)))]
+      :open | :close | :loose => [Symbol.tag(wording_of(spelled(code.text)))]
       :markup => [Symbol.markup(wording_of(spelled(code.text)))]
       :contact => spelled(code.text)
     }

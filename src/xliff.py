@@ -5,7 +5,7 @@ from stet import Code, Piece, Role, Section, Unit
 
 NAMESPACE = "urn:oasis:names:tc:xliff:document:1.2"
 XML_SPACE = "{http://www.w3.org/XML/1998/namespace}space"
-ELEMENT_OF_ROLE = {Role.open: "bpt", Role.close: "ept", Role.markup: "ph", Role.contact: "ph"}
+ELEMENT_OF_ROLE = {Role.open: "bpt", Role.close: "ept", Role.markup: "ph", Role.contact: "ph", Role.loose: "ph"}
 
 
 def fill(element, pieces):
@@ -73,6 +73,8 @@ def code_of(element):
         return Code(Role.open, id, text)
     if element.tag == named("ept"):
         return Code(Role.close, id, text)
+    if element.tag == named("ph") and id.startswith("t"):
+        return Code(Role.loose, id, text)
     if element.tag == named("ph"):
         return Code(Role.markup if text.startswith("<") else Role.contact, id, text)
     return Code(Role.markup, "", f"<{element.tag.rpartition('}')[2]}>")

@@ -37,7 +37,8 @@ test "codes are written as XLIFF's own" {
 test "what's written reads back the same" (chars: List<Char>) {
   var words = "a\u{1}\r\u{ffff}"
   for c in chars { words.push_char(c) }
-  pieces = Passage.of([:words(words)] + passage("[1/:<br>][2:<b>][c1: 12][2:</b>]").pieces).pieces
+  pieces =
+    Passage.of([:words(words)] + passage("[1/:<br>][2:<b>][c1: 12][2:</b>][t3:</i>]").pieces).pieces
   sections = [section(Unit { id: "u", source: pieces, target: pieces, state: "final" })]
   expect Xliff.parse(Xliff.write(sections)) == sections
 }
