@@ -25,6 +25,10 @@
 ### Passages
 - A passage is a sentence, or several where the place to cut is doubtful or inside a link or emphasis. The abbreviations that don't end a sentence are English ones.
 - An icon, a picture or a custom element doesn't cut a sentence. A script, a formula, a drop-down list, a text box of several lines, ruby, embedded media, or a drawing that has words or a `<title>` does. Each part is then translated alone, and is reused when another part changes.
+- A stray or misnested inline tag is *loose*. It doesn't cut a sentence, and goes out as a `<ph>`. One at a sentence's edge goes with it only if its other end is inside. `</br>` is a line break.
+- Two sentences with only loose tags between them are still two, unless those tags divide an address or an abbreviation, as in "GOV.UK".
+- A link or emphasis that's properly closed around a block, or around anything else that cuts a sentence, cuts it at its own tags too.
+- If an element that's kept has no end tag, all that it keeps in its block is one code of the sentence that it starts in.
 - The same passage has one translation, on every page. Spacing, character references and tags around the whole sentence aren't part of its wording. Everything else is, including the tags inside it and their addresses. A link around the sentence matters only if it protects a number or an address in it.
 - If wording is changed and later changed back, its translation is used again, unless it was cleared in between.
 - `alt`, `title`, `aria-label`, `placeholder` and `label` attributes, buttons' values and a page's description are passages too.
@@ -38,15 +42,16 @@
 - Only .html and .htm files are leaflets. Files and folders whose names start with a dot are ignored.
 
 ### Suggestions
-- A word is a run of letters, accents and digits outside codes, in any case, and however its accents are encoded. Each `<ph>` is one word, equal to any other. `<bpt>` and `<ept>` are ignored, so they don't divide a word.
+- A word is a run of letters, accents and digits outside codes, in any case, and however its accents are encoded. Each `<ph>` is one word, equal to any other. Loose tags, `<bpt>` and `<ept>` are ignored, so they don't divide a word.
 - Two wordings match by 100 × (L − E) / L, rounded down, and 99 at most. L is the number of words in the longer, and E the fewest words to insert, delete or replace.
 - The suggestion is the best match of 60 or more, whether or not a leaflet still says it. Among equals, one that gives a draft wins, and then the wording that was first translated last. A correction doesn't make its wording newer.
 - Superseded translations, refused attempts and confirmed copies of the source are never suggested.
-- There's a draft if the two wordings differ only in what their codes contain. The kinds of code are `<bpt>`, `<ept>` and `<ph>`, so a `translate="no"` element can take a number's place.
+- There's a draft if the two wordings differ only in what their codes contain. The kinds of code are `<bpt>`, `<ept>`, a loose tag and any other `<ph>`, so a `translate="no"` element can take a number's place.
 - There's no draft if it would be refused, or if the translator also typed out a short number or an address that has since been replaced (rule 11).
 
 ### Returned files
 - A passage is also refused if it adds a long number or an address, in any script's digits, or if it moves a code into or out of a pair, empties a pair, has no letters, overrides the text's direction, or has an edited source or id.
+- Loose tags have to come back in their order, and outside pairs. Two that start and end an element are checked as a pair is.
 - A target that's empty, or has any state but `translated`, `final` or `signed-off`, is unfinished and is ignored. One with no state counts if it differs from its source, unless a `state-qualifier` says that an editor filled it in. The report says how many passages were confirmed as the same as their source.
 - A target with no state is unconfirmed if it repeats a translation that other wording, matching 60 or more, had before this build, even a superseded one, a cleared one or a confirmed copy. Codes, spacing, invisible characters and how accents are encoded don't matter, and nor does typing out what a code showed. It changes nothing, even with `--restore`. The passage's own translation, in use or superseded and exactly as it was typed, is never unconfirmed, and nor is a target that's refused or unfinished.
 - Files and their units are taken in order, and new wording replaces the translation in use, however old its file is. A refused correction leaves the earlier translation.

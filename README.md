@@ -45,7 +45,7 @@ NOT READY  help.html: 1 of 2 passages translated
 
 The exit code of `extract` and `build` is 1 if a passage was refused, a file couldn't be used or a `translate="no"` element wasn't closed, though the rest was done. Any command that couldn't finish exits with 2. A page that's waiting for translations isn't an error.
 
-**For translators:** copy each `<bpt>`, `<ept>` and `<ph>` into the target exactly, wherever your grammar puts it. They stand for links, emphasis, phone numbers and addresses. If a passage should stay as it is, copy it and mark it as translated, which is `<target state="translated">`.
+**For translators:** copy each `<bpt>`, `<ept>` and `<ph>` into the target exactly, wherever your grammar puts it. They stand for links, emphasis, phone numbers and addresses. Keep those whose id starts with `t` in their order, since they're tags that the leaflet doesn't nest properly. If a passage should stay as it is, copy it and mark it as translated, which is `<target state="translated">`.
 
 **Using suggestions:** if a passage matches wording that was translated before, by 60% of its words or more, its `<alt-trans>` has that wording and its translation. A note says what has changed, which may be as small as a "not".
 1. Copy the suggestion into the unit's own `<target>`, which is its first. Nothing inside `<alt-trans>` is ever taken in.
@@ -66,6 +66,7 @@ Close each `translate="no"` element, unless HTML lets you omit its end tag, as w
 - A number or an address of the kinds listed above, with no link or mark to protect it, can be changed by a translator, and a right-to-left page can show it out of order.
 - A right-to-left page shows a protected number out of order if only part of it is in an element that has right-to-left words and a direction of its own, as in `<bdi>اتصل 0808</bdi> 801`. Style sheets aren't read, so one that sets a direction can do the same.
 - What a space, a slash, a picture or an empty `translate="no"` element divides from a number isn't held to it, so "N 244" shows as "244 N" there. Put `translate="no"` around the whole.
+- A new line in `<pre>` cuts a sentence, as do the few other things that NOTES.md lists. Each part is translated alone, and keeps its translation when another part changes.
 - Wording of more than 1,000 words gets no suggestion or draft, and isn't suggested. In looking for unconfirmed targets, it's taken to match any wording whose length allows that.
 - Each earlier translation that could give a draft is tried until one does. So `extract` is slow if thousands of sentences differ only in their codes, are all translated in different words, and give only drafts that would be refused. That takes about 40 seconds for 20,000 of them and 2,000 changes.
 - A pasted suggestion with no state counts as a new translation once any of its words or punctuation is changed, even to a character that looks like it, such as a ligature.
@@ -85,7 +86,7 @@ The proofs start from the words and tags that Python finds in a page, and are ab
 
 **1. No outdated translations.** A passage has all the words and tags of its sentence or attribute, in order, with spaces between the same words. So two wordings that differ in more than spacing are never one passage. The memory gives a translation only for the very passage that it was accepted for. A returned unit is accepted only if its source is among the current passages. Collecting those from the leaflets is only tested, and so is where a sentence begins and ends.
 
-**2 and 8. Links and numbers come back.** An accepted translation has exactly its source's codes for links, emphasis and phone numbers, no two of its pairs overlap, and the same numbers and addresses are found in its text. They may be in any order. Each code of a translated sentence is in the built page. Recognizing a number or an address, by its looks or by its link, is only tested. So is refusing a pair that was emptied, a code that moved into or out of one, or words that lengthen or divide a number or address that only its link protects.
+**2 and 8. Links and numbers come back.** An accepted translation has exactly its source's codes for links, emphasis and phone numbers, no two of its pairs overlap, and the same numbers and addresses are found in its text. They may be in any order, except that the codes of stray and misnested tags keep theirs. Each code of a translated sentence is in the built page. Recognizing a number or an address, by its looks or by its link, is only tested. So is refusing a link or emphasis that was emptied, a code that moved into or out of one, or words that lengthen or divide a number or address that only its link protects.
 
 **3. The round trip.** A current passage that comes back as it went out, marked as translated, is accepted, unless there's no `--restore` and that copy is superseded, or is cleared while another translation is in use. That's only tested for a passage whose suggestion or draft repeated a translation that it once had. A page whose passages were all accepted that way, or have no translation, is rebuilt byte for byte. Choosing what goes out, the trip through XLIFF, and that a good translation with new words is accepted are only tested.
 

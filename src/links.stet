@@ -56,16 +56,25 @@ pub fn find(
   if around.is_empty() and inside.all((_, link) => link.is_empty()) { return [] }
 
   shown = passage.shown()
-  var found = find_in_link(shown, Span { start: 0, end: shown.size }, around), starts = List<Size>()
+  var found = List<Span>(), starts = List<Size>()
+
+  // A link that isn't a pair lasts until the next loose <a> or </a>.
+  var unpaired = around, unpaired_start = 0
   for (piece, span) in placed_pieces(passage) {
     :code(code) = piece else continue
+    if code.role is :loose and is_link_tag(piece) {
+      found.append(find_in_link(shown, Span { start: unpaired_start, end: span.start }, unpaired))
+      unpaired = inside.get(code.id) else []
+      unpaired_start = span.end
+    }
+
     if code.role is :open { starts.push(span.start) }
     if code.role is :close and starts.pop() is some(start) and inside.get(code.id) is some(link) {
       found.append(find_in_link(shown, Span { start, end: span.end }, link))
     }
   }
 
-  found
+  found + find_in_link(shown, Span { start: unpaired_start, end: shown.size }, unpaired)
 }
 
 // How often the passage shows a number or an address, in its codes or its words.

@@ -12,8 +12,15 @@ pub data Scope {
 pub data Node {
   token: Token,
   scope: Scope,
-  // For an inline element's start tag, this is the position of its end tag.
+  // For an inline element's start tag, this is the position of its end tag. For a loose one that
+  // starts what's kept, it's that of the last node that's kept.
   partner: Size? = none,
+  // For an end tag that closes the innermost open element, this is the position of its start tag.
+  opener: Size? = none,
+  // The text that follows it is kept.
+  keeps_next: Bool = false,
+  // It's an inline tag that's stray or misnested, so it's part of its sentence but of no pair.
+  is_loose: Bool = false,
   // No passage continues across a boundary.
   is_boundary: Bool = false,
   // It starts a translate="no" element that lacks the end tag it needs, and so runs on to the end
@@ -23,16 +30,31 @@ pub data Node {
 
 pub fn Node.needs_translating(self) -> Bool { @token.kind is :word and not @scope.is_kept }
 
-pub fn Node.is_line_break(self) -> Bool { @token.kind is :empty_tag and @token.text == "br" }
+// Browsers take </br> for <br>.
+pub fn Node.is_line_break(self) -> Bool {
+  @token.kind is :empty_tag | :end_tag and @token.text == "br"
+}
 
-// No word is a boundary, and only tags have partners.
+// It may stand between two sentences, and be part of neither.
+pub fn Node.is_gap(self) -> Bool {
+  @token.kind is :space | :comment
+    or @is_line_break()
+    or @token.is_whole_picture()
+    or @is_lone_tag()
+}
+
+pub fn Node.is_lone_tag(self) -> Bool {
+  @is_loose and @partner is none and @token.kind is :start_tag | :end_tag
+}
+
+// No word is a boundary, and only start tags have partners.
 pub spec fn is_outline(nodes: [Node]) -> Bool {
   every at, node in nodes {
     not (node.token.kind is :word and node.is_boundary)
       and if node.partner is some(end) {
         node.token.kind is :start_tag
           and at < end < nodes.size
-          and nodes[end].token.kind is :end_tag
+          and (node.is_loose or nodes[end].token.kind is :end_tag)
       }
   }
 }
@@ -65,6 +87,8 @@ pub fn outline(take tokens: List<Token>) -> List<Node> {
 
   for at in missing.nodes { nodes[at].is_unclosed = true }
   mark_boundaries(edit nodes)
+  loosen(edit nodes)
+  join_kept(edit nodes)
   nodes
 }
 
@@ -95,8 +119,10 @@ fn enter(
     }
   }
 
+  var opener: Size? = none
   if token.kind is :end_tag {
     if open.find_last_where(each => closes(token.text, each.name)) is some(at) {
+      if at == open.size - 1 { opener = open[at].node }
       _ = missing.nodes.swap_remove(open[at].node)
       open.truncate(at)
     } else if edit missing.still_open.get(token.text) is some(starts)
@@ -106,7 +132,8 @@ fn enter(
   }
 
   // A passage can't mix what's kept with a translate="yes" inside it.
-  Node { token, scope, is_boundary: around.is_kept and not scope.is_kept }
+  is_boundary = around.is_kept and not scope.is_kept
+  Node { token, scope, opener, keeps_next: open.last()?.scope.is_kept else false, is_boundary }
 }
 
 data MissingEndTags {
@@ -203,11 +230,9 @@ fn scope_of(tag: Token, around: Scope) -> Scope {
   }
 }
 
-// An inline tag with no partner in its block is a boundary too, since moving it would change what
-// it applies to.
+// Pairs the inline tags that have only pairs between them. Every other tag starts as a boundary.
 fn mark_boundaries(edit nodes: [Node]) {
-  claim nodes.size == old nodes.size
-    and every at in 0..nodes.size { nodes[at].token == (old nodes)[at].token }
+  claim have_same_tokens(nodes, old nodes)
   claim if is_outline(old nodes) { is_outline(nodes) }
 
   var open = List<Size>()
@@ -235,4 +260,73 @@ fn mark_boundaries(edit nodes: [Node]) {
       nodes[start].partner = at
     }
   }
+}
+
+// An unpaired inline tag stays a boundary only if its element is properly closed, and has another
+// boundary inside it, as a link around a heading does.
+fn loosen(edit nodes: [Node]) {
+  claim have_same_tokens(nodes, old nodes)
+  claim if is_outline(old nodes) { is_outline(nodes) }
+
+  var candidates = Set<Size>(), last_boundary = -1
+  for at, node in nodes {
+    if not node.is_boundary { continue }
+
+    ends_keeping =
+      node.token.kind is :start_tag and is_after_kept(nodes, at) and not node.keeps_next
+    if node.token.kind is not :start_tag | :end_tag
+        or not is_inline(node.token, node.scope)
+        or ends_keeping {
+      last_boundary = at
+    } else if node.opener is some(start) and start <= last_boundary {
+      _ = candidates.swap_remove(start)
+    } else {
+      candidates.add(at)
+    }
+  }
+
+  for at in candidates.keys() {
+    nodes[at].is_boundary = false
+    nodes[at].is_loose = not nodes[at].is_line_break()
+  }
+}
+
+fn is_after_kept(nodes: [Node], at: Size) -> Bool { nodes.get(at - 1)?.keeps_next else false }
+
+// Gives a partner to each loose tag that starts what's kept, so that all of that becomes one code.
+// One that keeps only gaps needs none.
+fn join_kept(edit nodes: [Node]) {
+  claim have_same_tokens(nodes, old nodes)
+  claim if is_outline(old nodes) { is_outline(nodes) }
+
+  var start: Size? = none
+  for at in 0..nodes.size {
+    invariant if start is some(first) {
+      first < at and nodes[first].token.kind is :start_tag and nodes[first].is_loose
+    }
+
+    kind = nodes[at].token.kind
+    is_switch = nodes[at].is_loose and nodes[at].keeps_next != is_after_kept(nodes, at)
+    if is_switch and kind is :start_tag {
+      start = at
+    } else if is_switch and kind is :end_tag {
+      first = start.take() else {
+        nodes[at].is_boundary = true
+        continue
+      }
+
+      if nodes[first].partner is not none {
+        nodes[first].partner = at
+        nodes[at].is_loose = false
+      }
+    } else if nodes[at].is_boundary {
+      start = none
+    } else if start is some(first) and not nodes[at].is_gap() {
+      nodes[first].partner = at
+    }
+  }
+}
+
+spec fn have_same_tokens(nodes: [Node], earlier: [Node]) -> Bool {
+  nodes.size == earlier.size and every at in 0..nodes.size { nodes[at].token == earlier[at].token }
 }

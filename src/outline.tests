@@ -16,10 +16,16 @@ test "blocks are boundaries, and links and emphasis aren't" {
   expect boundaries("<pre>a b\nc</pre>\n") == "<pre>\n</pre>"
 }
 
-test "inline tags that don't pair up in their block are boundaries" {
+test "inline tags that don't pair up are loose, unless they nest around a block" {
   expect boundaries("<a><h2>a</h2></a>") == "<a><h2></h2></a>"
-  expect boundaries("<b>a<i>b</b>c</i>") == "<b><i></b></i>"
-  expect boundaries("<b>a<i>b</i>") == "<b>"
+  (page, loose) = each(
+    ("<b>a<i>b</b>c</i>", "<b><i></b></i>"),
+    ("<b>a<i>b</i>", "<b>"),
+    ("<b>a</br>b</b>", "<b></b>"),
+  )
+
+  expect boundaries(page) == "" and where_true(page, node => node.is_loose) == loose
+  expect boundaries("<p>a<b>b<p>c</b>d") == "<p><p>"
 }
 
 test "code and translate=no are kept as they are" {

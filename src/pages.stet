@@ -222,7 +222,7 @@ spec fn symbols_at(html: Str, nodes: [Node], at: Int, last: Int) -> [Symbol] {
   if token.kind is :word | :space { return spelled(token.text) }
 
   written = wording_at(html, token.span.start, nodes.get(last)?.token.span.end else 0)
-  if last == at and token.kind is :start_tag | :end_tag {
+  if last == at and (token.kind is :start_tag or (token.kind is :end_tag and token.text != "br")) {
     [Symbol.tag(written)]
   } else {
     [Symbol.markup(written)]
@@ -235,7 +235,7 @@ spec fn kept_end(nodes: [Node], at: Int) -> Int? {
   end = try node.partner
   if node.scope.is_kept
       and at < end < nodes.size
-      and not nodes[at..end].any(each => each.needs_translating()) {
+      and not nodes[at..end + 1].any(each => each.needs_translating()) {
     end
   } else {
     none
@@ -249,7 +249,8 @@ fn last_node_of_code(nodes: [Node], at: Size) -> Size {
   claim result == (kept_end(nodes, at) else at)
 
   end = nodes[at].partner else return at
-  is_whole = nodes[at].scope.is_kept and not nodes[at..end].any(each => each.needs_translating())
+  is_whole =
+    nodes[at].scope.is_kept and not nodes[at..end + 1].any(each => each.needs_translating())
   if is_whole { end } else { at }
 }
 
@@ -280,16 +281,19 @@ fn sentence_slot(html: Str, nodes: [Node], range: Range) -> Slot {
 
     last = last_node_of_code(nodes, at)
     if last >= range.end { panic("a pair of tags is never cut in two") }
-    role: Role = match node.token.kind {
-      :start_tag if last == at => :open
-      :end_tag => :close
-      else => :markup
+    role = if last == at { role_of(node) } else { Role.markup }
+    if role is not :close { id_count += 1 }
+    id = match role {
+      :close => open_ids.pop() else panic("tags pair up")
+      :loose => "t{id_count}"
+      else => "{id_count}"
     }
 
-    if role is not :close { id_count += 1 }
-    id = if role is :close { open_ids.pop() else panic("tags pair up") } else { "{id_count}" }
     if role is :open { open_ids.push(id) }
-    if role is :open and node.token.text == "a" and node.scope.link is some(link) {
+    if role is :open | :loose
+        and node.token.kind is :start_tag
+        and node.token.text == "a"
+        and node.scope.link is some(link) {
       links_inside[id] = link
     }
 
@@ -324,6 +328,11 @@ fn sentence_slot(html: Str, nodes: [Node], range: Range) -> Slot {
     tags,
     kept_breaks,
   }
+}
+
+fn role_of(node: Node) -> Role {
+  if node.token.kind is not :start_tag | :end_tag or node.is_line_break() { return :markup }
+  if node.is_loose { :loose } else if node.token.kind is :start_tag { :open } else { :close }
 }
 
 fn breaks_in(code: Code, nodes: [Node]) -> List<Span> {

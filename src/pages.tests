@@ -54,6 +54,42 @@ test "a page is in English unless it says otherwise" {
   expect Page.parse(each("", "<html>", "<html lang=''>", "<html lang='\">'>")).language == "en"
 }
 
+test "a sentence has the loose tags that are in it, and their other ends" {
+  expect listed("<p><u><b><i>You must</b></i> sign <s>it.</s></u>")
+    == ["[t1:<b>][t2:<i>]You must[t3:</b>][t4:</i>] sign [5:<s>]it.[5:</s>]"]
+  expect listed("<p>Do <b><i>not.</b></i></u> Ask</br>us </span> now.")
+    == ["Do [t1:<b>][t2:<i>]not.[t3:</b>][t4:</i>]", "Ask[1/:</br>]us [t2:</span>]now."]
+}
+
+test "loose tags between sentences leave them as they were" {
+  between = each("</span> ", " <b>", "</br>", "</i></b>", " <u></b> ", " <code></b>")
+  expect listed("<p><i><b>Go <a>now</a>!{between}Wait here.</span>")
+    == ["Go [1:<a>]now[1:</a>]!", "Wait here."]
+}
+
+test "what's kept is one code, however its tags are nested" {
+  (html, expected) = each(
+    ("<code>a</br>b</code> now", "[1/:<code>a</br>b</code>] now"),
+    ("<code><b>a</code></b> now", "[1/:<code><b>a</code>][t2:</b>] now"),
+    ("<b><code>a</b></code> now", "[t1:<b>][2/:<code>a</b>][t3:</code>] now"),
+    ("<code>a. B <i>c</i> </p>", "[1/:<code>a. B <i>c</i>]"),
+  )
+
+  expect listed("<p>Type {html}") == ["Type {expected}"]
+}
+
+test "a loose link protects the number that it goes to and shows" {
+  html = each(
+    "Call <a href=tel:15><b>15</a></b> in 15 minutes",
+    "<b><a href=tel:15>Call</b> 15</a> in 15 minutes",
+    "<a href=tel:15>Go. Call</span> 15</a> in 15 minutes",
+    "In 15 minutes call <a href=tel:15>15",
+  )
+
+  found = listed("<p>{html}").join(" ")
+  expect found.contains("[c1:15]") and found.contains("n 15 minutes")
+}
+
 const advice: List<Text> = [
   "Do not ask, e.g. for a Ph.D. or cash.",
   "Call 0808 801 0503 or see GOV.UK now!",

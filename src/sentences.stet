@@ -1,6 +1,7 @@
 // Cuts a page into sentences. When in doubt it doesn't cut, since half a sentence can't be
 // translated and two can.
 import unicode
+import ./contacts
 import ./outline { Node, is_outline }
 
 // The nodes from `first` up to `end`. Every pair of tags is wholly inside it or wholly outside.
@@ -29,12 +30,23 @@ pub fn sentences(nodes: [Node]) -> List<Range> {
 
     // A link or emphasis that's around everything needn't trouble the translator.
     if nodes[range.first].partner == range.end - 1 {
-      pending.push(Range { first: range.first + 1, end: range.end - 1 })
+      last = nodes[range.end - 1]
+      has_end_tag =
+        last.token.kind is :end_tag and not (nodes[range.first].is_loose and last.keeps_next)
+      pending.push(Range {
+        first: range.first + 1,
+        end: if has_end_tag { range.end - 1 } else { range.end },
+      })
+
       continue
     }
 
     parts = cut(nodes, range)
-    if parts.size == 1 { found.push(range) } else { pending.append(parts.reversed()) }
+    if parts.size == 1 {
+      found.push(with_own_tags(nodes, range))
+    } else {
+      pending.append(parts.reversed())
+    }
   }
 
   found
@@ -54,8 +66,30 @@ fn blocks(nodes: [Node]) -> List<Range> {
   found + [Range { first, end: nodes.size }]
 }
 
-fn is_gap(node: Node) -> Bool {
-  node.token.kind is :space | :comment or node.is_line_break() or node.token.is_whole_picture()
+// Takes in the loose tags at a sentence's ends whose other ends are inside it, so that a translator
+// can move the words that they apply to.
+fn with_own_tags(nodes: [Node], range: Range) -> Range {
+  claim result.first <= range.first and range.end <= result.end
+
+  inside = Set.of(
+    nodes[range.first..range.end]
+      .filter(node => node.is_lone_tag())
+      .map(node => (node.token.kind, node.token.text))
+  )
+  if inside.is_empty() { return range }
+
+  var wider = range
+  for at in reverse 0..range.first {
+    if not nodes[at].is_lone_tag() or nodes[at].token.kind is :end_tag { break }
+    if inside.has((:end_tag, nodes[at].token.text)) { wider.first = at }
+  }
+
+  for at in range.end..nodes.size {
+    if not nodes[at].is_lone_tag() or nodes[at].token.kind is :start_tag { break }
+    if inside.has((:start_tag, nodes[at].token.text)) { wider.end = at + 1 }
+  }
+
+  wider
 }
 
 fn trimmed(nodes: [Node], range: Range) -> Range {
@@ -66,8 +100,8 @@ fn trimmed(nodes: [Node], range: Range) -> Range {
   }
 
   var first = range.first, end = range.end
-  while first < end and is_gap(nodes[first]) { first += 1 }
-  while first < end and is_gap(nodes[end - 1]) { end -= 1 }
+  while first < end and nodes[first].is_gap() { first += 1 }
+  while first < end and nodes[end - 1].is_gap() { end -= 1 }
   Range { first, end }
 }
 
@@ -77,7 +111,7 @@ fn cut(nodes: [Node], range: Range) -> List<Range> {
 
   var parts = List<Range>(), first = range.first, at = range.first
   while at < range.end {
-    is_new_gap = is_gap(nodes[at]) and not is_gap(nodes[at - 1])
+    is_new_gap = nodes[at].is_gap() and not nodes[at - 1].is_gap()
     if is_new_gap and is_between_sentences(nodes[first..at], nodes[at..range.end]) {
       parts.push(Range { first, end: at })
       first = at
@@ -90,14 +124,34 @@ fn cut(nodes: [Node], range: Range) -> List<Range> {
 }
 
 fn is_between_sentences(before: [Node], after: [Node]) -> Bool {
-  last = before.last_where(node => not is_gap(node) and node.token.kind is not :end_tag)
-  next = after.first_where(node => not is_gap(node) and node.token.kind is not :start_tag)
-  last is some(a)
-    and a.token.kind is :word
-    and can_end_sentence(a.token.text)
-    and next is some(b)
-    and b.token.kind is :word
-    and can_start_sentence(b.token.text)
+  last = before.find_last_where(node => not node.is_gap() and node.token.kind is not :end_tag)
+    else return false
+  next = after.find_where(node => not node.is_gap() and node.token.kind is not :start_tag)
+    else return false
+  if before[last].token.kind is not :word or after[next].token.kind is not :word { return false }
+  if before[last].token.text.char_list().last() is some(c) and unicode.is_letter(c) { return false }
+
+  // Lone tags don't divide a word.
+  word_start = 1 + (before[..last].find_last_where(is_outside_word) else -1)
+  word_end = next + (after[next..].find_where(is_outside_word) else after.size - next)
+  ending = word_in(before[word_start..last + 1])
+  opening = word_in(after[next..word_end])
+  has_room = after[..next].any(node => node.is_gap() and not node.is_lone_tag())
+  can_end_sentence(ending)
+    and can_start_sentence(opening)
+    and (has_room or not is_one_word(ending, opening))
+}
+
+fn is_outside_word(node: Node) -> Bool { node.token.kind is not :word and not node.is_lone_tag() }
+
+fn word_in(nodes: [Node]) -> Text {
+  nodes.filter(node => node.token.kind is :word).map(node => node.token.text).join("")
+}
+
+// As in "GOV.UK" and "Ph.D.", but not "Stop!Wait".
+fn is_one_word(first: Str, second: Str) -> Bool {
+  second.cut('.').0.char_count() == 1
+    or contacts.find(first + second).any(span => span.start < first.size < span.end)
 }
 
 const abbreviations: List<Text> = [
