@@ -72,6 +72,7 @@
 - A page that has any new wording gets its language and direction on `<html>`, which is added if it's missing. The direction goes by the translations' letters. Words that a translation shares with its source, in any case, don't count unless the page has no others.
 - In such a page, untranslated text is marked with the source's language. If it's right-to-left, or a translation has any right-to-left letter or mark, numbers and addresses are isolated so that they read from left to right, whatever tags are in or around them. So are the Latin letters, digits, `*` and `#` that touch one or are hyphenated to it, as in I-589.
 - An element's `dir` changes with the page's if it repeated the source's. But in a right-to-left page, an element inside a sentence keeps its own unless its translated words have a right-to-left letter.
+- Source wording that has a loose `<span>` or `</span>` is marked by a `<bdi>`, and not by a `<span>`.
 - A page that doesn't declare UTF-8 gets its translations as character references.
 - The files in pages/ that aren't leaflets are copied to each language's folder as they are.
 - A withdrawn file gets a number, as in old-2.pdf, if something different has its name, and so does its folder if a file has that name. The same contents aren't kept twice for one name. A folder in site/LANGUAGE that's emptied is removed.

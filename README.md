@@ -64,7 +64,7 @@ Close each `translate="no"` element, unless HTML lets you omit its end tag, as w
 
 ## Limits
 - A number or an address of the kinds listed above, with no link or mark to protect it, can be changed by a translator, and a right-to-left page can show it out of order.
-- A right-to-left page shows a protected number out of order if only part of it is in an element that has right-to-left words and a direction of its own, as in `<bdi>اتصل 0808</bdi> 801`. Style sheets aren't read, so one that sets a direction can do the same.
+- A right-to-left page shows a protected number out of order if only part of it is in an element with a direction of its own, and that element has right-to-left words or isn't wholly in the sentence, as in `<bdi>اتصل 0808</bdi> 801`. Style sheets aren't read, so one that sets a direction can do the same.
 - What a space, a slash, a picture or an empty `translate="no"` element divides from a number isn't held to it, so "N 244" shows as "244 N" there. Put `translate="no"` around the whole.
 - A new line in `<pre>` cuts a sentence, as do the few other things that NOTES.md lists. Each part is translated alone, and keeps its translation when another part changes.
 - Wording of more than 1,000 words gets no suggestion or draft, and isn't suggested. In looking for unconfirmed targets, it's taken to match any wording whose length allows that.
@@ -73,6 +73,7 @@ Close each `translate="no"` element, unless HTML lets you omit its end tag, as w
 - A target with no state that repeats a cleared translation of similar wording is unconfirmed, even if it was never suggested. Mark it as translated.
 - A report describes the last build, so it still says READY after an edit, and after `extract`.
 - A page can be READY with source wording that never went out, in an attribute such as `srcdoc` or `aria-description`, or in a word that only a tag divides from an address. An empty file is READY too.
+- In a translated page, a sentence that stays in the source language is marked by an element around it. A misnested element that starts or ends in another sentence can end that mark early, or be ended by it.
 - Each leaflet is taken to be in one language. A paragraph that's marked with another language or direction may keep those marks after it's translated, which can show its numbers out of order.
 
 ## What's proved

@@ -2,7 +2,7 @@
 // in the leaflet. Without them, "020 7946 0000" would show as "0000 7946 020".
 import unicode
 import ./contacts
-import ./passages { Piece }
+import ./passages { Passage, Piece }
 
 pub table Mark  | html: Str {
   nothing       | ""
@@ -89,13 +89,19 @@ fn steps_out(depths: [Int], wanted: Int) -> Size {
 }
 
 fn items_of(pieces: [Piece]) -> List<Item> {
-  var items = List<Item>()
+  var depth_changes = List.filled(pieces.size, 0), items = List<Item>()
+  for extent in Passage { pieces }.extents() {
+    if extent.end == pieces.size { continue }
+    depth_changes[extent.first - 1] = 1
+    depth_changes[extent.end] = -1
+  }
+
   for at, piece in pieces {
     match piece {
       :words(text) => for (start, c) in unicode.char_indices(text) {
         items.push(Item { kind: kind_of(c), piece: at, start, end: start + c.utf8_size() })
       }
-      :code(code) => {
+      :code(_) => {
         shown = piece.shown()
         kind: Kind = if shown == "\n" {
           :other
@@ -105,8 +111,7 @@ fn items_of(pieces: [Piece]) -> List<Item> {
           :protected
         }
 
-        depth_change = Int(code.role is :open) - Int(code.role is :close)
-        items.push(Item { kind, piece: at, depth_change })
+        items.push(Item { kind, piece: at, depth_change: depth_changes[at] })
       }
     }
   }

@@ -94,7 +94,9 @@ pub fn Labels.marked(self, html: Str, page: Page, slot: Slot, is_waiting: Bool) 
   // A <bdi> would take its direction from the right-to-left words, and reverse a number before
   // them.
   if is_waiting or (@direction is :rtl and languages.can_reverse_numbers(slot.passage.shown())) {
-    "<span lang=\"{page.language}\" dir=\"{@source_direction.name}\">{html}</span>"
+    // A stray </span> would end a <span> of ours.
+    name = if slot.loose_names.has("span") { "bdi" } else { "span" }
+    "<{name} lang=\"{page.language}\" dir=\"{@source_direction.name}\">{html}</{name}>"
   } else if @direction is :rtl {
     "<bdi>{html}</bdi>"
   } else {
@@ -105,5 +107,6 @@ pub fn Labels.marked(self, html: Str, page: Page, slot: Slot, is_waiting: Bool) 
 pub spec fn is_marked(text: [u8], html: [u8], page: Page) -> Bool {
   text == html or text == "<bdi>" + html + "</bdi>" or any direction: Direction {
     text == "<span lang=\"{page.language}\" dir=\"{direction.name}\">" + html + "</span>"
+      or text == "<bdi lang=\"{page.language}\" dir=\"{direction.name}\">" + html + "</bdi>"
   }
 }

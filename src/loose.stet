@@ -15,19 +15,19 @@ pub fn ordered_codes(passage: Passage) -> List<Code> {
   })
 }
 
-// The innermost loose element that a code is in, and how many it's in. As long as their tags are in
-// order, that tells which ones they are.
-pub data Inside { innermost: Code?, count: Size }
+// A code, with the innermost loose element that it's in, and how many it's in. As long as their
+// tags are in order, that tells which ones they are.
+pub data Inside { code: Code, innermost: Code?, count: Size }
 
-pub fn surroundings(passage: Passage) -> Map<Code, Inside> {
+pub fn surroundings(passage: Passage) -> List<Inside> {
   extents = passage.extents().filter(extent => extent.start_tag.role is :loose)
   starting = Set.of(extents.map(extent => extent.start_tag))
   ending = Map.of(extents, extent => (extent.end, extent.start_tag))
 
-  var found = Map<Code, Inside>(), open = List<Code>()
+  var found = List<Inside>(), open = List<Code>()
   for at, piece in passage.pieces {
     :code(code) = piece else continue
-    found[code] = Inside { innermost: open.last(), count: open.size }
+    found.push(Inside { code, innermost: open.last(), count: open.size })
     if starting.has(code) { open.push(code) }
     if ending.get(at) is some(ended) and open.find_last_where(each => each == ended) is some(last) {
       _ = open.remove(last)

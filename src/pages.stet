@@ -18,8 +18,9 @@ pub data Slot {
   span: Span,
   setting: Setting,
   passage: Passage,
-  tags: Map<Code, Span> = Map(),  // Where each code that isn't a contact came from.
-  kept_breaks: List<Span> = [],   // The line breaks in the kept text of those codes.
+  tags: Map<Code, Span> = Map(),   // Where each code that isn't a contact came from.
+  kept_breaks: List<Span> = [],    // The line breaks in the kept text of those codes.
+  loose_names: Set<Text> = Set(),  // The names of its loose tags, including those in kept text.
 }
 
 // A translate="no" element that lacks its end tag, and so may keep advice from the translators.
@@ -327,6 +328,9 @@ fn sentence_slot(html: Str, nodes: [Node], range: Range) -> Slot {
     passage: passage.with_contacts_protected(links.find(passage, link_around, links_inside)),
     tags,
     kept_breaks,
+    loose_names: Set.of(
+      nodes[range.first..at].filter(node => node.is_loose).map(node => node.token.text)
+    ),
   }
 }
 

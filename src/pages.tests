@@ -61,6 +61,11 @@ test "a sentence has the loose tags that are in it, and their other ends" {
     == ["Do [t1:<b>][t2:<i>]not.[t3:</b>][t4:</i>]", "Ask[1/:</br>]us [t2:</span>]now."]
 }
 
+test "two sentences don't share a loose tag" {
+  expect listed("Go <b>on.<i></b>Stop</i> it.")
+    == ["Go [t1:<b>]on.[t2:<i>][t3:</b>]", "Stop[t1:</i>] it."]
+}
+
 test "loose tags between sentences leave them as they were" {
   between = each("</span> ", " <b>", "</br>", "</i></b>", " <u></b> ", " <code></b>")
   expect listed("<p><i><b>Go <a>now</a>!{between}Wait here.</span>")

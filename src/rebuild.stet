@@ -118,18 +118,33 @@ fn Changes.of(page: Page, memory: Memory, labels: Labels) -> Changes {
       return Edit { span: slot.span, text: writer.written(slot, wording, tags) }
     }
 
-    original = slot.span.edited(page.html, attributes)
     is_waiting = not is_kept and memory.translation_of(slot.passage) is none
-    text = if slot.setting is :markup {
-      labels.marked(original, page, slot, is_waiting)
-    } else {
-      original
-    }
-
-    Edit { span: slot.span, text }
+    Edit { span: slot.span, text: source_text(page, slot, is_waiting, labels, writer, attributes) }
   }))
 
   Changes { labels, root: labels.missing_root(page), attributes, tags, texts }
+}
+
+fn source_text(
+  page: Page,
+  slot: Slot,
+  is_waiting: Bool,
+  labels: Labels,
+  writer: Writer,
+  attributes: [Edit],
+) -> Text {
+  proved require writer.html == page.html and are_in_order(attributes)
+  claim is_source_text(result, page, slot, attributes)
+
+  // A loose tag may end the element that marks source wording, and leave a number outside it.
+  original = if labels.direction is :rtl and not slot.loose_names.is_empty() {
+    writer.written(slot, slot.passage, attributes)
+  } else {
+    slot.span.edited(page.html, attributes)
+  }
+
+  prove is_marked(original, original, page)
+  if slot.setting is :markup { labels.marked(original, page, slot, is_waiting) } else { original }
 }
 
 fn attribute_edits(page: Page, memory: Memory, writer: Writer) -> List<Edit> {
@@ -185,11 +200,20 @@ spec fn are_right_attributes(edits: [Edit], page: Page, memory: Memory) -> Bool 
 }
 
 spec fn Changes.shows(self, change: Edit, page: Page, slot: Slot, passage: Passage) -> Bool {
-  original = with_edits(page.html, slot.span.start, slot.span.end, @attributes)
   rewrites(change, page, slot, passage, @tags)
     or (passage == slot.passage
       and change.span == slot.span
-      and is_marked(change.text, original, page))
+      and is_source_text(change.text, page, slot, @attributes))
+}
+
+// It's the slot's own text, either copied or written out again, and perhaps marked.
+spec fn is_source_text(text: [u8], page: Page, slot: Slot, attributes: [Edit]) -> Bool {
+  opaque
+  any original: Text {
+    is_marked(text, original, page)
+      and (original == with_edits(page.html, slot.span.start, slot.span.end, attributes)
+        or is_written(original, page.html, slot, slot.passage, attributes))
+  }
 }
 
 spec fn rewrites(

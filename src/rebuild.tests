@@ -74,6 +74,14 @@ test "a passage with no translation shows today's source, marked as such" {
     == "<p>Warte.<p>UNHCR<p>999"
 }
 
+test "a stray tag doesn't end the marks of a passage that has no translation" {
+  expect body("Wait. Do not</span> pay.", [("Wait.", "Warte.")])
+    == `Warte. <bdi lang="en" dir="ltr">Do not</span> pay.</bdi>`
+
+  expect body("<i><b>Wait. Ring</i> 0808 801.", [("Wait.", "انتظر.")], "ar")
+    .ends_with(`<span lang="en" dir="ltr">Ring</i> &#x2066;0808 801&#x2069;.</span>`)
+}
+
 test "phone numbers read from left to right in a right-to-left page" {
   expect body(
     "<title>Ring 116 123</title><p>Call <b>0808</b> 801 now<td>020 7946",

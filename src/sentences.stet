@@ -43,7 +43,7 @@ pub fn sentences(nodes: [Node]) -> List<Range> {
 
     parts = cut(nodes, range)
     if parts.size == 1 {
-      found.push(with_own_tags(nodes, range))
+      found.push(with_own_tags(nodes, range, found.last()?.end else 0))
     } else {
       pending.append(parts.reversed())
     }
@@ -68,7 +68,7 @@ fn blocks(nodes: [Node]) -> List<Range> {
 
 // Takes in the loose tags at a sentence's ends whose other ends are inside it, so that a translator
 // can move the words that they apply to.
-fn with_own_tags(nodes: [Node], range: Range) -> Range {
+fn with_own_tags(nodes: [Node], range: Range, previous_end: Size) -> Range {
   claim result.first <= range.first and range.end <= result.end
 
   inside = Set.of(
@@ -79,18 +79,24 @@ fn with_own_tags(nodes: [Node], range: Range) -> Range {
   if inside.is_empty() { return range }
 
   var wider = range
-  for at in reverse 0..range.first {
-    if not nodes[at].is_lone_tag() or nodes[at].token.kind is :end_tag { break }
-    if inside.has((:end_tag, nodes[at].token.text)) { wider.first = at }
+  for at in reverse previous_end..range.first {
+    if not takes_no_room(nodes[at]) { break }
+    if nodes[at].token.kind is :start_tag and inside.has((:end_tag, nodes[at].token.text)) {
+      wider.first = at
+    }
   }
 
   for at in range.end..nodes.size {
-    if not nodes[at].is_lone_tag() or nodes[at].token.kind is :start_tag { break }
-    if inside.has((:start_tag, nodes[at].token.text)) { wider.end = at + 1 }
+    if not takes_no_room(nodes[at]) { break }
+    if nodes[at].token.kind is :end_tag and inside.has((:start_tag, nodes[at].token.text)) {
+      wider.end = at + 1
+    }
   }
 
   wider
 }
+
+fn takes_no_room(node: Node) -> Bool { node.is_lone_tag() or node.token.kind is :comment }
 
 fn trimmed(nodes: [Node], range: Range) -> Range {
   claim every at, node in nodes {

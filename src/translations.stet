@@ -76,28 +76,26 @@ pub fn Translation.checked(source: Passage, target: Passage) -> Translation {
 
 // Loose tags keep their order, and what's between them is checked as it is for a pair.
 fn check_loose_tags(source: Passage, target: Passage) {
-  claim if succeeds { loose.ordered_codes(source) == loose.ordered_codes(target) }
-  claim if source == target { succeeds }
-
   sent = loose.ordered_codes(source)
   returned = loose.ordered_codes(target)
-  for at, code in returned {
-    if sent.get(at) != code { fail Refusal.misplaced(code) }
-  }
-
-  if sent.get(returned.size) is some(code) { fail Refusal.missing(code) }
+  if returned != sent { fail Refusal.misplaced(first_moved(returned, sent)) }
   if sent.is_empty() { return }
-  sent_surroundings = loose.surroundings(source)
-  returned_surroundings = loose.surroundings(target)
-  for code in target.codes() {
-    if returned_surroundings.get(code) != sent_surroundings.get(code) {
-      fail Refusal.misplaced(code)
-    }
+
+  if first_extra(loose.surroundings(target), loose.surroundings(source)) is some(moved) {
+    fail Refusal.misplaced(moved.code)
   }
 
   if first_extra(empty_elements(target), empty_elements(source)) is some(code) {
     fail Refusal.emptied(code)
   }
+}
+
+fn first_moved(returned: [Code], sent: [Code]) -> Code {
+  for at, code in returned {
+    if sent.get(at) != code { return code }
+  }
+
+  panic("the lists have the same codes in different orders")
 }
 
 fn empty_elements(passage: Passage) -> List<Code> {

@@ -56,7 +56,13 @@ class Lines(HTMLParser):
             self.lines[-1] += self.open[-1][1]
 
     def handle_endtag(self, tag):
-        self.lines[-1] += self.open.pop()[2]
+        if tag == "br":
+            self.handle_starttag(tag, [])
+        while any(name == tag for name, _, _ in self.open):
+            name, _, end = self.open.pop()
+            self.lines[-1] += end
+            if name == tag:
+                break
 
     def handle_data(self, data):
         self.lines[-1] += data
@@ -69,14 +75,16 @@ NUMBERS = [
 TAGS = [
     "b", "span class=a", "a href=x", "bdi", "span dir=ltr", "span dir=auto", "bdo dir=ltr", "span translate=no", "code",
 ]
-SENTENCES = ["Call @ now.", "@ now.", "Call @", "Call Aid @, now.", "Call<br>@<br>now.", "Call (@) now."]
+SENTENCES = ["Call @ now.", "@ now.", "Call @", "Call Aid @, now.", "Call<br>@<br>now.", "Call (@) now.",
+             "Call</br>@ now.", "<b><i>Call. Call</b> @ now."]
+MISNESTED = ["<q dir=ltr><u>{}</q></u>{}", "<u><q dir=ltr>{}</u>{}</q>", "<q dir=ltr><u>{}</q>{}</u>", "{}<u>{}"]
 WRAPPED_SENTENCES = ["Call <{0}>now @</{1}>.", "<{0}>@ now</{1}> now.", "Call <{0}>Aid<br>@</{1}> now."]
 
 
 def tagged(text, depth):
     """Puts tags around and among the text's characters."""
     if depth == 0 or not text:
-        return text + random.choice(["", "", "", "", "<wbr>", "<!-- c -->", "<i></i>"])
+        return text + random.choice(["", "", "", "", "<wbr>", "<!-- c -->", "<i></i>", "</u>", "<s><em></s></em>"])
     start, end = sorted(random.sample(range(len(text) + 1), 2)) if random.random() < 0.7 else (0, len(text))
     tag = random.choice(TAGS)
     before, inside, after = (tagged(part, random.randrange(depth)) for part in (text[:start], text[start:end], text[end:]))
@@ -86,6 +94,9 @@ def tagged(text, depth):
 def paragraph(number):
     tag = random.choice(TAGS)
     sentence = random.choice(SENTENCES + WRAPPED_SENTENCES).format(tag, tag.split()[0])
+    if random.random() < 0.1:
+        at = random.randrange(1, len(number))
+        return sentence.replace("@", random.choice(MISNESTED).format(number[:at], number[at:]))
     return sentence.replace("@", tagged(number, random.randrange(4)))
 
 
