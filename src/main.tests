@@ -1,4 +1,5 @@
 // These tests run the real main, with the real Python, on a simulated machine.
+import file_details
 import server/scenarios {
   CommandResult, check_all_or_nothing, check_concurrent, main_host, read_file, remove_file,
   run_command, write_file,
@@ -820,6 +821,40 @@ test "prune clears nothing unless it can tell what every leaflet says" with scen
     for name in ["form.pdf", ".draft.html"] { write_file("pages/{name}", "Help") }
     expect_stop("prune", "there are no leaflets in pages")
     expect files_below("translations") == saved
+  })
+}
+
+fn make_link(name: Path, target: Path) {
+  main_host().edit_disk(disk => {
+    with Fs, Disk, FileInfo, FileControl = edit disk { file_details.make_symlink(target, name) }
+  })
+}
+
+// Moves pages/sub, which has only b.html.
+fn move_sub(folder: Str) {
+  write_file("{folder}/b.html", text_of("pages/sub/b.html"))
+  remove_file("pages/sub/b.html")
+  main_host().edit_disk(disk => { _ = disk.folders.swap_remove("pages/sub") })
+}
+
+test "a folder that has become a link is named, and its translations aren't cleared"
+    with scenarios {
+  with_project(() => {
+    write_file("pages/help.html", "<p>Help")
+    write_file("pages/sub/b.html", "<p>You may work.")
+    translate("back.xlf", ["Hilfe", "Sie dürfen arbeiten."])
+    expect run_command("build back.xlf").stdout.ends_with("de: 2 of 2 pages ready\n")
+
+    move_sub("sub")
+    make_link("pages/sub", "../sub")
+    saved = files_below("translations")
+    pruned = run_command("prune")
+    expect pruned.exit_code == 2 and pruned.stdout == ""
+    expect pruned.stderr.contains("leaflets: pages/sub: ") and files_below("translations") == saved
+
+    extracted = run_command("extract")
+    expect extracted.exit_code == 1 and extracted.stdout == "de: nothing to translate\n"
+    expect extracted.stderr.contains("leaflets: pages/sub: ")
   })
 }
 
