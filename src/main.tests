@@ -824,17 +824,25 @@ test "prune clears nothing unless it can tell what every leaflet says" with scen
   })
 }
 
-fn make_link(name: Path, target: Path) {
+fn make_link(name: Str, target: Str) {
+  (from, to) = (system.any_path(name), system.any_path(target))
   main_host().edit_disk(disk => {
-    with Fs, Disk, FileInfo, FileControl = edit disk { file_details.make_symlink(target, name) }
+    with Fs, Disk, FileInfo, FileControl = edit disk { file_details.make_symlink(to, from) }
   })
 }
 
-// Moves pages/sub, which has only b.html.
-fn move_sub(folder: Str) {
-  write_file("{folder}/b.html", text_of("pages/sub/b.html"))
-  remove_file("pages/sub/b.html")
-  main_host().edit_disk(disk => { _ = disk.folders.swap_remove("pages/sub") })
+fn set_mode(name: Str, mode: u16) {
+  path = system.any_path(name)
+  main_host().edit_disk(disk => {
+    with Fs, Disk, FileInfo, FileControl = edit disk { file_details.chmod(path, mode) }
+  })
+}
+
+// Moves a folder that has only b.html.
+fn move_folder(from: Str, to: Str) {
+  write_file("{to}/b.html", text_of("{from}/b.html"))
+  remove_file("{from}/b.html")
+  main_host().edit_disk(disk => { _ = disk.folders.swap_remove(from) })
 }
 
 test "a folder that has become a link is named, and its translations aren't cleared"
@@ -845,7 +853,7 @@ test "a folder that has become a link is named, and its translations aren't clea
     translate("back.xlf", ["Hilfe", "Sie dürfen arbeiten."])
     expect run_command("build back.xlf").stdout.ends_with("de: 2 of 2 pages ready\n")
 
-    move_sub("sub")
+    move_folder("pages/sub", "sub")
     make_link("pages/sub", "../sub")
     saved = files_below("translations")
     pruned = run_command("prune")
@@ -855,6 +863,64 @@ test "a folder that has become a link is named, and its translations aren't clea
     extracted = run_command("extract")
     expect extracted.exit_code == 1 and extracted.stdout == "de: nothing to translate\n"
     expect extracted.stderr.contains("leaflets: pages/sub: ")
+  })
+}
+
+type Obstacle = link_out | link_to_hidden | link_to_link | broken_link | link_loop | no_permission
+
+test "whatever keeps a folder from being read, each command names it and nothing is cleared"
+    with scenarios {
+  with_project(() => {
+    name = each("sub", "v1.2", "old.pdf", "a/sub")
+    folder = "pages/{name}"
+    up = "../".repeat(name.count("/"))
+    write_file("pages/help.html", "<p>Help")
+    write_file("{folder}/b.html", "<p>You may work.")
+    translate("back.xlf", ["Hilfe", "Hilfe!"])
+    _ = run_command("build back.xlf")
+
+    obstacle = each(Obstacle.all)
+    if obstacle is not :no_permission {
+      move_folder(folder, if obstacle is :link_out { "moved" } else { "pages/.moved" })
+    }
+
+    match obstacle {
+      :link_out => make_link(folder, "{up}../moved")
+      :link_to_hidden => make_link(folder, "{up}.moved")
+      :link_to_link => {
+        make_link("pages/.link", ".moved")
+        make_link(folder, "{up}.link")
+      }
+      :broken_link => make_link(folder, "unplugged")
+      :link_loop => make_link(folder, "{up}../{folder}/more")
+      :no_permission => set_mode(folder, each(0o000, 0o400))
+    }
+
+    saved = files_below("translations")
+    for (command, exit_code) in [("prune", 2), ("extract", 1), ("build", 1)] {
+      result = run_command(command)
+      expect result.exit_code == exit_code and result.stderr.contains("leaflets: {folder}: ")
+      expect files_below("translations") == saved
+    }
+
+    expect text_of("reports/de.txt").contains("\nNOT BUILT  {name}: ")
+    expect files_below("site/de").keys() == ["help.html"]
+  })
+}
+
+test "links to pictures, and names that start with a dot, don't hold up pruning" with scenarios {
+  with_project(() => {
+    translate_and_revise()
+    for name in ["logo.png", "pages/.forms/latest", "pages/.locked/a.html"] {
+      write_file(name, "Ours")
+    }
+
+    make_link("pages/logo.PNG", "../logo.png")
+    make_link("pages/form", ".forms/latest")
+    make_link("pages/.drafts", "../drafts")
+    set_mode("pages/.locked", 0o000)
+    expect run_command("extract").exit_code == 0
+    expect run_command("prune").stdout == "de: 3 outdated translations cleared\n"
   })
 }
 
