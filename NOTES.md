@@ -39,7 +39,9 @@
 - A `tel:`, `sms:` or `mailto:` link goes to each of its recipients, and not to its extension, subject or body. It may show a number in any script's digits or with slashes, and an address in any case or with a curled apostrophe. A `*` or `#` that it dials and shows is part of the number.
 - A link that dials 15 doesn't protect part of another figure, such as "9.15" or "15 30". Opening hours after it, such as "24 hours", "7 days" or "9am", don't make it one.
 - A leaflet is in the language of its `<html lang>`, or else in English.
-- Only .html and .htm files are leaflets. Files and folders whose names start with a dot are ignored.
+- Only .html and .htm files are leaflets. Files and folders whose names start with a dot are ignored, unless a link with an ordinary name leads there.
+- A link in pages/ to a folder isn't followed, wherever that is. It counts as one leaflet that can't be read, as does a folder that can't be listed.
+- A link that's broken or leads out of pages/ is taken to lead to a folder, unless its name and its target's both end as a common kind of file's does, such as .png or .pdf.
 
 ### Suggestions
 - A word is a run of letters, accents and digits outside codes, in any case, and however its accents are encoded. Each `<ph>` is one word, equal to any other. Loose tags, `<bpt>` and `<ept>` are ignored, so they don't divide a word.

@@ -33,7 +33,7 @@ NOT READY  help.html: 1 of 2 passages translated
 
 **Run `extract` and `build` after editing a leaflet,** since the pages in site/ change only when you build. Back up translations/, which holds the volunteers' work.
 
-**To withdraw a page or a form,** remove it from pages/ and build. Each file in site/LANGUAGE/ that has no original in pages/, even a handmade one, is moved to withdrawn/LANGUAGE/, and the build names it. So is the page of a leaflet that can't be read. Names that start with a dot are left alone.
+**To withdraw a page or a form,** remove it from pages/ and build. Each file in site/LANGUAGE/ that has no original in pages/, even a handmade one, is moved to withdrawn/LANGUAGE/, and the build names it. So is the page of a leaflet that can't be read, or whose folder can't. A link to a folder can't be read, so keep the folder itself in pages/. Names that start with a dot are left alone.
 
 **To correct a translation,** edit its returned file and build with it again. The wording that it replaces is then *superseded* for that passage and language. If that comes back, it's counted and changes nothing. `build --restore FILE...` accepts it again, and supersedes the one that was in use.
 
@@ -41,9 +41,9 @@ NOT READY  help.html: 1 of 2 passages translated
 - A cleared translation gives no suggestion or draft, and reports don't count it. If a leaflet says its wording again, that goes out like any new passage. It can be translated afresh, or from the file that brought its translation before. While a different translation is in use, the cleared one is counted as superseded, and only `--restore` brings it back.
 - outgoing/, site/ and reports/ catch up at the next `extract` or `build`.
 - What was superseded stays so, and a suggestion that a volunteer already has still needs confirming. For that, the cleared words stay in translations/, in a list of their own.
-- It clears nothing, says why and exits with 2 if a named language isn't the project's, a leaflet can't be read or has an unclosed `translate="no"` element, a file to be pruned is damaged, or there are no leaflets or no languages.
+- It clears nothing, says why and exits with 2 if a named language isn't the project's, a folder or a leaflet can't be read, a leaflet has an unclosed `translate="no"` element, a file to be pruned is damaged, or there are no leaflets or no languages.
 
-The exit code of `extract` and `build` is 1 if a passage was refused, a file couldn't be used or a `translate="no"` element wasn't closed, though the rest was done. Any command that couldn't finish exits with 2. A page that's waiting for translations isn't an error.
+The exit code of `extract` and `build` is 1 if a passage was refused, a file or a folder couldn't be used or a `translate="no"` element wasn't closed, though the rest was done. Any command that couldn't finish exits with 2. A page that's waiting for translations isn't an error.
 
 **For translators:** copy each `<bpt>`, `<ept>` and `<ph>` into the target exactly, wherever your grammar puts it. They stand for links, emphasis, phone numbers and addresses. Keep those whose id starts with `t` in their order, since they're tags that the leaflet doesn't nest properly. If a passage should stay as it is, copy it and mark it as translated, which is `<target state="translated">`.
 
@@ -80,7 +80,7 @@ Close each `translate="no"` element, unless HTML lets you omit its end tag, as w
 The numbers are those of the rules in NOTES.md. A language's *memory* is its translations, as saved in translations/. A *code* is a `<bpt>`, `<ept>` or `<ph>`. *Kept* text is what isn't translated, such as a `translate="no"` element.
 
 The proofs start from the words and tags that Python finds in a page, and are about calls that finish without a panic. For every rule, these jobs are only tested:
-- Finding the leaflets, and noticing one that can't be read or has an unclosed element.
+- Finding the leaflets, and noticing a folder or a leaflet that can't be read, or an unclosed element.
 - Reading and writing the right files, and the counts of units and translations that are printed.
 - Doing all of a command's work, such as taking in each returned unit, saving what was accepted, and pruning each language.
 - Surviving a crash, a failing disk or two runs at once.

@@ -908,6 +908,14 @@ test "whatever keeps a folder from being read, each command names it and nothing
   })
 }
 
+test "no command goes on if pages itself can't be read" with scenarios {
+  with_project(() => {
+    translate_and_revise()
+    set_mode("pages", each(0o000, 0o400))
+    expect_stop(each("extract", "build", "prune"), "pages: access is denied")
+  })
+}
+
 test "links to pictures, and names that start with a dot, don't hold up pruning" with scenarios {
   with_project(() => {
     translate_and_revise()

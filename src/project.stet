@@ -7,6 +7,7 @@
 //   reports/LANG.txt        which of those are ready
 //   withdrawn/LANG/         what builds have taken out of site/LANG/
 import codec
+import file_details
 import glue
 import io
 import json
@@ -61,9 +62,19 @@ pub fn Sources.are_fully_read(self) -> Bool {
 
 pub fn read_sources() -> Sources {
   var sources = Sources {}
-  for entry in visible_files("pages") {
+  entries = io.walk("pages", name => not is_hidden(name), on_failure: (name, error) => {
+    sources.unreadable.push(Unreadable { name, reason: "the folder can't be read: {error.reason}" })
+  })
+
+  for entry in entries.filter(is_visible_file) {
     if not is_page(entry.name) {
-      sources.other_files.push(entry.name)
+      if may_link_to_folder(entry) {
+        reason = "it's a link that may lead to a folder of leaflets, and isn't followed"
+        sources.unreadable.push(Unreadable { name: entry.name, reason })
+      } else {
+        sources.other_files.push(entry.name)
+      }
+
       continue
     }
 
@@ -83,10 +94,25 @@ pub fn read_sources() -> Sources {
   sources
 }
 
-fn visible_files(folder: Path) -> List<io.WalkEntry> {
-  io
-    .walk(folder, name => not is_hidden(name))
-    .filter(entry => entry.stat.kind is not :folder and not is_hidden(entry.name))
+// The program can't see what a link leads to if that's missing or outside pages/. It's then taken
+// for a folder, unless both names are plainly a file's.
+fn may_link_to_folder(entry: io.WalkEntry) -> Bool {
+  if entry.stat.kind is not :link { return false }
+  if (io.stat(entry.path) catch _ { none }) is some(found) { return found.kind is :folder }
+  not (is_named_as_file(entry.name) and is_named_as_file(file_details.link_target(entry.path)))
+}
+
+const file_endings: List<Text> = [
+  ".css", ".doc", ".docx", ".gif", ".ico", ".jpeg", ".jpg", ".js", ".mp3", ".mp4", ".odt", ".pdf",
+  ".png", ".svg", ".ttf", ".txt", ".webp", ".woff", ".woff2",
+]
+
+fn is_named_as_file(name: [u8]) -> Bool {
+  file_endings.any(ending => name.lower_ascii().ends_with(ending))
+}
+
+fn is_visible_file(entry: io.WalkEntry) -> Bool {
+  entry.stat.kind is not :folder and not is_hidden(entry.name)
 }
 
 fn is_hidden(name: Str) -> Bool { name.starts_with(".") or name.contains("/.") }
@@ -176,7 +202,8 @@ fn overlap(a: Path, b: Path) -> Bool { io.is_within(a, b) or io.is_within(b, a) 
 // in order of name. They would pass as current.
 pub fn files_to_withdraw(language: Language, sources: Sources) -> List<Text> {
   originals = Set.of(sources.leaflets.map(leaflet => leaflet.name) + sources.other_files)
-  published = visible_files(open_site(language)).map(entry => entry.name)
+  entries = io.walk(open_site(language), name => not is_hidden(name))
+  published = entries.filter(is_visible_file).map(entry => entry.name)
   published.filter(name => not originals.has(name)).sorted()
 }
 

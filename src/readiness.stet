@@ -4,7 +4,7 @@ import ./memory { Memory }
 import ./pages { Leaflet, Page }
 import ./passages { Passage, single_line }
 
-// A page that couldn't be read, and so wasn't built.
+// A page or a folder that couldn't be read, and so wasn't built.
 pub data Unreadable { name: Text, reason: Text }
 
 pub data Report { summary: Text, lines: List<Text> }

@@ -40,3 +40,25 @@ try_layout 2 "$stray; ln -s site/de withdrawn"
 
 # A link in the site is moved, and not what it leads to.
 try_layout 0 "$stray; ln -s ../../pages site/de/en; ln -s old.pdf site/de/latest.pdf"
+
+# A folder that's been moved and linked to is named, and its translations aren't cleared.
+for place in ../sub .sub; do
+  cd "$(mktemp -d ./linked.XXXXXX)"
+  mkdir -p pages/sub
+  echo '<p>Help' > pages/a.html
+  echo '<p>Go' > pages/sub/b.html
+  "$PROGRAM" extract de
+  sed 's/<target>/<target>Hilfe/' outgoing/de.xlf > returned.xlf
+  "$PROGRAM" build returned.xlf
+  before=$(cksum translations/de.json)
+  mv pages/sub "pages/$place"
+  ln -s "$place" pages/sub
+  for expected in prune:2 extract:1; do
+    code=0
+    "$PROGRAM" "${expected%:*}" 2> err || code=$?
+    test "$code" = "${expected#*:}"
+    grep -q '^leaflets: pages/sub: ' err
+  done
+  test "$(cksum translations/de.json)" = "$before"
+  cd ..
+done
