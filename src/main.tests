@@ -460,6 +460,37 @@ test "a sentence inside a link is its own passage only if it shows the link's nu
   })
 }
 
+test "Arabic pages have their direction, and their numbers isolated whole" with scenarios {
+  with_project(() => {
+    head = `<html lang="en"><meta charset="utf-8"><p>`
+    number = "<b>0808</b> <b>801</b> <b>0503</b>"
+    write_file("pages/call.html", "{head}Call {number} now.")
+    write_file("pages/form.html", "{head}Send form I-589 now.")
+    write_file("pages/help.html", "{head}Ask Migrant Help or Citizens Advice.")
+    _ = run_command("extract ar")
+
+    var returned = filled_in(text_of("outgoing/ar.xlf"), :unconfirmed_copy, "")
+    for (english, arabic) in [
+      ("<target>Call", "<target>اتصل"),
+      ("<target>Send form", "<target>أرسل النموذج"),
+      ("<target>Ask Migrant Help or", "<target>اسأل Migrant Help أو"),
+      ("now.</target>", "الآن.</target>"),
+    ] {
+      returned = returned.replace(english, arabic)
+    }
+
+    write_file("r.xlf", returned)
+    expect run_command("build r.xlf") == CommandResult {
+      stdout: "r.xlf: 3 accepted, 0 refused, 0 unfinished\nar: 3 of 3 pages ready\n",
+    }
+
+    built = `<html dir="rtl" lang="ar"><meta charset="utf-8"><p>`
+    expect text_of("site/ar/call.html") == "{built}اتصل &#x2066;{number}&#x2069; الآن."
+    expect text_of("site/ar/form.html") == "{built}أرسل النموذج &#x2066;I-589&#x2069; الآن."
+    expect text_of("site/ar/help.html") == "{built}اسأل Migrant Help أو Citizens Advice."
+  })
+}
+
 test "returning every passage untranslated rebuilds the original" with scenarios {
   with_project(() => {
     copies = ["Help", german_free, german_call]

@@ -135,9 +135,12 @@ fn is_between_sentences(before: [Node], after: [Node]) -> Bool {
   next = after.find_where(node => not node.is_gap() and node.token.kind is not :start_tag)
     else return false
   if before[last].token.kind is not :word or after[next].token.kind is not :word { return false }
-  if before[last].token.text.char_list().last() is some(c) and unicode.is_letter(c) { return false }
 
-  // Lone tags don't divide a word.
+  // Lone tags don't divide a word. This saves joining up a long one at each of them.
+  ends_in_mark = before[last].token.text.char_list().last() is some(c)
+    and (c is '.' | '!' | '?' or is_quote_or_bracket(c))
+  if not ends_in_mark { return false }
+
   word_start = 1 + (before[..last].find_last_where(is_outside_word) else -1)
   word_end = next + (after[next..].find_where(is_outside_word) else after.size - next)
   ending = word_in(before[word_start..last + 1])

@@ -45,6 +45,7 @@ bodies = {f"topic-{page % 10}/{page}.html": leaflet(page) for page in range(300)
 bodies["one-paragraph.html"] = "<p>" + "".join(f"Take step {step}. " for step in range(10_000))
 bodies["one-sentence.html"] = "<p>" + "".join(f"Take <a href=/{step}>{step}x</a>, " for step in range(10_000))
 bodies["deep.html"] = "<div><b>" * 10_000 + "Take " + "<i>a " * 10_000 + "b" + "</i>" * 10_000
+bodies["misnested.html"] = "<p>" + "<b><i>Take 999</b></i>, " * 10_000 + "1</u>" * 10_000
 bodies["one-word.html"] = "Take " + "a-1." * 100_000 + " " + "(1)" * 100_000
 for name, body in bodies.items():
     Path("pages", name).parent.mkdir(parents=True, exist_ok=True)
