@@ -2,6 +2,7 @@
 
 ## Open questions about the spec
 - Should an old file be noticed if an editor has changed its spacing or invisible characters? Those are disregarded in looking for a pasted suggestion. But a superseded or cleared translation is recognized only as it was typed, so that a correction may mend just a space or a code.
+- Should a cleared mistake stay out once its replacement has been cleared too? With none in use, either comes back. So whichever file is taken in first wins, and the other then needs `--restore`.
 
 ## Rules that must always hold
 1. A translation is never used for any wording but the one that it translates.
@@ -17,7 +18,7 @@
 11. A draft has exactly today's numbers and links, and never the earlier ones in their place.
 12. Pruning, even if it's interrupted, never takes away or changes a translation that a leaflet uses today.
 13. A cleared translation is never suggested or built into a page again, unless a returned file brings it back.
-14. A protected number reads in a right-to-left page as it does in the leaflet.
+14. A protected number reads in a right-to-left page as it does in the leaflet, within the limits that README.md gives.
 15. Without `--restore`, a cleared translation never replaces one that's in use.
 
 ## Other rules
@@ -66,7 +67,6 @@
 - Refused attempts at outdated wording are dropped too, but aren't counted.
 - Nothing is cleared in any language if the file of one that's to be pruned is damaged or can't be read.
 - `prune` keeps rules 7 and 10, so cleared words stay in translations/. Nothing records which suggestions went out, so any cleared translation can make a target unconfirmed.
-- Counting a cleared translation as superseded isn't remembered. If the one in use is cleared too, whichever comes back first is used.
 - A passage's own cleared translation needs no confirming, even if similar wording has the same one. But if the passage's suggestion or draft repeats it, the unit goes out under a second id, and a target with that id does need confirming (rule 10).
 
 ### Built pages

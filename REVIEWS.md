@@ -1,5 +1,7 @@
 # Reviews
 
+These have been fixed since: bugs 1 and 2 and the owner's question 1 of the first review, and bugs 1, 2, 3 and 6 of the second, apart from a new line in `<pre>`. Of its bug 5, only the order in Arabic has.
+
 ## 2027-01-08, at 241e3db
 I read all of the code, and tried the built program. Each page quoted below starts with `<html lang="en"><meta charset="utf-8">`, and [999] stands for a copy of that code.
 
