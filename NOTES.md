@@ -1,25 +1,18 @@
 # Notes
 
-## Open questions about the spec
-- Should an old file be noticed if an editor has changed its spacing or invisible characters? Those are disregarded in looking for a pasted suggestion. But a superseded or cleared translation is recognized only as it was typed, so that a correction may mend just a space or a code.
-- Should a cleared mistake stay out once its replacement has been cleared too? With none in use, either comes back. So whichever file is taken in first wins, and the other then needs `--restore`.
-
 ## Rules that must always hold
 1. A translation is never used for any wording but the one that it translates.
-2. A passage is refused unless its phone numbers, links and emphasis come back exactly.
+2. A passage is refused unless its phone numbers, links and emphasis come back exactly, including any number or address that a link both goes to and shows.
 3. Returning every passage untranslated rebuilds the original page.
 4. A page is never reported as ready while any of its passages lacks a current translation, or a `translate="no"` element runs on for want of its end tag.
 5. A translator's words can't change a page's structure.
-6. A bad return or a crash never loses a translation that was accepted.
-7. Without `--restore`, no order or repetition of returned files brings back a superseded translation.
-8. A number or address that a link both goes to and shows comes back exactly, or the passage is refused.
-9. A finished build leaves nothing withdrawn in site/LANGUAGE, and never destroys a file in taking it out.
-10. A suggestion or a draft that comes back looking the same never reaches a page, or makes one READY, unless a translator marked it as translated.
-11. A draft has exactly today's numbers and links, and never the earlier ones in their place.
-12. Pruning, even if it's interrupted, never takes away or changes a translation that a leaflet uses today.
-13. A cleared translation is never suggested or built into a page again, unless a returned file brings it back.
-14. A protected number reads in a right-to-left page as it does in the leaflet, within the limits that README.md gives.
-15. Without `--restore`, a cleared translation never replaces one that's in use.
+6. A bad return or a crash never loses a translation that was accepted. Pruning, even if it's interrupted, never takes away or changes one that a leaflet uses today.
+7. Without `--restore`, no order or repetition of returned files brings back a superseded translation, or lets a cleared one replace the one in use.
+8. A finished build leaves nothing withdrawn in site/LANGUAGE, and never destroys a file in taking it out.
+9. A suggestion or a draft that comes back looking the same never reaches a page, or makes one READY, unless a translator marked it as translated.
+10. A draft has exactly today's numbers and links, and never the earlier ones in their place.
+11. A cleared translation is never suggested or built into a page again, unless a returned file brings it back.
+12. A protected number reads in a right-to-left page as it does in the leaflet, within the limits that README.md gives.
 
 ## Other rules
 
@@ -34,14 +27,13 @@
 - If wording is changed and later changed back, its translation is used again, unless it was cleared in between.
 - `alt`, `title`, `aria-label`, `placeholder` and `label` attributes, buttons' values and a page's description are passages too.
 - Scripts, styles, `code`, `kbd`, `samp`, `var`, `math` and `translate="no"` aren't translated. On `<html>` and `<body>`, `translate="no"` is ignored.
-- A `translate="no"` heading that the next heading ends is unclosed.
 - A `translate="yes"` element inside one of those is a passage of its own, even in the middle of a sentence.
 - Every long number is protected, including years and amounts. A number is long if it has three digits in a row or five in all, or is written like `9-1-1` or `*12#`. Digits that only spaces, a dash or a slash divide are one number, so write "999, 24 hours a day" with its comma.
 - A `tel:`, `sms:` or `mailto:` link goes to each of its recipients, and not to its extension, subject or body. It may show a number in any script's digits or with slashes, and an address in any case or with a curled apostrophe. A `*` or `#` that it dials and shows is part of the number.
 - A link that dials 15 doesn't protect part of another figure, such as "9.15" or "15 30". Opening hours after it, such as "24 hours", "7 days" or "9am", don't make it one.
 - A leaflet is in the language of its `<html lang>`, or else in English.
 - Only .html and .htm files are leaflets. Files and folders whose names start with a dot are ignored, unless a link with an ordinary name leads there.
-- A link in pages/ to a folder isn't followed, wherever that is. It counts as one leaflet that can't be read, as does a folder that can't be listed.
+- A link to a folder, wherever that is, counts as one leaflet that can't be read. So does a folder that can't be listed.
 - A link that's broken or leads out of pages/ is taken to lead to a folder, unless its name and its target's both end as a common kind of file's does, such as .png or .pdf.
 
 ### Suggestions
@@ -50,13 +42,14 @@
 - The suggestion is the best match of 60 or more, whether or not a leaflet still says it. Among equals, one that gives a draft wins, and then the wording that was first translated last. A correction doesn't make its wording newer.
 - Superseded translations, refused attempts and confirmed copies of the source are never suggested.
 - There's a draft if the two wordings differ only in what their codes contain. The kinds of code are `<bpt>`, `<ept>`, a loose tag and any other `<ph>`, so a `translate="no"` element can take a number's place.
-- There's no draft if it would be refused, or if the translator also typed out a short number or an address that has since been replaced (rule 11).
+- There's no draft if it would be refused, or if the translator also typed out a short number or an address that has since been replaced (rule 10).
 
 ### Returned files
 - A passage is also refused if it adds a long number or an address, in any script's digits, or if it moves a code into or out of a pair, empties a pair, has no letters, overrides the text's direction, or has an edited source or id.
-- Loose tags have to come back in their order, and outside pairs. Two that start and end an element are checked as a pair is.
+- Loose tags have to come back outside pairs. Two that start and end an element are checked as a pair is.
 - A target that's empty, or has any state but `translated`, `final` or `signed-off`, is unfinished and is ignored. One with no state counts if it differs from its source, unless a `state-qualifier` says that an editor filled it in. The report says how many passages were confirmed as the same as their source.
-- A target with no state is unconfirmed if it repeats a translation that other wording, matching 60 or more, had before this build, even a superseded one, a cleared one or a confirmed copy. Codes, spacing, invisible characters and how accents are encoded don't matter, and nor does typing out what a code showed. It changes nothing, even with `--restore`. The passage's own translation, in use or superseded and exactly as it was typed, is never unconfirmed, and nor is a target that's refused or unfinished.
+- A target with no state is unconfirmed if it repeats a translation that other wording, matching 60 or more, had before this build, even a superseded one, a cleared one or a confirmed copy. Typing out what a code showed doesn't make it new, and `--restore` doesn't confirm it. The passage's own translation, in use or superseded and exactly as it was typed, is never unconfirmed, and nor is a target that's refused or unfinished.
+- A superseded or cleared translation is recognized only as it was typed, so that a correction may mend just a space or a code.
 - Files and their units are taken in order, and new wording replaces the translation in use, however old its file is. A refused correction leaves the earlier translation.
 - A confirmed copy of the source is superseded like any other translation, and then rule 3 needs `--restore`. A unit that's refused or unfinished is counted as that, even if its wording is superseded.
 - A refused attempt is quoted, with the reason, in the next outgoing file.
@@ -65,9 +58,8 @@
 
 ### Pruning
 - Refused attempts at outdated wording are dropped too, but aren't counted.
-- Nothing is cleared in any language if the file of one that's to be pruned is damaged or can't be read.
-- `prune` keeps rules 7 and 10, so cleared words stay in translations/. Nothing records which suggestions went out, so any cleared translation can make a target unconfirmed.
-- A passage's own cleared translation needs no confirming, even if similar wording has the same one. But if the passage's suggestion or draft repeats it, the unit goes out under a second id, and a target with that id does need confirming (rule 10).
+- If two translations of a passage have been cleared and none is in use, the first to come back wins. The other then needs `--restore`.
+- A passage's own cleared translation needs no confirming, even if similar wording has the same one. But if the passage's suggestion or draft repeats it, the unit goes out under a second id, and a target with that id does need confirming (rule 9).
 
 ### Built pages
 - A page that isn't fully translated is built anyway, with today's source wording wherever a translation is missing.

@@ -41,7 +41,7 @@ NOT READY  help.html: 1 of 2 passages translated
 - A cleared translation gives no suggestion or draft, and reports don't count it. If a leaflet says its wording again, that goes out like any new passage. It can be translated afresh, or from the file that brought its translation before. While a different translation is in use, the cleared one is counted as superseded, and only `--restore` brings it back.
 - outgoing/, site/ and reports/ catch up at the next `extract` or `build`.
 - What was superseded stays so, and a suggestion that a volunteer already has still needs confirming. For that, the cleared words stay in translations/, in a list of their own.
-- It clears nothing, says why and exits with 2 if a named language isn't the project's, a folder or a leaflet can't be read, a leaflet has an unclosed `translate="no"` element, a file to be pruned is damaged, or there are no leaflets or no languages.
+- It clears nothing, says why and exits with 2 if a named language isn't the project's, a folder or a leaflet can't be read, a leaflet has an unclosed `translate="no"` element, the file of any language to be pruned is damaged or can't be read, or there are no leaflets or no languages.
 
 The exit code of `extract` and `build` is 1 if a passage was refused, a file or a folder couldn't be used or a `translate="no"` element wasn't closed, though the rest was done. Any command that couldn't finish exits with 2. A page that's waiting for translations isn't an error.
 
@@ -77,7 +77,7 @@ Close each `translate="no"` element, unless HTML lets you omit its end tag, as w
 - Each leaflet is taken to be in one language. A paragraph that's marked with another language or direction may keep those marks after it's translated, which can show its numbers out of order.
 
 ## What's proved
-The numbers are those of the rules in NOTES.md. A language's *memory* is its translations, as saved in translations/. A *code* is a `<bpt>`, `<ept>` or `<ph>`. *Kept* text is what isn't translated, such as a `translate="no"` element.
+A language's *memory* is its translations, as saved in translations/. A *code* is a `<bpt>`, `<ept>` or `<ph>`. *Kept* text is what isn't translated, such as a `translate="no"` element.
 
 The proofs start from the words and tags that Python finds in a page, and are about calls that finish without a panic. For every rule, these jobs are only tested:
 - Finding the leaflets, and noticing a folder or a leaflet that can't be read, or an unclosed element.
@@ -85,29 +85,29 @@ The proofs start from the words and tags that Python finds in a page, and are ab
 - Doing all of a command's work, such as taking in each returned unit, saving what was accepted, and pruning each language.
 - Surviving a crash, a failing disk or two runs at once.
 
-**1. No outdated translations.** A passage has all the words and tags of its sentence or attribute, in order, with spaces between the same words. So two wordings that differ in more than spacing are never one passage. The memory gives a translation only for the very passage that it was accepted for. A returned unit is accepted only if its source is among the current passages. Collecting those from the leaflets is only tested, and so is where a sentence begins and ends.
+**No outdated translations.** A passage has all the words and tags of its sentence or attribute, in order, with spaces between the same words. So two wordings that differ in more than spacing are never one passage. The memory gives a translation only for the very passage that it was accepted for. A returned unit is accepted only if its source is among the current passages. Collecting those from the leaflets is only tested, and so is where a sentence begins and ends.
 
-**2 and 8. Links and numbers come back.** An accepted translation has exactly its source's codes for links, emphasis and phone numbers, no two of its pairs overlap, and the same numbers and addresses are found in its text. They may be in any order, except that the codes of stray and misnested tags keep theirs. Each code of a translated sentence is in the built page. Recognizing a number or an address, by its looks or by its link, is only tested. So is refusing a link or emphasis that was emptied, a code that moved into or out of one, or words that lengthen or divide a number or address that only its link protects.
+**Links and numbers come back.** An accepted translation has exactly its source's codes for links, emphasis and phone numbers, no two of its pairs overlap, and the same numbers and addresses are found in its text. They may be in any order, except that the codes of stray and misnested tags keep theirs. Each code of a translated sentence is in the built page. Recognizing a number or an address, by its looks or by its link, is only tested. So is refusing a link or emphasis that was emptied, a code that moved into or out of one, or words that lengthen or divide a number or address that only its link protects.
 
-**3. The round trip.** A current passage that comes back as it went out, marked as translated, is accepted, unless there's no `--restore` and that copy is superseded, or is cleared while another translation is in use. That's only tested for a passage whose suggestion or draft repeated a translation that it once had. A page whose passages were all accepted that way, or have no translation, is rebuilt byte for byte. Choosing what goes out, the trip through XLIFF, and that a good translation with new words is accepted are only tested.
+**The round trip.** A current passage that comes back as it went out, marked as translated, is accepted, unless there's no `--restore` and that copy is superseded, or is cleared while another translation is in use. That's only tested for a passage whose suggestion or draft repeated a translation that it once had. A page whose passages were all accepted that way, or have no translation, is rebuilt byte for byte. Choosing what goes out, the trip through XLIFF, and that a good translation with new words is accepted are only tested.
 
-**4. Readiness.** Each word, and each attribute for readers, is in a passage, unless it's in an element that's kept, or its sentence or attribute has no letters outside its codes. The report counts a page as ready, and gives it a READY line, just when each of its passages has a translation and no unclosed element was found in it. No other line starts with READY. A report is saved only after its pages were built from the same leaflets and from that language's memory, and the old report is removed before they are. Which elements are kept, which attributes are for readers, that no word is taken for an address, and the counts of passages are only tested.
+**Readiness.** Each word, and each attribute for readers, is in a passage, unless it's in an element that's kept, or its sentence or attribute has no letters outside its codes. The report counts a page as ready, and gives it a READY line, just when each of its passages has a translation and no unclosed element was found in it. No other line starts with READY. A report is saved only after its pages were built from the same leaflets and from that language's memory, and the old report is removed before they are. Which elements are kept, which attributes are for readers, that no word is taken for an address, and the counts of passages are only tested.
 
-**5. Structure.** In a translated page, each sentence and attribute holds its own passage's translation or today's source. Its tags are copied from the source, and a translator's words are escaped, so that they have no `<`, `>` or `"`. Kept text, such as a phone number in a title, is either copied or written out again in the same words. The rest of the page is kept byte for byte, apart from labels and marks of language and direction. What those say, and that a parser finds the same structure in the result, are only tested.
+**Structure.** In a translated page, each sentence and attribute holds its own passage's translation or today's source. Its tags are copied from the source, and a translator's words are escaped, so that they have no `<`, `>` or `"`. Kept text, such as a phone number in a title, is either copied or written out again in the same words. The rest of the page is kept byte for byte, apart from labels and marks of language and direction. What those say, and that a parser finds the same structure in the result, are only tested.
 
-**6. Nothing accepted is lost.** The text that a memory is saved as can always be read back, and gives the same translations. A returned unit changes no other passage's translation, and none if it isn't accepted. Except by `prune`, a memory is saved only if it still has a translation of each passage that had one when it was loaded.
+**Nothing accepted is lost.** The text that a memory is saved as can always be read back, and gives the same translations. A returned unit changes no other passage's translation, and none if it isn't accepted. Except by `prune`, a memory is saved only if it still has a translation of each passage that had one when it was loaded.
 
-**7 and 15. Corrections last.** A translation that a different one replaces becomes superseded, and a superseded one is never in use. Without `--restore`, each memory that a build saves still has all that was superseded when it was loaded, and reading its text back loses none of that. Nor has any translation that was in use given way to one that had been cleared. Reading the flag is only tested.
+**Corrections last.** A translation that a different one replaces becomes superseded, and a superseded one is never in use. Without `--restore`, each memory that a build saves still has all that was superseded when it was loaded, and reading its text back loses none of that. Nor has any translation that was in use given way to one that had been cleared. Reading the flag is only tested.
 
-**9. Withdrawn files are kept.** Moving a file to withdrawn/ uses no call that writes over another. It removes the original only after making a copy or finding one. Comparing the two, and choosing which files to move, are only tested.
+**Withdrawn files are kept.** Moving a file to withdrawn/ uses no call that writes over another. It removes the original only after making a copy or finding one. Comparing the two, and choosing which files to move, are only tested.
 
-**10. Suggestions need confirming.** Each outgoing target is empty or has the state `needs-review-translation`, and a target with that state is never accepted. A target with no state isn't accepted if it's found to repeat the translation of similar wording, unless the passage has had that translation itself. So the proof doesn't cover a pasted suggestion that matches the passage's own cleared translation. An unconfirmed target changes nothing, and is never one that would be refused. Recognizing a pasted suggestion, ignoring `<alt-trans>`, choosing the suggestion and the note on what changed are only tested.
+**Suggestions need confirming.** Each outgoing target is empty or has the state `needs-review-translation`, and a target with that state is never accepted. A target with no state isn't accepted if it's found to repeat the translation of similar wording, unless the passage has had that translation itself. So the proof doesn't cover a pasted suggestion that matches the passage's own cleared translation. An unconfirmed target changes nothing, and is never one that would be refused. Recognizing a pasted suggestion, ignoring `<alt-trans>`, choosing the suggestion and the note on what changed are only tested.
 
-**11. Drafts have today's numbers.** A draft has exactly the codes of today's source, and the same numbers and addresses are found in its text. Putting each code in the right place, and noticing a short number that the earlier translator typed out, are only tested.
+**Drafts have today's numbers.** A draft has exactly the codes of today's source, and the same numbers and addresses are found in its text. Putting each code in the right place, and noticing a short number that the earlier translator typed out, are only tested.
 
-**12 and 13. Pruning.** In each memory that `prune` saves, the translations of the leaflets that it read are unchanged, and no others are in use. What was superseded stays so. `prune` saves only if it found leaflets, and found none to be unreadable or to have an unclosed element. Apart from taking its lock, it changes files only by saving memories. Reading a memory's text back puts no cleared translation in use again. That cleared translations aren't suggested, and that nothing but a returned file brings one back, are only tested.
+**Pruning.** In each memory that `prune` saves, the translations of the leaflets that it read are unchanged, and no others are in use. What was superseded stays so. `prune` saves only if it found leaflets, and found none to be unreadable or to have an unclosed element. Apart from taking its lock, it changes files only by saving memories. Reading a memory's text back puts no cleared translation in use again. That cleared translations aren't suggested, and that nothing but a returned file brings one back, are only tested.
 
-**14. Numbers in right-to-left pages.** Nothing is proved about the order in which a page shows a number, or about the page's direction. test/order.py has FriBidi lay out 10,000 generated paragraphs, if that's installed. No browser has been tried.
+**Numbers in right-to-left pages.** Nothing is proved about the order in which a page shows a number, or about the page's direction. test/order.py has FriBidi lay out 10,000 generated paragraphs, if that's installed. No browser has been tried.
 
 ## What else is only tested or checked
 Nothing is proved about the Python, which reads HTML and reads and writes XLIFF in a sandbox with no access to your files. It's tested on examples and on generated pages, including damaged ones, and its reading of text is compared with a second tokenizer's, though never with a browser's. The whole command is compared with a plain model, as edits, returned files and prunes come in any order, and the search for similar wording with a slow one. Removing the report of a language that's gone, and noticing an edited outgoing file, are only tested.
