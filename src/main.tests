@@ -1,22 +1,25 @@
-// These tests run the real main, with the real Python, on a simulated machine.
-import file_details
+// `with_project` runs the real main, with the real Python, on a simulated machine. Each command has
+// its tests in a file of its own.
 import server/scenarios {
   CommandResult, check_all_or_nothing, check_concurrent, main_host, read_file, remove_file,
   run_command, write_file,
 }
+import ./scenes {
+  expect_stop, files_below, first_advice, german_call, german_free, make_link, set_mode,
+  take_in_correction, text_of, translate_and_revise,
+}
+import ./volunteer { filled_in, return_units, translate }
 
-const help_page = """
+pub const help_page = """
   <!doctype html>
   <html lang="en"><meta charset="utf-8">
   <h1>Help</h1>
   <p>It's <b>free</b>. Call 0808 801 0503.</p>
   """
 
-fn with_project(scene: fn()) {
+pub fn with_project(scene: fn()) {
   scenarios.run(main, autostart: false, files: [("pages/help.html", help_page)], scene)
 }
-
-fn text_of(path: Str) -> Text { read_file(path) else panic("{path} is missing") }
 
 test "extract writes a file for each language, and remembers the languages" with scenarios {
   with_project(() => {
@@ -73,10 +76,6 @@ test "a page that can't be read doesn't hold up the others" with scenarios {
       stderr: "leaflets: pages/old.HTM: it isn't UTF-8 text\n",
     }
   })
-}
-
-fn expect_stop(command: Str, message: Str) {
-  expect run_command(command) == CommandResult { exit_code: 2, stderr: "leaflets: {message}\n" }
 }
 
 test "mistakes in a command are explained" with scenarios {
@@ -155,15 +154,6 @@ test "a withdrawn form and a handmade page are moved out of the site" with scena
 
     expect text_of("site/de/forms/new.pdf") == "new" and text_of("site/de/.htaccess") == ".htaccess"
   })
-}
-
-// Returns the contents of each file, by its name below the folder.
-fn files_below(folder: Str) -> Map<Text, List<u8>> {
-  Map.of_pairs(main_host().edit_disk(disk => {
-    disk.files.filter_map(
-      (path, contents) => (copy try path.strip_prefix("{folder}/"), copy contents)
-    )
-  }))
 }
 
 // Among these are a file and a folder of one name, and a name that a second copy might be given.
@@ -255,20 +245,6 @@ test "a language whose memory is gone keeps no report" with scenarios {
 
     expect read_file("reports/de.txt") is none and text_of("reports/faq.txt") == "Ours"
   })
-}
-
-const german_call = `Ruf <ph id="c1">0808 801 0503</ph> an.`
-const german_free = `Es ist <bpt id="1">&lt;b&gt;</bpt>gratis<ept id="1">&lt;/b&gt;</ept>.`
-
-// Extracts German, and fills in the targets in order, as a translator would.
-fn translate(returned: Str, targets: [Text]) {
-  expect run_command("extract de").exit_code == 0
-  var document = text_of("outgoing/de.xlf")
-  for target in targets {
-    document = document.replace_first("<target></target>", "<target>{target} </target>")
-  }
-
-  write_file(returned, document)
 }
 
 test "a returned file becomes a finished page" with scenarios {
@@ -517,17 +493,6 @@ test "a file that can't be used doesn't hold up the others" with scenarios {
   })
 }
 
-// de.xlf has lost the "not", and de-fixed.xlf corrects it.
-fn take_in_correction() {
-  write_file("pages/help.html", "<p>Do not sign the form.</p>")
-  translate("de.xlf", ["Unterschreiben Sie das Formular."])
-  translate("de-fixed.xlf", ["Unterschreiben Sie das Formular nicht."])
-  expect run_command("build de.xlf de-fixed.xlf") == CommandResult {
-    stdout: "de.xlf: 1 accepted, 0 refused, 0 unfinished\n"
-      + "de-fixed.xlf: 1 accepted, 0 refused, 0 unfinished\nde: 1 of 1 page ready\n",
-  }
-}
-
 test "an older file doesn't undo a correction" with scenarios {
   with_project(() => {
     take_in_correction()
@@ -551,27 +516,6 @@ test "--restore brings back a superseded translation, and supersedes the one in 
     expect run_command("build de-fixed.xlf").stdout.contains("0 unfinished, 1 superseded\n")
     expect text_of("site/de/help.html").contains("Formular.")
   })
-}
-
-const first_advice = "<p>You may work.<p>Call 999.<p>Bring your pasport with you."
-
-// A translated leaflet gains a word, a new number, a mended typo and a new sentence.
-fn translate_and_revise() {
-  write_file("pages/help.html", first_advice)
-  translate("first.xlf", [
-    "Sie dürfen arbeiten.",
-    `Rufen Sie <ph id="c1">999</ph> an.`,
-    "Bringen Sie Ihren Pass mit.",
-  ])
-
-  expect run_command("build first.xlf") == CommandResult {
-    stdout: "first.xlf: 3 accepted, 0 refused, 0 unfinished\nde: 1 of 1 page ready\n",
-  }
-
-  write_file(
-    "pages/help.html",
-    "<p>You may not work.<p>Call 112.<p>Bring your passport with you.<p>Advice is free.",
-  )
 }
 
 test "changed sentences go out with their earlier translations, which aren't taken back in"
@@ -646,18 +590,6 @@ test "a translations file from before there were suggestions gives them at once"
     expect sent.contains("<target>Bewahren Sie alle alten Briefe auf.</target>")
     expect sent.contains("<target>Hilfe holen</target>")
   })
-}
-
-// Each unit is given as its position in the outgoing file, and what follows its source.
-fn return_units(returned: Str, units: [(Size, Text)]) {
-  sent = text_of("outgoing/de.xlf")
-  parts = sent.split_text("<trans-unit").list()
-  var document = copy parts[0]
-  for (at, rest) in units {
-    document.add("<trans-unit{parts[at + 1].cut_text("<target").0}{rest}</trans-unit>")
-  }
-
-  write_file(returned, document + "</body></file></xliff>")
 }
 
 test "pasted suggestions reach the page only once they're changed or confirmed" with scenarios {
@@ -852,20 +784,6 @@ test "prune clears nothing unless it can tell what every leaflet says" with scen
     for name in ["form.pdf", ".draft.html"] { write_file("pages/{name}", "Help") }
     expect_stop("prune", "there are no leaflets in pages")
     expect files_below("translations") == saved
-  })
-}
-
-fn make_link(name: Str, target: Str) {
-  (from, to) = (system.any_path(name), system.any_path(target))
-  main_host().edit_disk(disk => {
-    with Fs, Disk, FileInfo, FileControl = edit disk { file_details.make_symlink(to, from) }
-  })
-}
-
-fn set_mode(name: Str, mode: u16) {
-  path = system.any_path(name)
-  main_host().edit_disk(disk => {
-    with Fs, Disk, FileInfo, FileControl = edit disk { file_details.chmod(path, mode) }
   })
 }
 
@@ -1088,225 +1006,4 @@ test "pruning loses nothing that a build takes in at the same time" with scenari
     translate("second.xlf", ["Sie dürfen nicht arbeiten."])
     check_concurrent("prune", each("build second.xlf", "prune"))
   })
-}
-
-// These differ as little as a leaflet's edits may: by a word, a digit or a link's address.
-table Advice | html: Str {
-  call       | "Go and call 999."
-  never_call | "Go and never call 999."
-  call_other | "Go and call 111."
-  link       | "Go <a href=a>here</a>."
-  link_moved | "Go <a href=b>here</a>."
-}
-
-type Step =
-  | rewrite(is_first: Bool, Advice)
-  | send_out  // A volunteer takes a copy of the outgoing file.
-  | send_back(which: u8, Effort)  // Any copy may come back, however old, and more than once.
-  | send_drafts_back(which: u8, are_confirmed: Bool)  // Or else an editor has dropped their states.
-  | prune
-
-type Effort = translated | confirmed_copy | unconfirmed_copy | wrong_codes
-type Steps = List<Step> where it.size <= 10
-
-// Types over each unit's own target, which is the first that it has.
-fn filled_in(document: Str, effort: Effort, verb: Str) -> Text {
-  document.split_text("<trans-unit")
-    .map(unit => {
-      (before, some(rest)) = unit.cut_text("<target") else return copy unit
-      source = (before.cut_text("<source>").1 else "").cut_text("</source>").0
-      translated = source.replace("Go", verb)
-      target = match effort {
-        :translated => "<target>{translated}"
-        :confirmed_copy => "<target state='final'>{source}"
-        :unconfirmed_copy => "<target>{source}"
-        :wrong_codes =>
-          "<target>" + translated.replace("</ph>", "0</ph>").replace("href=", "href=x")
-      }
-
-      "{before}{target}</target>{rest.cut_text("</target>").1 else ""}"
-    })
-    .join("<trans-unit")
-}
-
-// What the program should remember, as the word that each sentence's translation starts with.
-type Model {
-  leaflet: List<Advice>,
-  verbs: Map<Advice, Text> = Map(),
-  ever_used: Set<(Advice, Text)> = Set(),
-  superseded: Set<(Advice, Text)> = Set(),
-  cleared: Set<(Advice, Text)> = Set(),
-}
-
-fn Model.take_in(edit self, advice: Advice, verb: Text) {
-  if @superseded.has((advice, verb)) { return }
-  if @verbs.get(advice) is some(earlier) and earlier != verb {
-    if @cleared.has((advice, verb)) { return }
-    @superseded.add((advice, earlier))
-  }
-
-  @verbs[advice] = verb
-  @ever_used.add((advice, verb))
-}
-
-fn Model.source(self) -> Text {
-  `<html lang="en">` + @leaflet.map(advice => "<p>{advice.html}").join("")
-}
-
-fn Model.waiting(self) -> List<Advice> { @leaflet.filter(advice => not @verbs.has(advice)) }
-
-// The verb of each waiting sentence's draft, which is from its twin with another number or link.
-fn Model.drafts(self) -> List<(Advice, Text)> {
-  @waiting().filter_map(advice => {
-    twin: Advice = match advice {
-      :call => :call_other
-      :call_other => :call
-      :link => :link_moved
-      :link_moved => :link
-      :never_call => return none
-    }
-
-    verb = try @verbs.get(twin)
-    if verb == "Go" { none } else { (advice, copy verb) }
-  })
-}
-
-fn Model.built(self) -> Text {
-  if @leaflet.all(advice => (@verbs.get(advice) else "Go") == "Go") { return @source() }
-  `<html lang="de">`
-    + @leaflet
-      .map(advice => {
-        verb =
-          @verbs.get(advice) else return "<p><span lang=\"en\" dir=\"ltr\">{advice.html}</span>"
-        "<p>{advice.html.replace("Go", verb)}"
-      })
-      .join("")
-}
-
-fn expect_agreement(steps: [Step]) {
-  var model = Model { leaflet: [:call, :link] }, copies = List<(Text, Model)>()
-  write_file("pages/help.html", model.source())
-  for at, step in [Step.send_out] + steps {
-    var command = "build", is_any_refused = false
-    match step {
-      :rewrite(is_first, advice) => {
-        model.leaflet[if is_first { 0 } else { 1 }] = advice
-        write_file("pages/help.html", model.source())
-      }
-      :send_out => {
-        expect run_command("extract de fr").exit_code == 0
-        document = read_file("outgoing/de.xlf") else ""
-        expect document.count("<trans-unit ") == Set.of(model.waiting()).size
-        if not document.is_empty() { copies.push((document, model)) }
-      }
-      :send_back(which, effort) => {
-        (document, sent) = copies[Int(which) % copies.size]
-        verb = if effort is :confirmed_copy { "Go" } else { "Geh{at}" }
-        write_file("back.xlf", filled_in(document, effort, verb))
-        command = "build back.xlf"
-        for advice in sent.waiting() {
-          if effort is :unconfirmed_copy { continue }
-          is_refused = effort is :wrong_codes or not model.leaflet.has(advice)
-          if is_refused { is_any_refused = true } else { model.take_in(advice, verb) }
-        }
-      }
-      :send_drafts_back(which, are_confirmed) => {
-        (document, sent) = copies[Int(which) % copies.size]
-        state = if are_confirmed { `state="translated"` } else { "" }
-        write_file("back.xlf", document.replace(`state="needs-review-translation"`, state))
-        command = "build back.xlf"
-        for (advice, verb) in sent.drafts() {
-          was_confirmed_since =
-            model.ever_used.has((advice, verb)) and not sent.ever_used.has((advice, verb))
-          if not model.leaflet.has(advice) {
-            is_any_refused = true
-          } else if are_confirmed or was_confirmed_since {
-            model.take_in(advice, verb)
-          }
-        }
-      }
-      :prune => {
-        count = model.verbs.count((advice, _) => not model.leaflet.has(advice))
-        for advice, verb in model.verbs {
-          if not model.leaflet.has(advice) { model.cleared.add((advice, verb)) }
-        }
-
-        model.verbs.retain((advice, _) => model.leaflet.has(advice))
-        expect run_command("prune").stdout
-          .starts_with(if count == 0 { "de: nothing" } else { "de: {count} outdated" })
-      }
-    }
-
-    expect run_command(command).exit_code == if is_any_refused { 1 } else { 0 }
-    expect text_of("site/de/help.html") == model.built()
-    expect text_of("reports/de.txt").contains("\nREADY") == model.waiting().is_empty()
-    expect text_of("site/fr/help.html") == model.source()
-    expect text_of("reports/fr.txt").starts_with("fr: 0 of 1 page ready")
-  }
-}
-
-test "edits and returns in any order agree with a plain model" (steps: Steps) with scenarios {
-  with_project(() => expect_agreement(steps))
-}
-
-test "a translation leaves with its wording, outlasts bad returns, and comes back with it"
-    with scenarios {
-  with_project(() => expect_agreement([
-    :send_back(0, :translated),
-    :rewrite(each(true, false), each(Advice.never_call, :call_other, :link_moved)),
-    :send_out,
-    :send_back(0, :translated),
-    :send_back(1, :confirmed_copy),
-    :rewrite(true, :call),
-    :rewrite(false, :link),
-    :send_back(0, :wrong_codes),
-    :send_back(0, :unconfirmed_copy),
-  ]))
-}
-
-test "a draft reaches the page when it's confirmed, and doesn't undo its correction"
-    with scenarios {
-  with_project(() => expect_agreement([
-    :send_back(0, :translated),
-    :rewrite(true, each(Advice.call_other, :link_moved)),
-    :send_out,
-    :send_back(0, :translated),
-    :send_drafts_back(1, false),
-    :send_drafts_back(1, true),
-    :send_back(1, :translated),
-    :send_drafts_back(1, each(false, true)),
-  ]))
-}
-
-test "a cleared translation returns only by its file, or by a draft that's confirmed"
-    with scenarios {
-  with_project(() => expect_agreement([
-    :send_back(0, :translated),
-    :rewrite(true, :call_other),
-    :send_out,
-    :send_drafts_back(1, true),
-    :prune,
-    :rewrite(true, :call),
-    :send_out,
-    :send_drafts_back(2, false),
-    each(Step.send_back(0, :translated), :send_back(2, :translated), :send_drafts_back(2, true)),
-    :prune,
-    :rewrite(true, :call_other),
-    :send_drafts_back(1, false),
-  ]))
-}
-
-test "a cleared translation comes back only while there's no other in use" with scenarios {
-  with_project(() => expect_agreement([
-    :send_back(0, :confirmed_copy),
-    :rewrite(true, :never_call),
-    :prune,
-    :rewrite(true, :call),
-    :send_back(0, :translated),
-    :send_back(0, :confirmed_copy),
-    :rewrite(true, :never_call),
-    each(Step.prune, :send_out),
-    :rewrite(true, :call),
-    :send_back(0, :confirmed_copy),
-  ]))
 }
