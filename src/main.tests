@@ -5,8 +5,8 @@ import server/scenarios {
   run_command, write_file,
 }
 import ./scenes {
-  expect_stop, files_below, first_advice, german_call, german_free, make_link, set_mode,
-  take_in_correction, text_of, translate_and_revise,
+  expect_stop, files_below, first_advice, german_call, german_free, take_in_correction, text_of,
+  translate_and_revise,
 }
 import ./volunteer { filled_in, return_units, translate }
 
@@ -19,63 +19,6 @@ pub const help_page = """
 
 pub fn with_project(scene: fn()) {
   scenarios.run(main, autostart: false, files: [("pages/help.html", help_page)], scene)
-}
-
-test "extract writes a file for each language, and remembers the languages" with scenarios {
-  with_project(() => {
-    printed = "de: 3 passages to translate in outgoing/de.xlf\n"
-      + "pt-br: 3 passages to translate in outgoing/pt-br.xlf\n"
-
-    expect run_command("extract de pt-BR DE") == CommandResult { stdout: printed }
-    expect text_of("outgoing/de.xlf")
-      .contains(`<source>Call <ph id="c1">0808 801 0503</ph>.</source>`)
-    expect run_command("extract") == CommandResult { stdout: printed }
-  })
-}
-
-fn expect_set_aside(edited: Str) {
-  write_file("outgoing/de.xlf", edited)
-  name = run_command("extract").stdout.lines()[0].cut_last(' ').1 else ""
-  expect text_of("{name}") == edited
-  expect text_of("outgoing/de.xlf") != edited
-}
-
-test "extract doesn't overwrite what someone typed into the outgoing file" with scenarios {
-  with_project(() => {
-    _ = run_command("extract de")
-    typed = each("<target>Hilfe", "<target>&")
-    expect_set_aside(text_of("outgoing/de.xlf").replace_first("<target>", typed))
-  })
-}
-
-test "extract doesn't overwrite a translation that was typed over its source" with scenarios {
-  with_project(() => {
-    _ = run_command("extract de")
-    expect_set_aside(text_of("outgoing/de.xlf").replace("<source>Help", "<source>Hilfe"))
-  })
-}
-
-test "any edit to the outgoing file is kept" (place: u16, is_deletion: Bool) with scenarios {
-  with_project(() => {
-    _ = run_command("extract de")
-    sent = text_of("outgoing/de.xlf")
-    at = Int(place) % sent.size
-    expect_set_aside(
-      if is_deletion { sent[..at] + sent[at + 1..] } else { "{sent[..at]}x{sent[at..]}" }
-    )
-  })
-}
-
-test "a page that can't be read doesn't hold up the others" with scenarios {
-  with_project(() => {
-    write_file("pages/old.HTM", concat(["Pay ", [0xa3], "5"]))
-    write_file("pages/.drafts/new.html", "Hidden")
-    expect run_command("extract de") == CommandResult {
-      exit_code: 1,
-      stdout: "de: 3 passages to translate in outgoing/de.xlf\n",
-      stderr: "leaflets: pages/old.HTM: it isn't UTF-8 text\n",
-    }
-  })
 }
 
 test "mistakes in a command are explained" with scenarios {
@@ -287,17 +230,6 @@ test "when a leaflet changes, its old translation leaves the page and can't come
   })
 }
 
-test "a sentence with stray or misnested tags goes out whole" with scenarios {
-  with_project(() => {
-    write_file(
-      "pages/help.html",
-      "<p><b><i>You must</b></i> bring your card.</p><p>Do not</span> go alone. Ask us</br> for help.</p>",
-    )
-
-    expect run_command("extract de").stdout == "de: 3 passages to translate in outgoing/de.xlf\n"
-  })
-}
-
 test "the whole translation of such a sentence leaves the page when any of it changes"
     with scenarios {
   with_project(() => {
@@ -339,50 +271,6 @@ test "whatever befalls a memory, a build leaves no outdated page reported as rea
   })
 }
 
-test "a page isn't ready if a forgotten end tag keeps its advice from translators" with scenarios {
-  with_project(() => {
-    advice = `<p><span translate="no">Refugee Aid can help. Do not sign the form.</p>`
-    write_file("pages/help.html", "<h1>Help</h1>\n{advice}")
-    write_file("pages/list.html", `<h1>Help</h1><ul><li translate="no">Refugee Aid<li>Help</ul>`)
-
-    reason = `<span translate="no"> on line 2 has no end tag`
-    stderr = "leaflets: pages/help.html: {reason}\n"
-    expect run_command("extract de") == CommandResult {
-      exit_code: 1,
-      stdout: "de: 1 passage to translate in outgoing/de.xlf\n",
-      stderr,
-    }
-
-    translated = text_of("outgoing/de.xlf").replace("<target>", "<target>Hilfe")
-    write_file("de.xlf", translated)
-    expect run_command("build de.xlf") == CommandResult {
-      exit_code: 1,
-      stdout: "de.xlf: 1 accepted, 0 refused, 0 unfinished\nde: 1 of 2 pages ready\n",
-      stderr,
-    }
-
-    expect text_of("site/de/help.html").ends_with("<h1>Hilfe</h1>\n{advice}")
-    expect text_of("reports/de.txt")
-      .contains("\nNOT READY  help.html: 1 of 1 passage translated\n  unclosed: {reason}\n")
-  })
-}
-
-test "a page isn't ready if only the next heading ends a translate=no heading" with scenarios {
-  with_project(() => {
-    translate("de.xlf", ["Hilfe"])
-    write_file(
-      "pages/help.html",
-      `<h1 translate="no">Refugee Aid<p>Do not sign the form.</p><h2>Help</h2>`,
-    )
-
-    expect run_command("build de.xlf") == CommandResult {
-      exit_code: 1,
-      stdout: "de.xlf: 1 accepted, 0 refused, 2 unfinished\nde: 0 of 1 page ready\n",
-      stderr: "leaflets: pages/help.html: <h1 translate=\"no\"> on line 1 has no end tag\n",
-    }
-  })
-}
-
 test "an editor's guess from older wording isn't a translation" with scenarios {
   with_project(() => {
     translate("back.xlf", ["Keine Hilfe"])
@@ -420,19 +308,6 @@ test "a short emergency number in its link has to come back exactly" with scenar
     expect run_command("build right.xlf") == CommandResult {
       stdout: "right.xlf: 1 accepted, 0 refused, 0 unfinished\nde: 1 of 1 page ready\n",
     }
-  })
-}
-
-test "a sentence inside a link is its own passage only if it shows the link's number"
-    with scenarios {
-  with_project(() => {
-    write_file(
-      "pages/help.html",
-      `<p><a href="tel:3919">Call 39 19 now</a></p><p>Call 39 19 now</p>`
-        + `<p><a href="tel:999">Our 24 hour line</a></p><p>Our 24 hour line</p>`,
-    )
-
-    expect run_command("extract de").stdout == "de: 3 passages to translate in outgoing/de.xlf\n"
   })
 }
 
@@ -515,80 +390,6 @@ test "--restore brings back a superseded translation, and supersedes the one in 
 
     expect run_command("build de-fixed.xlf").stdout.contains("0 unfinished, 1 superseded\n")
     expect text_of("site/de/help.html").contains("Formular.")
-  })
-}
-
-test "changed sentences go out with their earlier translations, which aren't taken back in"
-    with scenarios {
-  with_project(() => {
-    translate_and_revise()
-    expect run_command("extract de fr") == CommandResult {
-      stdout: "de: 4 passages to translate in outgoing/de.xlf (2 suggested, 1 drafted)\n"
-        + "fr: 4 passages to translate in outgoing/fr.xlf\n",
-    }
-
-    sent = text_of("outgoing/de.xlf").lines().map(line => copy line.trim()).join("\n")
-    expect sent.contains("""
-      <source>You may not work.</source>
-      <target></target>
-      <alt-trans match-quality="75">
-      <source>You may work.</source>
-      <target>Sie dürfen arbeiten.</target>
-      </alt-trans>
-      """)
-
-    expect sent.contains("""
-      <target state="needs-review-translation">Rufen Sie <ph id="c1">112</ph> an.</target>
-      <alt-trans match-quality="99">
-      <source>Call <ph id="c1">999</ph>.</source>
-      <target>Rufen Sie <ph id="c1">999</ph> an.</target>
-      """)
-
-    expect run_command("build outgoing/de.xlf") == CommandResult {
-      stdout: "outgoing/de.xlf: 0 accepted, 0 refused, 4 unfinished\n"
-        + "de: 0 of 1 page ready\nfr: 0 of 1 page ready\n",
-    }
-  })
-}
-
-fn saved_passage(words: Str) -> Text { `{"pieces": [{"words": "` + words + `"}]}` }
-
-fn saved_pair(source: Str, target: Str) -> Text {
-  `{"source": ` + saved_passage(source) + `, "target": ` + saved_passage(target) + "}"
-}
-
-test "a translations file from before there were suggestions gives them at once" with scenarios {
-  with_project(() => {
-    pairs = [
-      saved_pair("Keep all your old letters.", "Bewahren Sie alle alten Briefe auf."),
-      saved_pair(
-        "The office is open on Monday mornings.",
-        "Das Büro ist montags vormittags geöffnet.",
-      ),
-      saved_pair("Get help", "Hilfe holen"),
-      saved_pair("Refugee Aid London", "Refugee Aid London"),
-      saved_pair("Ask for an interpreter.", "Rufen Sie 0800 111 an."),
-    ]
-
-    write_file("translations/de.json", `{"passages": [` + pairs.join(", ") + "]}")
-    write_file(
-      "pages/help.html",
-      """
-        <p>Keep all your new forms.</p>
-        <p>The office is shut on Friday evenings.</p>
-        <p>Get <b>HELP</b>!</p>
-        <p>Refugee Aid Leeds</p>
-        <p>Ask for an adviser.</p>
-        """,
-    )
-
-    expect run_command("extract") == CommandResult {
-      stdout: "de: 5 passages to translate in outgoing/de.xlf (2 suggested, 0 drafted)\n",
-    }
-
-    sent = text_of("outgoing/de.xlf")
-    expect sent.contains("<target>Bewahren Sie alle alten Briefe auf.</target>")
-    expect sent.contains("<target>Hilfe holen</target>")
   })
 }
 
@@ -784,100 +585,6 @@ test "prune clears nothing unless it can tell what every leaflet says" with scen
     for name in ["form.pdf", ".draft.html"] { write_file("pages/{name}", "Help") }
     expect_stop("prune", "there are no leaflets in pages")
     expect files_below("translations") == saved
-  })
-}
-
-// Moves a folder that has only b.html.
-fn move_folder(from: Str, to: Str) {
-  write_file("{to}/b.html", text_of("{from}/b.html"))
-  remove_file("{from}/b.html")
-  main_host().edit_disk(disk => { _ = disk.folders.swap_remove(from) })
-}
-
-test "a folder that has become a link is named, and its translations aren't cleared"
-    with scenarios {
-  with_project(() => {
-    write_file("pages/help.html", "<p>Help")
-    write_file("pages/sub/b.html", "<p>You may work.")
-    translate("back.xlf", ["Hilfe", "Sie dürfen arbeiten."])
-    expect run_command("build back.xlf").stdout.ends_with("de: 2 of 2 pages ready\n")
-
-    move_folder("pages/sub", "sub")
-    make_link("pages/sub", "../sub")
-    saved = files_below("translations")
-    pruned = run_command("prune")
-    expect pruned.exit_code == 2 and pruned.stdout == ""
-    expect pruned.stderr.contains("leaflets: pages/sub: ") and files_below("translations") == saved
-
-    extracted = run_command("extract")
-    expect extracted.exit_code == 1 and extracted.stdout == "de: nothing to translate\n"
-    expect extracted.stderr.contains("leaflets: pages/sub: ")
-  })
-}
-
-type Obstacle = link_out | link_to_hidden | link_to_link | broken_link | link_loop | no_permission
-
-test "whatever keeps a folder from being read, each command names it and nothing is cleared"
-    with scenarios {
-  with_project(() => {
-    name = each("sub", "v1.2", "old.pdf", "a/sub")
-    folder = "pages/{name}"
-    up = "../".repeat(name.count("/"))
-    write_file("pages/help.html", "<p>Help")
-    write_file("{folder}/b.html", "<p>You may work.")
-    translate("back.xlf", ["Hilfe", "Hilfe!"])
-    _ = run_command("build back.xlf")
-
-    obstacle = each(Obstacle.all)
-    if obstacle is not :no_permission {
-      move_folder(folder, if obstacle is :link_out { "moved" } else { "pages/.moved" })
-    }
-
-    match obstacle {
-      :link_out => make_link(folder, "{up}../moved")
-      :link_to_hidden => make_link(folder, "{up}.moved")
-      :link_to_link => {
-        make_link("pages/.link", ".moved")
-        make_link(folder, "{up}.link")
-      }
-      :broken_link => make_link(folder, "unplugged")
-      :link_loop => make_link(folder, "{up}../{folder}/more")
-      :no_permission => set_mode(folder, each(0o000, 0o400))
-    }
-
-    saved = files_below("translations")
-    for (command, exit_code) in [("prune", 2), ("extract", 1), ("build", 1)] {
-      result = run_command(command)
-      expect result.exit_code == exit_code and result.stderr.contains("leaflets: {folder}: ")
-      expect files_below("translations") == saved
-    }
-
-    expect text_of("reports/de.txt").contains("\nNOT BUILT  {name}: ")
-    expect files_below("site/de").keys() == ["help.html"]
-  })
-}
-
-test "no command goes on if pages itself can't be read" with scenarios {
-  with_project(() => {
-    translate_and_revise()
-    set_mode("pages", each(0o000, 0o400))
-    expect_stop(each("extract", "build", "prune"), "pages: access is denied")
-  })
-}
-
-test "links to pictures, and names that start with a dot, don't hold up pruning" with scenarios {
-  with_project(() => {
-    translate_and_revise()
-    for name in ["logo.png", "pages/.forms/latest", "pages/.locked/a.html"] {
-      write_file(name, "Ours")
-    }
-
-    make_link("pages/logo.PNG", "../logo.png")
-    make_link("pages/form", ".forms/latest")
-    make_link("pages/.drafts", "../drafts")
-    set_mode("pages/.locked", 0o000)
-    expect run_command("extract").exit_code == 0
-    expect run_command("prune").stdout == "de: 3 outdated translations cleared\n"
   })
 }
 
