@@ -1,14 +1,12 @@
 // `with_project` runs the real main, with the real Python, on a simulated machine. Each command has
 // its tests in a file of its own.
 import server/scenarios {
-  CommandResult, check_all_or_nothing, check_concurrent, main_host, read_file, remove_file,
-  run_command, write_file,
+  CommandResult, check_all_or_nothing, check_concurrent, run_command, write_file,
 }
 import ./scenes {
-  expect_stop, files_below, german_call, german_free, take_in_correction, text_of,
-  translate_and_revise,
+  expect_stop, german_call, german_free, take_in_correction, text_of, translate_and_revise,
 }
-import ./volunteer { filled_in, return_units, translate }
+import ./volunteer { return_units, translate }
 
 pub const help_page = """
   <!doctype html>
@@ -40,234 +38,6 @@ test "a damaged memory is left as it is" with scenarios {
     result = run_command("extract de")
     expect result.exit_code == 2 and result.stderr.contains("translations/de.json is damaged")
     expect text_of("translations/de.json") == "["
-  })
-}
-
-test "build writes every page, with the files that it needs, and a report" with scenarios {
-  with_project(() => {
-    write_file("pages/maps/town.png", "picture")
-    _ = run_command("extract de")
-    expect run_command("build") == CommandResult { stdout: "de: 0 of 1 page ready\n" }
-    expect text_of("site/de/help.html") == help_page
-    expect text_of("site/de/maps/town.png") == "picture"
-    expect text_of("reports/de.txt") == """
-      de: 0 of 1 page ready
-
-      NOT READY  help.html: 0 of 3 passages translated
-        waiting: “Help”
-        waiting: “It's free.”
-        waiting: “Call 0808 801 0503.”
-
-      """
-  })
-}
-
-test "a page is withdrawn when its source is gone or can't be read" with scenarios {
-  with_project(() => {
-    _ = run_command("extract de")
-    _ = run_command("build")
-    write_file("site/de/old/withdrawn.html", "Alt")
-    write_file("site/de/print.pdf", "Ours")
-    write_file("pages/help.html", [0xff])
-    expect run_command("build").exit_code == 1
-    expect read_file("site/de/help.html") is none
-      and read_file("site/de/old/withdrawn.html") is none
-    expect read_file("site/de/print.pdf") is none and text_of("withdrawn/de/print.pdf") == "Ours"
-    expect text_of("withdrawn/de/help.html") == help_page
-    expect text_of("reports/de.txt").contains("NOT BUILT  help.html")
-  })
-}
-
-test "a withdrawn form and a handmade page are moved out of the site" with scenarios {
-  with_project(() => {
-    _ = run_command("extract de")
-    write_file("pages/forms/new.pdf", "new")
-    for name in ["index.html", "forms/new.pdf", "forms/old.pdf", ".htaccess"] {
-      write_file("site/de/{name}", name)
-    }
-
-    expect run_command("build") == CommandResult {
-      stdout: "de: moved forms/old.pdf to withdrawn/de\nde: moved index.html to withdrawn/de\n"
-        + "de: 0 of 1 page ready\n",
-    }
-
-    for name in ["forms/old.pdf", "index.html"] {
-      expect read_file("site/de/{name}") is none and text_of("withdrawn/de/{name}") == name
-    }
-
-    expect text_of("site/de/forms/new.pdf") == "new" and text_of("site/de/.htaccess") == ".htaccess"
-  })
-}
-
-// Among these are a file and a folder of one name, and a name that a second copy might be given.
-table Name  | path: Str {
-  page      | "index.html"
-  form      | "form.pdf"
-  numbered  | "form-2.pdf"
-  bare      | "old"
-  in_folder | "old/form.pdf"
-}
-
-data Round { has_form: Bool, stray: Name, is_revised: Bool }
-type Rounds = List<Round> where it.size <= 6
-
-test "a build leaves just what has an original, and all that it takes out is kept" (rounds: Rounds)
-    with scenarios {
-  with_project(() => {
-    _ = run_command("extract de")
-    write_file("site/de/.well-known/a.html", "Ours")
-    for round in rounds {
-      original = if round.has_form { Name.form.path } else { Name.page.path }
-      write_file("pages/{original}", "Original")
-      write_file("site/de/{round.stray.path}", "{round.stray.path} {round.is_revised}")
-      published = files_below("site/de")
-      earlier = files_below("withdrawn/de")
-      expect run_command("build").exit_code == 0
-
-      staying: List<Text> = [".well-known/a.html", "help.html", original]
-      withdrawn = files_below("withdrawn/de")
-      expect files_below("site/de").keys().sorted() == staying.sorted()
-      expect earlier.all((name, contents) => withdrawn.get(name) == contents)
-      expect published.all(
-        (name, contents) => staying.has(name) or withdrawn.values().has(contents)
-      )
-      remove_file("pages/{original}")
-    }
-  })
-}
-
-test "each version of a withdrawn file is kept once" with scenarios {
-  with_project(() => {
-    _ = run_command("extract ar de")
-    for version in ["first", "second", "first", "second"] {
-      write_file("site/de/old.pdf", version)
-      expect run_command("build").stdout
-        == "ar: 0 of 1 page ready\nde: moved old.pdf to withdrawn/de\nde: 0 of 1 page ready\n"
-    }
-
-    expect files_below("withdrawn").keys().sorted() == ["de/old-2.pdf", "de/old.pdf"]
-    expect text_of("withdrawn/de/old.pdf") == "first"
-    expect text_of("withdrawn/de/old-2.pdf") == "second"
-  })
-}
-
-test "whatever fails, a withdrawn file isn't lost, even on its way to another disk" with scenarios {
-  with_project(() => {
-    if each(false, true) { main_host().edit_disk(disk => disk.mount("withdrawn")) }
-    _ = run_command("extract de")
-    earlier = each("first", "second")
-    write_file("withdrawn/de/old.pdf", earlier)
-    write_file("site/de/old.pdf", "second")
-    has_finished = simulate(() => run_command("build")).exit_code == 0
-    if not has_finished { expect run_command("build").exit_code == 0 }
-
-    expect read_file("site/de/old.pdf") is none and text_of("withdrawn/de/old.pdf") == earlier
-    expect earlier == "second" or text_of("withdrawn/de/old-2.pdf") == "second"
-  })
-}
-
-test "a build that can't finish leaves no report to vouch for old pages" with scenarios {
-  with_project(() => {
-    _ = run_command("extract de")
-    _ = run_command("build")
-    write_file("translations/de.json", "[")
-    expect run_command("build").exit_code == 2 and read_file("reports/de.txt") is none
-  })
-}
-
-test "a language whose memory is gone keeps no report" with scenarios {
-  with_project(() => {
-    write_file("reports/de.txt", "de: 1 of 1 page ready\n")
-    write_file("reports/faq.txt", "Ours")
-    _ = run_command("extract fr")
-    expect run_command("build") == CommandResult {
-      exit_code: 1,
-      stdout: "fr: 0 of 1 page ready\n",
-      stderr: "leaflets: translations/de.json is missing, so site/de is no longer kept current\n",
-    }
-
-    expect read_file("reports/de.txt") is none and text_of("reports/faq.txt") == "Ours"
-  })
-}
-
-test "a returned file becomes a finished page" with scenarios {
-  with_project(() => {
-    translate("back.xlf", ["Hilfe", german_free, german_call])
-    expect run_command("build back.xlf") == CommandResult {
-      stdout: "back.xlf: 3 accepted, 0 refused, 0 unfinished\nde: 1 of 1 page ready\n",
-    }
-
-    expect text_of("site/de/help.html") == """
-      <!doctype html>
-      <html lang="de"><meta charset="utf-8">
-      <h1>Hilfe</h1>
-      <p>Es ist <b>gratis</b>. Ruf 0808 801 0503 an.</p>
-      """
-
-    expect run_command("extract").stdout == "de: nothing to translate\n"
-    expect read_file("outgoing/de.xlf") is none
-  })
-}
-
-test "when a leaflet changes, its old translation leaves the page and can't come back"
-    with scenarios {
-  with_project(() => {
-    translate("back.xlf", ["Hilfe", german_free, german_call])
-    _ = run_command("build back.xlf")
-    write_file("pages/help.html", help_page.replace("It's", "It isn't"))
-
-    expect run_command("build back.xlf") == CommandResult {
-      exit_code: 1,
-      stdout: "back.xlf: 2 accepted, 1 refused, 0 unfinished\nde: 0 of 1 page ready\n",
-      stderr: "leaflets: back.xlf: refused “It's free.”, because no leaflet says this any more\n",
-    }
-
-    expect text_of("site/de/help.html").ends_with(
-      `<p><span lang="en" dir="ltr">It isn't <b>free</b>.</span> Ruf 0808 801 0503 an.</p>`
-    )
-
-    expect run_command("extract").stdout == "de: 1 passage to translate in outgoing/de.xlf\n"
-  })
-}
-
-test "the whole translation of such a sentence leaves the page when any of it changes"
-    with scenarios {
-  with_project(() => {
-    start = each("<b><i>You must</b></i>", "You must</span>", "You must</br>")
-    write_file("pages/help.html", "<h1>Help</h1><p>{start} sign the form.</p>")
-    _ = run_command("extract de")
-    targets = text_of("outgoing/de.xlf").split_text("<source>").list()[1..].map(unit => {
-      unit.cut_text("</source>").0
-        .replace("Help", "Hilfe")
-        .replace("You must", "Das Formular")
-        .replace("sign the form", "müssen Sie unterschreiben")
-    })
-
-    translate("back.xlf", targets)
-    expect run_command("build back.xlf").stdout.ends_with("de: 1 of 1 page ready\n")
-    expect text_of("site/de/help.html").ends_with(
-      "<p>{start.replace("You must", "Das Formular")} m&#252;ssen Sie unterschreiben.</p>"
-    )
-
-    write_file("pages/help.html", text_of("pages/help.html").replace("must", "must not"))
-    expect run_command("build").stdout == "de: 0 of 1 page ready\n"
-    expect text_of("site/de/help.html")
-      .contains("{start.replace("must", "must not")} sign the form.")
-  })
-}
-
-test "whatever befalls a memory, a build leaves no outdated page reported as ready" with scenarios {
-  with_project(() => {
-    translate("back.xlf", ["Hilfe", german_free, german_call])
-    _ = run_command(each("extract de", "extract ar fr"))
-    expect run_command("build back.xlf").stdout.contains("de: 1 of 1 page ready")
-
-    write_file("pages/help.html", "No help")
-    language = each("ar", "de", "fr")
-    path = "translations/{language}.json"
-    if each(true, false) { remove_file(path) } else { write_file(path, "") }
-    _ = run_command("build")
-    expect not (read_file("reports/de.txt") else "").contains("\nREADY")
   })
 }
 
@@ -308,51 +78,6 @@ test "a short emergency number in its link has to come back exactly" with scenar
     expect run_command("build right.xlf") == CommandResult {
       stdout: "right.xlf: 1 accepted, 0 refused, 0 unfinished\nde: 1 of 1 page ready\n",
     }
-  })
-}
-
-test "Arabic pages have their direction, and their numbers isolated whole" with scenarios {
-  with_project(() => {
-    head = `<html lang="en"><meta charset="utf-8"><p>`
-    number = "<b>0808</b> <b>801</b> <b>0503</b>"
-    write_file("pages/call.html", "{head}Call {number} now.")
-    write_file("pages/form.html", "{head}Send form I-589 now.")
-    write_file("pages/help.html", "{head}Ask Migrant Help or Citizens Advice.")
-    _ = run_command("extract ar")
-
-    var returned = filled_in(text_of("outgoing/ar.xlf"), :unconfirmed_copy, "")
-    for (english, arabic) in [
-      ("<target>Call", "<target>اتصل"),
-      ("<target>Send form", "<target>أرسل النموذج"),
-      ("<target>Ask Migrant Help or", "<target>اسأل Migrant Help أو"),
-      ("now.</target>", "الآن.</target>"),
-    ] {
-      returned = returned.replace(english, arabic)
-    }
-
-    write_file("r.xlf", returned)
-    expect run_command("build r.xlf") == CommandResult {
-      stdout: "r.xlf: 3 accepted, 0 refused, 0 unfinished\nar: 3 of 3 pages ready\n",
-    }
-
-    built = `<html dir="rtl" lang="ar"><meta charset="utf-8"><p>`
-    expect text_of("site/ar/call.html") == "{built}اتصل &#x2066;{number}&#x2069; الآن."
-    expect text_of("site/ar/form.html") == "{built}أرسل النموذج &#x2066;I-589&#x2069; الآن."
-    expect text_of("site/ar/help.html") == "{built}اسأل Migrant Help أو Citizens Advice."
-  })
-}
-
-test "returning every passage untranslated rebuilds the original" with scenarios {
-  with_project(() => {
-    copies = ["Help", german_free, german_call]
-      .map(text => text.replace("Es ist", "It's").replace("gratis", "free"))
-      .map(text => text.replace("Ruf", "Call").replace(" an.", "."))
-
-    (state, ready) = each(("", 0), (` state="final"`, 1))
-    translate("back.xlf", copies)
-    write_file("back.xlf", text_of("back.xlf").replace("<target", "<target{state}"))
-    expect run_command("build back.xlf").stdout.ends_with("de: {ready} of 1 page ready\n")
-    expect text_of("site/de/help.html") == help_page
   })
 }
 
