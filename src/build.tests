@@ -2,7 +2,7 @@
 import server/scenarios { CommandResult, read_file, remove_file, run_command, write_file }
 import ./main { help_page, with_project }
 import ./scenes { german_call, german_free, text_of }
-import ./volunteer { filled_in, translate }
+import ./volunteer { filled_in, outgoing_sources, translate }
 
 test "build writes every page, with the files that it needs, and a report" with scenarios {
   with_project(() => {
@@ -83,8 +83,8 @@ test "the whole translation of such a sentence leaves the page when any of it ch
     start = each("<b><i>You must</b></i>", "You must</span>", "You must</br>")
     write_file("pages/help.html", "<h1>Help</h1><p>{start} sign the form.</p>")
     _ = run_command("extract de")
-    targets = text_of("outgoing/de.xlf").split_text("<source>").list()[1..].map(unit => {
-      unit.cut_text("</source>").0
+    targets = outgoing_sources().map(source => {
+      source
         .replace("Help", "Hilfe")
         .replace("You must", "Das Formular")
         .replace("sign the form", "müssen Sie unterschreiben")
