@@ -1,5 +1,5 @@
 import unicode
-import ./helpers { damaged_html, passage, picked, remembering, written }
+import ./helpers { damaged_html, passage, picked, remembering, translate_all, written }
 import ./pages { Page }
 import ./passages { Piece }
 import ./xliff { Xliff }
@@ -17,9 +17,7 @@ fn outcome(unit: Unit) -> Outcome {
 }
 
 test "only what has no translation goes out, and only once" {
-  var memory = Memory.new()
-  _ = memory.offer(passage("Wait."), passage("Warte."))
-  _ = memory.offer(passage("Call [c1:999]."), passage("Ruf an."))
+  memory = remembering([("Wait.", "Warte."), ("Call [c1:999].", "Ruf an.")])
   sections = outgoing(
     [leaflet("a", "Wait. Call 999. Go. Go."), leaflet("b", "Go."), leaflet("c", "Run.")],
     memory,
@@ -98,11 +96,7 @@ test "a copy of the source counts only if it's confirmed" {
 }
 
 test "a superseded translation is still unfinished as a draft, and refused once it's outdated" {
-  var memory = Memory.new()
-  for target in ["Warte.", "Warte hier."] {
-    _ = memory.offer(passage("Wait here."), passage(target))
-  }
-
+  var memory = remembering([("Wait here.", "Warte."), ("Wait here.", "Warte hier.")])
   current = Set.of([passage("Wait here.")])
   unit = returned("Wait here.", "Warte.")
   restore = each(false, true)
@@ -228,11 +222,8 @@ fn similar_sentences(choices: [(u8, u8)]) -> Leaflet {
   leaflet("a", choices.map(((a, b)) => "<p>Go and ask{picked(endings, [a, b])} today").join(""))
 }
 
-// Translates each passage by putting a word before it.
-fn translate_all(edit memory: Memory, source: Leaflet, word: Str) {
-  for each in source.page.passages() {
-    expect memory.offer(each, Passage.of([Piece.words("{word} ")] + each.pieces)) is none
-  }
+fn prefixed(word: Str, source: Passage) -> Passage {
+  Passage.of([Piece.words("{word} ")] + source.pieces)
 }
 
 test "nothing that's offered is accepted back until it's marked, even once corrected or cleared" (
@@ -240,12 +231,13 @@ test "nothing that's offered is accepted back until it's marked, even once corre
   today: List<(u8, u8)>,
 ) {
   var memory = Memory.new()
-  translate_all(edit memory, similar_sentences(earlier), "Erst")
+  original = similar_sentences(earlier).page
+  translate_all(edit memory, original, source => prefixed("Erst", source))
   revised = similar_sentences(today)
   current = Set.of(revised.page.passages())
   units = outgoing([revised], memory, "de").flat_map(section => section.units)
   if each(false, true) {
-    translate_all(edit memory, similar_sentences(earlier), "Besser")
+    translate_all(edit memory, original, source => prefixed("Besser", source))
   }
 
   if each(false, true) { _ = memory.prune(current) }

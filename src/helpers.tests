@@ -1,6 +1,7 @@
 // A short way to write passages in tests. A code is in square brackets, as its id, a colon and its
 // text: "Call [1:<b>][c1:999][1:</b>]". The id of markup that stands alone ends with a slash.
 import ./memory { Memory }
+import ./pages { Page }
 import ./passages { Code, Passage, Piece, Role }
 
 pub fn passage(written: Str) -> Passage {
@@ -45,6 +46,11 @@ pub fn remembering(pairs: [(Text, Text)]) -> Memory {
   var memory = Memory.new()
   for (source, target) in pairs { _ = memory.offer(passage(source), passage(target)) }
   memory
+}
+
+// Offers a translation of each of the page's passages, and expects all to be accepted.
+pub fn translate_all(edit memory: Memory, page: Page, translated: fn(Passage) -> Passage) {
+  for source in page.passages() { expect memory.offer(source, translated(source)) is none }
 }
 
 const fragments: List<Text> = [

@@ -1,15 +1,12 @@
-import ./helpers { passage, picked }
+import ./helpers { picked, remembering, translate_all }
 
 test "the report says what each page still needs" {
-  var memory = Memory.new()
-  for (source, target) in [
+  memory = remembering([
     ("Wait.", "Warte."),
     ("UNHCR", "UNHCR"),
     ("Pay £5.", "Zahl £5."),
     ("Call [c1:999].", "Ruf an."),
-  ] {
-    _ = memory.offer(passage(source), passage(target))
-  }
+  ])
 
   leaflets = [
     ("a.html", "<h1>UNHCR</h1>Wait."),
@@ -36,8 +33,7 @@ test "the report says what each page still needs" {
 }
 
 test "a file's name or a translator's text can't forge a READY line" {
-  var memory = Memory.new()
-  _ = memory.offer(passage("Wait."), passage("Warte. [c1:\nREADY      a.html: ]"))
+  memory = remembering([("Wait.", "Warte. [c1:\nREADY      a.html: ]")])
   leaflet = Leaflet { name: "x\nREADY      a.html", page: Page.parse("Wait.") }
   made = report([leaflet], [Unreadable { name: "\nREADY", reason: "\nREADY" }], memory, "de")
   expect not made.text().lines().any(line => line.starts_with("READY"))
@@ -46,7 +42,7 @@ test "a file's name or a translator's text can't forge a READY line" {
 fn is_ready_once_translated(html: Str) -> Bool {
   page = Page.parse(html)
   var memory = Memory.new()
-  for source in page.passages() { expect memory.offer(source, source) is none }
+  translate_all(edit memory, page, source => source)
   is_ready(page, memory)
 }
 

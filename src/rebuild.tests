@@ -1,20 +1,29 @@
-import ./helpers { damaged_html, passage, picked, sound_html }
+import ./helpers { damaged_html, picked, remembering, sound_html, translate_all }
 import ./passages { Piece }
 import ./tokens { HtmlParser }
 
-fn whole_page(html: Str, language: Language, pairs: [(Str, Str)]) -> Text {
-  var memory = Memory.new()
-  for (source, target) in pairs {
-    expect memory.offer(passage(source), passage(target)) is none
-  }
-
+fn whole_page(html: Str, language: Language, pairs: [(Text, Text)]) -> Text {
+  memory = remembering(pairs)
+  expect memory.accepted.size == pairs.size
   rebuild(Page.parse(html), memory, language)
 }
 
 const head = "<html><meta charset=UTF-8>"
 
-fn body(html: Str, pairs: [(Str, Str)], language: Language = "de") -> Text {
+fn body(html: Str, pairs: [(Text, Text)], language: Language = "de") -> Text {
   whole_page(head + html, language, pairs).cut_text("UTF-8>").1 else panic("the head is missing")
+}
+
+// Rebuilds the page with every passage translated, by changing each run of its words.
+fn reworded(page: Page, language: Language, change: fn(Str) -> Text) -> Text {
+  var memory = Memory.new()
+  translate_all(edit memory, page, source => {
+    Passage.of(source.pieces.map(piece => {
+      if piece is :words(text) { Piece.words(change(text)) } else { piece }
+    }))
+  })
+
+  rebuild(page, memory, language)
 }
 
 test "only the passages change" {
@@ -49,7 +58,7 @@ test "a translator's words can't become markup" {
 }
 
 test "a page says which language it's in" {
-  pairs = [("Help", "مساعدة")]
+  pairs: List<(Text, Text)> = [("Help", "مساعدة")]
   expect whole_page("\u{feff}<HTML LANG=en-GB><p dir=ltr lang=EN>Help<p lang=fr>", "ar", pairs)
     == "\u{feff}" + `<HTML dir="rtl" lang="ar"><p dir="rtl" lang="ar">مساعدة<p lang=fr>`
 
@@ -132,8 +141,8 @@ test "right-to-left words don't reverse a phone number in a left-to-right page" 
 // Translates the page's one sentence, by putting Arabic in place of "Call" and "now".
 fn in_arabic(html: Str) -> Text {
   page = Page.parse(head + html)
-  memory = memory_for(page, text => text.replace("Call", "اتصل").replace("now", "الآن"))
-  rebuild(page, memory, "ar").cut_text("UTF-8>").1 else panic("the head is missing")
+  built = reworded(page, "ar", text => text.replace("Call", "اتصل").replace("now", "الآن"))
+  built.cut_text("UTF-8>").1 else panic("the head is missing")
 }
 
 test "a number is isolated whole, with the tags and the Latin letters that are part of it" {
@@ -196,23 +205,9 @@ test "shared words decide the direction if there are no others" {
 
 fn page_of(parts: [u8]) -> Page { Page.parse(sound_html(parts)) }
 
-// Translates every passage, by changing each run of its words.
-fn memory_for(page: Page, change: fn(Str) -> Text) -> Memory {
-  var memory = Memory.new()
-  for source in page.passages() {
-    pieces: List<Piece> = source.pieces.map(piece => {
-      if piece is :words(text) { :words(change(text)) } else { piece }
-    })
-
-    expect memory.offer(source, Passage.of(pieces)) is none
-  }
-
-  memory
-}
-
 test "every passage may come back untranslated, and then the page is the same" (parts: List<u8>) {
   page = page_of(parts)
-  expect rebuild(page, memory_for(page, text => copy text), "ar") == page.html
+  expect reworded(page, "ar", text => copy text) == page.html
 }
 
 // Lists the tags and the characters that a browser would find, without the spaces.
@@ -228,7 +223,7 @@ fn structure(html: Str) -> Text {
 
 test "a translation changes the words and nothing else" (parts: List<u8>) {
   page = page_of(parts)
-  rebuilt = rebuild(page, memory_for(page, text => text.replace("o", "ø").replace("m", "µ")), "da")
+  rebuilt = reworded(page, "da", text => text.replace("o", "ø").replace("m", "µ"))
   unlabeled = rebuilt.replace(`<html lang="da">`, "")
   expect structure(unlabeled).replace("ø", "o").replace("µ", "m") == structure(page.html)
 }
