@@ -1,20 +1,10 @@
 #!/usr/bin/env python3
 """Takes a large set of leaflets, and some oddly shaped ones, through the built program and back."""
-import os
-import subprocess
-import time
-import xml.etree.ElementTree as ET
 from pathlib import Path
 
-XLIFF = "{urn:oasis:names:tc:xliff:document:1.2}"
+from helpers import fill_in, run
+
 HEAD = '<!doctype html>\n<html lang="en"><meta charset="utf-8">\n'
-
-
-def run(*arguments):
-    started = time.monotonic()
-    printed = subprocess.run([os.environ["PROGRAM"], *arguments], check=True, stdout=subprocess.PIPE, text=True).stdout
-    print(f"{' '.join(arguments)}: {time.monotonic() - started:.1f} s")
-    return printed
 
 
 def leaflet(page):
@@ -22,19 +12,6 @@ def leaflet(page):
         f'<p>Take <b>form {page}x{line}</b> to <a href="/desk?a&amp;b">the desk</a>. Call 020 7946 {line:04} now.</p>\n'
         for line in range(50)
     )
-
-
-def fill_in(language, change):
-    """Translates each unit by changing its words, as a translator's editor would."""
-    tree = ET.parse(f"outgoing/{language}.xlf")
-    for unit in tree.iter(f"{XLIFF}trans-unit"):
-        source, target = unit.find(f"{XLIFF}source"), unit.find(f"{XLIFF}target")
-        target.set("state", "translated")
-        target.text = change(source.text or "")
-        for code in source:
-            ET.SubElement(target, code.tag, code.attrib).text = code.text
-            target[-1].tail = change(code.tail or "")
-    tree.write(f"{language}-back.xlf", encoding="utf-16")
 
 
 def translated(text):
@@ -52,8 +29,8 @@ for name, body in bodies.items():
     Path("pages", name).write_text(HEAD + body, encoding="utf-8")
 
 run("extract", "de", "fr")
-fill_in("de", translated)
-fill_in("fr", lambda text: text)
+fill_in("de", translated, encoding="utf-16")
+fill_in("fr", lambda text: text, encoding="utf-16")
 summary = run("build", "de-back.xlf", "fr-back.xlf").splitlines()[-2:]
 assert summary == [f"{language}: {len(bodies)} of {len(bodies)} pages ready" for language in ("de", "fr")], summary
 

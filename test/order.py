@@ -5,13 +5,12 @@ import ctypes.util
 import os
 import random
 import re
-import subprocess
 import sys
-import xml.etree.ElementTree as ET
 from html.parser import HTMLParser
 from pathlib import Path
 
-XLIFF = "{urn:oasis:names:tc:xliff:document:1.2}"
+from helpers import fill_in, run
+
 RIGHT_TO_LEFT_PARAGRAPH = 0x111
 LRI, RLI, FSI, PDI, LRO, RLO, PDF = "\u2066\u2067\u2068\u2069\u202d\u202e\u202c"
 INVISIBLE = re.compile("[\u200e\u200f\u202a-\u202e\u2066-\u2069\ufeff]")
@@ -102,7 +101,7 @@ def paragraph(number):
 
 def in_arabic(words):
     # An editor may put a direction mark after a hyphen.
-    words = re.sub("(?<=[A-ZÉ][-\u2011])$", random.choice(["", "", "\u200e", "\u200f"]), words or "")
+    words = re.sub("(?<=[A-ZÉ][-\u2011])$", random.choice(["", "", "\u200e", "\u200f"]), words)
     return words.replace("Call", "اتصل").replace("now", "الآن")
 
 
@@ -111,20 +110,9 @@ numbers = random.choices(NUMBERS, k=10_000)
 sources = [paragraph(number) for number in numbers]
 Path("pages").mkdir()
 Path("pages/help.html").write_text("<html lang=en><meta charset=utf-8>" + "".join(f"<p>{each}" for each in sources), encoding="utf-8")
-subprocess.run([os.environ["PROGRAM"], "extract", "ar"], check=True)
-
-tree = ET.parse("outgoing/ar.xlf")
-for unit in tree.iter(f"{XLIFF}trans-unit"):
-    source, target = unit.find(f"{XLIFF}source"), unit.find(f"{XLIFF}target")
-    if random.random() < 0.1:  # It's left waiting.
-        continue
-    target.set("state", "translated")
-    target.text = in_arabic(source.text)
-    for code in source:
-        ET.SubElement(target, code.tag, code.attrib).text = code.text
-        target[-1].tail = in_arabic(code.tail)
-tree.write("back.xlf", encoding="utf-8")
-subprocess.run([os.environ["PROGRAM"], "build", "back.xlf"], check=True)
+run("extract", "ar")
+fill_in("ar", in_arabic, encoding="utf-8", leaves_waiting=lambda: random.random() < 0.1)
+run("build", "ar-back.xlf")
 
 head, *built = Path("site/ar/help.html").read_text(encoding="utf-8").split("<p>")
 assert 'dir="rtl"' in head, head

@@ -3,19 +3,12 @@
 import os
 import random
 import re
-import subprocess
-import time
 from pathlib import Path
+
+from helpers import run
 
 TARGET = re.compile(r"<source>(.*)</source>\s*<target></target>")
 SUGGESTION = re.compile(r"<target></target>\s*<alt-trans.*\s*<source>.*\s*(<target>.*)\s*</alt-trans>")
-
-
-def run(*arguments):
-    started = time.monotonic()
-    printed = subprocess.run([os.environ["PROGRAM"], *arguments], check=True, stdout=subprocess.PIPE, text=True).stdout
-    print(f"{' '.join(arguments)}: {time.monotonic() - started:.1f} s")
-    return printed.splitlines()
 
 
 def write_page(sentences):
@@ -25,7 +18,7 @@ def write_page(sentences):
 
 def send_back(change):
     Path("back.xlf").write_text(change(Path("outgoing/de.xlf").read_text(encoding="utf-8")), encoding="utf-8")
-    return run("build", "back.xlf")
+    return run("build", "back.xlf").splitlines()
 
 
 def pasted(document):
@@ -43,7 +36,7 @@ def try_revision(name, sentences, translation, revise, suggested, drafted):
     assert printed[-1] == "de: 1 of 1 page ready", printed
 
     write_page([*map(revise, sentences[:2000]), *sentences[2000:], enormous + "too"])
-    printed = run("extract")
+    printed = run("extract").splitlines()
     assert printed == [f"de: 2,001 passages to translate in outgoing/de.xlf ({suggested} suggested, {drafted} drafted)"], printed
     printed = send_back(pasted)
     assert printed == ["back.xlf: 0 accepted, 0 refused, 1 unfinished, 2000 unconfirmed", "de: 0 of 1 page ready"], printed
