@@ -14,6 +14,25 @@ test "extract writes a file for each language, and remembers the languages" with
   })
 }
 
+test "only what people read in the leaflets goes out, and each passage only once" with scenarios {
+  with_project(() => {
+    write_file(
+      "pages/help.html",
+      `<title>Help</title><script>say("Hello there.")</script><h1>Help</h1>`
+        + `<p>Ask Dr. Khan. It is free.</p><p><img src="map.png" alt="A map"></p>`
+        + "<p>0808 801 0503</p>",
+    )
+
+    write_file("pages/more/card.htm", "<p><b>It is\n  free.</b></p><p>Bring your card.</p>")
+    write_file("pages/.draft.html", "<p>Not yet.</p>")
+    write_file("pages/notes.txt", "For staff.")
+    expect run_command("extract de pt-BR DE") == CommandResult {
+      stdout: "de: 5 passages to translate in outgoing/de.xlf\n"
+        + "pt-br: 5 passages to translate in outgoing/pt-br.xlf\n",
+    }
+  })
+}
+
 test "changed sentences go out with their earlier translations, which aren't taken back in"
     with scenarios {
   with_project(() => {
@@ -109,6 +128,16 @@ test "a sentence inside a link is its own passage only if it shows the link's nu
     )
 
     expect run_command("extract de").stdout == "de: 3 passages to translate in outgoing/de.xlf\n"
+  })
+}
+
+test "an edited outgoing file is named after its contents" with scenarios {
+  with_project(() => {
+    write_file("outgoing/de.xlf", "Hilfe\n")
+    expect run_command("extract de") == CommandResult {
+      stdout: "de: the outgoing file had been edited, and is now outgoing/de.edited-17a7fee0f9d8.xlf\n"
+        + "de: 3 passages to translate in outgoing/de.xlf\n",
+    }
   })
 }
 

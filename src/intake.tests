@@ -4,7 +4,30 @@ import server/scenarios {
 }
 import ./main { with_project }
 import ./scenes { german_call, german_free, take_in_correction, text_of, translate_and_revise }
-import ./volunteer { return_units, translate }
+import ./volunteer { KnownUnit, return_units, translate, write_returned }
+
+const help_and_call = "<h1>Help</h1><p>Call 999 now.</p>"
+const help = KnownUnit { id: "327a5c040b79d017e224f337", source: "Help" }
+const call = KnownUnit { id: "d3bcd7a4c68f1bb6e826ac77", source: `Call <ph id="c1">999</ph> now.` }
+
+fn start_german(page: Str) {
+  write_file("pages/help.html", page)
+  write_file("translations/de.json", `{"passages": []}`)
+}
+
+test "a copy of the source is unfinished until it's confirmed" with scenarios {
+  with_project(() => {
+    start_german(help_and_call)
+    for (name, state) in [("copied.xlf", ""), ("confirmed.xlf", "signed-off")] {
+      write_returned(name, [help, call].map(unit => unit.with_target(unit.source, state)))
+    }
+
+    expect run_command("build copied.xlf confirmed.xlf") == CommandResult {
+      stdout: "copied.xlf: 0 accepted, 0 refused, 2 unfinished\n"
+        + "confirmed.xlf: 2 accepted, 0 refused, 0 unfinished\nde: 1 of 1 page ready\n",
+    }
+  })
+}
 
 test "an editor's guess from older wording isn't a translation" with scenarios {
   with_project(() => {
@@ -43,6 +66,66 @@ test "a short emergency number in its link has to come back exactly" with scenar
     expect run_command("build right.xlf") == CommandResult {
       stdout: "right.xlf: 1 accepted, 0 refused, 0 unfinished\nde: 1 of 1 page ready\n",
     }
+  })
+}
+
+test "an outdated unit is refused, even if its source is brought up to date" with scenarios {
+  with_project(() => {
+    start_german("<p>You may not work.</p>")
+    for (name, source) in [("old.xlf", "You may work."), ("edited.xlf", "You may not work.")] {
+      unit = KnownUnit { id: "80a69d2e27d4bcb5694dd516", source }
+      write_returned(name, [unit.with_target("Sie dürfen arbeiten.")])
+    }
+
+    expect run_command("build old.xlf edited.xlf") == CommandResult {
+      exit_code: 1,
+      stdout: "old.xlf: 0 accepted, 1 refused, 0 unfinished\n"
+        + "edited.xlf: 0 accepted, 1 refused, 0 unfinished\nde: 0 of 1 page ready\n",
+      stderr: "leaflets: old.xlf: refused “You may work.”, because no leaflet says this any more\n"
+        + "leaflets: edited.xlf: refused “You may not work.”, because its source or its id was edited\n",
+    }
+  })
+}
+
+test "misnested tags have to come back in their order" with scenarios {
+  with_project(() => {
+    start_german("<p><b><i>You must</b></i> sign.</p>")
+    (b, i) = (`<ph id="t1">&lt;b&gt;</ph>`, `<ph id="t2">&lt;i&gt;</ph>`)
+    (end_b, end_i) = (`<ph id="t3">&lt;/b&gt;</ph>`, `<ph id="t4">&lt;/i&gt;</ph>`)
+    unit = KnownUnit {
+      id: "a7df867c515c0c5be6d475bf",
+      source: "{b}{i}You must{end_b}{end_i} sign.",
+    }
+
+    write_returned("swapped.xlf", [
+      unit.with_target("Sie {end_b}{i}müssen{b}{end_i} unterschreiben."),
+    ])
+    write_returned("right.xlf", [
+      unit.with_target("Sie {b}{i}müssen{end_b}{end_i} unterschreiben."),
+    ])
+
+    result = run_command("build swapped.xlf right.xlf")
+    expect result.exit_code == 1 and result.stderr.contains("because </b> was moved")
+    expect result.stdout
+      == "swapped.xlf: 0 accepted, 1 refused, 0 unfinished\n"
+        + "right.xlf: 1 accepted, 0 refused, 0 unfinished\nde: 1 of 1 page ready\n"
+  })
+}
+
+test "a file's language may be in any case, but may not add a region" with scenarios {
+  with_project(() => {
+    start_german(help_and_call)
+    units = [
+      help.with_target("Hilfe"),
+      call.with_target(`Rufen Sie jetzt <ph id="c1">999</ph> an.`),
+    ]
+    write_returned("region.xlf", units, "de-DE")
+    write_returned("good.xlf", units, "DE")
+    write_file("cut.xlf", text_of("good.xlf").cut_text("-unit>").0)
+
+    result = run_command("build gone.xlf cut.xlf region.xlf good.xlf")
+    expect result.exit_code == 1 and result.stderr.contains("region.xlf: its target-language")
+    expect result.stdout == "good.xlf: 2 accepted, 0 refused, 0 unfinished\nde: 1 of 1 page ready\n"
   })
 }
 

@@ -53,6 +53,23 @@ pub fn return_units(returned: Str, units: [(Size, Text)]) {
   write_file(returned, SentFile { ..sent, units: chosen }.text())
 }
 
+// A unit whose id is written out, as in a file that an earlier version of the program sent.
+pub data KnownUnit { id: Text, source: Text }
+
+pub fn KnownUnit.with_target(self, target: Str, state: Str = "") -> Text {
+  start_tag = if state.is_empty() { "<target>" } else { "<target state='{state}'>" }
+  "<trans-unit id='{@id}'><source>{@source}</source>{start_tag}{target}</target></trans-unit>"
+}
+
+pub fn write_returned(returned: Str, units: [Text], language: Str = "de") {
+  write_file(
+    returned,
+    "<xliff version='1.2' xmlns='urn:oasis:names:tc:xliff:document:1.2'>"
+      + "<file original='help.html' source-language='en' target-language='{language}'>"
+      + "<body>{units.join("")}</body></file></xliff>",
+  )
+}
+
 pub type Effort = translated | confirmed_copy | unconfirmed_copy | wrong_codes
 
 // Types over each unit's own target. A translation has `verb` in place of "Go".
