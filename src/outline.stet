@@ -1,75 +1,102 @@
-// Works out what each token is to a translator, from the elements that it's inside.
+// Works out what each token is to a translator: part of a sentence, or a boundary between them.
 import ./nesting { Nesting, Scope, is_inline, nestings_of }
 import ./tokens { Token }
 
-pub data Node {
-  token: Token,
-  scope: Scope,
-  // For an inline element's start tag, this is the position of its end tag. For a loose one that
-  // starts what's kept, it's that of the last node that's kept.
-  partner: Size? = none,
-  // The text that follows it is kept.
-  keeps_next: Bool,
-  // It's an inline tag that's stray or misnested, so it's part of its sentence but of no pair.
-  is_loose: Bool = false,
-  // No passage continues across a boundary.
-  is_boundary: Bool = false,
-  is_unclosed: Bool,
+// `is_unclosed` is as in Nesting, and has no bearing on the role.
+pub data Node { token: Token, scope: Scope, role: NodeRole, is_unclosed: Bool }
+
+pub type NodeRole =
+  // A word, a space, a comment, or something whole such as a picture or a line break.
+  | content
+  // No passage continues across it.
+  | boundary
+  // An inline tag that's stray or misnested, and so is a code by itself.
+  | loose
+  // A loose end tag that's a boundary too, since the text is kept on just one side of it, and no
+  // kept run ends there.
+  | loose_boundary
+  // The start of an inline element that's properly closed, with only content and pairs inside it.
+  | pair_start(Group)
+  // The start of an inline element that's kept but isn't a pair. All that it keeps in its block is
+  // one code, whether or not an end tag follows.
+  | kept_run_start(Group)
+  // The end tag of a pair or a kept run.
+  | group_end
+
+// The nodes that stay in one sentence with a start tag. Its contents stop before `contents_end`,
+// and the whole of it before `end`. Those are the same if it has no end tag.
+pub data Group { contents_end: Size, end: Size }
+
+fn closed_by(end_tag: Size) -> Group { Group { contents_end: end_tag, end: end_tag + 1 } }
+fn running_through(last: Size) -> Group { Group { contents_end: last + 1, end: last + 1 } }
+
+// Returns the group that it starts.
+pub fn Node.group(self) -> Group? {
+  if @role is :pair_start(group) | :kept_run_start(group) { group } else { none }
 }
 
+pub fn Node.is_boundary(self) -> Bool { @role is :boundary | :loose_boundary }
+pub fn Node.is_loose(self) -> Bool { @role is :loose | :loose_boundary }
 pub fn Node.needs_translating(self) -> Bool { @token.kind is :word and not @scope.is_kept }
-
-// Browsers take </br> for <br>.
-pub fn Node.is_line_break(self) -> Bool {
-  @token.kind is :empty_tag | :end_tag and @token.text == "br"
-}
 
 // It may stand between two sentences, and be part of neither.
 pub fn Node.is_gap(self) -> Bool {
-  @token.kind is :space | :comment
-    or @is_line_break()
-    or @token.is_whole_picture()
-    or @is_lone_tag()
+  match @token.kind {
+    :word | :declaration => false
+    :space | :comment => true
+    :empty_tag => @token.is_line_break() or @token.is_whole_picture()
+    :start_tag | :end_tag => @token.is_line_break() or @is_loose()
+  }
 }
 
-pub fn Node.is_lone_tag(self) -> Bool {
-  @is_loose and @partner is none and @token.kind is :start_tag | :end_tag
-}
-
-// No word is a boundary, and only start tags have partners.
 pub spec fn is_outline(nodes: [Node]) -> Bool {
   every at, node in nodes {
-    not (node.token.kind is :word and node.is_boundary)
-      and if node.partner is some(end) {
+    // No word is a boundary.
+    (node.token.kind is not :word or node.role is :content)
+      // A group is a start tag, its contents and an end tag, which only a kept run may lack.
+      and if node.group() is some(group) {
         node.token.kind is :start_tag
-          and at < end < nodes.size
-          and (node.is_loose or nodes[end].token.kind is :end_tag)
+          and at + 1 < group.end <= nodes.size
+          and ((group.contents_end == group.end - 1 and nodes[group.end - 1].token.kind is :end_tag)
+            or (group.contents_end == group.end and node.role is :kept_run_start(_)))
       }
   }
 }
 
+// Each inline start or end tag begins as a loose one. Three passes then give other roles to some of
+// those that are still loose, so that no pass undoes another's work.
 pub fn outline(take tokens: List<Token>) -> List<Node> {
   claim result.map(node => node.token) == old tokens
   claim is_outline(result)
 
   nestings = nestings_of(tokens)
-  var nodes = List<Node>(), keeps_next = false
+  var nodes = List<Node>()
   for at, token in take tokens {
-    Nesting { scope, keeping, interrupts_kept, is_unclosed, .. } = nestings[at]
-    if keeping is not :unchanged { keeps_next = keeping is :starts }
-
-    // A passage can't mix what's kept with a translate="yes" inside it.
-    nodes.push(Node { token, scope, keeps_next, is_boundary: interrupts_kept, is_unclosed })
+    Nesting { scope, is_unclosed, .. } = nestings[at]
+    role = first_role(token, nestings[at])
+    nodes.push(Node { token, scope, role, is_unclosed })
   }
 
-  mark_boundaries(edit nodes)
-  loosen(edit nodes, nestings)
-  join_kept(edit nodes, nestings)
+  find_pairs(edit nodes, nestings)
+  find_inline_boundaries(edit nodes, nestings)
+  find_kept_runs(edit nodes, nestings)
   nodes
 }
 
-// Pairs the inline tags that have only pairs between them. Every other tag starts as a boundary.
-fn mark_boundaries(edit nodes: [Node]) {
+fn first_role(token: Token, nesting: Nesting) -> NodeRole {
+  is_boundary = match token.kind {
+    :word | :comment => false
+    :space => nesting.scope.keeps_lines and token.text.has('\n')
+    :declaration => true
+    :empty_tag => nesting.interrupts_kept or not is_inline(token, nesting.scope)
+    :start_tag | :end_tag => not is_inline(token, nesting.scope)
+  }
+
+  if is_boundary { return :boundary }
+  if token.kind is :start_tag | :end_tag and not token.is_line_break() { :loose } else { :content }
+}
+
+fn find_pairs(edit nodes: [Node], nestings: [Nesting]) {
   claim have_same_tokens(nodes, old nodes)
   claim if is_outline(old nodes) { is_outline(nodes) }
 
@@ -78,86 +105,69 @@ fn mark_boundaries(edit nodes: [Node]) {
     invariant every start in open { start < at and nodes[start].token.kind is :start_tag }
 
     kind = nodes[at].token.kind
-    name = nodes[at].token.text
-    is_boundary = match kind {
-      :word | :comment => false
-      :space => nodes[at].scope.keeps_lines and name.has('\n')
-      :declaration => true
-      :start_tag | :empty_tag => not is_inline(nodes[at].token, nodes[at].scope)
-      :end_tag => not (open.last() is some(start) and nodes[start].token.text == name)
-    }
-
-    if is_boundary or nodes[at].is_boundary {
-      nodes[at].is_boundary = true
+    if nodes[at].is_boundary() or nestings[at].interrupts_kept {
       open.clear()
     } else if kind is :start_tag {
-      nodes[at].is_boundary = true  // Until its partner turns up.
       open.push(at)
-    } else if kind is :end_tag and open.pop() is some(start) {
-      nodes[start].is_boundary = false
-      nodes[start].partner = at
+    } else if kind is :end_tag {
+      if open.pop() is some(start) and nodes[start].token.text == nodes[at].token.text {
+        nodes[start].role = :pair_start(closed_by(at))
+        nodes[at].role = :group_end
+      } else {
+        open.clear()
+      }
     }
   }
 }
 
-// An unpaired inline tag stays a boundary only if its element is properly closed, and has another
-// boundary inside it, as a link around a heading does.
-fn loosen(edit nodes: [Node], nestings: [Nesting]) {
+// An inline element's tags are boundaries if it's properly closed around another boundary, as a
+// link around a heading is. So is a start tag that ends what's kept, since a passage can't mix that
+// with a translate="yes" inside it.
+fn find_inline_boundaries(edit nodes: [Node], nestings: [Nesting]) {
   claim have_same_tokens(nodes, old nodes)
   claim if is_outline(old nodes) { is_outline(nodes) }
 
-  var candidates = Set<Size>(), last_boundary = -1
-  for at, node in nodes {
-    if not node.is_boundary { continue }
-
-    ends_keeping = node.token.kind is :start_tag and nestings[at].keeping is :ends
-    if node.token.kind is not :start_tag | :end_tag
-        or not is_inline(node.token, node.scope)
-        or ends_keeping {
-      last_boundary = at
-    } else if nestings[at].opener is some(start) and start <= last_boundary {
-      _ = candidates.swap_remove(start)
-    } else {
-      candidates.add(at)
-    }
-  }
-
-  for at in candidates.keys() {
-    nodes[at].is_boundary = false
-    nodes[at].is_loose = not nodes[at].is_line_break()
-  }
-}
-
-// Gives a partner to each loose tag that starts what's kept, so that all of that becomes one code.
-// One that keeps only gaps needs none.
-fn join_kept(edit nodes: [Node], nestings: [Nesting]) {
-  claim have_same_tokens(nodes, old nodes)
-  claim if is_outline(old nodes) { is_outline(nodes) }
-
-  var start: Size? = none
+  var last_boundary = -1
   for at in 0..nodes.size {
-    invariant if start is some(first) {
-      first < at and nodes[first].token.kind is :start_tag and nodes[first].is_loose
+    ends_kept = nodes[at].token.kind is :start_tag and nestings[at].keeping is :ends
+    if nodes[at].role is :loose and ends_kept { nodes[at].role = :boundary }
+    if nodes[at].is_boundary() { last_boundary = at }
+
+    if nodes[at].role is :loose and nestings[at].opener is some(start) and start <= last_boundary {
+      if nodes[start].role is :loose { nodes[start].role = :boundary }
+      nodes[at].role = :boundary
     }
+  }
+}
+
+// A run reaches its end tag, or else the last node that's kept and isn't a gap. An element that
+// keeps only gaps makes no run, and its tags stay loose.
+fn find_kept_runs(edit nodes: [Node], nestings: [Nesting]) {
+  claim have_same_tokens(nodes, old nodes)
+  claim if is_outline(old nodes) { is_outline(nodes) }
+
+  var open: Size? = none
+  for at in 0..nodes.size {
+    invariant if open is some(start) { start < at and nodes[start].token.kind is :start_tag }
 
     kind = nodes[at].token.kind
-    is_switch = nodes[at].is_loose and nestings[at].keeping is not :unchanged
-    if is_switch and kind is :start_tag {
-      start = at
-    } else if is_switch and kind is :end_tag {
-      first = start.take() else {
-        nodes[at].is_boundary = true
+    changes_keeping = nodes[at].role is :loose and nestings[at].keeping is not :unchanged
+    if changes_keeping and kind is :start_tag {
+      open = at
+    } else if changes_keeping and kind is :end_tag {
+      start = open.take() else {
+        nodes[at].role = :loose_boundary
         continue
       }
 
-      if nodes[first].partner is not none {
-        nodes[first].partner = at
-        nodes[at].is_loose = false
+      if nodes[start].role is :kept_run_start(_) {
+        nodes[start].role = :kept_run_start(closed_by(at))
+        nodes[at].role = :group_end
       }
-    } else if nodes[at].is_boundary {
-      start = none
-    } else if start is some(first) and not nodes[at].is_gap() {
-      nodes[first].partner = at
+    } else if nodes[at].is_boundary() {
+      open = none
+    } else if open is some(start) and not nodes[at].is_gap() {
+      nodes[start].role = :kept_run_start(running_through(at))
     }
   }
 }

@@ -5,7 +5,7 @@ fn where_true(page: Str, test: fn(Node) -> Bool) -> Text {
   outline(HtmlParser.tokens(page)).filter(test).map(node => node.token.span.text_in(page)).join("")
 }
 
-fn boundaries(page: Str) -> Text { where_true(page, node => node.is_boundary) }
+fn boundaries(page: Str) -> Text { where_true(page, node => node.is_boundary()) }
 
 fn kept_words(page: Str) -> Text {
   where_true(page, node => node.token.kind is :word and node.scope.is_kept)
@@ -24,8 +24,21 @@ test "inline tags that don't pair up are loose, unless they nest around a block"
     ("<b>a</br>b</b>", "<b></b>"),
   )
 
-  expect boundaries(page) == "" and where_true(page, node => node.is_loose) == loose
+  expect boundaries(page) == "" and where_true(page, node => node.is_loose()) == loose
   expect boundaries("<p>a<b>b<p>c</b>d") == "<p><p>"
+}
+
+test "a kept run reaches its end tag, or else the last thing that it keeps" {
+  (page, group) = each(
+    ("<code>a</br>b </code>c", Group { contents_end: 5, end: 6 }),
+    ("<code>a<i>b</i> <p>c", Group { contents_end: 5, end: 5 }),
+  )
+
+  expect outline(HtmlParser.tokens(page))[0].role == :kept_run_start(group)
+}
+
+test "a loose tag is a boundary if it ends what an earlier block began to keep" {
+  expect where_true("<code>a<p>b</code>c", node => node.role is :loose_boundary) == "</code>"
 }
 
 test "code and translate=no are kept as they are" {

@@ -233,7 +233,7 @@ spec fn symbols_at(html: Str, nodes: [Node], at: Int, last: Int) -> [Symbol] {
 // Where the element that starts here ends, if it's kept and has no word to translate.
 spec fn kept_end(nodes: [Node], at: Int) -> Int? {
   node = try nodes.get(at)
-  end = try node.partner
+  end = (try node.group()).end - 1
   if node.scope.is_kept
       and at < end < nodes.size
       and not nodes[at..end + 1].any(each => each.needs_translating()) {
@@ -243,16 +243,16 @@ spec fn kept_end(nodes: [Node], at: Int) -> Int? {
   }
 }
 
-// An element that's kept becomes a single code, with all that's inside it. The outline doesn't pair
-// one that has words to translate, and that's checked here, since a code would hide them.
+// An element that's kept becomes a single code, with all that's inside it. The outline doesn't
+// group one that has words to translate, and that's checked here, since a code would hide them.
 fn last_node_of_code(nodes: [Node], at: Size) -> Size {
   proved require outline.is_outline(nodes)
   claim result == (kept_end(nodes, at) else at)
 
-  end = nodes[at].partner else return at
+  group = nodes[at].group() else return at
   is_whole =
-    nodes[at].scope.is_kept and not nodes[at..end + 1].any(each => each.needs_translating())
-  if is_whole { end } else { at }
+    nodes[at].scope.is_kept and not nodes[at..group.end].any(each => each.needs_translating())
+  if is_whole { group.end - 1 } else { at }
 }
 
 fn sentence_slot(html: Str, nodes: [Node], range: Range) -> Slot {
@@ -329,19 +329,21 @@ fn sentence_slot(html: Str, nodes: [Node], range: Range) -> Slot {
     tags,
     kept_breaks,
     loose_names: Set.of(
-      nodes[range.first..at].filter(node => node.is_loose).map(node => node.token.text)
+      nodes[range.first..at]
+        .filter(node => node.is_loose() or node.role is :kept_run_start(_))
+        .map(node => node.token.text)
     ),
   }
 }
 
 fn role_of(node: Node) -> Role {
-  if node.token.kind is not :start_tag | :end_tag or node.is_line_break() { return :markup }
-  if node.is_loose { :loose } else if node.token.kind is :start_tag { :open } else { :close }
+  if node.token.kind is not :start_tag | :end_tag or node.token.is_line_break() { return :markup }
+  if node.is_loose() { :loose } else if node.token.kind is :start_tag { :open } else { :close }
 }
 
 fn breaks_in(code: Code, nodes: [Node]) -> List<Span> {
   if Piece.code(code).shown().is_blank() { return [] }
-  nodes.filter(node => node.is_line_break()).map(node => node.token.span)
+  nodes.filter(node => node.token.is_line_break()).map(node => node.token.span)
 }
 
 spec fn is_attribute_slot(slot: Slot, attribute: Attribute) -> Bool {

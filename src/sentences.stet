@@ -29,15 +29,8 @@ pub fn sentences(nodes: [Node]) -> List<Range> {
     if range.first == range.end { continue }
 
     // A link or emphasis that's around everything needn't trouble the translator.
-    if nodes[range.first].partner == range.end - 1 {
-      last = nodes[range.end - 1]
-      has_end_tag =
-        last.token.kind is :end_tag and not (nodes[range.first].is_loose and last.keeps_next)
-      pending.push(Range {
-        first: range.first + 1,
-        end: if has_end_tag { range.end - 1 } else { range.end },
-      })
-
+    if nodes[range.first].group() is some(group) and group.end == range.end {
+      pending.push(Range { first: range.first + 1, end: group.contents_end })
       continue
     }
 
@@ -53,11 +46,11 @@ pub fn sentences(nodes: [Node]) -> List<Range> {
 }
 
 fn blocks(nodes: [Node]) -> List<Range> {
-  claim every at, node in nodes { node.is_boundary or covers(result, at) }
+  claim every at, node in nodes { node.is_boundary() or covers(result, at) }
 
   var found = List<Range>(), first = 0
   for at, node in nodes {
-    if node.is_boundary {
+    if node.is_boundary() {
       found.push(Range { first, end: at })
       first = at + 1
     }
@@ -73,7 +66,7 @@ fn with_own_tags(nodes: [Node], range: Range, previous_end: Size) -> Range {
 
   inside = Set.of(
     nodes[range.first..range.end]
-      .filter(node => node.is_lone_tag())
+      .filter(node => node.is_loose())
       .map(node => (node.token.kind, node.token.text))
   )
   if inside.is_empty() { return range }
@@ -96,7 +89,7 @@ fn with_own_tags(nodes: [Node], range: Range, previous_end: Size) -> Range {
   wider
 }
 
-fn takes_no_room(node: Node) -> Bool { node.is_lone_tag() or node.token.kind is :comment }
+fn takes_no_room(node: Node) -> Bool { node.is_loose() or node.token.kind is :comment }
 
 fn trimmed(nodes: [Node], range: Range) -> Range {
   claim every at, node in nodes {
@@ -123,7 +116,7 @@ fn cut(nodes: [Node], range: Range) -> List<Range> {
       first = at
     }
 
-    at = (nodes[at].partner else at) + 1
+    at = nodes[at].group()?.end else (at + 1)
   }
 
   parts + [Range { first, end: range.end }]
@@ -136,7 +129,7 @@ fn is_between_sentences(before: [Node], after: [Node]) -> Bool {
     else return false
   if before[last].token.kind is not :word or after[next].token.kind is not :word { return false }
 
-  // Lone tags don't divide a word. This saves joining up a long one at each of them.
+  // Loose tags don't divide a word. This saves joining up a long one at each of them.
   ends_in_mark = before[last].token.text.char_list().last() is some(c)
     and (c is '.' | '!' | '?' or is_quote_or_bracket(c))
   if not ends_in_mark { return false }
@@ -145,13 +138,13 @@ fn is_between_sentences(before: [Node], after: [Node]) -> Bool {
   word_end = next + (after[next..].find_where(is_outside_word) else after.size - next)
   ending = word_in(before[word_start..last + 1])
   opening = word_in(after[next..word_end])
-  has_room = after[..next].any(node => node.is_gap() and not node.is_lone_tag())
+  has_room = after[..next].any(node => node.is_gap() and not node.is_loose())
   can_end_sentence(ending)
     and can_start_sentence(opening)
     and (has_room or not is_one_word(ending, opening))
 }
 
-fn is_outside_word(node: Node) -> Bool { node.token.kind is not :word and not node.is_lone_tag() }
+fn is_outside_word(node: Node) -> Bool { node.token.kind is not :word and not node.is_loose() }
 
 fn word_in(nodes: [Node]) -> Text {
   nodes.filter(node => node.token.kind is :word).map(node => node.token.text).join("")

@@ -90,6 +90,9 @@ pub fn Token.is_whole_picture(self) -> Bool {
   @kind is :empty_tag and @text[..] is "svg" | "picture"
 }
 
+// Browsers take </br> for <br>.
+pub fn Token.is_line_break(self) -> Bool { @kind is :empty_tag | :end_tag and @text == "br" }
+
 // If a tag repeats an attribute, browsers use the first.
 pub fn Token.attribute(self, name: Str) -> Str? {
   for attribute in @attributes {
