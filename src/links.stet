@@ -62,7 +62,7 @@ pub fn find(
   var unpaired = around, unpaired_start = 0
   for (piece, span) in placed_pieces(passage) {
     :code(code) = piece else continue
-    if code.role is :loose and is_link_tag(piece) {
+    if code.role is :loose and piece.is_edge_of_link() {
       found.append(find_in_link(shown, Span { start: unpaired_start, end: span.start }, unpaired))
       unpaired = inside.get(code.id) else []
       unpaired_start = span.end
@@ -205,7 +205,7 @@ pub fn readings(passage: Passage, codes: Set<Code>) -> List<Reading> {
   // Tags may divide a contact into several codes, but it ends with its link.
   var spans = List<Span>()
   pieces = placed_pieces(passage)
-  for run in pieces.split_where(((piece, _)) => piece is :words(_) or is_link_tag(piece)) {
+  for run in pieces.split_where(((piece, _)) => piece is :words(_) or piece.is_edge_of_link()) {
     if run.any(((piece, _)) => piece is :code(code) and codes.has(code)) {
       spans.push(Span { start: run[0].1.start, end: run[run.size - 1].1.end })
     }
@@ -219,8 +219,4 @@ pub fn readings(passage: Passage, codes: Set<Code>) -> List<Reading> {
     (lead, trail) = spans[at].text_in(shown).cut_text(contact)
     Reading { contact, as_read: contacts.as_read(before + lead, contact, (trail else "") + after) }
   })
-}
-
-fn is_link_tag(piece: Piece) -> Bool {
-  piece is :code(code) and code.text.cut(' ').0.lower_ascii()[..] is "<a" | "</a" | "</a>"
 }

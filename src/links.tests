@@ -59,3 +59,9 @@ test "a link protects its number in each of its sentences, and nowhere else" {
     "Call 15.",
   ]
 }
+
+test "an unclosed link protects its number until the next link, but past a bare <a>" {
+  (tag, number) = each(("<a href=x>", "15"), ("<a>", "[c1:15]"))
+  page = Page.parse("<a href=tel:15>Call {tag}15 now")
+  expect page.passages().map(written) == ["Call [t1:{tag}]{number} now"]
+}

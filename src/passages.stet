@@ -195,6 +195,13 @@ pub fn tag_name(tag: Str) -> Text {
   rest[..rest.find_in(tag_name_ends) else rest.size].lower_ascii()
 }
 
+// Whether a link stops protecting numbers at this code, or starts to. That isn't so for every tag
+// whose `tag_name` is "a": a bare <a> is passed over, and so is a tag with a slash after its name.
+// Counting those would change which numbers are codes, and with that the ids of their passages.
+pub fn Piece.is_edge_of_link(self) -> Bool {
+  self is :code(code) and code.text.cut(' ').0.lower_ascii()[..] is "<a" | "</a" | "</a>"
+}
+
 pub fn Passage.has_letters(self) -> Bool {
   @pieces.any(piece => piece is :words(text) and text.char_list().any(unicode.is_letter))
 }
