@@ -4,16 +4,21 @@ import unicode
 import ./contacts
 import ./passages { Passage, Piece }
 
-pub table Mark  | html: Str {
-  nothing       | ""
-  start         | "&#x2066;"
-  end           | "&#x2069;"
-  left_to_right | "&#x200e;"
+pub table DirectionMark | html: Str {
+  nothing               | ""
+  isolate_start         | "&#x2066;"
+  isolate_end           | "&#x2069;"
+  left_to_right         | "&#x200e;"
 }
 
-// A code's marks go before and after it. Words may end one isolate and start the next, so theirs go
-// after the first `lead` bytes and before the last `trail`.
-pub data Marks { first: Mark = :nothing, last: Mark = :nothing, lead: Size = 0, trail: Size = 0 }
+pub data CodeMarks { before: DirectionMark = :nothing, after: DirectionMark = :nothing }
+
+// Words lie between codes, so they may end the isolate of the code before them, and then start that
+// of the next. These are offsets in the words.
+pub data WordMarks { isolate_end: Size? = none, isolate_start: Size? = none }
+
+// The marks of a passage's pieces, by their positions. A piece that has none is left out.
+pub data PassageMarks { codes: Map<Size, CodeMarks> = Map(), words: Map<Size, WordMarks> = Map() }
 
 type Kind =
   | protected
@@ -25,11 +30,8 @@ type Kind =
 // A code, or a character of the words. `start` and `end` are its place in those words.
 data Item { kind: Kind, piece: Size, start: Size = 0, end: Size = 0, depth_change: Int = 0 }
 
-// Returns each piece's marks.
-pub fn marks_for(pieces: [Piece]) -> List<Marks> {
-  claim result.size == pieces.size
-
-  var marks = List.filled(pieces.size, Marks {})
+pub fn marks_for(pieces: [Piece]) -> PassageMarks {
+  var marks = PassageMarks {}
   items = items_of(pieces)
   for run in items.split_where(item => item.kind is :other) {
     if not run.any(item => item.kind is :protected) { continue }
@@ -37,18 +39,16 @@ pub fn marks_for(pieces: [Piece]) -> List<Marks> {
     isolated = without_spare_joiners(run)
     reset_after_unseen(pieces, isolated, edit marks)
     (first, last) = (isolated[0], isolated[isolated.size - 1])
-    if pieces[first.piece] is :words(text) {
-      marks[first.piece].last = :start
-      marks[first.piece].trail = text.size - first.start
+    if pieces[first.piece] is :words(_) {
+      marks.words.get_or_insert(first.piece, WordMarks {}).isolate_start = first.start
     } else {
-      marks[first.piece].first = :start
+      marks.codes.get_or_insert(first.piece, CodeMarks {}).before = :isolate_start
     }
 
     if pieces[last.piece] is :words(_) {
-      marks[last.piece].first = :end
-      marks[last.piece].lead = last.end
+      marks.words.get_or_insert(last.piece, WordMarks {}).isolate_end = last.end
     } else {
-      marks[last.piece].last = :end
+      marks.codes.get_or_insert(last.piece, CodeMarks {}).after = :isolate_end
     }
   }
 
@@ -56,12 +56,12 @@ pub fn marks_for(pieces: [Piece]) -> List<Marks> {
 }
 
 // A translator's direction mark between a letter and a number would reverse the number's groups.
-fn reset_after_unseen(pieces: [Piece], isolated: [Item], edit marks: [Marks]) {
+fn reset_after_unseen(pieces: [Piece], isolated: [Item], edit marks: PassageMarks) {
   var is_after_unseen = false
   for item in isolated {
     if item.kind is :unseen { is_after_unseen = true }
     if pieces[item.piece] is :code(_) and replace(edit is_after_unseen, false) {
-      marks[item.piece].first = :left_to_right
+      marks.codes.get_or_insert(item.piece, CodeMarks {}).before = :left_to_right
     }
   }
 }

@@ -1,6 +1,6 @@
 // Changes what a page says about its own language and direction.
 import ./languages { Direction, Language }
-import ./isolation { Mark }
+import ./isolation { DirectionMark }
 import ./pages { Page, Slot }
 import ./passages { Passage }
 import ./tokens { Attribute, Edit, Span, Token }
@@ -41,8 +41,8 @@ pub fn Labels.edits(self, page: Page) -> List<Edit> {
   // A kept element is isolated as a whole, but an isolate doesn't outlast its line.
   if @direction is :rtl {
     for line_break in page.sentences.flat_map(slot => slot.kept_breaks) {
-      edits.push(insertion(line_break.start, Mark.end.html))
-      edits.push(insertion(line_break.end, Mark.start.html))
+      edits.push(insertion(line_break.start, DirectionMark.isolate_end.html))
+      edits.push(insertion(line_break.end, DirectionMark.isolate_start.html))
     }
   }
 

@@ -1,5 +1,5 @@
 // Writes a passage as HTML, with its words escaped and its tags copied from the source page.
-import ./isolation { Marks }
+import ./isolation { CodeMarks, DirectionMark, PassageMarks, WordMarks }
 import ./languages { Direction }
 import ./pages { Slot }
 import ./passages { Code, Passage, Piece }
@@ -15,7 +15,7 @@ pub fn Writer.written(self, slot: Slot, target: Passage, tag_edits: [Edit]) -> T
   marks = if @direction is :rtl or languages.can_reverse_numbers(target.shown()) {
     isolation.marks_for(target.pieces)
   } else {
-    List.filled(target.pieces.size, Marks {})
+    PassageMarks {}
   }
 
   var parts = List<Text>()
@@ -26,8 +26,8 @@ pub fn Writer.written(self, slot: Slot, target: Passage, tag_edits: [Edit]) -> T
     }
 
     parts.push(match piece {
-      :words(text) => @written_words(text, marks[at])
-      :code(code) => @written_code(slot, code, tag_edits, marks[at])
+      :words(text) => @written_words(text, marks.words.get(at) else WordMarks {})
+      :code(code) => @written_code(slot, code, tag_edits, marks.codes.get(at) else CodeMarks {})
     })
   }
 
@@ -35,17 +35,22 @@ pub fn Writer.written(self, slot: Slot, target: Passage, tag_edits: [Edit]) -> T
   if slot.setting is :attribute(name) { "{name}=\"{output}\"" } else { output }
 }
 
-fn Writer.written_words(self, text: Str, marks: Marks) -> Text {
+fn Writer.written_words(self, text: Str, marks: WordMarks) -> Text {
   claim is_html_of_words(result, text)
 
-  trail_start = text.size - marks.trail
-  lead = @escaped(text[..marks.lead])
-  middle = @escaped(text[marks.lead..trail_start])
-  trail = @escaped(text[trail_start..])
-  lead + marks.first.html + middle + marks.last.html + trail
+  (end, start) = (marks.isolate_end else 0, marks.isolate_start else text.size)
+  @escaped(text[..end])
+    + mark_if(marks.isolate_end, :isolate_end)
+    + @escaped(text[end..start])
+    + mark_if(marks.isolate_start, :isolate_start)
+    + @escaped(text[start..])
 }
 
-fn Writer.written_code(self, slot: Slot, code: Code, tag_edits: [Edit], marks: Marks) -> Text {
+fn mark_if(offset: Size?, mark: DirectionMark) -> Str {
+  if offset is none { "" } else { mark.html }
+}
+
+fn Writer.written_code(self, slot: Slot, code: Code, tag_edits: [Edit], marks: CodeMarks) -> Text {
   proved require are_in_order(tag_edits)
   claim is_html_of(result, @html, slot, :code(code), tag_edits)
 
@@ -56,7 +61,7 @@ fn Writer.written_code(self, slot: Slot, code: Code, tag_edits: [Edit], marks: M
     tag.edited(@html, tag_edits)
   }
 
-  marked = marks.first.html + bare + marks.last.html
+  marked = marks.before.html + bare + marks.after.html
   prove is_html_of_code(bare, @html, slot, code, tag_edits) and is_between_marks(marked, bare)
   marked
 }
@@ -92,24 +97,25 @@ spec fn is_html_of(text: [u8], html: Str, slot: Slot, piece: Piece, tag_edits: [
 }
 
 spec fn is_between_marks(text: [u8], bare: [u8]) -> Bool {
-  any marks: Marks { text == marks.first.html + bare + marks.last.html }
+  any marks: CodeMarks { text == marks.before.html + bare + marks.after.html }
 }
 
 // All of the words are there, escaped.
 spec fn is_html_of_words(text: [u8], words: Str) -> Bool {
   opaque
-  any marks: Marks {
+  any marks: WordMarks {
     any is_utf8: Bool {
-      trail_start = words.size - marks.trail
-      marks.lead <= trail_start
-        and words.is_boundary(marks.lead)
-        and words.is_boundary(trail_start)
+      end = marks.isolate_end else 0
+      start = marks.isolate_start else words.size
+      end <= start <= words.size
+        and words.is_boundary(end)
+        and words.is_boundary(start)
         and text
-          == references(words[..marks.lead], is_utf8)
-            + marks.first.html
-            + references(words[marks.lead..trail_start], is_utf8)
-            + marks.last.html
-            + references(words[trail_start..], is_utf8)
+          == references(words[..end], is_utf8)
+            + (if marks.isolate_end is none { "" } else { DirectionMark.isolate_end.html })
+            + references(words[end..start], is_utf8)
+            + (if marks.isolate_start is none { "" } else { DirectionMark.isolate_start.html })
+            + references(words[start..], is_utf8)
     }
   }
 }
