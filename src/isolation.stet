@@ -1,5 +1,5 @@
-// Decides where invisible marks go in right-to-left text, so that what's protected reads as it does
-// in the leaflet. Without them, "020 7946 0000" would show as "0000 7946 020".
+// Finds where invisible marks go in a passage, so that what's protected reads from left to right.
+// number_order.stet says when they're used.
 import unicode
 import ./contacts
 import ./passages { Passage, Piece }
@@ -30,7 +30,7 @@ type Kind =
 // A code, or a character of the words. `start` and `end` are its place in those words.
 data Item { kind: Kind, piece: Size, start: Size = 0, end: Size = 0, depth_change: Int = 0 }
 
-pub fn marks_for(pieces: [Piece]) -> PassageMarks {
+pub fn place_marks(pieces: [Piece]) -> PassageMarks {
   var marks = PassageMarks {}
   items = items_of(pieces)
   for run in items.split_where(item => item.kind is :other) {

@@ -1,8 +1,7 @@
 // Changes what a page says about its own language and direction.
 import ./languages { Direction, Language }
-import ./isolation { DirectionMark }
-import ./pages { Page, Slot }
-import ./passages { Passage }
+import ./number_order { Wrapper }
+import ./pages { Page }
 import ./tokens { Attribute, Edit, Span, Token }
 
 pub data Labels {
@@ -11,15 +10,6 @@ pub data Labels {
   source_direction: Direction,
   // Where the elements start that stay left-to-right, as <bdo dir="ltr">15</bdo> has to.
   unturned: Set<Size>,
-}
-
-// Returns where each element that's wholly in a translated sentence starts, if it has no
-// right-to-left words.
-pub fn left_to_right_elements(slot: Slot, target: Passage) -> List<Size> {
-  target
-    .extents_without(piece => piece is :words(text) and languages.has_right_to_left(text))
-    .filter(extent => extent.end < target.pieces.size)
-    .map(extent => slot.tags[extent.start_tag].start)
 }
 
 pub fn Labels.edits(self, page: Page) -> List<Edit> {
@@ -35,21 +25,11 @@ pub fn Labels.edits(self, page: Page) -> List<Edit> {
   }
 
   if root_of(page) is some(root) {
-    edits.push(insertion(root.span.start + "<html".size, @missing_labels(root)))
-  }
-
-  // A kept element is isolated as a whole, but an isolate doesn't outlast its line.
-  if @direction is :rtl {
-    for line_break in page.sentences.flat_map(slot => slot.kept_breaks) {
-      edits.push(insertion(line_break.start, DirectionMark.isolate_end.html))
-      edits.push(insertion(line_break.end, DirectionMark.isolate_start.html))
-    }
+    edits.push(Edit.insertion(root.span.start + "<html".size, @missing_labels(root)))
   }
 
   edits
 }
-
-fn insertion(at: Size, text: Str) -> Edit { Edit { span: Span { start: at, end: at }, text } }
 
 spec fn is_label(span: Span, page: Page) -> Bool {
   span.start == span.end or any tag in page.tags {
@@ -86,25 +66,19 @@ fn Labels.missing_labels(self, root: Token?) -> Text {
   missing
 }
 
-// Marks source wording in a translated page, so that it's shown and read aloud properly. It's
-// either waiting for a translation, or meant to stay, as a name or a phone number is.
-pub fn Labels.marked(self, html: Str, page: Page, slot: Slot, is_waiting: Bool) -> Text {
-  claim is_marked(result, html, page)
+// Puts source wording in an element that sets it apart from the translation around it.
+pub fn Labels.wrapped(self, html: Str, page: Page, wrapper: Wrapper) -> Text {
+  claim is_wrapped(result, html, page)
 
-  // A <bdi> would take its direction from the right-to-left words, and reverse a number before
-  // them.
-  if is_waiting or (@direction is :rtl and languages.can_reverse_numbers(slot.passage.shown())) {
-    // A stray </span> would end a <span> of ours.
-    name = if slot.loose_names.has("span") { "bdi" } else { "span" }
-    "<{name} lang=\"{page.language}\" dir=\"{@source_direction.name}\">{html}</{name}>"
-  } else if @direction is :rtl {
-    "<bdi>{html}</bdi>"
-  } else {
-    html
+  match wrapper {
+    :bdi => "<bdi>{html}</bdi>"
+    :labeled_span => "<span lang=\"{page.language}\" dir=\"{@source_direction.name}\">{html}</span>"
+    :labeled_bdi => "<bdi lang=\"{page.language}\" dir=\"{@source_direction.name}\">{html}</bdi>"
   }
 }
 
-pub spec fn is_marked(text: [u8], html: [u8], page: Page) -> Bool {
+// It's the HTML, either alone or in a wrapper.
+pub spec fn is_wrapped(text: [u8], html: [u8], page: Page) -> Bool {
   text == html or text == "<bdi>" + html + "</bdi>" or any direction: Direction {
     text == "<span lang=\"{page.language}\" dir=\"{direction.name}\">" + html + "</span>"
       or text == "<bdi lang=\"{page.language}\" dir=\"{direction.name}\">" + html + "</bdi>"

@@ -1,6 +1,7 @@
 // A leaflet, and the passages in it.
 import unicode
 import ./links { Destination }
+import ./number_order { Obstacles }
 import ./outline { Node }
 import ./passages { Code, Passage, Piece, Role, single_line }
 import ./sentences { Range }
@@ -18,9 +19,8 @@ pub data Slot {
   span: Span,
   setting: Setting,
   passage: Passage,
-  tags: Map<Code, Span> = Map(),   // Where each code that isn't a contact came from.
-  kept_breaks: List<Span> = [],    // The line breaks in the kept text of those codes.
-  loose_names: Set<Text> = Set(),  // The names of its loose tags, including those in kept text.
+  tags: Map<Code, Span> = Map(),  // Where each code that isn't a contact came from.
+  obstacles: Obstacles = Obstacles {},
 }
 
 // A translate="no" element that lacks its end tag, and so may keep advice from the translators.
@@ -262,8 +262,7 @@ fn sentence_slot(html: Str, nodes: [Node], range: Range) -> Slot {
   claim is_tidy(result.passage.pieces) and result.passage.is_nested()
 
   var pieces = List<Piece>(), tags = Map<Code, Span>(), open_ids = List<Text>(), id_count = 0
-  var links_inside = Map<Text, List<Destination>>(), kept_breaks = List<Span>()
-  var at = range.first
+  var links_inside = Map<Text, List<Destination>>(), at = range.first
   while at < range.end {
     invariant range.first <= at <= range.end
     invariant passages.open_pairs(pieces) == open_ids
@@ -309,41 +308,29 @@ fn sentence_slot(html: Str, nodes: [Node], range: Range) -> Slot {
       == symbols_of(pieces) + wording.symbols_in(:code(code))
     pieces.push(:code(code))
     tags[code] = span
-    kept_breaks.append(breaks_in(code, nodes[at..last]))
     at = last + 1
   }
 
   first = nodes[range.first]
-  starts_with_link = first.token.kind is :start_tag | :empty_tag and first.token.text == "a"
-  link_around: [Destination] = if not starts_with_link and first.scope.link is some(link) {
-    link
-  } else {
-    []
-  }
-
   passage = Passage.of(pieces)
   Slot {
     span: Span { start: first.token.span.start, end: nodes[at - 1].token.span.end },
     setting: if first.scope.is_plain { :plain } else { :markup },
-    passage: passage.with_contacts_protected(links.find(passage, link_around, links_inside)),
+    passage: passage.with_contacts_protected(links.find(passage, link_around(first), links_inside)),
+    obstacles: Obstacles.of(nodes[range.first..range.end], tags),
     tags,
-    kept_breaks,
-    loose_names: Set.of(
-      nodes[range.first..at]
-        .filter(node => node.is_loose() or node.role is :kept_run_start(_))
-        .map(node => node.token.text)
-    ),
   }
+}
+
+// Returns what the link goes to that was already open at a sentence's first node.
+fn link_around(first: Node) -> [Destination] {
+  starts_link = first.token.kind is :start_tag | :empty_tag and first.token.text == "a"
+  if not starts_link and first.scope.link is some(link) { link } else { [] }
 }
 
 fn role_of(node: Node) -> Role {
   if node.token.kind is not :start_tag | :end_tag or node.token.is_line_break() { return :markup }
   if node.is_loose() { :loose } else if node.token.kind is :start_tag { :open } else { :close }
-}
-
-fn breaks_in(code: Code, nodes: [Node]) -> List<Span> {
-  if Piece.code(code).shown().is_blank() { return [] }
-  nodes.filter(node => node.token.is_line_break()).map(node => node.token.span)
 }
 
 spec fn is_attribute_slot(slot: Slot, attribute: Attribute) -> Bool {

@@ -1,8 +1,9 @@
 // Makes a translated page by replacing parts of the source. Tags are always copied from the source
 // page, and never from what a translator returned.
-import ./labels { Labels, is_marked, left_to_right_elements }
+import ./labels { Labels, is_wrapped }
 import ./languages { Direction, Language }
 import ./memory { Memory, Pair }
+import ./number_order
 import ./pages { Page, Slot }
 import ./passages { Code, Passage, Piece }
 import ./tokens { Edit, Span, are_in_order, in_order, with_edits }
@@ -35,7 +36,7 @@ pub fn rebuild(page: Page, memory: Memory, language: Language) -> Text {
     source_direction: direction_of(page.passages()),
     unturned: Set.of(page.sentences.flat_map(slot => {
       target = memory.translation_of(slot.passage) else return []
-      left_to_right_elements(slot, target)
+      number_order.left_to_right_elements(slot, target)
     })),
   }
 
@@ -111,20 +112,23 @@ fn Changes.of(page: Page, memory: Memory, labels: Labels) -> Changes {
 
   writer = Writer { html: page.html, direction: labels.direction, is_utf8: page.declares_utf8() }
   attributes = in_order(attribute_edits(page, memory, writer))
-  tags = in_order(attributes + labels.edits(page))
+  line_breaks = number_order.line_break_edits(page, labels.direction)
+  tags = in_order(attributes + labels.edits(page) + line_breaks)
   text_slots = page.sentences.map(slot => (slot, false)) + page.kept.map(slot => (slot, true))
   texts = in_order(text_slots.map(((slot, is_kept)) => {
-    if to_write(slot, memory, labels.direction, is_kept) is some(wording) {
+    if not is_kept and new_wording(slot, memory) is some(wording) {
       return Edit { span: slot.span, text: writer.written(slot, wording, tags) }
     }
 
     is_waiting = not is_kept and memory.translation_of(slot.passage) is none
-    Edit { span: slot.span, text: source_text(page, slot, is_waiting, labels, writer, attributes) }
+    text = source_text(page, slot, is_waiting, labels, writer, attributes, tags)
+    Edit { span: slot.span, text }
   }))
 
   Changes { labels, root: labels.missing_root(page), attributes, tags, texts }
 }
 
+// `attributes` and `tags` are as in Changes. Inside a wrapper, elements keep the source's labels.
 fn source_text(
   page: Page,
   slot: Slot,
@@ -132,19 +136,23 @@ fn source_text(
   labels: Labels,
   writer: Writer,
   attributes: [Edit],
+  tags: [Edit],
 ) -> Text {
-  proved require writer.html == page.html and are_in_order(attributes)
+  proved require writer.html == page.html and are_in_order(attributes) and are_in_order(tags)
   claim is_source_text(result, page, slot, attributes)
+    or is_written(result, page.html, slot, slot.passage, tags)
 
-  // A loose tag may end the element that marks source wording, and leave a number outside it.
-  original = if labels.direction is :rtl and not slot.loose_names.is_empty() {
-    writer.written(slot, slot.passage, attributes)
-  } else {
-    slot.span.edited(page.html, attributes)
+  match number_order.treatment_of_source(slot, labels.direction, is_waiting) {
+    :copied => {
+      original = slot.span.edited(page.html, attributes)
+      prove is_wrapped(original, original, page)
+      original
+    }
+    :marked => writer.written(slot, slot.passage, tags)
+    :wrapped(wrapper) => labels.wrapped(slot.span.edited(page.html, attributes), page, wrapper)
+    :marked_and_wrapped(wrapper) =>
+      labels.wrapped(writer.written(slot, slot.passage, attributes), page, wrapper)
   }
-
-  prove is_marked(original, original, page)
-  if slot.setting is :markup { labels.marked(original, page, slot, is_waiting) } else { original }
 }
 
 fn attribute_edits(page: Page, memory: Memory, writer: Writer) -> List<Edit> {
@@ -152,16 +160,22 @@ fn attribute_edits(page: Page, memory: Memory, writer: Writer) -> List<Edit> {
   claim are_right_attributes(result, page, memory)
 
   translated = page.attributes.filter_map(slot => {
-    wording = try to_write(slot, memory, writer.direction)
+    wording = try (new_wording(slot, memory) else source_to_mark(slot, writer.direction))
     Edit { span: slot.span, text: writer.written(slot, wording, []) }
   })
 
   isolated = page.kept_attributes.filter_map(slot => {
-    wording = try to_write(slot, memory, writer.direction, is_kept: true)
+    wording = try source_to_mark(slot, writer.direction)
     Edit { span: slot.span, text: writer.written(slot, wording, []) }
   })
 
   translated + isolated
+}
+
+// Returns an attribute's source wording, if it has to be written out again to get its marks.
+fn source_to_mark(attribute: Slot, direction: Direction) -> Passage? {
+  treatment = number_order.treatment_of_source(attribute, direction, is_waiting: false)
+  if treatment is :marked { attribute.passage } else { none }
 }
 
 // Each place gets its own passage's translation, or else today's source, and no other place
@@ -170,7 +184,11 @@ spec fn Changes.are_right(self, page: Page, memory: Memory) -> Bool {
   @has_right_texts(page, memory)
     and are_right_attributes(@attributes, page, memory)
     and (if @labels.missing_root(page) returns root { @root == root })
-    and if @labels.edits(page) returns relabeled { is_permutation(@tags, @attributes + relabeled) }
+    and if @labels.edits(page) returns relabeled {
+      if number_order.line_break_edits(page, @labels.direction) returns line_breaks {
+        is_permutation(@tags, @attributes + relabeled + line_breaks)
+      }
+    }
 }
 
 spec fn Changes.has_right_texts(self, page: Page, memory: Memory) -> Bool {
@@ -206,11 +224,11 @@ spec fn Changes.shows(self, change: Edit, page: Page, slot: Slot, passage: Passa
       and is_source_text(change.text, page, slot, @attributes))
 }
 
-// It's the slot's own text, either copied or written out again, and perhaps marked.
+// It's the slot's own text, either copied or written out again, and perhaps wrapped.
 spec fn is_source_text(text: [u8], page: Page, slot: Slot, attributes: [Edit]) -> Bool {
   opaque
   any original: Text {
-    is_marked(text, original, page)
+    is_wrapped(text, original, page)
       and (original == with_edits(page.html, slot.span.start, slot.span.end, attributes)
         or is_written(original, page.html, slot, slot.passage, attributes))
   }
@@ -260,13 +278,6 @@ spec fn content_until(end: Int, page: Page, texts: [Edit], tags: [Edit]) -> [u8]
   content_until(last.span.start, page, texts[..texts.size - 1], tags)
     + last.text
     + with_edits(page.html, last.span.end, end, tags)
-}
-
-// Returns what to write for a slot, or none to copy it from the source. Source wording is written
-// out where no tag could mark its direction, so that its phone numbers get isolated.
-fn to_write(slot: Slot, memory: Memory, direction: Direction, is_kept: Bool = false) -> Passage? {
-  if not is_kept and new_wording(slot, memory) is some(target) { return target }
-  if direction is :rtl and slot.setting is not :markup { slot.passage } else { none }
 }
 
 proof fn changes_keep_code(

@@ -8,6 +8,10 @@ pub fn Span.text_in(self, page: Str) -> Str { page[@start..@end] }
 
 pub data Edit { span: Span, text: Text }
 
+pub fn Edit.insertion(at: Size, text: Str) -> Edit {
+  Edit { span: Span { start: at, end: at }, text }
+}
+
 // Returns this part of the page, with the edits that fall inside it. They have to be in order.
 pub fn Span.edited(self, page: Str, edits: [Edit]) -> Text {
   proved require are_in_order(edits)

@@ -1,6 +1,7 @@
 // Writes a passage as HTML, with its words escaped and its tags copied from the source page.
 import ./isolation { CodeMarks, DirectionMark, PassageMarks, WordMarks }
 import ./languages { Direction }
+import ./number_order
 import ./pages { Slot }
 import ./passages { Code, Passage, Piece }
 import ./tokens { Edit, are_in_order, with_edits }
@@ -12,12 +13,7 @@ pub fn Writer.written(self, slot: Slot, target: Passage, tag_edits: [Edit]) -> T
   proved require are_in_order(tag_edits)
   claim is_written(result, @html, slot, target, tag_edits)
 
-  marks = if @direction is :rtl or languages.can_reverse_numbers(target.shown()) {
-    isolation.marks_for(target.pieces)
-  } else {
-    PassageMarks {}
-  }
-
+  marks = number_order.marks_for(target, @direction)
   var parts = List<Text>()
   for at, piece in target.pieces {
     invariant parts.size == at
