@@ -6,7 +6,7 @@ import ./changes
 import ./drafts { has_numbers_and_links_of }
 import ./history { History }
 import ./languages { Language }
-import ./memory { Memory, Pair, passes }
+import ./memory { Memory, Pair, Standing, passes }
 import ./pages { Leaflet }
 import ./passages { Passage, single_line }
 import ./suggestions { Candidates }
@@ -20,6 +20,13 @@ fn unit_id(source: Passage) -> Text { codec.hex(sha256.sha256(json.encode(source
 // then goes out under this id, or the offer could come back just as the earlier file's unit does.
 fn second_id(source: Passage) -> Text { codec.hex(sha256.sha256(unit_id(source))[..12]) }
 
+type WhichId = first | second
+
+// Returns none if the id isn't one of this source's.
+fn which_id(id: Str, source: Passage) -> WhichId? {
+  if id == unit_id(source) { :first } else if id == second_id(source) { :second } else { none }
+}
+
 // Lists the passages that have no translation. One that's on several pages is listed once.
 pub fn outgoing(leaflets: [Leaflet], memory: Memory, language: Language) -> List<Section> {
   claim every section in result {
@@ -27,7 +34,7 @@ pub fn outgoing(leaflets: [Leaflet], memory: Memory, language: Language) -> List
   }
 
   candidates = Candidates.of(memory)
-  former = (memory.superseded.keys() + memory.cleared.keys()).group_by(pair => pair.source)
+  past = memory.past_translations().group_by(pair => pair.source)
   var sections = List<Section>(), listed = Set<Passage>()
   for leaflet in leaflets {
     passages = leaflet.page.passages()
@@ -41,7 +48,7 @@ pub fn outgoing(leaflets: [Leaflet], memory: Memory, language: Language) -> List
     for at, passage in passages {
       if not is_sent[at] { continue }
       notes = context_notes(passages, is_sent, at) + refusal_notes(memory, passage)
-      units.push(outgoing_unit(passage, notes, candidates, former.get(passage) else []))
+      units.push(outgoing_unit(passage, notes, candidates, past.get(passage) else []))
     }
 
     if units.is_empty() { continue }
@@ -56,12 +63,12 @@ pub fn outgoing(leaflets: [Leaflet], memory: Memory, language: Language) -> List
   sections
 }
 
-// `former` has the passage's own translations that are no longer in use.
+// `past` has the passage's own translations that are no longer in use.
 fn outgoing_unit(
   passage: Passage,
   take notes: List<Text>,
   candidates: Candidates,
-  former: [Pair],
+  past: [Pair],
 ) -> Unit {
   claim is_blank_or_draft(result)
 
@@ -72,7 +79,7 @@ fn outgoing_unit(
     unit.state = "needs-review-translation"
   }
 
-  if former.any(pair => history.are_alike(pair.target, suggestion.target)) {
+  if past.any(pair => history.are_alike(pair.target, suggestion.target)) {
     unit.id = second_id(passage)
   }
 
@@ -197,16 +204,32 @@ pub fn receive(
   source = Passage.of(unit.source)
   target = Passage.of(unit.target)
   if not is_finished(unit.state, source, target) { return :unfinished }
-  has_first_id = unit.id == unit_id(source)
-  if not has_first_id and unit.id != second_id(source) { return :source_edited }
+  id = which_id(unit.id, source) else return :source_edited
   if not current.has(source) { return :outdated }
-  if not restore and memory.is_superseded(Pair { source, target }) { return :superseded }
 
-  is_own =
-    memory.translation_of(source) == target or (has_first_id and memory.has_had(source, target))
-  is_pasted = unit.state == "" and not is_own and history.is_repeated_by(source, target)
-  if is_pasted and passes(source, target) == true { return :unconfirmed }
+  standing = memory.standing(Pair { source, target })
+  if not restore and standing is :superseded | :cleared_and_replaced { return :superseded }
+
+  // Any state that a finished unit has is a confirmation.
+  needs_confirming =
+    unit.state == "" and may_be_pasted(standing, id) and history.is_repeated_by(source, target)
+
+  // One that doesn't pass goes on to be refused, so that its translator is told what's wrong.
+  if needs_confirming and passes(source, target) == true { return :unconfirmed }
   if memory.offer(source, target) is some(refusal) { :refused(refusal) } else { :accepted }
+}
+
+// Similar wordings may rightly have the same translation. This says whether a target that repeats
+// one could be a pasted suggestion, and not the passage's own work coming back.
+fn may_be_pasted(standing: Standing, id: WhichId) -> Bool {
+  match standing {
+    :never_accepted => true
+    // Accepting it again changes nothing.
+    :in_use => false
+    // A unit that offered it would have gone out under the second id. With the first, it's from
+    // the file that brought it before.
+    :superseded | :cleared_and_replaced | :cleared => id is :second
+  }
 }
 
 spec fn is_confirmed_copy(unit: Unit, sent: Passage) -> Bool {

@@ -2,7 +2,7 @@
 // under similar wording.
 import html
 import unicode
-import ./memory { Memory, Pair }
+import ./memory { Memory }
 import ./passages { Passage, Piece }
 import ./similarity { Wordings }
 
@@ -13,9 +13,8 @@ pub type History {
 }
 
 pub fn History.of(memory: Memory) -> History {
-  in_use = memory.accepted.map((source, kept) => Pair { source, target: kept.target })
   var sources = Set<Passage>(), positions = Map<Text, List<Size>>()
-  for pair in in_use + memory.superseded.keys() + memory.cleared.keys() {
+  for pair in memory.translations_in_use() + memory.past_translations() {
     sources.add(pair.source)
     position = sources.position(pair.source) else panic("it has just been added")
     for look in looks_of(pair.target) { positions.get_or_insert(look, []).push(position) }

@@ -76,18 +76,35 @@ pub fn Memory.translation_of(self, passage: Passage) -> read Passage? {
   translation.target
 }
 
-pub fn Memory.has_had(self, source: Passage, target: Passage) -> Bool {
-  pair = Pair { source, target }
-  @translation_of(source) == target or @superseded.has(pair) or @cleared.has(pair)
+// What has become of a translation.
+pub type Standing =
+  | in_use
+  | superseded
+  | cleared_and_replaced  // Pruning cleared it, and its passage now has a different one.
+  | cleared               // Pruning cleared it, and its passage has none.
+  | never_accepted
+
+pub fn Memory.standing(self, pair: Pair) -> Standing {
+  claim (result is not :never_accepted) == @has_had(pair.source, pair.target)
+
+  in_use = @translation_of(pair.source)
+  if in_use == pair.target { return :in_use }
+  if @superseded.has(pair) { return :superseded }
+  if not @cleared.has(pair) { return :never_accepted }
+  if in_use is none { :cleared } else { :cleared_and_replaced }
 }
 
-// A cleared translation counts as superseded while a different one is in use.
-pub fn Memory.is_superseded(self, pair: Pair) -> Bool {
-  @superseded.has(pair)
-    or (@cleared.has(pair)
-      and @accepted.get(pair.source) is some(kept)
-      and kept.target != pair.target)
+pub spec fn Memory.has_had(self, source: Passage, target: Passage) -> Bool {
+  pair = Pair { source, target }
+  @accepted.get(source)?.target == target or @superseded.has(pair) or @cleared.has(pair)
 }
+
+pub fn Memory.translations_in_use(self) -> List<Pair> {
+  @accepted.map((source, kept) => Pair { source, target: kept.target })
+}
+
+// Those that are superseded or were ever cleared, even if they've come back into use.
+pub fn Memory.past_translations(self) -> List<Pair> { @superseded.keys() + @cleared.keys() }
 
 // Puts the translation in use, even if it was superseded, or else says why not.
 pub fn Memory.offer(edit self, source: Passage, target: Passage) -> Refusal? {
@@ -183,9 +200,8 @@ fn Memory.saved(self) -> Saved {
 fn Memory.pairs(self) -> List<Pair> {
   claim are_pairs_of(result, self)
 
-  accepted = @accepted.map((source, kept) => Pair { source, target: kept.target })
   refused = @refused.map((source, attempt) => Pair { source, target: attempt.target })
-  accepted + refused
+  @translations_in_use() + refused
 }
 
 // The file doesn't say which pairs were accepted. Each is checked again, in case it was edited.
