@@ -185,7 +185,7 @@ pub fn receive(
   // Only a target with no state is unconfirmed. That hides no refusal, and changes nothing.
   claim if result is :unconfirmed {
     unit.state == ""
-      and passes(Passage.of(unit.source), Passage.of(unit.target)) == true
+      and passes(Passage.of(unit.source), Passage.of(unit.target))
       and identical(memory, old memory)
   }
 
@@ -215,7 +215,7 @@ pub fn receive(
     unit.state == "" and may_be_pasted(standing, id) and history.is_repeated_by(source, target)
 
   // One that doesn't pass goes on to be refused, so that its translator is told what's wrong.
-  if needs_confirming and passes(source, target) == true { return :unconfirmed }
+  if needs_confirming and passes(source, target) { return :unconfirmed }
   if memory.offer(source, target) is some(refusal) { :refused(refusal) } else { :accepted }
 }
 

@@ -19,16 +19,17 @@ pub type Memory {
   // A translation is filed under the wording that it translates.
   claim every passage, translation in @accepted { translation.source == passage }
   // Checking a pair again, as loading does, gives the same verdict.
-  claim every passage, translation in @accepted { passes(passage, translation.target) == true }
-  claim every passage, attempt in @refused { passes(passage, attempt.target) == false }
+  claim every passage, translation in @accepted { passes(passage, translation.target) }
+  claim every passage, attempt in @refused { not passes(passage, attempt.target) }
   // So no refused attempt can take an accepted one's place in the file.
   claim every passage, _ in @refused { not @accepted.has(passage) }
   // A superseded translation is fit to restore, and is never the one in use.
   claim every pair in @superseded {
-    passes(pair.source, pair.target) == true and @accepted.get(pair.source)?.target != pair.target
+    passes(pair.source, pair.target) and @accepted.get(pair.source)?.target != pair.target
   }
 
-pub fn passes(source: Passage, target: Passage) -> Bool? {
+// Whether the target is fit to stand in for the source.
+pub fn passes(source: Passage, target: Passage) -> Bool {
   _ = Translation.checked(source, target) catch _ { return false }
   true
 }
@@ -211,11 +212,11 @@ fn Memory.of(saved: Saved) -> Memory {
   }
 
   claim every pair in saved.passages {
-    if passes(pair.source, pair.target) == true { result.accepted.has(pair.source) }
+    if passes(pair.source, pair.target) { result.accepted.has(pair.source) }
   }
 
   claim every pair in saved.superseded {
-    if passes(pair.source, pair.target) == true {
+    if passes(pair.source, pair.target) {
       result.superseded.has(pair) or result.accepted.get(pair.source)?.target == pair.target
     }
   }
@@ -227,7 +228,7 @@ fn Memory.of(saved: Saved) -> Memory {
 
   for pair in saved.superseded {
     is_in_use = memory.translation_of(pair.source) == pair.target
-    if passes(pair.source, pair.target) == true and not is_in_use { memory.superseded.add(pair) }
+    if passes(pair.source, pair.target) and not is_in_use { memory.superseded.add(pair) }
   }
 
   memory
@@ -239,7 +240,7 @@ spec fn are_pairs_of(pairs: [Pair], memory: Memory) -> Bool {
     any pair in pairs { pair.source == source and pair.target == kept.target }
   })
     and every pair in pairs {
-      passes(pair.source, pair.target) == false
+      not passes(pair.source, pair.target)
         or memory.accepted.get(pair.source)?.target == pair.target
     }
 }
