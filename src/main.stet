@@ -12,9 +12,11 @@ import ./exchange
 import ./history { History }
 import ./languages { Language }
 import ./memory { Memory }
+import ./outbox
 import ./passages { Passage }
 import ./project { Sources, Stop }
 import ./readiness
+import ./reports
 import ./xliff { Section, Xliff }
 
 // Sends the HTML leaflets in pages/ to translators, and builds the translated pages.
@@ -52,13 +54,13 @@ spec fn is_safely_pruned(now: Memory, was: Memory, sources: Sources) -> Bool {
 }
 
 // An outgoing file is replaced only once it's been checked for someone's work.
-claim before project.save_outgoing(language, _) {
-  project.set_aside_edited_outgoing(language) returned _
+claim before outbox.save_outgoing(language, _) {
+  outbox.set_aside_edited_outgoing(language) returned _
 }
 
 // No page changes while an earlier report vouches for it.
-claim before project.save_pages(language, _, _) { project.remove_report(language) returned _ }
-claim before project.withdraw(language, _) { project.remove_report(language) returned _ }
+claim before project.save_pages(language, _, _) { reports.remove_report(language) returned _ }
+claim before project.withdraw(language, _) { reports.remove_report(language) returned _ }
 
 // A language's pages are built from its own memory.
 claim before project.save_pages(language, _, used) {
@@ -66,7 +68,7 @@ claim before project.save_pages(language, _, used) {
 }
 
 // A report is made from the very leaflets and memory that its language's pages were built from.
-claim before project.save_report(language, report) {
+claim before reports.save_report(language, report) {
   last project.save_pages(language, leaflets, used) returned _
     and last project.read_sources returned sources
     and identical(leaflets, sources.leaflets)
@@ -128,11 +130,11 @@ fn extract(tags: [Text], edit problems: Problems) {
 
   for language in if named.is_empty() { known_languages() } else { named } {
     sections = exchange.outgoing(sources.leaflets, project.load_memory(language), language)
-    if project.set_aside_edited_outgoing(language) is some(name) {
+    if outbox.set_aside_edited_outgoing(language) is some(name) {
       Console.print("{language}: the outgoing file had been edited, and is now {name}")
     }
 
-    project.save_outgoing(language, sections)
+    outbox.save_outgoing(language, sections)
     Console.print(outgoing_summary(language, sections))
   }
 }
@@ -219,9 +221,9 @@ fn take_in(
 
 fn remove_orphaned_reports(edit problems: Problems) {
   known = project.known_languages()
-  for language in project.reported_languages() {
+  for language in reports.reported_languages() {
     if known.has(language) { continue }
-    project.remove_report(language)
+    reports.remove_report(language)
     problems.report(
       "translations/{language}.json is missing, so site/{language} is no longer kept current"
     )
@@ -249,9 +251,9 @@ fn build(returned: [cli.File], restore: Bool, edit problems: Problems) {
   remove_orphaned_reports(edit problems)
   known = known_languages()
   for at, language in known {
-    invariant every earlier in known[..at] { project.remove_report(earlier) returned _ }
+    invariant every earlier in known[..at] { reports.remove_report(earlier) returned _ }
 
-    project.remove_report(language)
+    reports.remove_report(language)
   }
 
   sources = read_sources(edit problems)
@@ -279,7 +281,7 @@ fn build(returned: [cli.File], restore: Bool, edit problems: Problems) {
     }
 
     report = readiness.report(sources.leaflets, sources.unreadable, memory, language)
-    project.save_report(language, report)
+    reports.save_report(language, report)
     Console.print(report.summary)
   }
 }

@@ -6,20 +6,17 @@
 //   site/LANG/              the translated pages
 //   reports/LANG.txt        which of those are ready
 //   withdrawn/LANG/         what builds have taken out of site/LANG/
-import codec
 import file_details
 import glue
 import io
 import json
-import sha256
 import ./archive
 import ./languages { Language }
 import ./memory { Memory }
 import ./pages { Leaflet, Page }
 import ./passages { Passage }
-import ./readiness { Report, Unreadable }
+import ./readiness { Unreadable }
 import ./rebuild
-import ./xliff { Section, Xliff }
 
 // A reason why the command can't go on.
 pub data Stop { message: Text }
@@ -137,50 +134,6 @@ pub fn load_memory(language: Language) -> Memory {
 
 pub fn save_memory(language: Language, memory: Memory) {
   io.save("translations/{language}.json", memory.encode())
-}
-
-// If someone has been typing into the outgoing file, this renames it and returns its new name.
-pub fn set_aside_edited_outgoing(language: Language) -> Text? {
-  contents = io.read("outgoing/{language}.xlf") catch io.Error { reason: :missing, .. } {
-    return none
-  }
-
-  if contents == with_checksum(contents.cut_bytes(checksum_start).0) { return none }
-  name = "{language}.edited-{checksum(contents)}.xlf"
-  io.rename("outgoing/{language}.xlf", "outgoing/{name}")
-  "outgoing/{name}"
-}
-
-// XLIFF can't be empty, so there's no file when there's nothing to translate.
-pub fn save_outgoing(language: Language, sections: [Section]) {
-  if sections.is_empty() { return io.remove("outgoing/{language}.xlf") }
-  io.make_folders("outgoing")
-  io.save("outgoing/{language}.xlf", with_checksum(Xliff.write(sections)))
-}
-
-// An outgoing file ends with a comment that shows whether any of it has been edited.
-const checksum_start = "<!-- checksum "
-
-fn with_checksum(document: [u8]) -> List<u8> {
-  concat([document, "{checksum_start}{checksum(document)} -->\n"])
-}
-
-fn checksum(contents: [u8]) -> Text { codec.hex(sha256.sha256(contents)[..6]) }
-
-// Other files may be kept beside the reports, so a name such as faq.txt isn't enough.
-pub fn reported_languages() -> List<Language> {
-  names = io.list_names("reports") catch io.Error { reason: :missing, .. } { return [] }
-  names
-    .filter_map(name => Language.of(try name.strip_suffix(".txt")))
-    .filter(language => io.read("reports/{language}.txt").starts_with("{language}: "))
-}
-
-// A report vouches for the pages, so it's removed before they change and saved after they have.
-pub fn remove_report(language: Language) { io.remove("reports/{language}.txt") }
-
-pub fn save_report(language: Language, report: Report) {
-  io.make_folders("reports")
-  io.save("reports/{language}.txt", report.text())
 }
 
 // Returns the language's folder in site/, having made it if it's missing.
