@@ -7,16 +7,19 @@ import cli
 import glue
 import io
 import printf
-import system
 import ./exchange
 import ./history { History }
 import ./languages { Language }
 import ./memory { Memory }
 import ./outbox
 import ./passages { Passage }
-import ./project { Sources, Stop }
+import ./problems { Problems, Stop, complain }
+import ./project
 import ./readiness
 import ./reports
+import ./site
+import ./sources { Sources }
+import ./withdrawal
 import ./xliff { Section, Xliff }
 
 // Sends the HTML leaflets in pages/ to translators, and builds the translated pages.
@@ -40,7 +43,7 @@ BuildOptions is cli.Cli
 claim before project.save_memory(language, now) {
   last project.load_memory(language) returned was
     and (now.covers(was)
-      or (last project.read_sources returned sources and is_safely_pruned(now, was, sources)))
+      or (last Sources.read returned sources and is_safely_pruned(now, was, sources)))
 }
 
 // Just what no leaflet says is cleared, and only when all that they say is known.
@@ -59,44 +62,20 @@ claim before outbox.save_outgoing(language, _) {
 }
 
 // No page changes while an earlier report vouches for it.
-claim before project.save_pages(language, _, _) { reports.remove_report(language) returned _ }
-claim before project.withdraw(language, _) { reports.remove_report(language) returned _ }
+claim before site.save_pages(language, _, _) { reports.remove_report(language) returned _ }
+claim before withdrawal.withdraw(language, _) { reports.remove_report(language) returned _ }
 
 // A language's pages are built from its own memory.
-claim before project.save_pages(language, _, used) {
+claim before site.save_pages(language, _, used) {
   last project.load_memory(language) returned loaded and identical(used, loaded)
 }
 
 // A report is made from the very leaflets and memory that its language's pages were built from.
 claim before reports.save_report(language, report) {
-  last project.save_pages(language, leaflets, used) returned _
-    and last project.read_sources returned sources
+  last site.save_pages(language, leaflets, used) returned _
+    and last Sources.read returned sources
     and identical(leaflets, sources.leaflets)
     and report == readiness.report(leaflets, sources.unreadable, used, language)
-}
-
-// Tells the user about things that are left out, while the rest of the work goes on.
-type Problems { were_found: Bool = false }
-
-fn Problems.report(edit self, message: Str) {
-  @were_found = true
-  _ = complain(1, message)
-}
-
-fn complain(exit_code: u8, message: Str) -> u8 {
-  io.report(exit_code, "leaflets: {system.unquoted_line(message)}")
-}
-
-fn read_sources(edit problems: Problems) -> Sources {
-  sources = project.read_sources()
-  for page in sources.unreadable { problems.report("pages/{page.name}: {page.reason}") }
-  for leaflet in sources.leaflets {
-    for element in leaflet.page.unclosed {
-      problems.report("pages/{leaflet.name}: {element.reason()}")
-    }
-  }
-
-  sources
 }
 
 fn known_languages() -> List<Language> {
@@ -123,7 +102,8 @@ fn extract(tags: [Text], edit problems: Problems) {
 
   named = named_languages(tags)
   _lock = project.lock()
-  sources = read_sources(edit problems)
+  sources = Sources.read()
+  problems.report_unread(sources)
   for language in named {
     if not project.known_languages().has(language) { project.add_language(language) }
   }
@@ -256,7 +236,8 @@ fn build(returned: [cli.File], restore: Bool, edit problems: Problems) {
     reports.remove_report(language)
   }
 
-  sources = read_sources(edit problems)
+  sources = Sources.read()
+  problems.report_unread(sources)
   current = sources.passages()
   var histories = Map<Language, History>()
   for file in returned {
@@ -265,17 +246,17 @@ fn build(returned: [cli.File], restore: Bool, edit problems: Problems) {
 
   for language in known {
     memory = project.load_memory(language)
-    project.sync_withdrawals(language)
-    for name in project.files_to_withdraw(language, sources) {
-      project.withdraw(language, name)
+    withdrawal.sync_withdrawals(language)
+    for name in withdrawal.files_to_withdraw(language, sources) {
+      withdrawal.withdraw(language, name)
       Console.print(
         "{language}: moved {printf.replace_control_chars(name)} to withdrawn/{language}"
       )
     }
 
-    project.save_pages(language, sources.leaflets, memory)
+    site.save_pages(language, sources.leaflets, memory)
     for name in sources.other_files {
-      project.copy_to_site(language, name) catch e {
+      site.copy_original(language, name) catch e {
         problems.report("{name} wasn't copied to site/{language}: {e.unquoted()}")
       }
     }
@@ -289,7 +270,7 @@ fn build(returned: [cli.File], restore: Bool, edit problems: Problems) {
 fn prune(tags: [Text], edit problems: Problems) {
   claim before project.save_memory(language, now) {
     last project.load_memory(language) returned was
-      and last project.read_sources returned sources
+      and last Sources.read returned sources
       and is_safely_pruned(now, was, sources)
   }
 
@@ -305,7 +286,8 @@ fn prune(tags: [Text], edit problems: Problems) {
   }
 
   chosen = if named.is_empty() { known_languages() } else { named }
-  sources = read_sources(edit problems)
+  sources = Sources.read()
+  problems.report_unread(sources)
   if not sources.are_fully_read() {
     fail Stop { message: "nothing was cleared, since not all that the leaflets say could be read" }
   }
