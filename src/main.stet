@@ -4,11 +4,11 @@
 //
 // Exits with 1 if it finished but had to leave something out, and with 2 if it couldn't finish.
 import cli
-import glue
 import io
 import printf
 import ./exchange
 import ./history { History }
+import ./intake
 import ./languages { Language }
 import ./memory { Memory }
 import ./outbox
@@ -20,7 +20,7 @@ import ./reports
 import ./site
 import ./sources { Sources }
 import ./withdrawal
-import ./xliff { Section, Xliff }
+import ./xliff { Section }
 
 // Sends the HTML leaflets in pages/ to translators, and builds the translated pages.
 data Options { command: Command }
@@ -134,71 +134,6 @@ fn outgoing_summary(language: Language, sections: [Section]) -> Text {
   summary
 }
 
-fn read_returned(file: cli.File, edit problems: Problems) -> List<Section> {
-  Xliff.parse(io.read(file.path())) catch e {
-    problems.report(match e {
-      io.Error(error) => error.unquoted()
-      glue.LibraryError(error) => "{file}: {error.message}"
-    })
-
-    []
-  }
-}
-
-// Offers a returned file's units to the memory of each language that it names. `histories` keeps
-// what each language had before this build's first file.
-fn take_in(
-  file: cli.File,
-  current: Set<Passage>,
-  restore: Bool,
-  edit histories: Map<Language, History>,
-  edit problems: Problems,
-) {
-  sections = read_returned(file, edit problems)
-  for tag, group in sections.group_by(section => section.target_language.lower_ascii()) {
-    language = project.known_languages().first_where(known => known == tag) else {
-      problems.report("{file}: its target-language, \"{tag}\", isn't one of this project's")
-      continue
-    }
-
-    var memory = project.load_memory(language)
-    history = histories.get_or_insert_by(language, () => History.of(memory))
-    var accepted = 0, refused = 0, unfinished = 0, superseded = 0, unconfirmed = 0
-    for unit in group.flat_map(section => section.units) {
-      reason = match exchange.receive(edit memory, history, current, unit, restore) {
-        :accepted => {
-          accepted += 1
-          continue
-        }
-        :unfinished => {
-          unfinished += 1
-          continue
-        }
-        :superseded => {
-          superseded += 1
-          continue
-        }
-        :unconfirmed => {
-          unconfirmed += 1
-          continue
-        }
-        :outdated => "no leaflet says this any more"
-        :source_edited => "its source or its id was edited"
-        :refused(refusal) => refusal.reason()
-      }
-
-      refused += 1
-      problems.report("{file}: refused {Passage.of(unit.source).quoted()}, because {reason}")
-    }
-
-    project.save_memory(language, memory)
-    var counts = "{accepted} accepted, {refused} refused, {unfinished} unfinished"
-    if superseded > 0 { counts.add(", {superseded} superseded") }
-    if unconfirmed > 0 { counts.add(", {unconfirmed} unconfirmed") }
-    Console.print("{file}: {counts}")
-  }
-}
-
 fn remove_orphaned_reports(edit problems: Problems) {
   known = project.known_languages()
   for language in reports.reported_languages() {
@@ -241,29 +176,37 @@ fn build(returned: [cli.File], restore: Bool, edit problems: Problems) {
   current = sources.passages()
   var histories = Map<Language, History>()
   for file in returned {
-    take_in(file, current, restore, edit histories, edit problems)
+    intake.take_in(file, current, restore, edit histories, edit problems)
   }
 
-  for language in known {
-    memory = project.load_memory(language)
-    withdrawal.sync_withdrawals(language)
-    for name in withdrawal.files_to_withdraw(language, sources) {
-      withdrawal.withdraw(language, name)
-      Console.print(
-        "{language}: moved {printf.replace_control_chars(name)} to withdrawn/{language}"
-      )
-    }
+  for language in known { publish(language, sources, edit problems) }
+}
 
-    site.save_pages(language, sources.leaflets, memory)
-    for name in sources.other_files {
-      site.copy_original(language, name) catch e {
-        problems.report("{name} wasn't copied to site/{language}: {e.unquoted()}")
-      }
-    }
+// Brings the language's site up to date, and then writes the report that vouches for it.
+fn publish(language: Language, sources: Sources, edit problems: Problems) {
+  memory = project.load_memory(language)
+  withdraw_outdated(language, sources)
+  site.save_pages(language, sources.leaflets, memory)
+  copy_other_files(language, sources, edit problems)
 
-    report = readiness.report(sources.leaflets, sources.unreadable, memory, language)
-    reports.save_report(language, report)
-    Console.print(report.summary)
+  report = readiness.report(sources.leaflets, sources.unreadable, memory, language)
+  reports.save_report(language, report)
+  Console.print(report.summary)
+}
+
+fn withdraw_outdated(language: Language, sources: Sources) {
+  withdrawal.sync_withdrawals(language)
+  for name in withdrawal.files_to_withdraw(language, sources) {
+    withdrawal.withdraw(language, name)
+    Console.print("{language}: moved {printf.replace_control_chars(name)} to withdrawn/{language}")
+  }
+}
+
+fn copy_other_files(language: Language, sources: Sources, edit problems: Problems) {
+  for name in sources.other_files {
+    site.copy_original(language, name) catch e {
+      problems.report("{name} wasn't copied to site/{language}: {e.unquoted()}")
+    }
   }
 }
 
