@@ -24,6 +24,27 @@ pub fn known_languages() -> List<Language> {
   io.list_names("translations").filter_map(name => Language.of(try name.strip_suffix(".json")))
 }
 
+// Fails if there are none.
+pub fn required_languages() -> List<Language> {
+  known = known_languages()
+  if known.is_empty() {
+    fail Stop { message: "there are no languages yet, so name one, as in: leaflets extract ar" }
+  }
+
+  known
+}
+
+// Reads the tags on a command line, whether or not the project has those languages.
+pub fn named_languages(tags: [Text]) -> List<Language> {
+  var named = List<Language>()
+  for tag in tags {
+    named.push_unique(languages.parse(tag)
+      else fail Stop { message: "{tag} isn't a language tag, such as ar or pt-br" })
+  }
+
+  named
+}
+
 // This can't replace a memory that's already there.
 pub fn add_language(language: Language) {
   io.save_new("translations/{language}.json", Memory.new().encode())
