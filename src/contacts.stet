@@ -1,30 +1,30 @@
 // Finds contacts in running text: phone numbers, web addresses and e-mail addresses.
 import unicode
+import ./characters { is_ignorable, is_short_dash, is_space_in_line }
 import ./tokens { Span }
 
-// Invisible characters, such as soft hyphens and direction marks, don't interrupt a contact. This
-// has a text's other characters, and where each of them is.
-pub data Visible { chars: List<Char> = [], offsets: List<Int> = [] }
+// Ignorable characters don't interrupt a contact. This has a text's others, and where each one is.
+pub data WithoutIgnorables { chars: List<Char> = [], offsets: List<Int> = [] }
 
-pub fn Visible.of(text: Str) -> Visible {
-  var visible = Visible {}
+pub fn WithoutIgnorables.of(text: Str) -> WithoutIgnorables {
+  var stripped = WithoutIgnorables {}
   for (offset, c) in unicode.char_indices(text) {
-    if unicode.is_default_ignorable(c) { continue }
-    visible.chars.push(c)
-    visible.offsets.push(offset)
+    if is_ignorable(c) { continue }
+    stripped.chars.push(c)
+    stripped.offsets.push(offset)
   }
 
-  visible
+  stripped
 }
 
-pub fn Visible.span(self, first: Int, end: Int) -> Span {
+pub fn WithoutIgnorables.span(self, first: Int, end: Int) -> Span {
   Span { start: @offsets[first], end: @offsets[end - 1] + @chars[end - 1].utf8_size() }
 }
 
 // Returns where the contacts are, in order.
 pub fn find(text: Str) -> List<Span> {
-  visible = Visible.of(text)
-  chars = visible.chars
+  stripped = WithoutIgnorables.of(text)
+  chars = stripped.chars
   var found = List<Span>(), at = 0, name_end = 0
   while at < chars.size {
     var size = 0
@@ -35,7 +35,7 @@ pub fn find(text: Str) -> List<Span> {
 
     if size == 0 { size = service_code_size(chars[at..]) }
     if size == 0 { size = number_size(chars[at..]) }
-    if size > 0 { found.push(visible.span(at, at + size)) }
+    if size > 0 { found.push(stripped.span(at, at + size)) }
 
     at += max(size, 1)
   }
@@ -113,7 +113,7 @@ fn number_size(chars: [Char]) -> Int {
     if digits >= 3 or digit_count >= 5 { is_long = true }
     if is_long and not is_bracketed { end = at }
     at += joiner_size(chars[at..])
-    if is_gap(chars[at - 1]) and is_numbered_host(chars[at..]) { break }
+    if is_space_in_line(chars[at - 1]) and is_numbered_host(chars[at..]) { break }
   }
 
   end
@@ -123,7 +123,7 @@ fn number_size(chars: [Char]) -> Int {
 fn is_spelled_out(chars: [Char]) -> Bool {
   chars is [a, first_mark, b, second_mark, c, ..]
     and [a, b, c].all(unicode.is_digit)
-    and [first_mark, second_mark].all(is_dash)
+    and [first_mark, second_mark].all(is_short_dash)
     and run_size(chars[4..], unicode.is_digit) == 1
 }
 
@@ -135,7 +135,7 @@ fn is_numbered_host(chars: [Char]) -> Bool {
 // A group is a run of digits, or a code in brackets such as "(+49 30)".
 fn group_size(chars: [Char]) -> Int {
   if chars is not ['(', ..] { return run_size(chars, unicode.is_digit) }
-  end = 1 + run_size(chars[1..], c => unicode.is_digit(c) or is_gap(c) or c == '+')
+  end = 1 + run_size(chars[1..], c => unicode.is_digit(c) or is_space_in_line(c) or c == '+')
   if chars.get(end) == ')' { end + 1 } else { 0 }
 }
 
@@ -143,13 +143,10 @@ fn group_size(chars: [Char]) -> Int {
 // or comma.
 fn joiner_size(chars: [Char]) -> Int {
   if chars is ['.' | ',' | '·' | '•', ..] { return 1 }
-  spaces = run_size(chars, is_gap)
-  has_mark = chars.get(spaces) is some(c) and (is_dash(c) or c == '/')
-  if has_mark { spaces + 1 + run_size(chars[spaces + 1..], is_gap) } else { spaces }
+  spaces = run_size(chars, is_space_in_line)
+  has_mark = chars.get(spaces) is some(c) and (is_short_dash(c) or c == '/')
+  if has_mark { spaces + 1 + run_size(chars[spaces + 1..], is_space_in_line) } else { spaces }
 }
-
-pub fn is_gap(c: Char) -> Bool { c is ' ' | '\u{a0}' | '\u{2000}'..='\u{200a}' | '\u{202f}' }
-pub fn is_dash(c: Char) -> Bool { c is '-' | '\u{2010}'..='\u{2013}' | '\u{2212}' }
 
 const max_service_code_size = 182  // This limit comes from the USSD standard.
 

@@ -1,7 +1,7 @@
 // What the modules that list and write a project's folders share.
 import io
 
-pub fn is_visible_file(entry: io.WalkEntry) -> Bool {
+pub fn is_unhidden_file(entry: io.WalkEntry) -> Bool {
   entry.stat.kind is not :folder and not is_hidden(entry.name)
 }
 

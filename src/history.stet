@@ -2,6 +2,7 @@
 // under similar wording.
 import html
 import unicode
+import ./characters { is_blank_or_control }
 import ./memory { Memory }
 import ./passages { Passage, Piece }
 import ./similarity { Wordings }
@@ -53,14 +54,10 @@ fn decoded(piece: Piece) -> Text {
 
 // Leaves out spacing, invisible characters and how accents are encoded.
 fn look_of(text: Str) -> Text {
-  var visible = ""
+  var look = ""
   for c in text.chars {
-    if not is_unseen(c) { visible.push_char(c) }
+    if not is_blank_or_control(c) { look.push_char(c) }
   }
 
-  unicode.nfd(visible)
-}
-
-fn is_unseen(c: Char) -> Bool {
-  c.is_space() or unicode.is_default_ignorable(c) or unicode.category(c) is :control | :format
+  unicode.nfd(look)
 }

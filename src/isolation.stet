@@ -1,7 +1,7 @@
 // Finds where invisible marks go in a passage, so that what's protected reads from left to right.
 // number_order.stet says when they're used.
 import unicode
-import ./contacts
+import ./characters { is_ignorable, is_short_dash }
 import ./passages { Passage, Piece }
 
 pub table DirectionMark | html: Str {
@@ -22,9 +22,9 @@ pub data PassageMarks { codes: Map<Size, CodeMarks> = Map(), words: Map<Size, Wo
 
 type Kind =
   | protected
-  | letter  // It's part of what's protected if it touches that, as in "EX160" or "566#".
-  | joiner  // A hyphen, a tag or the space between a number's groups.
-  | unseen  // An invisible character, which may set a direction of its own.
+  | letter     // It's part of what's protected if it touches that, as in "EX160" or "566#".
+  | joiner     // A hyphen, a tag or the space between a number's groups.
+  | ignorable  // It may set a direction of its own.
   | other
 
 // A code, or a character of the words. `start` and `end` are its place in those words.
@@ -37,7 +37,7 @@ pub fn place_marks(pieces: [Piece]) -> PassageMarks {
     if not run.any(item => item.kind is :protected) { continue }
 
     isolated = without_spare_joiners(run)
-    reset_after_unseen(pieces, isolated, edit marks)
+    reset_after_ignorable(pieces, isolated, edit marks)
     (first, last) = (isolated[0], isolated[isolated.size - 1])
     if pieces[first.piece] is :words(_) {
       marks.words.get_or_insert(first.piece, WordMarks {}).isolate_start = first.start
@@ -56,11 +56,11 @@ pub fn place_marks(pieces: [Piece]) -> PassageMarks {
 }
 
 // A translator's direction mark between a letter and a number would reverse the number's groups.
-fn reset_after_unseen(pieces: [Piece], isolated: [Item], edit marks: PassageMarks) {
-  var is_after_unseen = false
+fn reset_after_ignorable(pieces: [Piece], isolated: [Item], edit marks: PassageMarks) {
+  var is_after_ignorable = false
   for item in isolated {
-    if item.kind is :unseen { is_after_unseen = true }
-    if pieces[item.piece] is :code(_) and replace(edit is_after_unseen, false) {
+    if item.kind is :ignorable { is_after_ignorable = true }
+    if pieces[item.piece] is :code(_) and replace(edit is_after_ignorable, false) {
       marks.codes.get_or_insert(item.piece, CodeMarks {}).before = :left_to_right
     }
   }
@@ -120,8 +120,8 @@ fn items_of(pieces: [Piece]) -> List<Item> {
 }
 
 fn kind_of(c: Char) -> Kind {
-  if unicode.is_default_ignorable(c) { return :unseen }
-  if contacts.is_dash(c) { return :joiner }
+  if is_ignorable(c) { return :ignorable }
+  if is_short_dash(c) { return :joiner }
   is_accent = c is '\u{300}'..='\u{36f}'
   if unicode.script(c) is :latin or is_accent or c.is_digit() or c is '*' | '#' {
     :letter

@@ -1,5 +1,6 @@
 // Language tags, and which way a text is written.
 import unicode
+import ./characters { is_ignorable }
 
 // A tag such as "ar" or "pt-br". It's in lower case, so that a language has only one memory.
 pub type Language = Text where is_tag(it)
@@ -39,7 +40,7 @@ pub fn words_not_in(text: Str, other: Str) -> Text {
 fn words_of(text: Str) -> List<Text> {
   var words: List<Text> = [""], was_right_to_left = false
   for c in unicode.name_key(text).chars {
-    if unicode.is_default_ignorable(c) { continue }
+    if is_ignorable(c) { continue }
     is_letter = unicode.is_letter(c)
     is_in_word = is_letter or unicode.category(c) is :nonspacing_mark | :spacing_mark
     if not is_in_word or is_right_to_left(c) != was_right_to_left { words.push("") }

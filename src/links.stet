@@ -1,6 +1,7 @@
 // Finds the contacts that a link both goes to and shows, however little they look like one.
 import unicode
-import ./contacts { Visible, is_gap, run_size }
+import ./characters { is_any_dash, is_space_in_line }
+import ./contacts { WithoutIgnorables, run_size }
 import ./passages { Code, Passage, Piece }
 import ./tokens { Span }
 
@@ -27,7 +28,7 @@ pub fn destinations(href: Str) -> List<Destination> {
     }
     "mailto" => for address in recipients.split_in(recipient_ends) {
       if address.has('@') {
-        found.push(:address(Visible.of(address.trim()).chars.map(folded)))
+        found.push(:address(WithoutIgnorables.of(address.trim()).chars.map(folded)))
       }
     }
     else => {}
@@ -94,17 +95,17 @@ fn placed_pieces(passage: Passage) -> List<(Piece, Span)> {
 }
 
 fn find_in_link(shown: Str, words: Span, link: [Destination]) -> List<Span> {
-  visible = Visible.of(words.text_in(shown))
+  stripped = WithoutIgnorables.of(words.text_in(shown))
   var found = List<Span>()
   for destination in link {
-    for at in 0..visible.chars.size {
+    for at in 0..stripped.chars.size {
       shown_at = match destination {
-        :number(keys) => number_at(visible.chars, at, keys)
-        :address(address) => address_at(visible.chars, at, address)
+        :number(keys) => number_at(stripped.chars, at, keys)
+        :address(address) => address_at(stripped.chars, at, address)
       }
 
       (first, end) = shown_at else continue
-      span = visible.span(first, end)
+      span = stripped.span(first, end)
       found.push(Span { start: words.start + span.start, end: words.start + span.end })
     }
   }
@@ -136,12 +137,12 @@ fn number_at(chars: [Char], first: Int, keys: [Char]) -> (Int, Int)? {
 // These two leave the 15 of "9.15" or "15 30" alone, since it's only part of a figure.
 fn ends_in_figure(before: [Char]) -> Bool {
   if before is [.., c, mark] and is_point_or_dash(mark) { return unicode.is_digit(c) }
-  before.last_where(c => not is_gap(c)) is some(last) and unicode.is_digit(last)
+  before.last_where(c => not is_space_in_line(c)) is some(last) and unicode.is_digit(last)
 }
 
 fn continues_figure(after: [Char]) -> Bool {
   if after is [mark, c, ..] and is_point_or_dash(mark) { return unicode.is_digit(c) }
-  spaces = run_size(after, is_gap)
+  spaces = run_size(after, is_space_in_line)
   if spaces > 0 and is_opening_hours(after[spaces..]) { return false }
   after.get(spaces) is some(next) and unicode.is_digit(next)
 }
@@ -154,7 +155,7 @@ fn is_opening_hours(chars: [Char]) -> Bool {
 
 // Widens a number to take in its plus, and the bracket that pairs with one inside it.
 fn with_plus_and_brackets(chars: [Char], first: Int, end: Int) -> (Int, Int) {
-  outside = chars[..first].find_last_where(c => not is_gap(c) and not is_opening(c))
+  outside = chars[..first].find_last_where(c => not is_space_in_line(c) and not is_opening(c))
   start = if outside is some(at) and chars[at] == '+' { at } else { first }
   number = chars[start..end]
   brackets = number.filter(c => is_opening(c) or is_closing(c))
@@ -172,11 +173,10 @@ fn with_plus_and_brackets(chars: [Char], first: Int, end: Int) -> (Int, Int) {
 
 fn is_opening(c: Char) -> Bool { unicode.category(c) is :open_punctuation }
 fn is_closing(c: Char) -> Bool { unicode.category(c) is :close_punctuation }
-fn is_dash(c: Char) -> Bool { unicode.category(c) is :dash_punctuation or c == '\u{2212}' }
-fn is_point_or_dash(c: Char) -> Bool { c is '.' | ',' | ':' or is_dash(c) }
+fn is_point_or_dash(c: Char) -> Bool { c is '.' | ',' | ':' or is_any_dash(c) }
 
 fn is_divider(c: Char) -> Bool {
-  c.is_space() or c is '.' | '·' | '•' | '/' or is_dash(c) or is_opening(c) or is_closing(c)
+  c.is_space() or c is '.' | '·' | '•' | '/' or is_any_dash(c) or is_opening(c) or is_closing(c)
 }
 
 // Returns the codes of the contacts that `contacts.find` misses, which only a link has protected.

@@ -2,7 +2,7 @@
 import file_details
 import glue
 import io
-import ./folders { is_hidden, is_visible_file }
+import ./folders { is_hidden, is_unhidden_file }
 import ./pages { Leaflet, Page }
 import ./passages { Passage }
 import ./readiness { Unreadable }
@@ -42,7 +42,7 @@ pub fn Sources.read() -> Sources {
     sources.unreadable.push(Unreadable { name, reason: "the folder can't be read: {error.reason}" })
   })
 
-  for entry in entries.filter(is_visible_file) {
+  for entry in entries.filter(is_unhidden_file) {
     if not is_page(entry.name) {
       if may_link_to_folder(entry) {
         reason = "it's a link that may lead to a folder of leaflets, and isn't followed"

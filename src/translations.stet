@@ -1,5 +1,5 @@
 // Decides whether what a translator sent back may stand in for a passage.
-import unicode
+import ./characters { is_blank }
 import ./contacts
 import ./links
 import ./loose
@@ -180,7 +180,7 @@ fn places(passage: Passage) -> Map<Code, Place> {
 // Whether a reader could see it, or click on it.
 fn is_something(piece: Piece) -> Bool {
   match piece {
-    :words(text) => text.chars.any(is_visible)
+    :words(text) => not text.chars.all(is_blank)
     :code(code) => match code.role {
       :open | :close | :loose => false
       :markup => not code.text.starts_with("<!") and tag_name(code.text)[..] is not "br" | "wbr"
@@ -188,8 +188,6 @@ fn is_something(piece: Piece) -> Bool {
     }
   }
 }
-
-fn is_visible(c: Char) -> Bool { not c.is_space() and not unicode.is_default_ignorable(c) }
 
 fn overrides(passage: Passage) -> List<Char> {
   passage.shown().char_list().filter(c => c is '\u{202d}' | '\u{202e}')

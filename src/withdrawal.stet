@@ -1,7 +1,7 @@
 // Moves what no longer has an original from site/ to withdrawn/.
 import io
 import ./archive
-import ./folders { below, is_hidden, is_visible_file, overlap }
+import ./folders { below, is_hidden, is_unhidden_file, overlap }
 import ./languages { Language }
 import ./problems { Stop }
 import ./site { open_site }
@@ -12,7 +12,7 @@ import ./sources { Sources }
 pub fn files_to_withdraw(language: Language, sources: Sources) -> List<Text> {
   originals = Set.of(sources.leaflets.map(leaflet => leaflet.name) + sources.other_files)
   entries = io.walk(open_site(language), name => not is_hidden(name))
-  published = entries.filter(is_visible_file).map(entry => entry.name)
+  published = entries.filter(is_unhidden_file).map(entry => entry.name)
   published.filter(name => not originals.has(name)).sorted()
 }
 
