@@ -5,9 +5,9 @@ import ./similarity { is_word_char }
 
 // As in: added “not”; “999” is now “112”
 pub fn described(earlier: Passage, today: Passage) -> Text {
-  before = items_of(earlier)
-  after = items_of(today)
-  steps = diff.items(before.map(item => item.text), after.map(item => item.text))
+  before = terms_of(earlier)
+  after = terms_of(today)
+  steps = diff.items(before.map(term => term.text), after.map(term => term.text))
 
   var changes = List<Text>()
   for run in steps.split_where(step => step is :same(_, _)) {
@@ -29,25 +29,25 @@ pub fn described(earlier: Passage, today: Passage) -> Text {
 }
 
 // A word, a punctuation mark or a code.
-data Item { text: Text, is_after_space: Bool }
+data Term { text: Text, is_after_space: Bool }
 
-fn Item.spaced(self) -> Text {
+fn Term.spaced(self) -> Text {
   if @is_after_space { " {@text}" } else { @text }
 }
 
-fn items_of(passage: Passage) -> List<Item> {
-  var items = List<Item>(), is_after_space = false
+fn terms_of(passage: Passage) -> List<Term> {
+  var terms = List<Term>(), is_after_space = false
   for piece in passage.pieces {
     match piece {
       :code(code) =>
-        items.push(Item { text: code.text, is_after_space: replace(edit is_after_space, false) })
+        terms.push(Term { text: code.text, is_after_space: replace(edit is_after_space, false) })
       :words(text) => {
         var is_in_word = false
         for c in text.chars {
           if is_in_word and is_word_char(c) {
-            items[items.size - 1].text.push_char(c)
+            terms[terms.size - 1].text.push_char(c)
           } else if not c.is_space() {
-            items.push(Item { text: "{c}", is_after_space })
+            terms.push(Term { text: "{c}", is_after_space })
           }
 
           is_in_word = is_word_char(c)
@@ -57,5 +57,5 @@ fn items_of(passage: Passage) -> List<Item> {
     }
   }
 
-  items
+  terms
 }

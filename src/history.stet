@@ -2,7 +2,7 @@
 // under similar wording.
 import html
 import unicode
-import ./characters { is_blank_or_control }
+import ./characters { is_space_ignorable_or_control }
 import ./memory { Memory }
 import ./passages { Passage, Piece }
 import ./similarity { Wordings }
@@ -56,7 +56,7 @@ fn decoded(piece: Piece) -> Text {
 fn look_of(text: Str) -> Text {
   var look = ""
   for c in text.chars {
-    if not is_blank_or_control(c) { look.push_char(c) }
+    if not is_space_ignorable_or_control(c) { look.push_char(c) }
   }
 
   unicode.nfd(look)

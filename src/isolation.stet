@@ -20,7 +20,7 @@ pub data WordMarks { isolate_end: Size? = none, isolate_start: Size? = none }
 // The marks of a passage's pieces, by their positions. A piece that has none is left out.
 pub data PassageMarks { codes: Map<Size, CodeMarks> = Map(), words: Map<Size, WordMarks> = Map() }
 
-type Kind =
+type ItemKind =
   | protected
   | letter     // It's part of what's protected if it touches that, as in "EX160" or "566#".
   | joiner     // A hyphen, a tag or the space between a number's groups.
@@ -28,7 +28,7 @@ type Kind =
   | other
 
 // A code, or a character of the words. `start` and `end` are its place in those words.
-data Item { kind: Kind, piece: Size, start: Size = 0, end: Size = 0, depth_change: Int = 0 }
+data Item { kind: ItemKind, piece: Size, start: Size = 0, end: Size = 0, depth_change: Int = 0 }
 
 pub fn place_marks(pieces: [Piece]) -> PassageMarks {
   var marks = PassageMarks {}
@@ -103,7 +103,7 @@ fn items_of(pieces: [Piece]) -> List<Item> {
       }
       :code(_) => {
         shown = piece.shown()
-        kind: Kind = if shown == "\n" {
+        kind: ItemKind = if shown == "\n" {
           :other
         } else if shown.is_blank() {
           :joiner
@@ -119,7 +119,7 @@ fn items_of(pieces: [Piece]) -> List<Item> {
   items
 }
 
-fn kind_of(c: Char) -> Kind {
+fn kind_of(c: Char) -> ItemKind {
   if is_ignorable(c) { return :ignorable }
   if is_short_dash(c) { return :joiner }
   is_accent = c is '\u{300}'..='\u{36f}'

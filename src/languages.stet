@@ -31,13 +31,13 @@ pub fn direction_of(text: Str) -> Direction {
 }
 
 // Returns the letters of a text's words, apart from those that `other` has too, in any case.
-pub fn words_not_in(text: Str, other: Str) -> Text {
-  known = Set.of(words_of(other))
-  words_of(text).filter(word => not known.has(word)).join("")
+pub fn letters_of_new_words(text: Str, other: Str) -> Text {
+  known = Set.of(letters_by_word(other))
+  letters_by_word(text).filter(word => not known.has(word)).join("")
 }
 
 // Arabic and Hebrew join short words to the next, even to a name in Latin letters.
-fn words_of(text: Str) -> List<Text> {
+fn letters_by_word(text: Str) -> List<Text> {
   var words: List<Text> = [""], was_right_to_left = false
   for c in unicode.name_key(text).chars {
     if is_ignorable(c) { continue }

@@ -7,7 +7,7 @@ import ./passages { Code, Passage, Piece, Role, single_line }
 import ./sentences { Range }
 import ./spacing { is_tidy }
 import ./tokens { Attribute, HtmlParser, Span, Token }
-import ./wording { Symbol, read_alike, spelled, symbols_of, wording_of }
+import ./wording { Symbol, spelled, symbols_of, wording_of }
 
 pub type Setting =
   | markup           // Ordinary text, which may have tags in it.
@@ -206,7 +206,7 @@ spec fn is_offered(slots: [Slot], html: Str, nodes: [Node], range: Range) -> Boo
       and if sentence_slot(html, nodes, range) returns slot { not slot.passage.has_letters() })
 }
 
-spec fn wording_at(html: [u8], start: Int, end: Int) -> [wording.Mark] {
+spec fn wording_at(html: [u8], start: Int, end: Int) -> [wording.SpacedSymbol] {
   wording_of(spelled(html.slice(start, end) else []))
 }
 

@@ -5,7 +5,7 @@ import ./languages { Direction, Language }
 import ./memory { Memory, Pair }
 import ./number_order
 import ./pages { Page, Slot }
-import ./passages { Code, Passage, Piece }
+import ./passages { Code, Passage }
 import ./tokens { Edit, Span, are_in_order, in_order, with_edits }
 import ./writing { Writer, has_code, is_written }
 
@@ -17,10 +17,10 @@ pub fn rebuild(page: Page, memory: Memory, language: Language) -> Text {
 
   // Otherwise each place has its own translation or today's source, and the rest is kept.
   claim if (any slot in page.sentences + page.attributes { not is_untranslated(slot, memory) }) {
-    any changes: Changes {
-      changes.labels.language == language
-        and changes.are_right(page, memory)
-        and changes.produce(page, result)
+    any edits: PageEdits {
+      edits.labels.language == language
+        and edits.are_right(page, memory)
+        and edits.produce(page, result)
     }
   }
 
@@ -40,7 +40,7 @@ pub fn rebuild(page: Page, memory: Memory, language: Language) -> Text {
     })),
   }
 
-  Changes.of(page, memory, labels).applied_to(page)
+  PageEdits.of(page, memory, labels).applied_to(page)
 }
 
 // Whatever has come back, a translated sentence's links and phone numbers are in the page.
@@ -55,19 +55,19 @@ pub proof fn no_link_or_number_is_lost(
   require slot.passage.pieces.has(:code(code))
   require not is_untranslated(slot, memory)
   claim if rebuild(page, memory, language) returns built {
-    any changes: Changes {
-      changes.are_right(page, memory) and has_code(built, page.html, slot, code, changes.tags)
+    any edits: PageEdits {
+      edits.are_right(page, memory) and has_code(built, page.html, slot, code, edits.tags)
     }
   }
 
-  prove every changes: Changes {
+  prove every edits: PageEdits {
     every built: Text {
-      if changes.are_right(page, memory) and changes.produce(page, built) {
-        has_code(built, page.html, slot, code, changes.tags)
+      if edits.are_right(page, memory) and edits.produce(page, built) {
+        has_code(built, page.html, slot, code, edits.tags)
       }
     }
   } by {
-    changes_keep_code(changes, page, memory, built, slot, code)
+    edits_keep_code(edits, page, memory, built, slot, code)
   }
 }
 
@@ -90,16 +90,16 @@ fn direction_of(passages: [Passage]) -> Direction {
 
 // Names that stay as they were say nothing of the translation's language.
 fn direction_of_new_words(translated: [Pair]) -> Direction {
-  new_words = translated
-    .map(pair => languages.words_not_in(pair.target.shown(), pair.source.shown()))
+  letters = translated
+    .map(pair => languages.letters_of_new_words(pair.target.shown(), pair.source.shown()))
     .join("")
 
-  if new_words.is_empty() { return direction_of(translated.map(pair => pair.target)) }
-  languages.direction_of(new_words)
+  if letters.is_empty() { return direction_of(translated.map(pair => pair.target)) }
+  languages.direction_of(letters)
 }
 
 // What a translated page has in place of parts of its source. Each list is in the page's order.
-data Changes {
+data PageEdits {
   labels: Labels,
   root: Text,              // An <html> tag, if the page has none.
   attributes: List<Edit>,  // The attributes that people read.
@@ -107,7 +107,7 @@ data Changes {
   texts: List<Edit>,       // The sentences, including those that are kept.
 }
 
-fn Changes.of(page: Page, memory: Memory, labels: Labels) -> Changes {
+fn PageEdits.of(page: Page, memory: Memory, labels: Labels) -> PageEdits {
   claim result.labels == labels and result.are_right(page, memory) and are_in_order(result.tags)
 
   writer = Writer { html: page.html, direction: labels.direction, is_utf8: page.declares_utf8() }
@@ -125,10 +125,10 @@ fn Changes.of(page: Page, memory: Memory, labels: Labels) -> Changes {
     Edit { span: slot.span, text }
   }))
 
-  Changes { labels, root: labels.missing_root(page), attributes, tags, texts }
+  PageEdits { labels, root: labels.missing_root(page), attributes, tags, texts }
 }
 
-// `attributes` and `tags` are as in Changes. Inside a wrapper, elements keep the source's labels.
+// `attributes` and `tags` are as in PageEdits. Inside a wrapper, elements keep the source's labels.
 fn source_text(
   page: Page,
   slot: Slot,
@@ -180,7 +180,7 @@ fn source_to_mark(attribute: Slot, direction: Direction) -> Passage? {
 
 // Each place gets its own passage's translation, or else today's source, and no other place
 // changes.
-spec fn Changes.are_right(self, page: Page, memory: Memory) -> Bool {
+spec fn PageEdits.are_right(self, page: Page, memory: Memory) -> Bool {
   @has_right_texts(page, memory)
     and are_right_attributes(@attributes, page, memory)
     and (if @labels.missing_root(page) returns root { @root == root })
@@ -191,7 +191,7 @@ spec fn Changes.are_right(self, page: Page, memory: Memory) -> Bool {
     }
 }
 
-spec fn Changes.has_right_texts(self, page: Page, memory: Memory) -> Bool {
+spec fn PageEdits.has_right_texts(self, page: Page, memory: Memory) -> Bool {
   any unsorted: List<Edit> {
     is_permutation(@texts, unsorted)
       and unsorted.size == page.sentences.size + page.kept.size
@@ -217,7 +217,7 @@ spec fn are_right_attributes(edits: [Edit], page: Page, memory: Memory) -> Bool 
     }
 }
 
-spec fn Changes.shows(self, change: Edit, page: Page, slot: Slot, passage: Passage) -> Bool {
+spec fn PageEdits.shows(self, change: Edit, page: Page, slot: Slot, passage: Passage) -> Bool {
   rewrites(change, page, slot, passage, @tags)
     or (passage == slot.passage
       and change.span == slot.span
@@ -246,7 +246,7 @@ spec fn rewrites(
     and is_permutation(passage.codes(), slot.passage.codes())
 }
 
-fn Changes.applied_to(self, page: Page) -> Text {
+fn PageEdits.applied_to(self, page: Page) -> Text {
   proved require are_in_order(@tags)
   claim @produce(page, result)
 
@@ -267,8 +267,8 @@ fn Changes.applied_to(self, page: Page) -> Text {
   output + Span { start: done, end: page.html.size }.edited(page.html, @tags)
 }
 
-// The output is the page with these changes and no others.
-spec fn Changes.produce(self, page: Page, output: [u8]) -> Bool {
+// The output is the page with these edits and no others.
+spec fn PageEdits.produce(self, page: Page, output: [u8]) -> Bool {
   doctype = page.html.bytes.first_items(page.content_start)
   output == doctype + @root + content_until(page.html.size, page, @texts, @tags)
 }
@@ -280,8 +280,8 @@ spec fn content_until(end: Int, page: Page, texts: [Edit], tags: [Edit]) -> [u8]
     + with_edits(page.html, last.span.end, end, tags)
 }
 
-proof fn changes_keep_code(
-  changes: Changes,
+proof fn edits_keep_code(
+  edits: PageEdits,
   page: Page,
   memory: Memory,
   built: Str,
@@ -291,17 +291,17 @@ proof fn changes_keep_code(
   require any each in page.sentences { identical(each, slot) }
   require slot.passage.pieces.has(:code(code))
   require not is_untranslated(slot, memory)
-  claim if changes.are_right(page, memory) and changes.produce(page, built) {
-    has_code(built, page.html, slot, code, changes.tags)
+  claim if edits.are_right(page, memory) and edits.produce(page, built) {
+    has_code(built, page.html, slot, code, edits.tags)
   }
 
   target = current_wording(slot, memory)
 
-  if changes.texts.first_where(each => rewrites(each, page, slot, target, changes.tags))
+  if edits.texts.first_where(each => rewrites(each, page, slot, target, edits.tags))
       is some(change) {
     prove target.codes().count_of(code) == slot.passage.codes().count_of(code)
-    writing.every_code_is_written(change.text, page.html, slot, target, changes.tags, code)
-    content_has_each_text(page.html.size, page, changes.texts, changes.tags, change)
+    writing.every_code_is_written(change.text, page.html, slot, target, edits.tags, code)
+    content_has_each_text(page.html.size, page, edits.texts, edits.tags, change)
   }
 }
 

@@ -14,7 +14,7 @@ pub fn is_word_char(c: Char) -> Bool {
     or unicode.category(c) is :nonspacing_mark | :spacing_mark | :enclosing_mark
 }
 
-fn words_of(passage: Passage) -> List<Text> {
+fn words_to_match(passage: Passage) -> List<Text> {
   var spaced = ""
   for piece in passage.pieces {
     match piece {
@@ -44,7 +44,7 @@ pub fn Wordings.of(passages: [Passage]) -> Wordings {
   var wordings = Wordings {}
   for position, passage in passages {
     var words = List<Size>()
-    for word in words_of(passage) {
+    for word in words_to_match(passage) {
       number = wordings.vocabulary.position_or_insert(word, [])
       words.push(number)
       edit uses = wordings.vocabulary.value_at(number)
@@ -65,7 +65,7 @@ pub data Match { position: Size, quality: Int }
 
 // Returns the best match that's good enough, and among equals the last.
 pub fn Wordings.closest(self, passage: Passage) -> Match? {
-  words = words_of(passage)
+  words = words_to_match(passage)
   pattern = try @pattern(words)
   shared_counts = @shared_counts(words)
   var best: Match? = none, needed = min_quality
@@ -87,7 +87,7 @@ pub fn Wordings.closest(self, passage: Passage) -> Match? {
 // Whether a wording at any of these positions matches well enough. Two that are too long to compare
 // are taken to match, unless their lengths rule that out.
 pub fn Wordings.may_match_any(self, passage: Passage, positions: [Size]) -> Bool {
-  words = words_of(passage)
+  words = words_to_match(passage)
   pattern = @pattern(words)
   positions.any(position => {
     other = @words[position]

@@ -1,5 +1,5 @@
 // Decides whether what a translator sent back may stand in for a passage.
-import ./characters { is_blank }
+import ./characters { is_space_or_ignorable }
 import ./contacts
 import ./links
 import ./loose
@@ -180,7 +180,7 @@ fn places(passage: Passage) -> Map<Code, Place> {
 // Whether a reader could see it, or click on it.
 fn is_something(piece: Piece) -> Bool {
   match piece {
-    :words(text) => not text.chars.all(is_blank)
+    :words(text) => not text.chars.all(is_space_or_ignorable)
     :code(code) => match code.role {
       :open | :close | :loose => false
       :markup => not code.text.starts_with("<!") and tag_name(code.text)[..] is not "br" | "wbr"

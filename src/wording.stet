@@ -3,17 +3,17 @@ import ./passages { Piece }
 
 pub spec type Symbol =
   | char(Int)
-  | tag(List<Mark>)     // Either end of a link or of emphasis, as it's written.
-  | markup(List<Mark>)  // Something whole, such as a picture.
+  | tag(List<SpacedSymbol>)     // Either end of a link or of emphasis, as it's written.
+  | markup(List<SpacedSymbol>)  // Something whole, such as a picture.
 
 // "No where" isn't "nowhere", so it matters whether there's a space, though not how many there are.
-pub spec data Mark { symbol: Symbol, starts_word: Bool }
+pub spec data SpacedSymbol { symbol: Symbol, starts_word: Bool }
 
-pub spec fn wording_of(symbols: [Symbol]) -> [Mark] {
+pub spec fn wording_of(symbols: [Symbol]) -> [SpacedSymbol] {
   last = symbols.last() else return []
   before = symbols[..symbols.size - 1]
   if is_space(last) { return wording_of(before) }
-  wording_of(before) + [Mark { symbol: last, starts_word: ends_in_space(before) }]
+  wording_of(before) + [SpacedSymbol { symbol: last, starts_word: ends_in_space(before) }]
 }
 
 // A tag takes no room, so a space before it counts for the word after it.

@@ -1,5 +1,5 @@
 // Writes a passage as HTML, with its words escaped and its tags copied from the source page.
-import ./isolation { CodeMarks, DirectionMark, PassageMarks, WordMarks }
+import ./isolation { CodeMarks, DirectionMark, WordMarks }
 import ./languages { Direction }
 import ./number_order
 import ./pages { Slot }
