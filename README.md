@@ -1,29 +1,62 @@
 # Leaflets
 
-Sends the sentences of HTML advice leaflets to translators as XLIFF 1.2, and turns the files that come back into translated pages, with a readiness report for each language. When a leaflet changes, only the changed sentences go out again, with the earlier work as a suggestion, and their old translations leave the pages.
+Leaflets is a command for a refugee assistance group whose advice leaflets change faster than its volunteers can translate them. It keeps an outdated translation from passing as current advice.
+
+Whoever looks after the leaflets runs it. It cuts their HTML into *passages*, which are mostly single sentences, and writes those to an XLIFF 1.2 file, a format that translators' editors can open. It turns the files that come back into translated pages, and writes a report that says which pages are READY. When a leaflet changes, only the changed passages go out again, and their old translations leave the pages.
 
 Build it with `stet release -o out/leaflets`, which needs Python 3.11 or later and a C compiler, and put out/ on your PATH. Keep that folder together, since it holds the Python that the program runs.
 
-## Using it
-Run it in a folder that has your leaflets, as UTF-8, in pages/.
+## An example
+Run these commands in an empty folder. They write a leaflet, and send it out for translation into German.
 
 ```sh
 mkdir pages
-echo '<html lang="en"><meta charset="utf-8"><h1>Help</h1><p>Call 999.</p>' > pages/help.html
+echo '<html lang="en"><meta charset="utf-8"><p>You may work. Call 999.</p>' > pages/help.html
 leaflets extract de
-
-# A volunteer fills in each <target> of outgoing/de.xlf. This one does only the first.
-sed '1,/<target>/s/<target>/<target>Hilfe/' outgoing/de.xlf > returned.xlf
-
-leaflets build returned.xlf
-cat reports/de.txt
 ```
 ```text
+de: 2 passages to translate in outgoing/de.xlf
+```
+
+A volunteer fills in each `<target>` of that file, and sends it back. Here `sed` plays the volunteer. Building with the returned file gives a READY page.
+
+```sh
+sed -e '/<target>/d' -e '/<source>/{p; s/source>/target>/g;}' \
+    -e 's/You may work/Sie dürfen arbeiten/' -e 's/Call/Wählen Sie/' outgoing/de.xlf > returned.xlf
+leaflets build returned.xlf
+cat reports/de.txt site/de/help.html
+```
+```text
+returned.xlf: 2 accepted, 0 refused, 0 unfinished
+de: 1 of 1 page ready
+de: 1 of 1 page ready
+
+READY      help.html: 2 of 2 passages translated
+<html lang="de"><meta charset="utf-8"><p>Sie dürfen arbeiten. Wählen Sie 999.</p>
+```
+
+Now the advice changes. The next build takes the old translation off the page, and shows today's English until there's a new one. Only that sentence goes out again, with its old translation as a suggestion.
+
+```sh
+echo '<html lang="en"><meta charset="utf-8"><p>You may not work. Call 999.</p>' > pages/help.html
+leaflets extract
+leaflets build
+cat reports/de.txt site/de/help.html
+```
+```text
+de: 1 passage to translate in outgoing/de.xlf (1 suggested, 0 drafted)
+de: 0 of 1 page ready
 de: 0 of 1 page ready
 
 NOT READY  help.html: 1 of 2 passages translated
-  waiting: “Call 999.”
+  waiting: “You may not work.”
+
+Outdated, and not used: 1 translation
+<html lang="de"><meta charset="utf-8"><p><span lang="en" dir="ltr">You may not work.</span> Wählen Sie 999.</p>
 ```
+
+## Using it
+Run it in a folder that has your leaflets, as UTF-8, in pages/.
 
 | Command | What it does |
 |-|-|

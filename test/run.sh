@@ -1,5 +1,5 @@
 #!/bin/sh
-# Takes a leaflet through the built program, $PROGRAM, starting as README.md's example does.
+# Takes a leaflet through the built program, $PROGRAM, with only its heading translated.
 set -eu
 
 mkdir pages
