@@ -78,7 +78,7 @@ Run it in a folder that has your leaflets, as UTF-8, in pages/.
 
 The exit code of `extract` and `build` is 1 if a passage was refused, a file or a folder couldn't be used or a `translate="no"` element wasn't closed, though the rest was done. Any command that couldn't finish exits with 2. A page that's waiting for translations isn't an error.
 
-**For translators:** copy each `<bpt>`, `<ept>` and `<ph>` into the target exactly, wherever your grammar puts it. They stand for links, emphasis, phone numbers and addresses. Keep those whose id starts with `t` in their order, since they're tags that the leaflet doesn't nest properly. If a passage should stay as it is, copy it and mark it as translated, which is `<target state="translated">`.
+**For translators:** copy each `<bpt>`, `<ept>` and `<ph>` into the target exactly, wherever your grammar puts it. These are the passage's *codes*, and they stand for links, emphasis, phone numbers and addresses. Keep those whose id starts with `t` in their order, since they're tags that the leaflet doesn't nest properly. If a passage should stay as it is, copy it and mark it as translated, which is `<target state="translated">`.
 
 **Using suggestions:** if a passage matches wording that was translated before, by 60% of its words or more, its `<alt-trans>` has that wording and its translation. A note says what has changed, which may be as small as a "not".
 1. Copy the suggestion into the unit's own `<target>`, which is its first. Nothing inside `<alt-trans>` is ever taken in.
@@ -96,18 +96,43 @@ A draft that keeps its state is unfinished, even if you edit it. A suggestion or
 Close each `translate="no"` element, unless HTML lets you omit its end tag, as with `</li>` and `</p>`. If one runs on to the end of what's around it, or of the file, or is a heading that only the next heading ends, each command names it and its page is NOT READY. An element that takes its parent's end tag can't be noticed, as in `<div><div translate="no">…</div>`.
 
 ## Limits
-- A number or an address of the kinds listed above, with no link or mark to protect it, can be changed by a translator, and a right-to-left page can show it out of order.
-- A right-to-left page shows a protected number out of order if only part of it is in an element with a direction of its own, and that element has right-to-left words or isn't wholly in the sentence, as in `<bdi>اتصل 0808</bdi> 801`. Style sheets aren't read, so one that sets a direction can do the same.
-- What a space, a slash, a picture or an empty `translate="no"` element divides from a number isn't held to it, so "N 244" shows as "244 N" there. Put `translate="no"` around the whole.
-- A new line in `<pre>` cuts a sentence, as do the few other things that NOTES.md lists. Each part is translated alone, and keeps its translation when another part changes.
-- Wording of more than 1,000 words gets no suggestion or draft, and isn't suggested. In looking for unconfirmed targets, it's taken to match any wording whose length allows that.
-- Each earlier translation that could give a draft is tried until one does. So `extract` is slow if thousands of sentences differ only in their codes, are all translated in different words, and give only drafts that would be refused. That takes about 40 seconds for 20,000 of them and 2,000 changes.
+**A READY page can still give wrong advice.** The program doesn't check what a translation means, so have someone read it.
+- Short numbers aren't protected, so "14 days" can come back as "40 Tagen". Nor are the other kinds that are listed for authors above, unless they have a link or a mark.
+- Two numbers can change places, as in "Call 999 for police or 111 for a doctor."
+- What touches a number can be changed, so form I-589 can come back as N-589, `566#` as `566`, and `*3450` as `#3450`.
+- A short or unusual web address, such as zh.ch or Refugee.Help, can be changed, even in a link that goes to it.
+- A number or an address that only its link would protect can be lengthened if it's also marked `translate="no"`, as from 15 to 15-18.
+- English can pass for a translation, if a copy differs from its source by as little as a no-break space, or a suggestion's old `<source>` is pasted as the target.
 - A pasted suggestion with no state counts as a new translation once any of its words or punctuation is changed, even to a character that looks like it, such as a ligature.
-- A target with no state that repeats a cleared translation of similar wording is unconfirmed, even if it was never suggested. Mark it as translated.
+- A unit that's marked `approved="no"` is published if its target has no state.
+- Some sentences are cut in two. Each part is translated alone, and keeps its translation when the other changes. That happens in `<b>Dr</b>. Khan`, after an unlisted abbreviation as in "Govt. Office", at a new line in `<pre>`, and at the few other things that NOTES.md lists.
+- Leaflets in different languages share translations, so an English "Gift" and a German "Gift" (poison) get the same one.
+- Some source wording never goes out: what follows a `<kbd>` or a `<code>` whose end tag was forgotten, words that look like an address such as "STOP.NOW", a word that only a tag divides from an address, and attributes such as `srcdoc` and `aria-description`. An empty file is READY too.
 - A report describes the last build, so it still says READY after an edit, and after `extract`.
-- A page can be READY with source wording that never went out, in an attribute such as `srcdoc` or `aria-description`, or in a word that only a tag divides from an address. An empty file is READY too.
-- In a translated page, a sentence that stays in the source language is marked by an element around it. A misnested element that starts or ends in another sentence can end that mark early, or be ended by it.
-- Each leaflet is taken to be in one language. A paragraph that's marked with another language or direction may keep those marks after it's translated, which can show its numbers out of order.
+- If one language's folder in site/ is a link to another's, the later language overwrites the earlier one's pages, whose report may still say READY.
+
+**A right-to-left page can show a number out of order,** even if it's READY.
+- That can happen to any number or address that isn't protected.
+- It happens to a protected one if only part of it is in an element with a direction of its own, and that element has right-to-left words or isn't wholly in the sentence, as in `<bdi>اتصل 0808</bdi> 801`. Style sheets aren't read, so one that sets a direction can do the same.
+- What a space, a slash, a picture or an empty `translate="no"` element divides from a number isn't held to it, so "N 244" shows as "244 N". Put `translate="no"` around the whole.
+- Each leaflet is taken to be in one language. A paragraph that's marked with another language or direction may keep those marks after it's translated.
+- A sentence that stays in the source language is marked by an element around it. A misnested element that starts or ends in another sentence can end that mark early, or be ended by it.
+
+**Work can be lost, or withdrawn advice left in place.**
+- One language's damaged file in translations/ stops a build, so a withdrawn leaflet can stay in the other languages' sites.
+- `prune` trusts a leaflet that's empty or cut short, or has an unclosed `<code>`, script or comment, and clears the translations of what's missing. Only a returned file brings them back.
+- A backup such as translations/de-backup.json is taken for a language, so it's pruned and published. Keep backups elsewhere.
+- `extract` renames an outgoing file that was edited. If the very same file is set aside twice, any work since done in the first copy is overwritten.
+
+**A good translation can be turned away.**
+- "3.3.2026" is refused for "3 March 2026", since it reads as a new number. The French "réfugié.es" is refused as a new address.
+- A target with no state that repeats a cleared translation of similar wording is unconfirmed, even if it was never suggested, and no note tells the volunteer why. Mark it as translated.
+- Wording that was superseded before a prune still needs `--restore`, even if it's typed afresh and marked as translated.
+
+**A command can be slow, or hang.**
+- Wording of more than 1,000 words is too slow to compare, so it gets no suggestion or draft, and isn't suggested. In looking for unconfirmed targets, it's taken to match any wording whose length allows that.
+- `extract` is slow if thousands of sentences differ only in their codes, are all translated in different words, and give only drafts that would be refused. That takes about 40 seconds for 20,000 of them and 2,000 changes.
+- Runs in one folder take turns, so piping one into another can leave both waiting in silence.
 
 ## What's proved
 A language's *memory* is its translations, as saved in translations/. A *code* is a `<bpt>`, `<ept>` or `<ph>`. *Kept* text is what isn't translated, such as a `translate="no"` element.
