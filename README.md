@@ -134,43 +134,77 @@ Close each `translate="no"` element, unless HTML lets you omit its end tag, as w
 - `extract` is slow if thousands of sentences differ only in their codes, are all translated in different words, and give only drafts that would be refused. That takes about 40 seconds for 20,000 of them and 2,000 changes.
 - Runs in one folder take turns, so piping one into another can leave both waiting in silence.
 
-## What's proved
-A language's *memory* is its translations, as saved in translations/. A *code* is a `<bpt>`, `<ept>` or `<ph>`. *Kept* text is what isn't translated, such as a `translate="no"` element.
+## What's proved, and what's only tested
+What's *proved* has been checked by Stet's compiler for every input. What's *only tested* has been tried on examples, many of them generated. To repeat both, run `stet prove --thorough` and `stet test --thorough --scripts`.
 
-The proofs start from the words and tags that Python finds in a page, and are about calls that finish without a panic. For every rule, these jobs are only tested:
-- Finding the leaflets, and noticing a folder or a leaflet that can't be read, or an unclosed element.
-- Reading and writing the right files, and the counts of units and translations that are printed.
-- Doing all of a command's work, such as taking in each returned unit, saving what was accepted, and pruning each language.
+The proofs start from the words and tags that Python finds in a page. They cover what the program decides, provided that it doesn't stop with an internal error. So every promise below also relies on these jobs, which are only tested:
+- Reading HTML, and reading and writing XLIFF. Python does those, in a sandbox with no access to your files.
+- Finding the leaflets, and noticing an unclosed element, or a leaflet or a folder that can't be read.
+- Reading and writing the right files, and printing the right counts of units and translations.
+- Doing all of a command's work, such as taking in every returned unit and saving what was accepted.
 - Surviving a crash, a failing disk or two runs at once.
 
-**No outdated translations.** A passage has all the words and tags of its sentence or attribute, in order, with spaces between the same words. So two wordings that differ in more than spacing are never one passage. The memory gives a translation only for the very passage that it was accepted for. A returned unit is accepted only if its source is among the current passages. Collecting those from the leaflets is only tested, and so is where a sentence begins and ends.
+### An outdated translation is never used
+It's proved that a passage has all the words and tags of its sentence, so any change but one of spacing makes it a different passage. A translation is only ever looked up for the very passage that it was accepted for. A returned one is accepted only if its source is in the list of today's passages.
 
-**Links and numbers come back.** An accepted translation has exactly its source's codes for links, emphasis and phone numbers, no two of its pairs overlap, and the same numbers and addresses are found in its text. They may be in any order, except that the codes of stray and misnested tags keep theirs. Each code of a translated sentence is in the built page. Recognizing a number or an address, by its looks or by its link, is only tested. So is refusing a link or emphasis that was emptied, a code that moved into or out of one, or words that lengthen or divide a number or address that only its link protects.
+Making that list for a build is only tested, and so is where a sentence begins and ends.
 
-**The round trip.** A current passage that comes back as it went out, marked as translated, is accepted, unless there's no `--restore` and that copy is superseded, or is cleared while another translation is in use. That's only tested for a passage whose suggestion or draft repeated a translation that it once had. A page whose passages were all accepted that way, or have no translation, is rebuilt byte for byte. Choosing what goes out, the trip through XLIFF, and that a good translation with new words is accepted are only tested.
+### Links and phone numbers come back exactly
+It's proved that an accepted translation has exactly its source's codes, and that the program finds the same numbers and addresses in both. They may be in a new order, but no two pairs of tags overlap, and stray or misnested tags keep their order. Each code of a translated sentence reaches the built page.
 
-**Readiness.** Each word, and each attribute for readers, is in a passage, unless it's in an element that's kept, or its sentence or attribute has no letters outside its codes. The report counts a page as ready, and gives it a READY line, just when each of its passages has a translation and no unclosed element was found in it. No other line starts with READY. A report is saved only after its pages were built from the same leaflets and from that language's memory, and the old report is removed before they are. Which elements are kept, which attributes are for readers, that no word is taken for an address, and the counts of passages are only tested.
+Recognizing a number or an address is only tested. So is refusing a link or emphasis that was emptied, a code that moved into or out of one, or words that lengthen or divide a number or an address that only its link protects.
 
-**Structure.** In a translated page, each sentence and attribute holds its own passage's translation or today's source. Its tags are copied from the source, and a translator's words are escaped, so that they have no `<`, `>` or `"`. Kept text, such as a phone number in a title, is either copied or written out again in the same words. The rest of the page is kept byte for byte, apart from labels and marks of language and direction. What those say, and that a parser finds the same structure in the result, are only tested.
+### Untranslated passages rebuild the original page
+It's proved that a page is rebuilt byte for byte if each of its passages has no translation, or has a copy of itself as one. Such a copy of a current passage is accepted if it's marked as translated, unless it counts as superseded and there's no `--restore`.
 
-**Nothing accepted is lost.** The text that a memory is saved as can always be read back, and gives the same translations. A returned unit changes no other passage's translation, and none if it isn't accepted. Except by `prune`, a memory is saved only if it still has a translation of each passage that had one when it was loaded.
+Accepting the copy is only tested for a passage whose suggestion repeated a translation that it once had. Choosing what goes out, and accepting a good translation that has new words, are only tested too.
 
-**Corrections last.** A translation that a different one replaces becomes superseded, and a superseded one is never in use. Without `--restore`, each memory that a build saves still has all that was superseded when it was loaded, and reading its text back loses none of that. Nor has any translation that was in use given way to one that had been cleared. Reading the flag is only tested.
+### READY means that every passage is translated
+It's proved that a report calls a page READY just when each of its passages has a translation, and no unclosed element was found in it. No other line of a report starts with READY. The old report is removed before the pages are built, and the new one is made afterward, from the same leaflets and translations.
 
-**Withdrawn files are kept.** Moving a file to withdrawn/ uses no call that writes over another. It removes the original only after making a copy or finding one. Comparing the two, and choosing which files to move, are only tested.
+It's also proved that every word is in a passage, as is every attribute that people read, such as `alt`. There are two exceptions: elements that aren't to be translated, and sentences or attributes that have no letters outside their codes.
 
-**Suggestions need confirming.** Each outgoing target is empty or has the state `needs-review-translation`, and a target with that state is never accepted. A target with no state isn't accepted if it's found to repeat the translation of similar wording, unless the passage has had that translation itself. So the proof doesn't cover a pasted suggestion that matches the passage's own cleared translation. An unconfirmed target changes nothing, and is never one that would be refused. Recognizing a pasted suggestion, ignoring `<alt-trans>`, choosing the suggestion and the note on what changed are only tested.
+Which elements and attributes those are is only tested. So are the report's counts of passages, and telling a word from an address.
 
-**Drafts have today's numbers.** A draft has exactly the codes of today's source, and the same numbers and addresses are found in its text. Putting each code in the right place, and noticing a short number that the earlier translator typed out, are only tested.
+### A translator can't change a page's structure
+It's proved that each sentence and attribute of a built page has either its own translation or today's source wording. Its tags are copied from the leaflet, and a translator's `<`, `>` and `"` are escaped. The rest of the page stays byte for byte, apart from labels and marks of language and direction.
 
-**Pruning.** In each memory that `prune` saves, the translations of the leaflets that it read are unchanged, and no others are in use. What was superseded stays so. `prune` saves only if it found leaflets, and found none to be unreadable or to have an unclosed element. Apart from taking its lock, it changes files only by saving memories. Reading a memory's text back puts no cleared translation in use again. That cleared translations aren't suggested, and that nothing but a returned file brings one back, are only tested.
+What those labels say is only tested, and so is that a parser finds the same structure in the result.
 
-**Numbers in right-to-left pages.** Nothing is proved about the order in which a page shows a number, or about the page's direction. test/order.py has FriBidi lay out 10,000 generated paragraphs, if that's installed. No browser has been tried.
+### Accepted work isn't lost
+It's proved that the text which translations are saved as can always be read back, and gives the same ones. A returned unit changes only its own passage's translation, and only if it's accepted. Apart from `prune`, no command saves a language's file without a translation for each passage that had one when it was loaded.
 
-## What else is only tested or checked
-Nothing is proved about the Python, which reads HTML and reads and writes XLIFF in a sandbox with no access to your files. It's tested on examples and on generated pages, including damaged ones, and its reading of text is compared with a second tokenizer's, though never with a browser's. The whole command is compared with a plain model, as edits, returned files and prunes come in any order, and the search for similar wording with a slow one. Removing the report of a language that's gone, and noticing an edited outgoing file, are only tested.
+### Corrections last
+It's proved that a translation becomes superseded when a different one replaces it, and that a superseded one is never in use. Without `--restore`, a build leaves it superseded, and doesn't let a cleared translation replace one that's in use.
 
-These are checked at run time:
+Reading `--restore` from the command line is only tested.
+
+### Withdrawn files are kept
+It's proved that moving a file to withdrawn/ uses no operation that writes over another file. If the file isn't simply renamed, it's removed only after a copy has been made or found.
+
+Recognizing a copy, and choosing which files to move, are only tested.
+
+### Suggestions and drafts need confirming
+It's proved that each target goes out either empty or marked `needs-review-translation`, and that one which comes back with that mark is never accepted. A target with no state isn't accepted if it's recognized as a pasted suggestion, unless that passage has had the same translation itself. An unconfirmed target changes nothing, and never hides a refusal.
+
+Recognizing a pasted suggestion is only tested, and so is catching one that matches the passage's own cleared translation. So are choosing the suggestion, the note on what changed, and ignoring what's in `<alt-trans>`.
+
+### A draft has today's numbers
+It's proved that a draft has exactly the codes of today's source, and that the program finds the same numbers and addresses in both.
+
+Putting each code in the right place is only tested, and so is noticing a short number that the earlier translator typed out.
+
+### Pruning clears only what's outdated
+It's proved that `prune` keeps the translations of the leaflets that it read, unchanged, and leaves no others in use in the files that it saves. What was superseded stays so. It saves only if it found leaflets, and found none to be unreadable or to have an unclosed element. Apart from taking its lock, it changes nothing but the saved translations.
+
+It's only tested that a cleared translation isn't suggested, and that nothing but a returned file brings it back.
+
+### What has no proof
+Nothing is proved about a page's direction, or about the order in which a right-to-left page shows a number. A test has FriBidi lay out 10,000 generated paragraphs, if that library is installed. No browser has been tried, for that or for reading HTML. Removing the report of a language that's gone, and noticing an edited outgoing file, are only tested.
+
+The tests also compare the whole program with a plain model, as edits, returned files and prunes come in any order.
+
+These are checked as the program runs:
 - Saved translations are checked again whenever they're loaded.
-- The program panics if a sentence would end inside a kept inline element, if a code has no tag in its page, or if two sentences overlap.
-- The runtime doesn't let the program write to pages/ by that name, and a build stops if links make it overlap a language's folder in site/.
+- The program stops with an internal error if a sentence would end inside an inline element that isn't to be translated, if a code has no tag in its page, or if two sentences overlap.
+- The runtime doesn't let the program write to pages/ by that name, and a build stops if links make pages/ overlap a language's folder in site/.
