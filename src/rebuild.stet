@@ -103,7 +103,7 @@ data PageEdits {
   labels: Labels,
   root: Text,              // An <html> tag, if the page has none.
   attributes: List<Edit>,  // The attributes that people read.
-  tags: List<Edit>,        // Those, and the labels of language and direction.
+  tags: List<Edit>,        // Those, the labels, and the marks around kept line breaks.
   texts: List<Edit>,       // The sentences, including those that are kept.
 }
 
